@@ -1,0 +1,27 @@
+// The sixteen frequency bands, and the rows that hold one number for each of them.
+
+pub const band_count = 16
+
+pub type Band = Int where 0 <= it < band_count
+
+// The lowest rate is the usual one for speech, and just leaves room for the top band. The highest
+// is as far as the filters' coefficients have been checked.
+pub type SampleRate = Int where 16_000 <= it <= 192_000
+
+// A vector with one band in each lane.
+pub type Row = [i32; band_count]
+
+// Band b runs from edge b to edge b + 1. The bands are about as wide as the ear's own, and don't
+// depend on the sample rate, so that a fitting means the same at every rate.
+pub const band_edges_hz: [Int; band_count + 1] = [
+  100, 250, 400, 560, 730, 920, 1140, 1400, 1700, 2050, 2460, 2950, 3530, 4220, 5040, 6020, 7200,
+]
+
+pub fn band_center_hz(band: Band) -> F64 {
+  F64(band_edges_hz[band] * band_edges_hz[band + 1]).sqrt()
+}
+
+// Converts a real number to fixed point. The caller's ranges have to make it fit.
+pub fn to_fixed_point(value: F64, fraction_bits: Int) -> i32 {
+  i32(value.ldexp(fraction_bits).round().to_int() else panic("a design value isn't finite"))
+}

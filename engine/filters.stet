@@ -1,0 +1,103 @@
+// The filter bank. Each lane is a sixth-order Butterworth band-pass filter, made of three
+// trapezoidal state-variable sections.
+//
+// The integrators are 64 bits wide and keep all of every product, like a DSP's accumulators, and
+// only their upper bits are multiplied. With 32-bit integrators, rounding would keep the low bands
+// humming after the sound had stopped, and a gain of 60 dB would make that audible.
+
+import math { pi }
+import ./bands { Band, Row, SampleRate, band_count, band_edges_hz, to_fixed_point }
+
+pub const section_count = 3
+
+// A band's signal has this many bits below the input's last, which leaves 6 bits of headroom.
+pub const signal_bits = 10
+
+pub const coefficient_bits = 24
+
+// Filters that met at -3 dB would add up with deeper ripples than these narrower ones do.
+const narrowing = 0.87
+
+// The coefficients fit in 32 bits, but lanes as wide as the integrators' need no shuffling.
+pub type WideRow = [Int; band_count]
+
+pub data Section { drive: WideRow, damping: WideRow, feedback: WideRow }
+
+type Integrators = [WideRow; section_count]
+
+pub type FilterBank {
+  pub readonly sections: [Section; section_count],
+  band_pass: Integrators = [[0; band_count]; section_count],
+  low_pass: Integrators = [[0; band_count]; section_count],
+}
+
+// The section bandwidth * s / (s^2 + width * s + frequency^2), on the warped frequency axis.
+data Resonance { frequency: F64, width: F64, bandwidth: F64 }
+
+pub fn FilterBank.new(rate: SampleRate) -> FilterBank {
+  zeros = [0; band_count]
+  var sections = [Section { drive: zeros, damping: zeros, feedback: zeros }; section_count]
+  for band in 0..band_count {
+    for index, Resonance { frequency, width, bandwidth } in resonances(band, rate) {
+      scale = 1.0 / (1.0 + width + frequency * frequency)
+      edit section = sections[index]
+      section.drive[band] = to_fixed_point(bandwidth * scale, coefficient_bits)
+      section.damping[band] = to_fixed_point(1.0 - scale, coefficient_bits)
+      section.feedback[band] =
+        to_fixed_point(2.0 * frequency * frequency / bandwidth, coefficient_bits)
+    }
+  }
+
+  FilterBank { sections }
+}
+
+// Moves the poles of a third-order Butterworth low-pass filter up to a band.
+fn resonances(band: Band, rate: SampleRate) -> [Resonance; section_count] {
+  low = (pi * F64(band_edges_hz[band]) / F64(rate)).tan()
+  high = (pi * F64(band_edges_hz[band + 1]) / F64(rate)).tan()
+  center = (low * high).sqrt()
+  bandwidth = (high - low) * narrowing
+
+  // The complex pair becomes two resonances, at center * spread and center / spread.
+  squared = (bandwidth / center).powi(2)
+  sum = ((4.0 + squared + ((4.0 + squared).powi(2) - 4.0 * squared).sqrt()) / 2.0).sqrt()
+  spread = (sum + (sum * sum - 4.0).sqrt()) / 2.0
+
+  // The widest section goes first, so that the sharp ones have less to ring with.
+  [
+    Resonance { frequency: center, width: bandwidth, bandwidth },
+    Resonance { frequency: center / spread, width: bandwidth / sum / spread, bandwidth },
+    Resonance { frequency: center * spread, width: bandwidth / sum * spread, bandwidth },
+  ]
+}
+
+// Takes one sample, and returns each band's share of it.
+//
+// Nothing here really wraps: the tests bound every signal, for the worst input that there is. The
+// wrapping operators only spare the vector code its overflow guards.
+pub inline fn FilterBank.split(edit self, sample: i16) -> Row {
+  var signal = [Int(sample) << signal_bits; band_count]
+  for index in 0..section_count {
+    section = @sections[index]
+    for k in 0..band_count {
+      error = signal[k] -% upper_bits(@low_pass[index][k])
+      held = upper_bits(@band_pass[index][k])
+      change = multiply(section.drive[k], error) -% multiply(section.damping[k], held)
+      halfway = @band_pass[index][k] +% change
+      signal[k] = upper_bits(halfway)
+      @band_pass[index][k] = halfway +% change
+      @low_pass[index][k] +%= multiply(section.feedback[k], signal[k])
+    }
+  }
+
+  var row = [i32(0); band_count]
+  for k in 0..band_count { row[k] = i32.wrap(signal[k]) }
+  row
+}
+
+// Only the low 32 bits of the result are read, so the sign needn't be extended. AVX2 has no
+// instruction for that.
+inline fn upper_bits(integrator: Int) -> Int { Int(u64.wrap(integrator) >> coefficient_bits) }
+
+// Multiplies the low 32 bits of two lanes, which is one instruction.
+inline fn multiply(a: Int, b: Int) -> Int { Int(i32.wrap(a)) * Int(i32.wrap(b)) }
