@@ -1,0 +1,46 @@
+// The last stage, which holds the summed bands under the ceiling.
+//
+// It follows the sound's peak with no delay, and scales the sound by ceiling / peak while that is
+// less than 1. So a loud sound gets quieter and keeps its shape, where clipping would flatten it.
+
+import ./bands { SampleRate, to_fixed_point }
+
+// The largest magnitude that an output sample may have.
+pub type Ceiling = Int where 1 <= it <= 32767
+
+// The limiter's input has this many bits below the output's last.
+pub const mix_bits = 8
+
+pub const decay_bits = 18
+
+const largest_mix = 1 << 44
+
+pub type Mix = Int where -largest_mix <= it <= largest_mix
+
+type Peak = Int where 0 <= it <= largest_mix
+type Decay = Int where 0 <= it <= 1 << decay_bits
+
+// The peak's time constant. A shorter one would distort low notes, and a longer one would hide how
+// fast the bands' own gains recover.
+const release_seconds = 0.02
+
+pub type Limiter { pub readonly ceiling: Ceiling, pub readonly decay: Decay, peak: Peak = 0 }
+
+pub fn Limiter.new(ceiling: Ceiling, rate: SampleRate) -> Limiter {
+  claim result.ceiling == ceiling
+
+  decay = (-1.0 / (release_seconds * F64(rate))).exp()
+  Limiter { ceiling, decay: to_fixed_point(decay, decay_bits) }
+}
+
+pub inline fn Limiter.limit(edit self, mix: Mix) -> i16 {
+  claim -@ceiling <= result <= @ceiling
+  claim @ceiling == old @ceiling
+
+  // Unless this sample or a recent peak is too loud, the sample is only rounded.
+  claim if max(mix.abs(), old @peak) <= @ceiling * 256 { (result * 256 - mix).abs() <= 128 }
+
+  @peak = max(mix.abs(), (@peak * @decay) >> decay_bits)
+  if @peak <= @ceiling << mix_bits { return i16((mix + (1 << (mix_bits - 1))) >> mix_bits) }
+  i16(mix * @ceiling / @peak)
+}
