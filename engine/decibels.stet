@@ -1,0 +1,52 @@
+// Fixed-point decibels, and conversions to and from them that a vector lane can do.
+//
+// The wrapping operators spare the vector code its guards. None of them wraps for the values that
+// each function describes.
+
+import ./bands { to_fixed_point }
+
+pub const db_bits = 22
+pub const one_db: i32 = 1 << db_bits
+
+// A linear gain of 1 is 1 << gain_bits.
+pub const gain_bits = 14
+
+// A share is a number from 0 to 1, such as how far a glide has got.
+pub const share_bits = 30
+pub const whole_share: i32 = 1 << share_bits
+
+// A doubling is 6.0206 dB.
+const octave: i32 = 25_252_226
+
+pub fn from_db(db: F64) -> i32 { to_fixed_point(db, db_bits) }
+
+pub fn to_db(fixed: i32) -> F64 { F64(fixed) / F64(one_db) }
+
+// Returns 20 log10(magnitude), to within 0.01 dB. A magnitude of 0 counts as 1.
+pub inline fn level_of(magnitude: i32) -> i32 {
+  bits = u32.wrap(magnitude) | 1
+  zeros = i32(bits.leading_zeros())
+  fraction = i32(((u32.wrap(magnitude) <<% Int(zeros & 31)) >> 16) & 0x7fff)
+
+  // log2(1 + f) is close to f + f (1 - f) (0.4229 - 0.1564 f).
+  bow = (fraction * (32768 - fraction)) >> 15
+  logarithm = fraction +% ((bow *% (13856 - ((fraction * 5125) >> 15))) >> 15)
+  (31 - zeros) *% octave +% logarithm *% 771
+}
+
+// Returns the linear gain for up to 84 dB, rounded down. Below -84 dB that is 0.
+pub inline fn gain_of(db: i32) -> i32 {
+  octaves = i32.wrap((Int(db) * 5_573_270) >> 32)  // This has 15 bits of fraction.
+  fraction = octaves & 0x7fff
+
+  // 2^f is close to 1 + f - f (1 - f) (0.3045 + 0.0782 f).
+  bow = (fraction * (32768 - fraction)) >> 15
+  power = 32768 + fraction -% ((bow *% (9978 + ((fraction * 2562) >> 15))) >> 15)
+  shift = min(30 - i32(gain_bits) -% (octaves >> 15), 31)
+  (power <<% 15) >> Int(shift & 31)
+}
+
+// Returns the value that is `share` of the way from `from` to `to`, rounded down.
+pub inline fn blend(from: i32, to: i32, share: i32) -> i32 {
+  from +% i32.wrap((Int(to -% from) * share) >> share_bits)
+}
