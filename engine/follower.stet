@@ -1,0 +1,66 @@
+// Measures each band's level.
+//
+// A band's envelope is its highest peak in the last one or two windows. A window is half a cycle of
+// the band's lowest frequency, so a steady tone has no ripple for a fast attack to chase. The level
+// then follows the envelope in decibels, so it takes as long over a quiet change as a loud one.
+
+import ./bands { Band, Row, SampleRate, band_count, band_edges_hz }
+import ./decibels { blend, from_db, level_of }
+import ./filters { signal_bits }
+import ./steps { step_samples }
+
+// The level in dB SPL of a sine whose peaks just reach the ends of an i16.
+pub type FullScaleDb = Int where 0 <= it <= 140
+
+pub type Follower {
+  pub readonly window_steps: Row,
+
+  // Added to a magnitude's level to make it dB SPL.
+  pub readonly calibration: i32,
+
+  steps_done: Row = [0; band_count],
+  this_window: Row = [0; band_count],
+  last_window: Row = [0; band_count],
+
+  // Both are in dB SPL. Anything below 0 dB, which nobody hears, counts as 0.
+  pub readonly envelopes: Row = [0; band_count],
+  pub readonly levels: Row = [0; band_count],
+}
+
+pub fn Follower.new(rate: SampleRate, full_scale_db: FullScaleDb) -> Follower {
+  var window_steps = [i32(0); band_count]
+  for band in 0..band_count { window_steps[band] = half_cycle_steps(band, rate) }
+  calibration = from_db(F64(full_scale_db)) - level_of(32768 << signal_bits)
+  Follower { window_steps, calibration }
+}
+
+fn half_cycle_steps(band: Band, rate: SampleRate) -> i32 {
+  i32(rate.ceil_div(2 * band_edges_hz[band] * step_samples))
+}
+
+// Takes one sample of each band.
+pub inline fn Follower.hear(edit self, signal: Row) {
+  for k in 0..band_count {
+    @this_window[k] = max(@this_window[k], i32.wrap(signal[k].abs()))
+  }
+}
+
+// Ends a step. The level covers the share `attack` of its way up, or `release` of its way down.
+pub inline fn Follower.step(edit self, attack: Row, release: Row) {
+  for k in 0..band_count {
+    @envelopes[k] = max(level_of(max(@this_window[k], @last_window[k])) +% @calibration, 0)
+  }
+
+  for k in 0..band_count {
+    share = if @envelopes[k] > @levels[k] { attack[k] } else { release[k] }
+    @levels[k] = blend(@levels[k], @envelopes[k], share)
+  }
+
+  for k in 0..band_count {
+    done = @steps_done[k] +% 1
+    is_full = done == @window_steps[k]
+    @last_window[k] = if is_full { @this_window[k] } else { @last_window[k] }
+    @this_window[k] = if is_full { 0 } else { @this_window[k] }
+    @steps_done[k] = if is_full { 0 } else { done }
+  }
+}
