@@ -1,5 +1,5 @@
-// The filter bank. Each lane is a sixth-order Butterworth band-pass filter, made of three
-// trapezoidal state-variable sections.
+// The filter bank. Each lane is an eighth-order band-pass filter, made of four trapezoidal
+// state-variable sections.
 //
 // The integrators are 64 bits wide and keep all of every product, like a DSP's accumulators, and
 // only their upper bits are multiplied. With 32-bit integrators, rounding would keep the low bands
@@ -8,15 +8,25 @@
 import math { pi }
 import ./bands { Band, Row, SampleRate, band_count, band_edges_hz, to_fixed_point }
 
-pub const section_count = 3
+pub const section_count = 4
 
 // A band's signal has this many bits below the input's last, which leaves 6 bits of headroom.
 pub const signal_bits = 10
 
 pub const coefficient_bits = 24
 
-// Filters that met at -3 dB would add up with deeper ripples than these narrower ones do.
-const narrowing = 0.87
+// The factor 1 / ((s / frequency)^2 + damping * s / frequency + 1) of a low-pass filter.
+data PolePair { frequency: F64, damping: F64 }
+
+// Each band is this low-pass filter, moved up so that frequency 1 lands on the band's edges.
+//
+// It came from a numerical search for bands that add up flat, and that leak in phase with their
+// neighbors. The second matters because a neighbor hears a tone as quiet, and so amplifies it more.
+// With a sixth-order Butterworth bank, that leak cancels as much as 14 dB of a compressed tone.
+const prototype = [
+  PolePair { frequency: 0.73, damping: 1.63 },
+  PolePair { frequency: 1.33, damping: 0.85 },
+]
 
 // The coefficients fit in 32 bits, but lanes as wide as the integrators' need no shuffling.
 pub type WideRow = [Int; band_count]
@@ -31,43 +41,45 @@ pub type FilterBank {
   low_pass: Integrators = [[0; band_count]; section_count],
 }
 
-// The section bandwidth * s / (s^2 + width * s + frequency^2), on the warped frequency axis.
-data Resonance { frequency: F64, width: F64, bandwidth: F64 }
+// The section scale * s / (s^2 + width * s + frequency^2), on the warped frequency axis.
+data Resonance { frequency: F64, width: F64, scale: F64 }
 
 pub fn FilterBank.new(rate: SampleRate) -> FilterBank {
   zeros = [0; band_count]
   var sections = [Section { drive: zeros, damping: zeros, feedback: zeros }; section_count]
   for band in 0..band_count {
-    for index, Resonance { frequency, width, bandwidth } in resonances(band, rate) {
-      scale = 1.0 / (1.0 + width + frequency * frequency)
+    for index, Resonance { frequency, width, scale } in resonances(band, rate) {
+      kept = 1.0 / (1.0 + width + frequency * frequency)
       edit section = sections[index]
-      section.drive[band] = to_fixed_point(bandwidth * scale, coefficient_bits)
-      section.damping[band] = to_fixed_point(1.0 - scale, coefficient_bits)
-      section.feedback[band] =
-        to_fixed_point(2.0 * frequency * frequency / bandwidth, coefficient_bits)
+      section.drive[band] = to_fixed_point(scale * kept, coefficient_bits)
+      section.damping[band] = to_fixed_point(1.0 - kept, coefficient_bits)
+      section.feedback[band] = to_fixed_point(2.0 * frequency * frequency / scale, coefficient_bits)
     }
   }
 
   FilterBank { sections }
 }
 
-// Moves the poles of a third-order Butterworth low-pass filter up to a band.
-fn resonances(band: Band, rate: SampleRate) -> [Resonance; section_count] {
-  low = (pi * F64(band_edges_hz[band]) / F64(rate)).tan()
-  high = (pi * F64(band_edges_hz[band + 1]) / F64(rate)).tan()
-  center = (low * high).sqrt()
-  bandwidth = (high - low) * narrowing
+fn resonances(band: Band, rate: SampleRate) -> List<Resonance> {
+  low = warped(F64(band_edges_hz[band]), rate)
+  high = warped(F64(band_edges_hz[band + 1]), rate)
+  prototype.flat_map(pair => pair.resonances((low * high).sqrt(), high - low))
+}
 
-  // The complex pair becomes two resonances, at center * spread and center / spread.
-  squared = (bandwidth / center).powi(2)
-  sum = ((4.0 + squared + ((4.0 + squared).powi(2) - 4.0 * squared).sqrt()) / 2.0).sqrt()
+// The analog frequency that trapezoidal integration moves to this one.
+fn warped(hz: F64, rate: SampleRate) -> F64 { (pi * hz / F64(rate)).tan() }
+
+// A pair of low-pass poles becomes two resonances, at center / spread and center * spread.
+fn PolePair.resonances(self, center: F64, band_width: F64) -> List<Resonance> {
+  scale = band_width * @frequency
+  squared = (scale / center).powi(2)
+  root = ((4.0 + squared).powi(2) - 4.0 * @damping * @damping * squared).sqrt()
+  sum = ((4.0 + squared + root) / 2.0).sqrt()  // This is spread + 1 / spread.
   spread = (sum + (sum * sum - 4.0).sqrt()) / 2.0
-
-  // The widest section goes first, so that the sharp ones have less to ring with.
+  width = @damping * scale / sum
   [
-    Resonance { frequency: center, width: bandwidth, bandwidth },
-    Resonance { frequency: center / spread, width: bandwidth / sum / spread, bandwidth },
-    Resonance { frequency: center * spread, width: bandwidth / sum * spread, bandwidth },
+    Resonance { frequency: center / spread, width: width / spread, scale },
+    Resonance { frequency: center * spread, width: width * spread, scale },
   ]
 }
 

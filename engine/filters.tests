@@ -27,9 +27,10 @@ test "a band passes its own center, and little of the others" {
     for other in 0..band_count {
       gain = gain_db(response, band_center_hz(other), rate)
       match (other - band).abs() {
-        0 => expect gain.abs() < 0.05
+        // At 16 kHz, warping moves the top band's peak 2% above its center.
+        0 => expect gain.abs() < if rate == 16_000 and band == 15 { 0.2 } else { 0.05 }
         1 => expect gain < -14.0
-        else => expect gain < -30.0
+        else => expect gain < -35.0
       }
     }
   }
@@ -38,7 +39,7 @@ test "a band passes its own center, and little of the others" {
 test "the bands add up to a nearly flat response" {
   rate = each(16_000, 44_100, 192_000)
   response = impulse_response(rate).map(row => row.sum(value => F64(value)))
-  for hz in 150..=6600 by 25 { expect -2.0 < gain_db(response, F64(hz), rate) < 1.0 }
+  for hz in 150..=6600 by 25 { expect gain_db(response, F64(hz), rate).abs() < 1.0 }
 }
 
 // No input can take a linear filter's signal beyond the sum of its impulse response's magnitudes.
@@ -55,6 +56,7 @@ test "no input can overflow a signal inside the bank" (rate: SampleRate) {
   }
 
   // A section's output is the mean of two successive band-pass values, so it has their bound.
+  var total = 0
   for k in 0..band_count {
     var input_bound = 32768 << signal_bits
     for index in 0..section_count {
@@ -62,7 +64,12 @@ test "no input can overflow a signal inside the bank" (rate: SampleRate) {
       input_bound = bounds[index][k][0]
       expect input_bound < 1 << 31
     }
+
+    total += input_bound
   }
+
+  // So the bands' sum fits in 64 bits, with any gains that fit in 32.
+  expect total < 1 << 32
 }
 
 test "after a loud sound, the bands die away to a sixty-fourth of the input's last bit" {

@@ -1,0 +1,65 @@
+// Times the package against the plain version, and checks that they give the same sound.
+// Its argument is how many seconds of 48 kHz audio to process.
+
+import hearing { Compressor, Hearing, Profile, Settings }
+import random
+import ../tests/plain { Plain }
+
+const settings = Settings { sample_rate: 48_000, ceiling: 10_000 }
+const profile = Profile.uniform(Hearing { threshold_db: 55, discomfort_db: 100 })
+
+// Steady noise, with a loud burst at the start of every third second.
+fn scene(seconds: Int) -> List<i16> {
+  var rng = random.new(1)
+  List.filled_by(seconds * settings.sample_rate, at => {
+    peak = if at % 144_000 < 12_000 { 30_000 } else { 300 }
+    i16(rng.below(2 * peak) - peak)
+  })
+}
+
+fn in_blocks(input: [i16], block_size: Int) -> List<i16> {
+  var compressor = Compressor(settings, profile, profile.suggested_program())
+  var output = List.filled(input.size, i16(0))
+  for start in 0..input.size by block_size {
+    end = min(start + block_size, input.size)
+    compressor.process_into(input[start..end], edit output[start..end])
+  }
+
+  output
+}
+
+fn timed(name: Str, seconds: Int, run: fn() -> List<i16>) -> List<i16> {
+  start = Clock.monotonic()
+  output = run()
+  taken = (Clock.monotonic() - start).float_seconds()
+  each_ns = (taken * 1e9 / F64(output.size)).to_fixed(1).pad_start(6)
+  speed = (F64(seconds) / taken).to_fixed(0).pad_start(4)
+  Console.print("{name.pad_end(16)} {each_ns} ns a sample, {speed} times real time")
+  output
+}
+
+fn main() -> u8 {
+  seconds = match Env.args() {
+    [] => 60
+    [argument] if argument.to_int() is some(number) and number > 0 => number
+    else => {
+      Log.line("usage: bench [SECONDS]")
+      return 2
+    }
+  }
+
+  input = scene(seconds)
+  expected = timed("plain", seconds, () => {
+    var plain = Plain(settings, profile, profile.suggested_program())
+    plain.process(input)
+  })
+
+  for block_size in [1, 37, 256, input.size] {
+    if timed("blocks of {block_size}", seconds, () => in_blocks(input, block_size)) != expected {
+      Log.line("blocks of {block_size} differ from the plain version")
+      return 1
+    }
+  }
+
+  0
+}

@@ -1,0 +1,74 @@
+// The whole signal path, a block at a time.
+
+import ./engine/amplifier { Amplifier }
+import ./engine/bands { SampleRate }
+import ./engine/filters { FilterBank }
+import ./engine/follower { Follower, FullScaleDb }
+import ./engine/limiter { Ceiling, Limiter }
+import ./engine/steps { step_samples }
+import ./engine/tuning { Tuning }
+import ./fitting { Profile, Program }
+
+// What stays the same for a compressor's life, whichever program it runs.
+pub data Settings {
+  sample_rate: SampleRate,
+  ceiling: Ceiling,
+
+  // The input and the output share this calibration.
+  full_scale_db: FullScaleDb = 110,
+}
+
+// The peak sample of a sine at this level.
+pub fn Settings.peak_of(self, level_db: F64) -> F64 {
+  32768.0 * 10.0.pow((level_db - F64(@full_scale_db)) / 20.0)
+}
+
+pub type Compressor {
+  pub readonly settings: Settings,
+  amplifier: Amplifier,
+  limiter: Limiter,
+
+  // How many samples it has processed.
+  pub readonly position: Int = 0,
+}
+  claim @limiter.ceiling == @settings.ceiling
+  claim every pub method { @settings.ceiling == old @settings.ceiling }
+
+pub fn Compressor.new(settings: Settings, profile: Profile, program: Program) -> Compressor {
+  claim result.settings.ceiling == settings.ceiling
+
+  rate = settings.sample_rate
+  amplifier = Amplifier(
+    FilterBank(rate),
+    Follower(rate, settings.full_scale_db),
+    Tuning(program, profile, rate),
+  )
+
+  Compressor { settings, amplifier, limiter: Limiter(settings.ceiling, rate) }
+}
+
+// Processes the next block of sound, which may have any size.
+pub fn Compressor.process(edit self, input: [i16]) -> List<i16> {
+  claim result.size == input.size
+  claim every sample in result { -@settings.ceiling <= sample <= @settings.ceiling }
+
+  var output = List.filled(input.size, i16(0))
+  @process_into(input, edit output)
+  output
+}
+
+// The same, for a caller that has its own buffer, such as an audio callback.
+pub simd fn Compressor.process_into(edit self, input: [i16], edit output: [i16]) {
+  require output.size == input.size
+  claim every sample in output { -@settings.ceiling <= sample <= @settings.ceiling }
+  claim never allocates
+
+  var start: Size = 0
+  while start < input.size {
+    end = min(start + step_samples - @position.floor_mod(step_samples), input.size)
+    for at in start..end { output[at] = @limiter.limit(@amplifier.amplify(input[at])) }
+    @position += end - start
+    if @position.floor_mod(step_samples) == 0 { @amplifier.step() }
+    start = end
+  }
+}

@@ -1,0 +1,53 @@
+// Everything that runs in the lanes, from splitting the sound to adding its bands up again.
+
+import arrays
+import ./bands { Row, band_count }
+import ./decibels { gain_bits, gain_of }
+import ./filters { FilterBank, signal_bits }
+import ./follower { Follower }
+import ./limiter { Mix, mix_bits }
+import ./steps { step_bits }
+import ./tuning { Tuning }
+
+// A gain moves to its next value in a straight line over one step, which takes this many bits.
+const ramp_bits = gain_bits + step_bits
+
+pub type Amplifier {
+  bank: FilterBank,
+  follower: Follower,
+  tuning: Tuning,
+
+  // The linear gains of the last sample, and what each sample of this step adds to them.
+  gains: Row,
+  slopes: Row = [0; band_count],
+}
+
+// It starts as if it had heard silence.
+pub fn Amplifier.new(
+  take bank: FilterBank,
+  take follower: Follower,
+  take tuning: Tuning,
+) -> Amplifier {
+  gains = arrays.map(tuning.gains_at(follower.levels), db => gain_of(db) << step_bits)
+  Amplifier { bank, follower, tuning, gains }
+}
+
+pub inline fn Amplifier.amplify(edit self, sample: i16) -> Mix {
+  signal = @bank.split(sample)
+  @follower.hear(signal)
+  for k in 0..band_count { @gains[k] +%= @slopes[k] }
+
+  // The filters' tests bound the bands tightly enough for this sum to fit at the highest gain.
+  var sum = 0
+  for k in 0..band_count { sum +%= Int(signal[k]) * @gains[k] }
+  sum >> (signal_bits + ramp_bits - mix_bits)
+}
+
+// Ends a step, and aims each gain at what its band now needs.
+pub inline fn Amplifier.step(edit self) {
+  @follower.step(@tuning.attack, @tuning.release)
+  gains_db = @tuning.gains_at(@follower.levels)
+  for k in 0..band_count {
+    @slopes[k] = gain_of(gains_db[k]) -% (@gains[k] >> step_bits)
+  }
+}

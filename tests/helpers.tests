@@ -1,0 +1,43 @@
+// Sounds and fittings that several tests use.
+
+import hearing { BandProgram, Curve, Hearing, Point, Profile, Program, Settings }
+import math { tau }
+import random
+
+// Neither of these holds anything back, so a test sees just the curves.
+pub const wide_open = Settings { sample_rate: 16_000, ceiling: 32767 }
+pub const tolerant = Profile.uniform(Hearing { threshold_db: 0, discomfort_db: 140 })
+
+pub fn flat(gain_db: F64) -> Program { Program.uniform(BandProgram { curve: Curve.flat(gain_db) }) }
+
+// Compresses 2:1, from 30 dB of gain at 40 dB to none at 100 dB.
+pub fn two_to_one(attack: Duration = 5ms, release: Duration = 50ms) -> Program {
+  curve = Curve([Point { level_db: 40, gain_db: 30.0 }, Point { level_db: 100, gain_db: 0.0 }])
+  Program.uniform(BandProgram { curve, attack, release })
+}
+
+pub fn to_sample(value: F64) -> i16 { i16(value.round().to_int_clamped(-32768, 32767)) }
+
+pub fn samples_in(length: Duration, settings: Settings = wide_open) -> Int {
+  length.micros() * settings.sample_rate / 1_000_000
+}
+
+pub fn tone(hz: F64, level_db: F64, length: Duration, settings: Settings = wide_open) -> List<i16> {
+  peak = settings.peak_of(level_db)
+  turn = tau * hz / F64(settings.sample_rate)
+  List.filled_by(samples_in(length, settings), at => to_sample(peak * (turn * F64(at)).sin()))
+}
+
+pub fn white_noise(level_db: F64, length: Duration, seed: Int = 1) -> List<i16> {
+  var rng = random.new(seed)
+  deviation = wide_open.peak_of(level_db) / 2.0.sqrt()
+  List.filled_by(samples_in(length), _ => to_sample(deviation * rng.normal()))
+}
+
+// The level of the sine that has the same power.
+pub fn level_db(sound: [i16]) -> F64 {
+  power = sound.sum(sample => F64(sample) * F64(sample)) / F64(sound.size)
+  F64(wide_open.full_scale_db) + 20.0 * ((2.0 * power).sqrt() / 32768.0).log10()
+}
+
+pub fn peak(sound: [i16]) -> Int { sound.map(sample => Int(sample).abs()).max() else 0 }

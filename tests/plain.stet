@@ -1,0 +1,145 @@
+// The plain version: one band and one sample at a time, in checked 64-bit arithmetic, with no
+// lanes, wrapping operators or blocks.
+//
+// It takes its coefficients and tables from the engine, and shares none of the code that runs on
+// samples. The tests of what a listener hears are what check those coefficients.
+
+import ../compressor { Settings }
+import ../engine/filters { FilterBank }
+import ../engine/follower { Follower }
+import ../engine/limiter { Limiter }
+import ../engine/tuning { Tuning }
+import ../fitting { Profile, Program }
+
+const one_db = 1 << 22
+const whole = 1 << 30
+
+data Section { drive: Int, damping: Int, feedback: Int, band_pass: Int = 0, low_pass: Int = 0 }
+
+fn Section.filter(edit self, input: Int) -> Int {
+  change = @drive * (input - (@low_pass >> 24)) - @damping * (@band_pass >> 24)
+  output = (@band_pass + change) >> 24
+  @band_pass += 2 * change
+  @low_pass += @feedback * output
+  output
+}
+
+// One band's part of a program.
+data Rules { gains: List<Int>, attack: Int, release: Int }
+
+fn Rules.of(tuning: Tuning, band: Int) -> Rules {
+  Rules {
+    gains: tuning.gains.map(row => Int(row[band])),
+    attack: tuning.attack[band],
+    release: tuning.release[band],
+  }
+}
+
+fn Rules.gain_db(self, level: Int) -> Int {
+  below = @gains[level / one_db]
+  above = @gains[level / one_db + 1]
+  below + ((above - below) * (level % one_db)).floor_div(one_db)
+}
+
+fn between(from: Int, to: Int, share: Int) -> Int { from + ((to - from) * share).floor_div(whole) }
+
+fn decibels(magnitude: Int) -> Int {
+  if magnitude == 0 { return 0 }
+  octaves = magnitude.bit_width() - 1
+  fraction = (magnitude << 15 >> octaves) - 32768
+  bow = fraction * (32768 - fraction) / 32768
+  octaves * 25_252_226 + (fraction + bow * (13856 - fraction * 5125 / 32768) / 32768) * 771
+}
+
+fn linear_gain(db: Int) -> Int {
+  octaves = (db * 5_573_270) >> 32
+  fraction = octaves.floor_mod(32768)
+  bow = fraction * (32768 - fraction) / 32768
+  power = 32768 + fraction - bow * (9978 + fraction * 2562 / 32768) / 32768
+  (power << 15) >> (16 - octaves.floor_div(32768))
+}
+
+data Band {
+  sections: List<Section>,
+  rules: Rules,
+  window_steps: Int,
+  this_window: Int = 0,
+  last_window: Int = 0,
+  level: Int = 0,
+
+  // The linear gains at the start and the end of this step.
+  start_gain: Int,
+  end_gain: Int,
+}
+
+// `place` counts this step's samples, from 1 to 8.
+fn Band.amplify(edit self, sample: Int, place: Int) -> Int {
+  var signal = sample * 1024
+  for edit section in @sections { signal = section.filter(signal) }
+  @this_window = max(@this_window, signal.abs())
+  signal * (@start_gain * (8 - place) + @end_gain * place)
+}
+
+fn Band.step(edit self, steps: Int, calibration: Int) {
+  envelope = max(decibels(max(@this_window, @last_window)) + calibration, 0)
+  if steps % @window_steps == 0 { (@last_window, @this_window) = (@this_window, 0) }
+
+  @level = between(@level, envelope, if envelope > @level { @rules.attack } else { @rules.release })
+  (@start_gain, @end_gain) = (@end_gain, linear_gain(@rules.gain_db(@level)))
+}
+
+pub type Plain {
+  settings: Settings,
+  bands: List<Band>,
+  calibration: Int,
+  decay: Int,
+  peak: Int = 0,
+  samples: Int = 0,
+}
+
+pub fn Plain.new(settings: Settings, profile: Profile, program: Program) -> Plain {
+  rate = settings.sample_rate
+  bank = FilterBank(rate)
+  follower = Follower(rate, settings.full_scale_db)
+  tuning = Tuning(program, profile, rate)
+  bands = List.filled_by(16, k => {
+    sections = bank.sections.map(section => Section {
+      drive: section.drive[k],
+      damping: section.damping[k],
+      feedback: section.feedback[k],
+    })
+
+    rules = Rules.of(tuning, k)
+    gain = linear_gain(rules.gain_db(0))
+    Band {
+      sections,
+      rules,
+      window_steps: follower.window_steps[k],
+      start_gain: gain,
+      end_gain: gain,
+    }
+  })
+
+  decay = Limiter(settings.ceiling, rate).decay
+  Plain { settings, bands, calibration: follower.calibration, decay }
+}
+
+pub fn Plain.next(edit self, sample: i16) -> i16 {
+  var sum = 0
+  for edit band in @bands { sum += band.amplify(sample, @samples % 8 + 1) }
+  @samples += 1
+  if @samples % 8 == 0 {
+    for edit band in @bands { band.step(@samples / 8, @calibration) }
+  }
+
+  mix = sum >> 19
+  @peak = max(mix.abs(), (@peak * @decay) >> 18)
+  is_too_loud = @peak > @settings.ceiling * 256
+  i16(if is_too_loud { mix * @settings.ceiling / @peak } else { (mix + 128).floor_div(256) })
+}
+
+pub fn Plain.process(edit self, input: [i16]) -> List<i16> {
+  var output = List<i16>()
+  for sample in input { output.push(@next(sample)) }
+  output
+}

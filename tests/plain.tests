@@ -1,0 +1,96 @@
+// The package against the plain version, sample for sample.
+
+import random { Rng }
+import ../compressor { Compressor }
+import ../engine/bands { SampleRate, band_center_hz }
+import ../fitting { BandProgram, Curve, Hearing, Point }
+import ./helpers { flat, to_sample, tolerant, tone, wide_open }
+
+fn pick<T: Copy>(edit rng: Rng, choices: [T]) -> T { choices[rng.below(choices.size)] }
+
+fn any_time(edit rng: Rng) -> Duration { pick(edit rng, [0s, 1us, 300us, 5ms, 50ms, 10s]) }
+
+fn any_curve(edit rng: Rng) -> Curve {
+  var points = List<Point>(), level_db = rng.below(80)
+  while level_db <= 140 {
+    usual = rng.float() * 60.0 - 20.0
+    points.push(Point { level_db, gain_db: pick(edit rng, [usual, usual, usual, -60.0, 80.0]) })
+    level_db += 1 + rng.below(60)
+  }
+
+  Curve(points) catch e { panic("{e}") }
+}
+
+// Half of the programs are mild, since the limiter would hide a quiet band's last bits.
+fn any_program(edit rng: Rng) -> Program {
+  var program = flat(0.0)
+  is_mild = rng.chance(0.5)
+  for edit band in program.bands {
+    curve = if is_mild { mild_curve(edit rng) } else { any_curve(edit rng) }
+    band = BandProgram { curve, attack: any_time(edit rng), release: any_time(edit rng) }
+  }
+
+  program
+}
+
+fn mild_curve(edit rng: Rng) -> Curve {
+  threshold_db = rng.below(60)
+  Hearing { threshold_db, discomfort_db: 100 }.suggested_curve()
+}
+
+fn any_profile(edit rng: Rng) -> Profile {
+  var profile = tolerant
+  for edit band in profile.bands { band.discomfort_db = pick(edit rng, [60, 95, 140, 140]) }
+  profile
+}
+
+// A stretch of silence, noise, a tone or clicks, at any level up to heavy clipping.
+fn any_sound(edit rng: Rng) -> List<i16> {
+  var sound = List<i16>()
+  peak = 10.0.pow(rng.float() * 5.5)
+  turn = rng.float().powi(2) * 3.14
+  kind = rng.below(4)
+  for at in 0..rng.below(900) {
+    value = match kind {
+      0 => 0.0
+      1 => rng.normal()
+      2 => (turn * F64(at)).sin()
+      else => if at % 97 == 0 { -1.0 } else { 0.0 }
+    }
+
+    sound.push(to_sample(peak * value))
+  }
+
+  sound
+}
+
+fn in_any_blocks(edit compressor: Compressor, sound: [i16], edit rng: Rng) -> List<i16> {
+  var output = List<i16>()
+  while output.size < sound.size {
+    end = min(output.size + rng.below(pick(edit rng, [2, 10, 70, 1000])), sound.size)
+    output.append(compressor.process(sound[output.size..end]))
+  }
+
+  output
+}
+
+test "any sound, in any blocks, matches the plain version" (seed: u32, settings: Settings) {
+  var rng = random.new(seed)
+  profile = any_profile(edit rng)
+  program = any_program(edit rng)
+  var compressor = Compressor(settings, profile, program), plain = Plain(settings, profile, program)
+  for _ in 0..6 {
+    sound = any_sound(edit rng)
+    expect in_any_blocks(edit compressor, sound, edit rng) == plain.process(sound)
+  }
+}
+
+// The plain version would panic, or differ, if a lane had wrapped.
+test "so does a full-scale square wave at the highest gain" {
+  sample_rate: SampleRate = each(16_000, 192_000)
+  settings = Settings { ..wide_open, sample_rate, full_scale_db: each(0, 140) }
+  sound = tone(band_center_hz(each(0, 9, 15)), 250.0, 30ms, settings)
+  var compressor = Compressor(settings, tolerant, flat(80.0))
+  var plain = Plain(settings, tolerant, flat(80.0))
+  expect compressor.process(sound) == plain.process(sound)
+}
