@@ -5,6 +5,7 @@ import ./engine/bands { SampleRate }
 import ./engine/filters { FilterBank }
 import ./engine/follower { Follower, FullScaleDb }
 import ./engine/limiter { Ceiling, Limiter }
+import ./engine/noise { NoiseReducer, SteadyTime, ToleranceDb }
 import ./engine/steps { step_samples }
 import ./engine/tuning { Tuning }
 import ./fitting { Profile, Program }
@@ -16,6 +17,10 @@ pub data Settings {
 
   // The input and the output share this calibration.
   full_scale_db: FullScaleDb = 110,
+
+  // A band is noise once its level has stayed within the tolerance of its estimate for this long.
+  steady_time: SteadyTime = 1s,
+  steady_tolerance_db: ToleranceDb = 5.0,
 }
 
 // The peak sample of a sine at this level.
@@ -41,6 +46,7 @@ pub fn Compressor.new(settings: Settings, profile: Profile, program: Program) ->
   amplifier = Amplifier(
     FilterBank(rate),
     Follower(rate, settings.full_scale_db),
+    NoiseReducer(settings.steady_time, settings.steady_tolerance_db, rate),
     Tuning(program, profile, rate),
   )
 

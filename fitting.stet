@@ -11,6 +11,8 @@ pub const max_gain_db = 80.0
 pub type LevelDb = Int where 0 <= it <= 140
 pub type GainDb = F64 where -60.0 <= it <= max_gain_db
 
+pub type NoiseCutDb = F64 where 0.0 <= it <= 60.0
+
 // A longer time constant would move the level by too few bits in a step to be accurate.
 pub type TimeConstant = Duration where 0s <= it <= 10s
 
@@ -59,7 +61,14 @@ pub fn Curve.gain_db(self, level_db: F64) -> F64 {
 
 // How one band behaves. Its level rises with the attack's time constant, and falls with the
 // release's. A time of 0 follows the sound at once.
-pub data BandProgram { curve: Curve, attack: TimeConstant = 5ms, release: TimeConstant = 50ms }
+pub data BandProgram {
+  curve: Curve,
+  attack: TimeConstant = 5ms,
+  release: TimeConstant = 50ms,
+
+  // How far the band is turned down while it holds only steady noise.
+  noise_cut_db: NoiseCutDb = 10.0,
+}
 
 // A listening program, such as one for conversation or one for traffic.
 pub data Program { bands: [BandProgram; band_count] }

@@ -9,6 +9,7 @@ import ./compressor
 import ./engine/bands
 import ./engine/follower
 import ./engine/limiter
+import ./engine/noise
 import ./fitting
 
 pub const band_count = bands.band_count
@@ -34,6 +35,7 @@ pub type CurveProblem = fitting.CurveProblem
 pub type Point = fitting.Point
 pub type LevelDb = fitting.LevelDb
 pub type GainDb = fitting.GainDb
+pub type NoiseCutDb = fitting.NoiseCutDb
 pub type TimeConstant = fitting.TimeConstant
 
 // Processing sound.
@@ -42,3 +44,5 @@ pub type Settings = compressor.Settings
 pub type SampleRate = bands.SampleRate
 pub type Ceiling = limiter.Ceiling
 pub type FullScaleDb = follower.FullScaleDb
+pub type SteadyTime = noise.SteadyTime
+pub type ToleranceDb = noise.ToleranceDb

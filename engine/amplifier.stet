@@ -6,6 +6,7 @@ import ./decibels { gain_bits, gain_of }
 import ./filters { FilterBank, signal_bits }
 import ./follower { Follower }
 import ./limiter { Mix, mix_bits }
+import ./noise { NoiseReducer }
 import ./steps { step_bits }
 import ./tuning { Tuning }
 
@@ -15,6 +16,7 @@ const ramp_bits = gain_bits + step_bits
 pub type Amplifier {
   bank: FilterBank,
   follower: Follower,
+  noise: NoiseReducer,
   tuning: Tuning,
 
   // The linear gains of the last sample, and what each sample of this step adds to them.
@@ -26,10 +28,11 @@ pub type Amplifier {
 pub fn Amplifier.new(
   take bank: FilterBank,
   take follower: Follower,
+  take noise: NoiseReducer,
   take tuning: Tuning,
 ) -> Amplifier {
   gains = arrays.map(tuning.gains_at(follower.levels), db => gain_of(db) << step_bits)
-  Amplifier { bank, follower, tuning, gains }
+  Amplifier { bank, follower, noise, tuning, gains }
 }
 
 pub inline fn Amplifier.amplify(edit self, sample: i16) -> Mix {
@@ -46,8 +49,9 @@ pub inline fn Amplifier.amplify(edit self, sample: i16) -> Mix {
 // Ends a step, and aims each gain at what its band now needs.
 pub inline fn Amplifier.step(edit self) {
   @follower.step(@tuning.attack, @tuning.release)
+  @noise.step(@follower.averages, @tuning.noise_cuts)
   gains_db = @tuning.gains_at(@follower.levels)
   for k in 0..band_count {
-    @slopes[k] = gain_of(gains_db[k]) -% (@gains[k] >> step_bits)
+    @slopes[k] = gain_of(gains_db[k] -% @noise.cuts[k]) -% (@gains[k] >> step_bits)
   }
 }

@@ -7,31 +7,38 @@
 import ./bands { Band, Row, SampleRate, band_count, band_edges_hz }
 import ./decibels { blend, from_db, level_of }
 import ./filters { signal_bits }
-import ./steps { step_samples }
+import ./steps { share_per_step, step_samples }
 
 // The level in dB SPL of a sine whose peaks just reach the ends of an i16.
 pub type FullScaleDb = Int where 0 <= it <= 140
+
+// Long enough to even out the flutter of noise in a narrow band, and short enough to show
+// syllables.
+const average_time = 40ms
 
 pub type Follower {
   pub readonly window_steps: Row,
 
   // Added to a magnitude's level to make it dB SPL.
   pub readonly calibration: i32,
+  pub readonly average_share: i32,
 
   steps_done: Row = [0; band_count],
   this_window: Row = [0; band_count],
   last_window: Row = [0; band_count],
 
-  // Both are in dB SPL. Anything below 0 dB, which nobody hears, counts as 0.
-  pub readonly envelopes: Row = [0; band_count],
+  // In dB SPL. Anything below 0 dB, which nobody hears, counts as 0.
   pub readonly levels: Row = [0; band_count],
+
+  // The same, but with a time constant that no program changes. Steadiness is judged by these.
+  pub readonly averages: Row = [0; band_count],
 }
 
 pub fn Follower.new(rate: SampleRate, full_scale_db: FullScaleDb) -> Follower {
   var window_steps = [i32(0); band_count]
   for band in 0..band_count { window_steps[band] = half_cycle_steps(band, rate) }
   calibration = from_db(F64(full_scale_db)) - level_of(32768 << signal_bits)
-  Follower { window_steps, calibration }
+  Follower { window_steps, calibration, average_share: share_per_step(average_time, rate) }
 }
 
 fn half_cycle_steps(band: Band, rate: SampleRate) -> i32 {
@@ -47,13 +54,15 @@ pub inline fn Follower.hear(edit self, signal: Row) {
 
 // Ends a step. The level covers the share `attack` of its way up, or `release` of its way down.
 pub inline fn Follower.step(edit self, attack: Row, release: Row) {
+  var envelopes = [i32(0); band_count]
   for k in 0..band_count {
-    @envelopes[k] = max(level_of(max(@this_window[k], @last_window[k])) +% @calibration, 0)
+    envelopes[k] = max(level_of(max(@this_window[k], @last_window[k])) +% @calibration, 0)
   }
 
   for k in 0..band_count {
-    share = if @envelopes[k] > @levels[k] { attack[k] } else { release[k] }
-    @levels[k] = blend(@levels[k], @envelopes[k], share)
+    share = if envelopes[k] > @levels[k] { attack[k] } else { release[k] }
+    @levels[k] = blend(@levels[k], envelopes[k], share)
+    @averages[k] = blend(@averages[k], envelopes[k], @average_share)
   }
 
   for k in 0..band_count {

@@ -1,6 +1,5 @@
 import math { tau }
 import ./decibels { to_db, whole_share }
-import ./steps { share_per_step }
 
 const at_once: Row = [whole_share; band_count]
 

@@ -13,3 +13,8 @@ pub fn share_per_step(time_constant: Duration, rate: SampleRate) -> i32 {
   steps = time_constant.float_seconds() * F64(rate) / F64(step_samples)
   to_fixed_point(-(-1.0 / steps).expm1(), share_bits)
 }
+
+// The fewest steps that last at least this long.
+pub fn steps_in(time: Duration, rate: SampleRate) -> Int {
+  (time.micros() * rate).ceil_div(step_samples * 1_000_000)
+}

@@ -13,14 +13,22 @@ pub data Tuning {
   gains: [Row; table_size],
   attack: Row,
   release: Row,
+  noise_cuts: Row,
 }
 
 pub fn Tuning.new(program: Program, profile: Profile, rate: SampleRate) -> Tuning {
   zeros = [i32(0); band_count]
-  var tuning = Tuning { gains: [zeros; table_size], attack: zeros, release: zeros }
+  var tuning = Tuning {
+    gains: [zeros; table_size],
+    attack: zeros,
+    release: zeros,
+    noise_cuts: zeros,
+  }
+
   for k, band in program.bands {
     tuning.attack[k] = share_per_step(band.attack, rate)
     tuning.release[k] = share_per_step(band.release, rate)
+    tuning.noise_cuts[k] = from_db(band.noise_cut_db)
     for level in 0..table_size {
       bearable_db = F64(profile.bands[k].discomfort_db - level)
       tuning.gains[level][k] = from_db(min(band.curve.gain_db(F64(level)), bearable_db))

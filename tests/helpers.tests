@@ -34,6 +34,14 @@ pub fn white_noise(level_db: F64, length: Duration, seed: Int = 1) -> List<i16> 
   List.filled_by(samples_in(length), _ => to_sample(deviation * rng.normal()))
 }
 
+// Swells and fades by 20 dB, four times a second, as speech does.
+pub fn in_syllables(sound: [i16]) -> List<i16> {
+  List.filled_by(sound.size, at => {
+    dip_db = 10.0 * ((tau * 4.0 * F64(at) / F64(wide_open.sample_rate)).cos() - 1.0)
+    to_sample(F64(sound[at]) * 10.0.pow(dip_db / 20.0))
+  })
+}
+
 // The level of the sine that has the same power.
 pub fn level_db(sound: [i16]) -> F64 {
   power = sound.sum(sample => F64(sample) * F64(sample)) / F64(sound.size)

@@ -8,6 +8,7 @@ import ../compressor { Settings }
 import ../engine/filters { FilterBank }
 import ../engine/follower { Follower }
 import ../engine/limiter { Limiter }
+import ../engine/noise { NoiseReducer }
 import ../engine/tuning { Tuning }
 import ../fitting { Profile, Program }
 
@@ -25,13 +26,14 @@ fn Section.filter(edit self, input: Int) -> Int {
 }
 
 // One band's part of a program.
-data Rules { gains: List<Int>, attack: Int, release: Int }
+data Rules { gains: List<Int>, attack: Int, release: Int, noise_cut: Int }
 
 fn Rules.of(tuning: Tuning, band: Int) -> Rules {
   Rules {
     gains: tuning.gains.map(row => Int(row[band])),
     attack: tuning.attack[band],
     release: tuning.release[band],
+    noise_cut: tuning.noise_cuts[band],
   }
 }
 
@@ -59,6 +61,34 @@ fn linear_gain(db: Int) -> Int {
   (power << 15) >> (16 - octaves.floor_div(32768))
 }
 
+// The numbers that all bands share.
+data Constants {
+  calibration: Int,
+  average_share: Int,
+  settling_steps: Int,
+  needed_steps: Int,
+  tolerance: Int,
+  drift_share: Int,
+  deepen_by: Int,
+  lift_by: Int,
+}
+
+data Noise { average: Int = 0, estimate: Int = 0, wait_starts: Int = 0, cut: Int = 0 }
+
+fn Noise.step(edit self, steps: Int, envelope: Int, depth: Int, constants: Constants) {
+  @average = between(@average, envelope, constants.average_share)
+  if (@average - @estimate).abs() > constants.tolerance {
+    (@estimate, @wait_starts) = (@average, steps + constants.settling_steps)
+  } else if steps == @wait_starts {
+    @estimate = @average
+  } else if steps - @wait_starts > constants.needed_steps {
+    @estimate = between(@estimate, @average, constants.drift_share)
+  }
+
+  goal = if steps - @wait_starts >= constants.needed_steps { depth } else { 0 }
+  @cut += (goal - @cut).clamp(-constants.lift_by, constants.deepen_by)
+}
+
 data Band {
   sections: List<Section>,
   rules: Rules,
@@ -66,6 +96,7 @@ data Band {
   this_window: Int = 0,
   last_window: Int = 0,
   level: Int = 0,
+  noise: Noise = Noise {},
 
   // The linear gains at the start and the end of this step.
   start_gain: Int,
@@ -80,18 +111,19 @@ fn Band.amplify(edit self, sample: Int, place: Int) -> Int {
   signal * (@start_gain * (8 - place) + @end_gain * place)
 }
 
-fn Band.step(edit self, steps: Int, calibration: Int) {
-  envelope = max(decibels(max(@this_window, @last_window)) + calibration, 0)
+fn Band.step(edit self, steps: Int, constants: Constants) {
+  envelope = max(decibels(max(@this_window, @last_window)) + constants.calibration, 0)
   if steps % @window_steps == 0 { (@last_window, @this_window) = (@this_window, 0) }
 
   @level = between(@level, envelope, if envelope > @level { @rules.attack } else { @rules.release })
-  (@start_gain, @end_gain) = (@end_gain, linear_gain(@rules.gain_db(@level)))
+  @noise.step(steps, envelope, @rules.noise_cut, constants)
+  (@start_gain, @end_gain) = (@end_gain, linear_gain(@rules.gain_db(@level) - @noise.cut))
 }
 
 pub type Plain {
   settings: Settings,
   bands: List<Band>,
-  calibration: Int,
+  constants: Constants,
   decay: Int,
   peak: Int = 0,
   samples: Int = 0,
@@ -120,8 +152,19 @@ pub fn Plain.new(settings: Settings, profile: Profile, program: Program) -> Plai
     }
   })
 
-  decay = Limiter(settings.ceiling, rate).decay
-  Plain { settings, bands, calibration: follower.calibration, decay }
+  noise = NoiseReducer(settings.steady_time, settings.steady_tolerance_db, rate)
+  constants = Constants {
+    calibration: follower.calibration,
+    average_share: follower.average_share,
+    settling_steps: noise.settling_steps,
+    needed_steps: noise.needed_steps,
+    tolerance: noise.tolerance,
+    drift_share: noise.drift_share,
+    deepen_by: noise.deepen_by,
+    lift_by: noise.lift_by,
+  }
+
+  Plain { settings, bands, constants, decay: Limiter(settings.ceiling, rate).decay }
 }
 
 pub fn Plain.next(edit self, sample: i16) -> i16 {
@@ -129,7 +172,7 @@ pub fn Plain.next(edit self, sample: i16) -> i16 {
   for edit band in @bands { sum += band.amplify(sample, @samples % 8 + 1) }
   @samples += 1
   if @samples % 8 == 0 {
-    for edit band in @bands { band.step(@samples / 8, @calibration) }
+    for edit band in @bands { band.step(@samples / 8, @constants) }
   }
 
   mix = sum >> 19

@@ -10,6 +10,17 @@ fn pick<T: Copy>(edit rng: Rng, choices: [T]) -> T { choices[rng.below(choices.s
 
 fn any_time(edit rng: Rng) -> Duration { pick(edit rng, [0s, 1us, 300us, 5ms, 50ms, 10s]) }
 
+// The steady times are short, so that bands become noise and stop being noise within a test.
+fn any_settings(edit rng: Rng) -> Settings {
+  Settings {
+    sample_rate: pick(edit rng, [16_000, 16_000, 44_100, 192_000, 16_000 + rng.below(176_000)]),
+    ceiling: pick(edit rng, [1, 32767, 32767, 1 + rng.below(32767)]),
+    full_scale_db: pick(edit rng, [0, 110, 110, 140, rng.below(140)]),
+    steady_time: pick(edit rng, [1us, 3ms, 3ms, 20ms, 24h]),
+    steady_tolerance_db: pick(edit rng, [0.0, 1.0, 5.0, 5.0, 140.0]),
+  }
+}
+
 fn any_curve(edit rng: Rng) -> Curve {
   var points = List<Point>(), level_db = rng.below(80)
   while level_db <= 140 {
@@ -27,7 +38,12 @@ fn any_program(edit rng: Rng) -> Program {
   is_mild = rng.chance(0.5)
   for edit band in program.bands {
     curve = if is_mild { mild_curve(edit rng) } else { any_curve(edit rng) }
-    band = BandProgram { curve, attack: any_time(edit rng), release: any_time(edit rng) }
+    band = BandProgram {
+      curve,
+      attack: any_time(edit rng),
+      release: any_time(edit rng),
+      noise_cut_db: pick(edit rng, [0.0, 0.1, 10.0, 60.0]),
+    }
   }
 
   program
@@ -50,7 +66,7 @@ fn any_sound(edit rng: Rng) -> List<i16> {
   peak = 10.0.pow(rng.float() * 5.5)
   turn = rng.float().powi(2) * 3.14
   kind = rng.below(4)
-  for at in 0..rng.below(900) {
+  for at in 0..rng.below(pick(edit rng, [100, 900, 6000])) {
     value = match kind {
       0 => 0.0
       1 => rng.normal()
@@ -74,8 +90,9 @@ fn in_any_blocks(edit compressor: Compressor, sound: [i16], edit rng: Rng) -> Li
   output
 }
 
-test "any sound, in any blocks, matches the plain version" (seed: u32, settings: Settings) {
+test "any sound, in any blocks, matches the plain version" (seed: u32) {
   var rng = random.new(seed)
+  settings = any_settings(edit rng)
   profile = any_profile(edit rng)
   program = any_program(edit rng)
   var compressor = Compressor(settings, profile, program), plain = Plain(settings, profile, program)
