@@ -4,9 +4,10 @@ import ./engine/amplifier { Amplifier }
 import ./engine/bands { SampleRate }
 import ./engine/filters { FilterBank }
 import ./engine/follower { Follower, FullScaleDb }
+import ./engine/glide { GlideTime }
 import ./engine/limiter { Ceiling, Limiter }
 import ./engine/noise { NoiseReducer, SteadyTime, ToleranceDb }
-import ./engine/steps { step_samples }
+import ./engine/steps { step_samples, steps_in }
 import ./engine/tuning { Tuning }
 import ./fitting { Profile, Program }
 
@@ -30,6 +31,7 @@ pub fn Settings.peak_of(self, level_db: F64) -> F64 {
 
 pub type Compressor {
   pub readonly settings: Settings,
+  profile: Profile,
   amplifier: Amplifier,
   limiter: Limiter,
 
@@ -50,8 +52,16 @@ pub fn Compressor.new(settings: Settings, profile: Profile, program: Program) ->
     Tuning(program, profile, rate),
   )
 
-  Compressor { settings, amplifier, limiter: Limiter(settings.ceiling, rate) }
+  Compressor { settings, profile, amplifier, limiter: Limiter(settings.ceiling, rate) }
 }
+
+// Glides to another program, starting within eight samples. It may be called during a glide.
+pub fn Compressor.change_program(edit self, program: Program, glide_time: GlideTime = 200ms) {
+  rate = @settings.sample_rate
+  @amplifier.glide.start(Tuning(program, @profile, rate), steps_in(glide_time, rate))
+}
+
+pub fn Compressor.is_gliding(self) -> Bool { @amplifier.glide.is_moving() }
 
 // Processes the next block of sound, which may have any size.
 pub fn Compressor.process(edit self, input: [i16]) -> List<i16> {

@@ -8,6 +8,7 @@ pub module
 import ./compressor
 import ./engine/bands
 import ./engine/follower
+import ./engine/glide
 import ./engine/limiter
 import ./engine/noise
 import ./fitting
@@ -44,5 +45,6 @@ pub type Settings = compressor.Settings
 pub type SampleRate = bands.SampleRate
 pub type Ceiling = limiter.Ceiling
 pub type FullScaleDb = follower.FullScaleDb
+pub type GlideTime = glide.GlideTime
 pub type SteadyTime = noise.SteadyTime
 pub type ToleranceDb = noise.ToleranceDb

@@ -5,6 +5,7 @@ import ./bands { Row, band_count }
 import ./decibels { gain_bits, gain_of }
 import ./filters { FilterBank, signal_bits }
 import ./follower { Follower }
+import ./glide { Glide }
 import ./limiter { Mix, mix_bits }
 import ./noise { NoiseReducer }
 import ./steps { step_bits }
@@ -17,7 +18,7 @@ pub type Amplifier {
   bank: FilterBank,
   follower: Follower,
   noise: NoiseReducer,
-  tuning: Tuning,
+  pub glide: Glide,
 
   // The linear gains of the last sample, and what each sample of this step adds to them.
   gains: Row,
@@ -29,10 +30,10 @@ pub fn Amplifier.new(
   take bank: FilterBank,
   take follower: Follower,
   take noise: NoiseReducer,
-  take tuning: Tuning,
+  tuning: Tuning,
 ) -> Amplifier {
   gains = arrays.map(tuning.gains_at(follower.levels), db => gain_of(db) << step_bits)
-  Amplifier { bank, follower, noise, tuning, gains }
+  Amplifier { bank, follower, noise, glide: Glide(tuning), gains }
 }
 
 pub inline fn Amplifier.amplify(edit self, sample: i16) -> Mix {
@@ -48,9 +49,10 @@ pub inline fn Amplifier.amplify(edit self, sample: i16) -> Mix {
 
 // Ends a step, and aims each gain at what its band now needs.
 pub inline fn Amplifier.step(edit self) {
-  @follower.step(@tuning.attack, @tuning.release)
-  @noise.step(@follower.averages, @tuning.noise_cuts)
-  gains_db = @tuning.gains_at(@follower.levels)
+  @glide.step()
+  @follower.step(@glide.attack(), @glide.release())
+  @noise.step(@follower.averages, @glide.noise_cuts())
+  gains_db = @glide.gains_at(@follower.levels)
   for k in 0..band_count {
     @slopes[k] = gain_of(gains_db[k] -% @noise.cuts[k]) -% (@gains[k] >> step_bits)
   }

@@ -43,6 +43,15 @@ fn Rules.gain_db(self, level: Int) -> Int {
   below + ((above - below) * (level % one_db)).floor_div(one_db)
 }
 
+fn Rules.toward(self, other: Rules, share: Int) -> Rules {
+  Rules {
+    gains: List.filled_by(@gains.size, level => between(@gains[level], other.gains[level], share)),
+    attack: between(@attack, other.attack, share),
+    release: between(@release, other.release, share),
+    noise_cut: between(@noise_cut, other.noise_cut, share),
+  }
+}
+
 fn between(from: Int, to: Int, share: Int) -> Int { from + ((to - from) * share).floor_div(whole) }
 
 fn decibels(magnitude: Int) -> Int {
@@ -91,7 +100,8 @@ fn Noise.step(edit self, steps: Int, envelope: Int, depth: Int, constants: Const
 
 data Band {
   sections: List<Section>,
-  rules: Rules,
+  from: Rules,
+  to: Rules,
   window_steps: Int,
   this_window: Int = 0,
   last_window: Int = 0,
@@ -111,22 +121,29 @@ fn Band.amplify(edit self, sample: Int, place: Int) -> Int {
   signal * (@start_gain * (8 - place) + @end_gain * place)
 }
 
-fn Band.step(edit self, steps: Int, constants: Constants) {
+fn Band.step(edit self, steps: Int, share: Int, constants: Constants) {
   envelope = max(decibels(max(@this_window, @last_window)) + constants.calibration, 0)
   if steps % @window_steps == 0 { (@last_window, @this_window) = (@this_window, 0) }
 
-  @level = between(@level, envelope, if envelope > @level { @rules.attack } else { @rules.release })
-  @noise.step(steps, envelope, @rules.noise_cut, constants)
-  (@start_gain, @end_gain) = (@end_gain, linear_gain(@rules.gain_db(@level) - @noise.cut))
+  attack = between(@from.attack, @to.attack, share)
+  release = between(@from.release, @to.release, share)
+  @level = between(@level, envelope, if envelope > @level { attack } else { release })
+  @noise.step(steps, envelope, between(@from.noise_cut, @to.noise_cut, share), constants)
+
+  gain_db = between(@from.gain_db(@level), @to.gain_db(@level), share)
+  (@start_gain, @end_gain) = (@end_gain, linear_gain(gain_db - @noise.cut))
 }
 
 pub type Plain {
   settings: Settings,
+  profile: Profile,
   bands: List<Band>,
   constants: Constants,
   decay: Int,
   peak: Int = 0,
   samples: Int = 0,
+  glide_starts: Int = 0,
+  glide_steps: Int = 1,
 }
 
 pub fn Plain.new(settings: Settings, profile: Profile, program: Program) -> Plain {
@@ -145,7 +162,8 @@ pub fn Plain.new(settings: Settings, profile: Profile, program: Program) -> Plai
     gain = linear_gain(rules.gain_db(0))
     Band {
       sections,
-      rules,
+      from: rules,
+      to: rules,
       window_steps: follower.window_steps[k],
       start_gain: gain,
       end_gain: gain,
@@ -164,7 +182,23 @@ pub fn Plain.new(settings: Settings, profile: Profile, program: Program) -> Plai
     lift_by: noise.lift_by,
   }
 
-  Plain { settings, bands, constants, decay: Limiter(settings.ceiling, rate).decay }
+  Plain { settings, profile, bands, constants, decay: Limiter(settings.ceiling, rate).decay }
+}
+
+fn Plain.glide_share(self) -> Int {
+  min((@samples / 8 - @glide_starts) * whole / @glide_steps, whole)
+}
+
+pub fn Plain.change_program(edit self, program: Program, glide_time: Duration) {
+  tuning = Tuning(program, @profile, @settings.sample_rate)
+  share = @glide_share()
+  for k, edit band in @bands {
+    band.from = band.from.toward(band.to, share)
+    band.to = Rules.of(tuning, k)
+  }
+
+  @glide_starts = @samples / 8
+  @glide_steps = max((glide_time.micros() * @settings.sample_rate).ceil_div(8_000_000), 1)
 }
 
 pub fn Plain.next(edit self, sample: i16) -> i16 {
@@ -172,7 +206,8 @@ pub fn Plain.next(edit self, sample: i16) -> i16 {
   for edit band in @bands { sum += band.amplify(sample, @samples % 8 + 1) }
   @samples += 1
   if @samples % 8 == 0 {
-    for edit band in @bands { band.step(@samples / 8, @constants) }
+    share = @glide_share()
+    for edit band in @bands { band.step(@samples / 8, share, @constants) }
   }
 
   mix = sum >> 19

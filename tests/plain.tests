@@ -4,7 +4,7 @@ import random { Rng }
 import ../compressor { Compressor }
 import ../engine/bands { SampleRate, band_center_hz }
 import ../fitting { BandProgram, Curve, Hearing, Point }
-import ./helpers { flat, to_sample, tolerant, tone, wide_open }
+import ./helpers { flat, peak, to_sample, tolerant, tone, wide_open }
 
 fn pick<T: Copy>(edit rng: Rng, choices: [T]) -> T { choices[rng.below(choices.size)] }
 
@@ -63,7 +63,7 @@ fn any_profile(edit rng: Rng) -> Profile {
 // A stretch of silence, noise, a tone or clicks, at any level up to heavy clipping.
 fn any_sound(edit rng: Rng) -> List<i16> {
   var sound = List<i16>()
-  peak = 10.0.pow(rng.float() * 5.5)
+  size = 10.0.pow(rng.float() * 5.5)
   turn = rng.float().powi(2) * 3.14
   kind = rng.below(4)
   for at in 0..rng.below(pick(edit rng, [100, 900, 6000])) {
@@ -74,7 +74,7 @@ fn any_sound(edit rng: Rng) -> List<i16> {
       else => if at % 97 == 0 { -1.0 } else { 0.0 }
     }
 
-    sound.push(to_sample(peak * value))
+    sound.push(to_sample(size * value))
   }
 
   sound
@@ -90,7 +90,7 @@ fn in_any_blocks(edit compressor: Compressor, sound: [i16], edit rng: Rng) -> Li
   output
 }
 
-test "any sound, in any blocks, matches the plain version" (seed: u32) {
+test "any sound, in any blocks, through any changes, matches the plain version" (seed: u32) {
   var rng = random.new(seed)
   settings = any_settings(edit rng)
   profile = any_profile(edit rng)
@@ -98,7 +98,16 @@ test "any sound, in any blocks, matches the plain version" (seed: u32) {
   var compressor = Compressor(settings, profile, program), plain = Plain(settings, profile, program)
   for _ in 0..6 {
     sound = any_sound(edit rng)
-    expect in_any_blocks(edit compressor, sound, edit rng) == plain.process(sound)
+    output = in_any_blocks(edit compressor, sound, edit rng)
+    expect output == plain.process(sound)
+    expect peak(output) <= settings.ceiling
+
+    for _ in 0..rng.below(3) {
+      next = any_program(edit rng)
+      glide_time = pick(edit rng, [0s, 1ms, 20ms, 200ms, 24h])
+      compressor.change_program(next, glide_time)
+      plain.change_program(next, glide_time)
+    }
   }
 }
 

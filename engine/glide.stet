@@ -1,0 +1,58 @@
+// Moves from one program to another. Meanwhile everything that a program sets is a blend of the
+// two, so a band's gain is always between what the two would give it at its level.
+
+import ./bands { Row, band_count }
+import ./decibels { blend, share_bits, whole_share }
+import ./tuning { Tuning }
+
+pub type GlideTime = Duration where 0s <= it <= 24h
+
+pub type Glide {
+  from: Tuning,
+  to: Tuning,
+  steps_done: Int = 0,
+  step_count: Int = 0,
+
+  // How much of the blend is `to`.
+  share: i32 = whole_share,
+}
+
+// It starts at rest.
+pub fn Glide.new(tuning: Tuning) -> Glide { Glide { from: tuning, to: tuning } }
+
+// Sets out from the present blend, so that it makes no jump if an earlier glide is unfinished.
+pub fn Glide.start(edit self, take to: Tuning, step_count: Int) {
+  for level, edit gains in @from.gains { gains = blend_rows(gains, @to.gains[level], @share) }
+  @from.attack = @attack()
+  @from.release = @release()
+  @from.noise_cuts = @noise_cuts()
+  @to = to
+
+  // Even an instant change takes one step, since gains only change from step to step.
+  (@steps_done, @step_count, @share) = (0, max(step_count, 1), 0)
+}
+
+pub inline fn Glide.is_moving(self) -> Bool { @steps_done < @step_count }
+
+pub inline fn Glide.step(edit self) {
+  if not @is_moving() { return }
+  @steps_done += 1
+  @share = i32((@steps_done << share_bits) / @step_count)
+}
+
+pub inline fn Glide.attack(self) -> Row { blend_rows(@from.attack, @to.attack, @share) }
+
+pub inline fn Glide.release(self) -> Row { blend_rows(@from.release, @to.release, @share) }
+
+pub inline fn Glide.noise_cuts(self) -> Row { blend_rows(@from.noise_cuts, @to.noise_cuts, @share) }
+
+pub inline fn Glide.gains_at(self, levels: Row) -> Row {
+  gains = @to.gains_at(levels)
+  if @is_moving() { blend_rows(@from.gains_at(levels), gains, @share) } else { gains }
+}
+
+inline fn blend_rows(from: Row, to: Row, share: i32) -> Row {
+  var row = [i32(0); band_count]
+  for k in 0..band_count { row[k] = blend(from[k], to[k], share) }
+  row
+}

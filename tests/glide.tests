@@ -1,0 +1,60 @@
+// Changing programs, judged by the sound.
+
+import hearing { Compressor, Settings }
+import ./helpers { flat, level_db, peak, tolerant, tone, two_to_one, white_noise, wide_open }
+
+// Plays a 60 dB tone, and returns the output's level in each millisecond, which is one cycle.
+fn play(edit compressor: Compressor, length: Duration) -> List<F64> {
+  output = compressor.process(tone(1000.0, 60.0, length))
+  List.filled_by(output.size / 16, cycle => level_db(output[cycle * 16..cycle * 16 + 16]))
+}
+
+fn largest_jump(levels: [F64]) -> F64 {
+  var largest = 0.0
+  for at in 1..levels.size { largest = max(largest, (levels[at] - levels[at - 1]).abs()) }
+  largest
+}
+
+test "the gain moves evenly in decibels, and arrives on time" {
+  var compressor = Compressor(wide_open, tolerant, flat(10.0))
+  before = play(edit compressor, 100ms)[99]
+  compressor.change_program(flat(40.0), 200ms)
+  for at, level in play(edit compressor, 199ms) {
+    expect level.is_near(before + 30.0 * F64(at) / 200.0, 0.1)
+  }
+
+  expect compressor.is_gliding()
+  _ = play(edit compressor, 1ms)
+  expect not compressor.is_gliding()
+  expect play(edit compressor, 10ms)[1..].all(level => level.is_near(before + 30.0, 0.05))
+}
+
+test "changing again during a glide makes no jump" {
+  var compressor = Compressor(wide_open, tolerant, flat(10.0))
+  var levels = copy play(edit compressor, 100ms)[90..]
+  for gain_db in [40.0, 10.0, 25.0, 40.0] {
+    compressor.change_program(flat(gain_db), 100ms)
+    levels.append(play(edit compressor, 60ms))
+  }
+
+  levels.append(play(edit compressor, 60ms))
+  expect largest_jump(levels) < 0.35
+  expect levels[levels.size - 1].is_near(levels[0] + 30.0, 0.05)
+}
+
+test "changing to the same program changes nothing" {
+  sound = white_noise(70.0, 100ms)
+  var changed = Compressor(wide_open, tolerant, two_to_one())
+  var left = Compressor(wide_open, tolerant, two_to_one())
+  expect changed.process(sound[..803]) == left.process(sound[..803])
+  changed.change_program(two_to_one(), 20ms)
+  expect changed.process(sound[803..]) == left.process(sound[803..])
+}
+
+test "a change from the least gain to the most stays under the ceiling" {
+  var compressor = Compressor(Settings { ..wide_open, ceiling: 5000 }, tolerant, flat(-60.0))
+  blast = white_noise(105.0, 50ms)
+  expect peak(compressor.process(blast)) < 100
+  compressor.change_program(flat(80.0), each(0s, 1ms, 40ms))
+  expect peak(compressor.process(blast)) == 5000
+}
