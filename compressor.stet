@@ -1,7 +1,8 @@
 // The whole signal path, a block at a time.
 
-import ./engine/amplifier { Amplifier }
-import ./engine/bands { SampleRate }
+import arrays
+import ./engine/amplifier { Amplifier, BandReading }
+import ./engine/bands { SampleRate, band_count }
 import ./engine/filters { FilterBank }
 import ./engine/follower { Follower, FullScaleDb }
 import ./engine/glide { GlideTime }
@@ -87,4 +88,35 @@ pub simd fn Compressor.process_into(edit self, input: [i16], edit output: [i16])
     if @position.floor_mod(step_samples) == 0 { @amplifier.step() }
     start = end
   }
+}
+
+// What a compressor was doing after `position` samples.
+pub data Reading { position: Int, bands: [BandReading; band_count], limiter_cut_db: F64 }
+
+pub fn Compressor.reading(self) -> Reading {
+  Reading {
+    position: @position,
+    bands: arrays.filled_by<band_count, BandReading>(band => @amplifier.reading(band)),
+    limiter_cut_db: @limiter.cut_db(),
+  }
+}
+
+pub data Traced { sound: List<i16>, trace: List<Reading> }
+
+// Processes a block, and takes a reading whenever the position reaches a multiple of `interval`
+// samples. So the trace doesn't depend on the blocks' sizes either.
+pub fn Compressor.process_traced(edit self, input: [i16], interval: Int) -> Traced {
+  require interval > 0
+
+  claim result.sound.size == input.size
+  claim every sample in result.sound { -@settings.ceiling <= sample <= @settings.ceiling }
+
+  var sound = List<i16>(), trace = List<Reading>()
+  while sound.size < input.size {
+    size = min(interval - @position.floor_mod(interval), input.size - sound.size)
+    sound.append(@process(input[sound.size..sound.size + size]))
+    if @position.floor_mod(interval) == 0 { trace.push(@reading()) }
+  }
+
+  Traced { sound, trace }
 }

@@ -6,6 +6,7 @@
 pub module
 
 import ./compressor
+import ./engine/amplifier
 import ./engine/bands
 import ./engine/follower
 import ./engine/glide
@@ -48,3 +49,8 @@ pub type FullScaleDb = follower.FullScaleDb
 pub type GlideTime = glide.GlideTime
 pub type SteadyTime = noise.SteadyTime
 pub type ToleranceDb = noise.ToleranceDb
+
+// Watching it work.
+pub type Traced = compressor.Traced
+pub type Reading = compressor.Reading
+pub type BandReading = amplifier.BandReading

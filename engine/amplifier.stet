@@ -1,8 +1,8 @@
 // Everything that runs in the lanes, from splitting the sound to adding its bands up again.
 
 import arrays
-import ./bands { Row, band_count }
-import ./decibels { gain_bits, gain_of }
+import ./bands { Band, Row, band_count }
+import ./decibels { gain_bits, gain_of, to_db }
 import ./filters { FilterBank, signal_bits }
 import ./follower { Follower }
 import ./glide { Glide }
@@ -23,6 +23,19 @@ pub type Amplifier {
   // The linear gains of the last sample, and what each sample of this step adds to them.
   gains: Row,
   slopes: Row = [0; band_count],
+}
+
+// What one band is doing at one moment. Levels are in dB SPL.
+pub data BandReading {
+  level_db: F64,
+
+  // The gain that the last sample really got, after any noise cut and before the limiter. It is
+  // minus infinity if the band was muted, as it is below -84 dB.
+  gain_db: F64,
+
+  noise_estimate_db: F64,
+  is_noise: Bool,
+  noise_cut_db: F64,
 }
 
 // It starts as if it had heard silence.
@@ -55,5 +68,15 @@ pub inline fn Amplifier.step(edit self) {
   gains_db = @glide.gains_at(@follower.levels)
   for k in 0..band_count {
     @slopes[k] = gain_of(gains_db[k] -% @noise.cuts[k]) -% (@gains[k] >> step_bits)
+  }
+}
+
+pub fn Amplifier.reading(self, band: Band) -> BandReading {
+  BandReading {
+    level_db: to_db(@follower.levels[band]),
+    gain_db: 20.0 * F64(@gains[band]).ldexp(-ramp_bits).log10(),
+    noise_estimate_db: to_db(@noise.estimates[band]),
+    is_noise: @noise.is_noise(band),
+    noise_cut_db: to_db(@noise.cuts[band]),
   }
 }

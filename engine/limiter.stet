@@ -44,3 +44,9 @@ pub inline fn Limiter.limit(edit self, mix: Mix) -> i16 {
   if @peak <= @ceiling << mix_bits { return i16((mix + (1 << (mix_bits - 1))) >> mix_bits) }
   i16(mix * @ceiling / @peak)
 }
+
+// How far the last sample was turned down.
+pub fn Limiter.cut_db(self) -> F64 {
+  if @peak <= @ceiling << mix_bits { return 0.0 }
+  20.0 * (F64(@peak) / F64(@ceiling << mix_bits)).log10()
+}
