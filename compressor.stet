@@ -2,7 +2,7 @@
 
 import arrays
 import ./engine/amplifier { Amplifier, BandReading }
-import ./engine/bands { SampleRate, band_count }
+import ./engine/bands { Band, SampleRate, band_count }
 import ./engine/filters { FilterBank }
 import ./engine/follower { Follower, FullScaleDb }
 import ./engine/glide { GlideTime }
@@ -93,10 +93,12 @@ pub simd fn Compressor.process_into(edit self, input: [i16], edit output: [i16])
 // What a compressor was doing after `position` samples.
 pub data Reading { position: Int, bands: [BandReading; band_count], limiter_cut_db: F64 }
 
+pub fn Compressor.band_reading(self, band: Band) -> BandReading { @amplifier.reading(band) }
+
 pub fn Compressor.reading(self) -> Reading {
   Reading {
     position: @position,
-    bands: arrays.filled_by<band_count, BandReading>(band => @amplifier.reading(band)),
+    bands: arrays.filled_by<band_count, BandReading>(band => @band_reading(band)),
     limiter_cut_db: @limiter.cut_db(),
   }
 }

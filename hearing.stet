@@ -13,6 +13,7 @@ import ./engine/glide
 import ./engine/limiter
 import ./engine/noise
 import ./fitting
+import ./reaction
 
 pub const band_count = bands.band_count
 
@@ -54,3 +55,19 @@ pub type ToleranceDb = noise.ToleranceDb
 pub type Traced = compressor.Traced
 pub type Reading = compressor.Reading
 pub type BandReading = amplifier.BandReading
+
+// Measuring reaction times.
+pub type StepTest = reaction.StepTest
+pub type Reaction = reaction.Reaction
+pub type UnplayableTone = reaction.UnplayableTone
+
+// Plays a tone at a band's center that jumps up and back down, and times that band's gain.
+pub fn measure_reaction(
+  settings: Settings,
+  profile: Profile,
+  program: Program,
+  band: Band,
+  step_test: StepTest = StepTest {},
+) -> Reaction fails UnplayableTone {
+  reaction.measure_reaction(settings, profile, program, band, step_test)
+}
