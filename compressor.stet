@@ -1,6 +1,5 @@
 // The whole signal path, a block at a time.
 
-import arrays
 import ./engine/amplifier { Amplifier, BandReading }
 import ./engine/bands { Band, SampleRate, band_count }
 import ./engine/filters { FilterBank }
@@ -96,11 +95,9 @@ pub data Reading { position: Int, bands: [BandReading; band_count], limiter_cut_
 pub fn Compressor.band_reading(self, band: Band) -> BandReading { @amplifier.reading(band) }
 
 pub fn Compressor.reading(self) -> Reading {
-  Reading {
-    position: @position,
-    bands: arrays.filled_by<band_count, BandReading>(band => @band_reading(band)),
-    limiter_cut_db: @limiter.cut_db(),
-  }
+  var bands = [@band_reading(0); band_count]
+  for band in 1..band_count { bands[band] = @band_reading(band) }
+  Reading { position: @position, bands, limiter_cut_db: @limiter.cut_db() }
 }
 
 pub data Traced { sound: List<i16>, trace: List<Reading> }

@@ -3,7 +3,6 @@
 // Levels are in dB SPL. The ranges cover what people can hear and bear, and keep the engine's
 // fixed-point numbers from overflowing.
 
-import arrays
 import ./engine/bands { band_count }
 
 pub const max_gain_db = 80.0
@@ -103,11 +102,7 @@ pub fn Profile.suggested_program(
   attack: TimeConstant = 5ms,
   release: TimeConstant = 50ms,
 ) -> Program {
-  Program {
-    bands: arrays.map(@bands, band => BandProgram {
-      curve: band.suggested_curve(),
-      attack,
-      release,
-    }),
-  }
+  var program = Program.uniform(BandProgram { curve: Curve.flat(0.0), attack, release })
+  for k, hearing in @bands { program.bands[k].curve = hearing.suggested_curve() }
+  program
 }

@@ -26,3 +26,12 @@ test "with a suggested curve, a louder sound never comes out quieter" (hearing: 
     expect curve.gain_db(F64(level + 1)) + 1.0 > curve.gain_db(F64(level))
   }
 }
+
+test "a suggested program gives each band its own curve, and the times" {
+  var profile = Profile.uniform(Hearing { threshold_db: 0, discomfort_db: 100 })
+  profile.bands[3].threshold_db = 60
+  for k, band in profile.suggested_program(1ms, 2ms).bands {
+    expect band.curve.gain_db(40.0) == if k == 3 { 36.0 } else { 0.0 }
+    expect band.attack == 1ms and band.release == 2ms
+  }
+}

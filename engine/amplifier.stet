@@ -1,6 +1,5 @@
 // Everything that runs in the lanes, from splitting the sound to adding its bands up again.
 
-import arrays
 import ./bands { Band, Row, band_count }
 import ./decibels { gain_bits, gain_of, to_db }
 import ./filters { FilterBank, signal_bits }
@@ -45,7 +44,8 @@ pub fn Amplifier.new(
   take noise: NoiseReducer,
   tuning: Tuning,
 ) -> Amplifier {
-  gains = arrays.map(tuning.gains_at(follower.levels), db => gain_of(db) << step_bits)
+  var gains = [i32(0); band_count]
+  for k, db in tuning.gains_at(follower.levels) { gains[k] = gain_of(db) << step_bits }
   Amplifier { bank, follower, noise, glide: Glide(tuning), gains }
 }
 
