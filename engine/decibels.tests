@@ -17,7 +17,7 @@ test "so is every level in the first sixteen octaves" {
 
 test "gains are right to a fiftieth of a percent, apart from rounding" {
   expect gain_of(0) == 1 << gain_bits
-  for hundredths in -16_000..=8400 {
+  for hundredths in -18_000..=8400 {
     db = F64(hundredths) / 100.0
     exact = 10.0.pow(db / 20.0).ldexp(gain_bits)
     expect (F64(gain_of(from_db(db))) - exact).abs() <= 1.0 + exact * 0.0002
