@@ -12,3 +12,15 @@
 4. A band gets the gain that its curve gives for its level, so quiet speech is lifted.
 5. Changing programs never makes the gain jump, even if I change again halfway through.
 6. The traces and reaction times that I read are those of the gain that was really applied.
+
+## Other rules
+- Levels, gains and glides move once every 8 samples, counted from the first sample. A gain reaches its new value in a straight line over the next 8. Steady times and glide times are rounded up to such steps.
+- A band's level is its peak level, calibrated for a sine. Below 0 dB SPL it counts as 0.
+- A band hears a tone that is off its center as quieter. So with 2:1 compression a tone can come out up to about 3 dB louder than the curve says.
+- Discomfort caps a band's gain for its measured level. A sudden sound can pass discomfort until the attack catches up, and so can the sum of several bands. Only the ceiling is absolute.
+- The limiter reacts at once, adds no delay, and recovers with a time constant of 20 ms.
+- Steadiness is judged on the level averaged over 40 ms, so a very short click doesn't restart the wait. After a band strays, it settles for 80 ms before the wait begins.
+- Noise in the narrow, low bands now and then flutters past the tolerance, and that band then waits again. Speech that is barely above the noise can count as steady. A smaller tolerance trades one for the other.
+- A noise cut deepens at 20 dB a second, and lifts at 1000 dB a second.
+- A program change keeps each band's level, noise estimate and wait. It blends gains and cuts evenly in dB, and attack and release evenly as rates. A glide time of 0 takes one step.
+- A reaction time is measured on the band's gain, before the limiter and with its noise reduction off. It ends when the gain stays within 3 dB (attack) or 4 dB (release) of where it settles.

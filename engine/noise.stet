@@ -84,7 +84,9 @@ pub inline fn NoiseReducer.step(edit self, levels: Row, depths: Row) {
   // A band that isn't noise is never turned down further, and gets back what it has lost.
   claim every k in 0..band_count {
     lifted = max(old @cuts[k] - @lift_by, 0)
-    if not @is_noise(k) { @cuts[k] <= lifted and (old @cuts[k] < 0 or @cuts[k] == lifted) }
+    if not @is_noise(k) {
+      @cuts[k] <= lifted and (old @cuts[k] < 0 or @cuts[k] == lifted)
+    }
   }
 
   for k in 0..band_count {
