@@ -1,12 +1,16 @@
 #!/bin/sh
-# The other tests run vector code a lane at a time. This runs the real instructions over a minute
-# of sound, with and without AVX-512. The benchmark fails if they differ from the plain version.
+# The other tests run vector code a lane at a time. This runs the real instructions, with and
+# without AVX-512. The benchmark fails if they differ from the plain version over a minute of
+# sound, and the sweep has to give the checksums that it gave before the package was tuned.
 set -e
 
 folder=$(mktemp -d)
 trap 'rm -r "$folder"' EXIT
 
-stet build bench/main.stet -o "$folder/wide"
-"$folder/wide" 60
-stet build bench/main.stet --no-avx512 -o "$folder/narrow"
-"$folder/narrow" 60
+for option in "" --no-avx512; do
+  stet build bench/main.stet $option -o "$folder/bench"
+  "$folder/bench" 60
+  stet build bench/sweep.stet $option -o "$folder/sweep"
+  "$folder/sweep" > "$folder/results"
+  diff test/sweep.expected "$folder/results"
+done

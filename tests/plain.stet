@@ -4,13 +4,17 @@
 // It takes its coefficients and tables from the engine, and shares none of the code that runs on
 // samples. The tests of what a listener hears are what check those coefficients.
 
-import ../compressor { Settings }
+import math { tau }
+import ../compressor { Reading, Settings, Traced }
+import ../engine/amplifier { BandReading }
+import ../engine/bands { band_center_hz }
 import ../engine/filters { FilterBank }
 import ../engine/follower { Follower }
 import ../engine/limiter { Limiter }
 import ../engine/noise { NoiseReducer }
 import ../engine/tuning { Tuning }
 import ../fitting { Profile, Program }
+import ../reaction { Reaction, StepTest }
 
 const one_db = 1 << 22
 const whole = 1 << 30
@@ -111,6 +115,9 @@ data Band {
   // The linear gains at the start and the end of this step.
   start_gain: Int,
   end_gain: Int,
+
+  // The gain that the last sample got, in eighths.
+  gain: Int,
 }
 
 // `place` counts this step's samples, from 1 to 8.
@@ -118,7 +125,8 @@ fn Band.amplify(edit self, sample: Int, place: Int) -> Int {
   var signal = sample * 1024
   for edit section in @sections { signal = section.filter(signal) }
   @this_window = max(@this_window, signal.abs())
-  signal * (@start_gain * (8 - place) + @end_gain * place)
+  @gain = @start_gain * (8 - place) + @end_gain * place
+  signal * @gain
 }
 
 fn Band.step(edit self, steps: Int, share: Int, constants: Constants) {
@@ -167,6 +175,7 @@ pub fn Plain.new(settings: Settings, profile: Profile, program: Program) -> Plai
       window_steps: follower.window_steps[k],
       start_gain: gain,
       end_gain: gain,
+      gain: 8 * gain,
     }
   })
 
@@ -220,4 +229,81 @@ pub fn Plain.process(edit self, input: [i16]) -> List<i16> {
   var output = List<i16>()
   for sample in input { output.push(@next(sample)) }
   output
+}
+
+fn Band.reading(self, steps: Int, constants: Constants) -> BandReading {
+  BandReading {
+    level_db: F64(@level) / F64(one_db),
+    gain_db: 20.0 * (F64(@gain) / F64(1 << 17)).log10(),
+    noise_estimate_db: F64(@noise.estimate) / F64(one_db),
+    is_noise: steps - @noise.wait_starts >= constants.needed_steps,
+    noise_cut_db: F64(@noise.cut) / F64(one_db),
+  }
+}
+
+pub fn Plain.band_reading(self, band: Int) -> BandReading {
+  @bands[band].reading(@samples / 8, @constants)
+}
+
+pub fn Plain.reading(self) -> Reading {
+  var bands = [@band_reading(0); 16]
+  for band in 1..16 { bands[band] = @band_reading(band) }
+  excess = max(F64(@peak) / F64(@settings.ceiling * 256), 1.0)
+  Reading { position: @samples, bands, limiter_cut_db: 20.0 * excess.log10() }
+}
+
+pub fn Plain.process_traced(edit self, input: [i16], interval: Int) -> Traced {
+  var traced = Traced { sound: [], trace: [] }
+  for sample in input {
+    traced.sound.push(@next(sample))
+    if @samples % interval == 0 { traced.trace.push(@reading()) }
+  }
+
+  traced
+}
+
+// Runs all sixteen bands, and reads the gain in dB after every step.
+pub fn plain_reaction(
+  settings: Settings,
+  profile: Profile,
+  program: Program,
+  band: Int,
+  step_test: StepTest,
+) -> Reaction {
+  var tested = copy program
+  tested.bands[band].noise_cut_db = 0.0
+  var plain = Plain(settings, profile, tested)
+  length = max(tested.bands[band].attack, tested.bands[band].release) * 12 + 100ms
+  steps = (length.micros() * settings.sample_rate).ceil_div(8_000_000)
+  _ = plain.play_tone(band, step_test.quiet_db, steps)
+  loud = plain.play_tone(band, step_test.loud_db, steps)
+  quiet = plain.play_tone(band, step_test.quiet_db, steps)
+  Reaction {
+    attack: plain.settling_time(loud, step_test.attack_margin_db),
+    release: plain.settling_time(quiet, step_test.release_margin_db),
+    quiet_gain_db: quiet[steps - 1],
+    loud_gain_db: loud[steps - 1],
+  }
+}
+
+fn Plain.play_tone(edit self, band: Int, level_db: Int, steps: Int) -> List<F64> {
+  peak = @settings.peak_of(F64(level_db))
+  cycles_per_sample = band_center_hz(band) / F64(@settings.sample_rate)
+  var gains = List<F64>()
+  for _ in 0..steps {
+    for _ in 0..8 {
+      phase = (cycles_per_sample * F64(@samples)).floor_mod(1.0)
+      _ = @next(i16((peak * (tau * phase).sin()).round().to_int_clamped(-32768, 32767)))
+    }
+
+    gains.push(@band_reading(band).gain_db)
+  }
+
+  gains
+}
+
+fn Plain.settling_time(self, gains: [F64], margin_db: F64) -> Duration {
+  settled = gains[gains.size - 1]
+  last = gains.find_last_where(gain => (gain - settled).abs() > margin_db) else return 0s
+  1us * ((last + 1) * 8_000_000 / @settings.sample_rate)
 }

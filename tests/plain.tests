@@ -4,6 +4,7 @@ import random { Rng }
 import ../compressor { Compressor }
 import ../engine/bands { SampleRate, band_center_hz }
 import ../fitting { BandProgram, Curve, Hearing, Point }
+import ../reaction { measure_reaction }
 import ./helpers { flat, peak, to_sample, tolerant, tone, wide_open }
 
 fn pick<T: Copy>(edit rng: Rng, choices: [T]) -> T { choices[rng.below(choices.size)] }
@@ -119,4 +120,56 @@ test "so does a full-scale square wave at the highest gain" {
   var compressor = Compressor(settings, tolerant, flat(80.0))
   var plain = Plain(settings, tolerant, flat(80.0))
   expect compressor.process(sound) == plain.process(sound)
+}
+
+test "traces match the plain version's, to the last bit" (seed: u32) {
+  var rng = random.new(seed)
+  settings = any_settings(edit rng)
+  profile = any_profile(edit rng)
+  program = any_program(edit rng)
+  var compressor = Compressor(settings, profile, program), plain = Plain(settings, profile, program)
+  for _ in 0..4 {
+    sound = any_sound(edit rng)
+    interval = pick(edit rng, [3, 8, 48, 48, 1 + rng.below(300), Int.max_value()])
+    expect compressor.process_traced(sound, interval) == plain.process_traced(sound, interval)
+    expect compressor.reading() == plain.reading()
+    band = rng.below(16)
+    expect compressor.band_reading(band) == plain.band_reading(band)
+
+    next = any_program(edit rng)
+    glide_time = pick(edit rng, [0s, 1ms, 20ms, 24h])
+    compressor.change_program(next, glide_time)
+    plain.change_program(next, glide_time)
+  }
+}
+
+// Any two levels from one bit to full scale.
+fn any_step_test(settings: Settings, edit rng: Rng) -> StepTest {
+  (lowest, highest) = (max(settings.full_scale_db - 90, 0), settings.full_scale_db)
+  quiet_db = pick(edit rng, [lowest, lowest + rng.below(highest - lowest)])
+  StepTest {
+    quiet_db,
+    loud_db: pick(edit rng, [highest, highest - rng.below(highest - quiet_db)]),
+    attack_margin_db: pick(edit rng, [0.0, 0.001, 3.0, 3.0, 140.0]),
+    release_margin_db: pick(edit rng, [0.0, 0.001, 4.0, 4.0, 140.0]),
+  }
+}
+
+// The times and rates are low, since the plain version is slow. test/vector-code.sh has long ones.
+test "reaction times match the plain version's" (seed: u32) {
+  var rng = random.new(seed)
+  settings = Settings {
+    ..any_settings(edit rng),
+    sample_rate: 16_000 + rng.below(8000),
+    full_scale_db: pick(edit rng, [110, 140, 1 + rng.below(140)]),
+  }
+
+  profile = any_profile(edit rng)
+  band = rng.below(16)
+  var program = any_program(edit rng)
+  program.bands[band].attack = pick(edit rng, [0s, 1us, 300us, 5ms])
+  program.bands[band].release = pick(edit rng, [0s, 1us, 300us, 5ms])
+  step_test = any_step_test(settings, edit rng)
+  expect measure_reaction(settings, profile, program, band, step_test)
+    == plain_reaction(settings, profile, program, band, step_test)
 }
