@@ -2,11 +2,11 @@
 // The times include the filters' ringing and the follower's windows, so they differ from the time
 // constants that a program sets.
 
-import math { tau }
 import ./compressor { Compressor, Settings }
 import ./engine/bands { Band, band_center_hz }
 import ./engine/noise { ToleranceDb }
 import ./engine/steps { step_samples, steps_in }
+import ./engine/tone { Tone, batch_samples }
 import ./fitting { LevelDb, Profile, Program }
 
 // The defaults are the levels and margins of the hearing aid standard ANSI S3.22.
@@ -51,9 +51,16 @@ pub fn measure_reaction(
   // than the extra time.
   length = max(tested.bands[band].attack, tested.bands[band].release) * 12 + 100ms
   steps = steps_in(length, settings.sample_rate)
-  _ = play_tone(edit compressor, band, step_test.quiet_db, steps)
-  loud = play_tone(edit compressor, band, step_test.loud_db, steps)
-  quiet = play_tone(edit compressor, band, step_test.quiet_db, steps)
+  tone = Tone(
+    band_center_hz(band) / F64(settings.sample_rate),
+    settings.peak_of(F64(step_test.quiet_db)),
+    settings.peak_of(F64(step_test.loud_db)),
+    steps * step_samples,
+  )
+
+  _ = play_tone(edit compressor, band, tone, steps)
+  loud = play_tone(edit compressor, band, tone, steps)
+  quiet = play_tone(edit compressor, band, tone, steps)
   Reaction {
     attack: settling_time(loud, step_test.attack_margin_db, settings),
     release: settling_time(quiet, step_test.release_margin_db, settings),
@@ -62,20 +69,13 @@ pub fn measure_reaction(
   }
 }
 
-// Plays the band's center frequency, and returns its gain in dB after each step.
-fn play_tone(edit compressor: Compressor, band: Band, level_db: LevelDb, steps: Int) -> List<F64> {
-  peak = compressor.settings.peak_of(F64(level_db))
-  cycles_per_sample = band_center_hz(band) / F64(compressor.settings.sample_rate)
-  var gains = List<F64>(), input = [i16(0); step_samples], output = [i16(0); step_samples]
-  for _ in 0..steps {
-    for at, edit sample in input {
-      phase = (cycles_per_sample * F64(compressor.position + at)).floor_mod(1.0)
-
-      // A full-scale sine's crest is one more than an i16 holds.
-      sample = i16((peak * (tau * phase).sin()).round().to_int_clamped(-32768, 32767))
-    }
-
-    compressor.process_into(input, edit output)
+// Plays the tone's next stretch, and returns the band's gain in dB after each step.
+fn play_tone(edit compressor: Compressor, band: Band, tone: Tone, steps: Int) -> List<F64> {
+  var gains = List<F64>(), batch = [i16(0); batch_samples], output = [i16(0); step_samples]
+  for step in 0..steps {
+    at = step * step_samples % batch_samples
+    if at == 0 { tone.fill(compressor.position, edit batch) }
+    compressor.process_into(batch[at..at + step_samples], edit output)
     gains.push(compressor.band_reading(band).gain_db)
   }
 
