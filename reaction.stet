@@ -2,11 +2,14 @@
 // The times include the filters' ringing and the follower's windows, so they differ from the time
 // constants that a program sets.
 
-import ./compressor { Compressor, Settings }
+import ./compressor { Settings }
 import ./engine/bands { Band, band_center_hz }
+import ./engine/decibels { gain_to_db }
 import ./engine/noise { ToleranceDb }
+import ./engine/probe { Probe }
 import ./engine/steps { step_samples, steps_in }
-import ./engine/tone { Tone, batch_samples }
+import ./engine/tone { Tone }
+import ./engine/tuning { Tuning }
 import ./fitting { LevelDb, Profile, Program }
 
 // The defaults are the levels and margins of the hearing aid standard ANSI S3.22.
@@ -43,48 +46,42 @@ pub fn measure_reaction(
     if not (1.0 <= settings.peak_of(F64(level_db)) <= 32768.0) { fail UnplayableTone { level_db } }
   }
 
-  var tested = copy program
-  tested.bands[band].noise_cut_db = 0.0
-  var compressor = Compressor(settings, profile, tested)
-
   // Twelve time constants leave under a thousandth of a decibel, and the filters ring for less
   // than the extra time.
-  length = max(tested.bands[band].attack, tested.bands[band].release) * 12 + 100ms
-  steps = steps_in(length, settings.sample_rate)
+  rate = settings.sample_rate
+  steps = steps_in(max(program.bands[band].attack, program.bands[band].release) * 12 + 100ms, rate)
   tone = Tone(
-    band_center_hz(band) / F64(settings.sample_rate),
+    band_center_hz(band) / F64(rate),
     settings.peak_of(F64(step_test.quiet_db)),
     settings.peak_of(F64(step_test.loud_db)),
     steps * step_samples,
   )
 
-  _ = play_tone(edit compressor, band, tone, steps)
-  loud = play_tone(edit compressor, band, tone, steps)
-  quiet = play_tone(edit compressor, band, tone, steps)
-  Reaction {
-    attack: settling_time(loud, step_test.attack_margin_db, settings),
-    release: settling_time(quiet, step_test.release_margin_db, settings),
-    quiet_gain_db: quiet[steps - 1],
-    loud_gain_db: loud[steps - 1],
-  }
+  var probe = Probe(band, rate, settings.full_scale_db, Tuning(program, profile, rate), tone)
+  var gains = List.filled(steps, i32(0))
+  probe.play(edit gains)
+
+  probe.play(edit gains)
+  attack = settling_time(gains, step_test.attack_margin_db, settings)
+  loud_gain_db = gain_to_db(gains[steps - 1])
+
+  probe.play(edit gains)
+  release = settling_time(gains, step_test.release_margin_db, settings)
+  Reaction { attack, release, quiet_gain_db: gain_to_db(gains[steps - 1]), loud_gain_db }
 }
 
-// Plays the tone's next stretch, and returns the band's gain in dB after each step.
-fn play_tone(edit compressor: Compressor, band: Band, tone: Tone, steps: Int) -> List<F64> {
-  var gains = List<F64>(), batch = [i16(0); batch_samples], output = [i16(0); step_samples]
-  for step in 0..steps {
-    at = step * step_samples % batch_samples
-    if at == 0 { tone.fill(compressor.position, edit batch) }
-    compressor.process_into(batch[at..at + step_samples], edit output)
-    gains.push(compressor.band_reading(band).gain_db)
-  }
-
-  gains
-}
-
-// The time until the last gain that is outside the margin.
-fn settling_time(gains: [F64], margin_db: F64, settings: Settings) -> Duration {
+// The time until the last linear gain that is outside the margin.
+fn settling_time(gains: [i32], margin_db: F64, settings: Settings) -> Duration {
   settled = gains[gains.size - 1]
-  last = gains.find_last_where(gain => (gain - settled).abs() > margin_db) else return 0s
+
+  // Most gains are plainly inside it, and need no logarithm.
+  ratio = 10.0.pow(margin_db / 20.0) * (1.0 - 1e-9)
+  (low, high) = (F64(settled) / ratio, F64(settled) * ratio)
+  last = gains.find_last_where(gain => {
+    gain != settled
+      and not (low <= F64(gain) <= high)
+      and (gain_to_db(gain) - gain_to_db(settled)).abs() > margin_db
+  }) else return 0s
+
   1us * ((last + 1) * step_samples * 1_000_000 / settings.sample_rate)
 }

@@ -22,6 +22,9 @@ pub fn from_db(db: F64) -> i32 { to_fixed_point(db, db_bits) }
 
 pub fn to_db(fixed: i32) -> F64 { F64(fixed) / F64(one_db) }
 
+// Converts a linear gain. A gain of 0 is minus infinity.
+pub inline fn gain_to_db(gain: i32) -> F64 { 20.0 * (F64(gain) / F64(1 << gain_bits)).log10() }
+
 // Returns 20 log10(magnitude), to within 0.01 dB. A magnitude of 0 counts as 1.
 pub inline fn level_of(magnitude: i32) -> i32 {
   bits = u32.wrap(magnitude) | 1

@@ -52,16 +52,15 @@ pub inline fn Follower.hear(edit self, signal: Row) {
   }
 }
 
-// Ends a step. The level covers the share `attack` of its way up, or `release` of its way down.
+// Ends a step.
 pub inline fn Follower.step(edit self, attack: Row, release: Row) {
   var envelopes = [i32(0); band_count]
   for k in 0..band_count {
-    envelopes[k] = max(level_of(max(@this_window[k], @last_window[k])) +% @calibration, 0)
+    envelopes[k] = envelope_of(max(@this_window[k], @last_window[k]), @calibration)
   }
 
   for k in 0..band_count {
-    share = if envelopes[k] > @levels[k] { attack[k] } else { release[k] }
-    @levels[k] = blend(@levels[k], envelopes[k], share)
+    @levels[k] = follow(@levels[k], envelopes[k], attack[k], release[k])
     @averages[k] = blend(@averages[k], envelopes[k], @average_share)
   }
 
@@ -72,4 +71,13 @@ pub inline fn Follower.step(edit self, attack: Row, release: Row) {
     @this_window[k] = if is_full { 0 } else { @this_window[k] }
     @steps_done[k] = if is_full { 0 } else { done }
   }
+}
+
+pub inline fn envelope_of(peak: i32, calibration: i32) -> i32 {
+  max(level_of(peak) +% calibration, 0)
+}
+
+// The level covers the share `attack` of its way up, or `release` of its way down.
+pub inline fn follow(level: i32, envelope: i32, attack: i32, release: i32) -> i32 {
+  blend(level, envelope, if envelope > level { attack } else { release })
 }

@@ -1,7 +1,7 @@
 // A program in the form that the lanes read: fixed point, with the curves as a table.
 
 import ../fitting { Profile, Program }
-import ./bands { Row, SampleRate, band_count }
+import ./bands { Band, Row, SampleRate, band_count }
 import ./decibels { blend, db_bits, from_db, one_db, share_bits }
 import ./steps { share_per_step }
 
@@ -36,6 +36,13 @@ pub fn Tuning.new(program: Program, profile: Profile, rate: SampleRate) -> Tunin
   }
 
   tuning
+}
+
+// Returns a band's gain in dB, for its level.
+pub inline fn Tuning.gain_at(self, band: Band, level: i32) -> i32 {
+  whole = level >> db_bits
+  share = (level & (one_db - 1)) << (share_bits - db_bits)
+  blend(@gains[whole][band], @gains[whole + 1][band], share)
 }
 
 // Returns each band's gain in dB, for its level.
