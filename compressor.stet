@@ -7,7 +7,7 @@ import ./engine/follower { Follower, FullScaleDb }
 import ./engine/glide { GlideTime }
 import ./engine/limiter { Ceiling, Limiter }
 import ./engine/noise { NoiseReducer, SteadyTime, ToleranceDb }
-import ./engine/steps { step_samples, steps_in }
+import ./engine/steps { run_samples, step_samples, steps_in }
 import ./engine/tuning { Tuning }
 import ./fitting { Profile, Program }
 
@@ -66,7 +66,7 @@ pub fn Compressor.is_gliding(self) -> Bool { @amplifier.glide.is_moving() }
 // Processes the next block of sound, which may have any size.
 pub fn Compressor.process(edit self, input: [i16]) -> List<i16> {
   claim result.size == input.size
-  claim every sample in result { -@settings.ceiling <= sample <= @settings.ceiling }
+  tested claim every sample in result { -@settings.ceiling <= sample <= @settings.ceiling }
 
   var output = List.filled(input.size, i16(0))
   @process_into(input, edit output)
@@ -76,17 +76,37 @@ pub fn Compressor.process(edit self, input: [i16]) -> List<i16> {
 // The same, for a caller that has its own buffer, such as an audio callback.
 pub simd fn Compressor.process_into(edit self, input: [i16], edit output: [i16]) {
   require output.size == input.size
-  claim every sample in output { -@settings.ceiling <= sample <= @settings.ceiling }
+  tested claim every sample in output { -@settings.ceiling <= sample <= @settings.ceiling }
   claim never allocates
 
-  var start: Size = 0
-  while start < input.size {
-    end = min(start + step_samples - @position.floor_mod(step_samples), input.size)
-    for at in start..end { output[at] = @limiter.limit(@amplifier.amplify(input[at])) }
-    @position += end - start
-    if @position.floor_mod(step_samples) == 0 { @amplifier.step() }
-    start = end
+  // The steps at the block's two ends may be shared with other blocks.
+  head = min((-@position).floor_mod(step_samples), input.size)
+  tail = input.size - (input.size - head) % step_samples
+  if head > 0 { @process_part_step(input[..head], edit output[..head]) }
+  for start in head..tail by run_samples {
+    end = min(start + run_samples, tail)
+    @process_run(input[start..end], edit output[start..end])
   }
+
+  if tail < input.size { @process_part_step(input[tail..], edit output[tail..]) }
+}
+
+// Takes samples that are all in one step.
+inline fn Compressor.process_part_step(edit self, input: [i16], edit output: [i16]) {
+  require output.size == input.size
+
+  for at, sample in input { output[at] = @limiter.limit(@amplifier.amplify(sample)) }
+  @position += input.size
+  if @position.floor_mod(step_samples) == 0 { @amplifier.end_step() }
+}
+
+inline fn Compressor.process_run(edit self, input: [i16], edit output: [i16]) {
+  require 0 < input.size <= run_samples, input.size % step_samples == 0, output.size == input.size
+
+  var mixes = [0; run_samples]
+  @amplifier.amplify_run(input, edit mixes[..input.size])
+  @limiter.limit_all(mixes[..input.size], edit output)
+  @position += input.size
 }
 
 // What a compressor was doing after `position` samples.
@@ -108,7 +128,7 @@ pub fn Compressor.process_traced(edit self, input: [i16], interval: Int) -> Trac
   require interval > 0
 
   claim result.sound.size == input.size
-  claim every sample in result.sound { -@settings.ceiling <= sample <= @settings.ceiling }
+  tested claim every sample in result.sound { -@settings.ceiling <= sample <= @settings.ceiling }
 
   var sound = List<i16>(), trace = List<Reading>()
   while sound.size < input.size {

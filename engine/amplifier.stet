@@ -1,28 +1,42 @@
 // Everything that runs in the lanes, from splitting the sound to adding its bands up again.
+//
+// No stage depends on a later one. So a run of several steps goes through one stage at a time,
+// which keeps that stage's state in registers and lets the processor overlap its steps.
 
+import hint
 import ./bands { Band, Row, band_count }
-import ./decibels { gain_bits, gain_of, to_db }
-import ./filters { FilterBank, signal_bits }
+import ./decibels { gain_of, to_db }
+import ./filters { FilterBank }
 import ./follower { Follower }
 import ./glide { Glide }
-import ./limiter { Mix, mix_bits }
+import ./limiter { Mix }
+import ./mixer { Mixer, ramp_bits }
 import ./noise { NoiseReducer }
-import ./steps { step_bits }
+import ./steps { run_samples, run_steps, step_samples }
 import ./tuning { Tuning }
-
-// A gain moves to its next value in a straight line over one step, which takes this many bits.
-const ramp_bits = gain_bits + step_bits
 
 pub type Amplifier {
   bank: FilterBank,
   follower: Follower,
   noise: NoiseReducer,
   pub glide: Glide,
-
-  // The linear gains of the last sample, and what each sample of this step adds to them.
-  gains: Row,
-  slopes: Row = [0; band_count],
+  mixer: Mixer,
+  run: Run = Run {},
 }
+
+// What the stages pass to each other. Nothing here lasts from one run to the next.
+type Run {
+  signals: [i32; run_samples * band_count + 1] = [0; run_samples * band_count + 1],
+
+  // These have an item for each step.
+  peaks: [Row; run_steps] = [[0; band_count]; run_steps],
+  shares: [i32; run_steps] = [0; run_steps],
+  levels: [Row; run_steps] = [[0; band_count]; run_steps],
+  averages: [Row; run_steps] = [[0; band_count]; run_steps],
+  gains: [Row; run_steps] = [[0; band_count]; run_steps],
+}
+
+type StepCount = Int where 1 <= it <= run_steps
 
 // What one band is doing at one moment. Levels are in dB SPL.
 pub data BandReading {
@@ -45,36 +59,68 @@ pub fn Amplifier.new(
   tuning: Tuning,
 ) -> Amplifier {
   var gains = [i32(0); band_count]
-  for k, db in tuning.gains_at(follower.levels) { gains[k] = gain_of(db) << step_bits }
-  Amplifier { bank, follower, noise, glide: Glide(tuning), gains }
+  for k in 0..band_count { gains[k] = gain_of(tuning.gain_at(k, follower.levels[k])) }
+  Amplifier { bank, follower, noise, glide: Glide(tuning), mixer: Mixer(gains) }
 }
 
+// Takes one sample, for a step that is split between two blocks.
 pub inline fn Amplifier.amplify(edit self, sample: i16) -> Mix {
   signal = @bank.split(sample)
   @follower.hear(signal)
-  for k in 0..band_count { @gains[k] +%= @slopes[k] }
-
-  // The filters' tests bound the bands tightly enough for this sum to fit at the highest gain.
-  var sum = 0
-  for k in 0..band_count { sum +%= Int(signal[k]) * @gains[k] }
-  sum >> (signal_bits + ramp_bits - mix_bits)
+  @mixer.mix(signal)
 }
 
-// Ends a step, and aims each gain at what its band now needs.
-pub inline fn Amplifier.step(edit self) {
-  @glide.step()
-  @follower.step(@glide.attack(), @glide.release())
-  @noise.step(@follower.averages, @glide.noise_cuts())
-  gains_db = @glide.gains_at(@follower.levels)
-  for k in 0..band_count {
-    @slopes[k] = gain_of(gains_db[k] -% @noise.cuts[k]) -% (@gains[k] >> step_bits)
+// Ends a step whose samples went through `amplify`.
+pub inline fn Amplifier.end_step(edit self) {
+  @run.peaks[0] = [0; band_count]
+  @plan_gains(1)
+  @mixer.aim(@run.gains[0])
+}
+
+// Takes a run of whole steps.
+pub inline fn Amplifier.amplify_run(edit self, input: [i16], edit mixes: [Int]) {
+  require 0 < input.size <= run_samples, input.size % step_samples == 0, mixes.size == input.size
+
+  count = input.size / step_samples
+  @bank.split_steps(input, edit @run.signals, edit @run.peaks[..count])
+  @plan_gains(count)
+  @mixer.mix_steps(@run.signals, @run.gains[..count], edit mixes)
+}
+
+// From each step's peaks, works out the linear gains that the step after it ramps to.
+inline fn Amplifier.plan_gains(edit self, count: StepCount) {
+  for step in 0..count { @run.shares[step] = @glide.step() }
+  follow_levels(edit @follower, @glide, edit @run, count)
+  choose_gains(edit @noise, @glide, edit @run, count)
+}
+
+// These two aren't methods, since an inlined stage would store all of its state after every step.
+simd fn follow_levels(edit follower: Follower, glide: Glide, edit run: Run, count: StepCount) {
+  hint.no_inline()
+  for step in 0..count {
+    follower.hear(run.peaks[step])
+    follower.step(glide.attack(run.shares[step]), glide.release(run.shares[step]))
+    (run.levels[step], run.averages[step]) = (follower.levels, follower.averages)
+  }
+}
+
+simd fn choose_gains(edit noise: NoiseReducer, glide: Glide, edit run: Run, count: StepCount) {
+  hint.no_inline()
+  for step in 0..count {
+    noise.step(run.averages[step], glide.noise_cuts(run.shares[step]))
+    gains_db = glide.gains_at(run.levels[step], run.shares[step])
+    for k in 0..band_count { run.gains[step][k] = gains_db[k] -% noise.cuts[k] }
+  }
+
+  for edit gains in run.gains[..count] {
+    for k in 0..band_count { gains[k] = gain_of(gains[k]) }
   }
 }
 
 pub fn Amplifier.reading(self, band: Band) -> BandReading {
   BandReading {
     level_db: to_db(@follower.levels[band]),
-    gain_db: 20.0 * F64(@gains[band]).ldexp(-ramp_bits).log10(),
+    gain_db: 20.0 * F64(@mixer.gains[band]).ldexp(-ramp_bits).log10(),
     noise_estimate_db: to_db(@noise.estimates[band]),
     is_noise: @noise.is_noise(band),
     noise_cut_db: to_db(@noise.cuts[band]),

@@ -5,8 +5,10 @@
 // only their upper bits are multiplied. With 32-bit integrators, rounding would keep the low bands
 // humming after the sound had stopped, and a gain of 60 dB would make that audible.
 
+import hint
 import math { pi }
 import ./bands { Band, Row, SampleRate, band_count, band_edges_hz, to_fixed_point }
+import ./steps { step_samples }
 
 pub const section_count = 4
 
@@ -84,21 +86,68 @@ fn PolePair.resonances(self, center: F64, band_width: F64) -> List<Resonance> {
 }
 
 // Takes one sample, and returns each band's share of it.
-//
+pub inline fn FilterBank.split(edit self, sample: i16) -> Row {
+  filter_bands(@sections, edit @band_pass, edit @low_pass, sample)
+}
+
+// Takes whole steps. It writes each sample's bands in turn to `signals`, and gives each step's
+// largest magnitudes.
+pub simd fn FilterBank.split_steps(
+  edit self,
+  input: [i16],
+  edit signals: [i32],
+  edit peaks: [Row],
+) {
+  require input.size == peaks.size * step_samples, signals.size >= input.size * band_count
+
+  hint.no_inline()
+
+  // These copies stay in registers. A plain assignment would have each sample store them.
+  var band_pass = [[0; band_count]; section_count], low_pass = [[0; band_count]; section_count]
+  copy_integrators(@band_pass, edit band_pass)
+  copy_integrators(@low_pass, edit low_pass)
+
+  for step in 0..peaks.size {
+    var peak = [i32(0); band_count]
+    for offset in 0..step_samples {
+      at = step * step_samples + offset
+      signal = filter_bands(@sections, edit band_pass, edit low_pass, input[at])
+      for k in 0..band_count { signals[at * band_count + k] = signal[k] }
+      for k in 0..band_count { peak[k] = max(peak[k], i32.wrap(signal[k].abs())) }
+    }
+
+    peaks[step] = peak
+  }
+
+  copy_integrators(band_pass, edit @band_pass)
+  copy_integrators(low_pass, edit @low_pass)
+}
+
+inline fn copy_integrators(from: Integrators, edit to: Integrators) {
+  for index in 0..section_count {
+    for k in 0..band_count { to[index][k] = from[index][k] }
+  }
+}
+
 // Nothing here really wraps: the tests bound every signal, for the worst input that there is. The
 // wrapping operators only spare the vector code its overflow guards.
-pub inline fn FilterBank.split(edit self, sample: i16) -> Row {
+inline fn filter_bands(
+  sections: [Section; section_count],
+  edit band_pass: Integrators,
+  edit low_pass: Integrators,
+  sample: i16,
+) -> Row {
   var signal = [Int(sample) << signal_bits; band_count]
   for index in 0..section_count {
-    section = @sections[index]
+    section = sections[index]
     for k in 0..band_count {
-      error = signal[k] -% upper_bits(@low_pass[index][k])
-      held = upper_bits(@band_pass[index][k])
+      error = signal[k] -% upper_bits(low_pass[index][k])
+      held = upper_bits(band_pass[index][k])
       change = multiply(section.drive[k], error) -% multiply(section.damping[k], held)
-      halfway = @band_pass[index][k] +% change
+      halfway = band_pass[index][k] +% change
       signal[k] = upper_bits(halfway)
-      @band_pass[index][k] = halfway +% change
-      @low_pass[index][k] +%= multiply(section.feedback[k], signal[k])
+      band_pass[index][k] = halfway +% change
+      low_pass[index][k] +%= multiply(section.feedback[k], signal[k])
     }
   }
 

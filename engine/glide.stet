@@ -23,9 +23,9 @@ pub fn Glide.new(tuning: Tuning) -> Glide { Glide { from: tuning, to: tuning } }
 // Sets out from the present blend, so that it makes no jump if an earlier glide is unfinished.
 pub fn Glide.start(edit self, take to: Tuning, step_count: Int) {
   for level, edit gains in @from.gains { gains = blend_rows(gains, @to.gains[level], @share) }
-  @from.attack = @attack()
-  @from.release = @release()
-  @from.noise_cuts = @noise_cuts()
+  @from.attack = @attack(@share)
+  @from.release = @release(@share)
+  @from.noise_cuts = @noise_cuts(@share)
   @to = to
 
   // Even an instant change takes one step, since gains only change from step to step.
@@ -34,21 +34,32 @@ pub fn Glide.start(edit self, take to: Tuning, step_count: Int) {
 
 pub inline fn Glide.is_moving(self) -> Bool { @steps_done < @step_count }
 
-pub inline fn Glide.step(edit self) {
-  if not @is_moving() { return }
-  @steps_done += 1
-  @share = i32((@steps_done << share_bits) / @step_count)
+// Returns the new share, which the methods below take.
+pub inline fn Glide.step(edit self) -> i32 {
+  if @is_moving() {
+    @steps_done += 1
+    @share = i32((@steps_done << share_bits) / @step_count)
+  }
+
+  @share
 }
 
-pub inline fn Glide.attack(self) -> Row { blend_rows(@from.attack, @to.attack, @share) }
+pub inline fn Glide.attack(self, share: i32) -> Row {
+  if share == whole_share { @to.attack } else { blend_rows(@from.attack, @to.attack, share) }
+}
 
-pub inline fn Glide.release(self) -> Row { blend_rows(@from.release, @to.release, @share) }
+pub inline fn Glide.release(self, share: i32) -> Row {
+  if share == whole_share { @to.release } else { blend_rows(@from.release, @to.release, share) }
+}
 
-pub inline fn Glide.noise_cuts(self) -> Row { blend_rows(@from.noise_cuts, @to.noise_cuts, @share) }
+pub inline fn Glide.noise_cuts(self, share: i32) -> Row {
+  if share == whole_share { return @to.noise_cuts }
+  blend_rows(@from.noise_cuts, @to.noise_cuts, share)
+}
 
-pub inline fn Glide.gains_at(self, levels: Row) -> Row {
+pub inline fn Glide.gains_at(self, levels: Row, share: i32) -> Row {
   gains = @to.gains_at(levels)
-  if @is_moving() { blend_rows(@from.gains_at(levels), gains, @share) } else { gains }
+  if share == whole_share { gains } else { blend_rows(@from.gains_at(levels), gains, share) }
 }
 
 inline fn blend_rows(from: Row, to: Row, share: i32) -> Row {

@@ -34,15 +34,30 @@ pub fn Limiter.new(ceiling: Ceiling, rate: SampleRate) -> Limiter {
 }
 
 pub inline fn Limiter.limit(edit self, mix: Mix) -> i16 {
-  claim -@ceiling <= result <= @ceiling
-  claim @ceiling == old @ceiling
+  tested claim -@ceiling <= result <= @ceiling
+  tested claim @ceiling == old @ceiling
 
   // Unless this sample or a recent peak is too loud, the sample is only rounded.
-  claim if max(mix.abs(), old @peak) <= @ceiling * 256 { (result * 256 - mix).abs() <= 128 }
+  tested claim if max(mix.abs(), old @peak) <= @ceiling * 256 { (result * 256 - mix).abs() <= 128 }
 
   @peak = max(mix.abs(), (@peak * @decay) >> decay_bits)
   if @peak <= @ceiling << mix_bits { return i16((mix + (1 << (mix_bits - 1))) >> mix_bits) }
   i16(mix * @ceiling / @peak)
+}
+
+// Gives what `limit` would for each mix.
+pub simd fn Limiter.limit_all(edit self, mixes: [Int], edit output: [i16]) {
+  require output.size == mixes.size
+  tested claim every sample in output { -@ceiling <= sample <= @ceiling }
+  tested claim @ceiling == old @ceiling
+
+  // A peak that is under the ceiling has no effect, now or later, so it needn't be followed.
+  threshold = @ceiling << mix_bits
+  if @peak <= threshold and mixes.all(mix => -threshold <= mix <= threshold) {
+    for at, mix in mixes { output[at] = i16((mix + (1 << (mix_bits - 1))) >> mix_bits) }
+  } else {
+    for at, mix in mixes { output[at] = @limit(mix) }
+  }
 }
 
 // How far the last sample was turned down.

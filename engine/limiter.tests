@@ -24,3 +24,16 @@ test "50 ms after a bang that is 20 dB too loud, sound passes unchanged" {
   for _ in 0..2400 { _ = limiter.limit(0) }
   expect limiter.limit(1000 * 256) == 1000
 }
+
+// These are up to twice the ceiling, so that runs often end just over or just under it.
+type NearMix = Int where -512 <= it <= 512
+
+test "limiting a run is the same as limiting its samples" (runs: List<List<NearMix>>) {
+  var whole = Limiter(1, 16_000), single = copy whole
+  for mixes in runs {
+    var output = List.filled(mixes.size, i16(0))
+    whole.limit_all(mixes.map(mix => Int(mix)), edit output)
+    expect output == mixes.map(mix => single.limit(mix))
+    expect whole.cut_db() == single.cut_db()
+  }
+}

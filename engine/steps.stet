@@ -7,6 +7,10 @@ import ./decibels { share_bits, whole_share }
 pub const step_bits = 3
 pub const step_samples = 1 << step_bits
 
+// The most steps that are processed together. This changes the speed, and nothing that is heard.
+pub const run_steps = 8
+pub const run_samples = run_steps * step_samples
+
 // The share of the way to its goal that a value with this time constant covers in a step.
 pub fn share_per_step(time_constant: Duration, rate: SampleRate) -> i32 {
   if time_constant == 0s { return whole_share }

@@ -1,5 +1,6 @@
 // A program in the form that the lanes read: fixed point, with the curves as a table.
 
+import cpu/simd
 import ../fitting { Profile, Program }
 import ./bands { Band, Row, SampleRate, band_count }
 import ./decibels { blend, db_bits, from_db, one_db, share_bits }
@@ -47,6 +48,7 @@ pub inline fn Tuning.gain_at(self, band: Band, level: i32) -> i32 {
 
 // Returns each band's gain in dB, for its level.
 pub inline fn Tuning.gains_at(self, levels: Row) -> Row {
+  simd.enable_gathers()
   var below = [i32(0); band_count], above = [i32(0); band_count]
   for k in 0..band_count {
     whole = levels[k] >> db_bits
