@@ -1,6 +1,7 @@
 // Laws about several calls. This file is only here for its proofs, and callers can't import it.
 
-import ./engine/bands { Band, Row }
+import ./engine/bands { Band }
+import ./engine/decibels { Cuts, Levels }
 import ./engine/noise { NoiseReducer }
 
 // Runs a band from the start, or from a step in which it strayed, until it counts as noise, and
@@ -8,8 +9,8 @@ import ./engine/noise { NoiseReducer }
 // of its levels in that time are within twice the tolerance of each other.
 pub fn steps_until_noise(
   edit reducer: NoiseReducer,
-  levels: [Row],
-  depths: Row,
+  levels: [Levels],
+  depths: Cuts,
   band: Band,
 ) -> Int? {
   require reducer.steady_steps[band] <= 0

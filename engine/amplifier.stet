@@ -5,7 +5,7 @@
 
 import hint
 import ./bands { Band, Row, band_count }
-import ./decibels { gain_of, to_db }
+import ./decibels { Levels, Share, gain_of, to_db }
 import ./filters { FilterBank }
 import ./follower { Follower }
 import ./glide { Glide }
@@ -30,9 +30,9 @@ type Run {
 
   // These have an item for each step.
   peaks: [Row; run_steps] = [[0; band_count]; run_steps],
-  shares: [i32; run_steps] = [0; run_steps],
-  levels: [Row; run_steps] = [[0; band_count]; run_steps],
-  averages: [Row; run_steps] = [[0; band_count]; run_steps],
+  shares: [Share; run_steps] = [0; run_steps],
+  levels: [Levels; run_steps] = [[0; band_count]; run_steps],
+  averages: [Levels; run_steps] = [[0; band_count]; run_steps],
   gains: [Row; run_steps] = [[0; band_count]; run_steps],
 }
 
@@ -109,11 +109,13 @@ simd fn choose_gains(edit noise: NoiseReducer, glide: Glide, edit run: Run, coun
   for step in 0..count {
     noise.step(run.averages[step], glide.noise_cuts(run.shares[step]))
     gains_db = glide.gains_at(run.levels[step], run.shares[step])
-    for k in 0..band_count { run.gains[step][k] = gains_db[k] -% noise.cuts[k] }
+    for k in 0..band_count { run.gains[step][k] = gains_db[k] - noise.cuts[k] }
   }
 
-  for edit gains in run.gains[..count] {
-    for k in 0..band_count { gains[k] = gain_of(gains[k]) }
+  for step in 0..count {
+    var gains = [i32(0); band_count]
+    for k in 0..band_count { gains[k] = gain_of(run.gains[step][k]) }
+    run.gains[step] = gains
   }
 }
 

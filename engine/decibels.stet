@@ -3,7 +3,7 @@
 // The wrapping operators spare the vector code its guards. None of them wraps for the values that
 // each function describes.
 
-import ./bands { to_fixed_point }
+import ./bands { band_count, to_fixed_point }
 
 pub const db_bits = 22
 pub const one_db: i32 = 1 << db_bits
@@ -14,6 +14,25 @@ pub const gain_bits = 14
 // A share is a number from 0 to 1, such as how far a glide has got.
 pub const share_bits = 30
 pub const whole_share: i32 = 1 << share_bits
+
+pub type Share = i32 where 0 <= it <= whole_share
+pub type Shares = [Share; band_count]
+
+// These ranges show that the lanes' sums fit, so that vector code needs no guards for them.
+//
+// A level stays under 177 dB, but this is the bound that the compiler can see for itself.
+pub const level_limit_db = 186
+
+pub type Level = i32 where 0 <= it < level_limit_db << db_bits
+pub type Levels = [Level; band_count]
+
+// A curve gives at most 80 dB. The lowest gain is what brings the highest level down to 60 dB.
+pub type Gain = i32 where (60 - level_limit_db) * (1 << db_bits) <= it <= 80 << db_bits
+pub type Gains = [Gain; band_count]
+
+// How far noise is turned down.
+pub type Cut = i32 where 0 <= it <= 60 << db_bits
+pub type Cuts = [Cut; band_count]
 
 // A doubling is 6.0206 dB.
 const octave: i32 = 25_252_226
@@ -33,8 +52,8 @@ pub inline fn level_of(magnitude: i32) -> i32 {
 
   // log2(1 + f) is close to f + f (1 - f) (0.4229 - 0.1564 f).
   bow = (fraction * (32768 - fraction)) >> 15
-  logarithm = fraction +% ((bow *% (13856 - ((fraction * 5125) >> 15))) >> 15)
-  (31 - zeros) *% octave +% logarithm *% 771
+  logarithm = fraction + ((bow * (13856 - ((fraction * 5125) >> 15))) >> 15)
+  (31 - zeros) * octave + logarithm * 771
 }
 
 // Returns the linear gain for up to 84 dB, rounded down. Below -84 dB that is 0.
@@ -50,6 +69,6 @@ pub inline fn gain_of(db: i32) -> i32 {
 }
 
 // Returns the value that is `share` of the way from `from` to `to`, rounded down.
-pub inline fn blend(from: i32, to: i32, share: i32) -> i32 {
-  from +% i32.wrap((Int(to -% from) * share) >> share_bits)
+pub inline fn blend(from: i32, to: i32, share: Share) -> i32 {
+  from + i32((Int(to - from) * share) >> share_bits)
 }

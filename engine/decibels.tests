@@ -1,6 +1,5 @@
 type Magnitude = i32 where it >= 1
 type Decibels = i32 where -250 * one_db <= it <= 250 * one_db
-type Share = i32 where 0 <= it <= whole_share
 
 fn level_error(magnitude: i32) -> F64 {
   (to_db(level_of(magnitude)) - 20.0 * F64(magnitude).log10()).abs()

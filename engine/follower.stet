@@ -5,12 +5,15 @@
 // then follows the envelope in decibels, so it takes as long over a quiet change as a loud one.
 
 import ./bands { Band, Row, SampleRate, band_count, band_edges_hz }
-import ./decibels { blend, from_db, level_of }
+import ./decibels { Level, Levels, Share, Shares, blend, db_bits, from_db, level_of }
 import ./filters { signal_bits }
 import ./steps { share_per_step, step_samples }
 
 // The level in dB SPL of a sine whose peaks just reach the ends of an i16.
 pub type FullScaleDb = Int where 0 <= it <= 140
+
+// Added to a magnitude's level to make it dB SPL. Full scale is a magnitude of 150.5 dB.
+pub type Calibration = i32 where -151 * (1 << db_bits) <= it <= -10 * (1 << db_bits)
 
 // Long enough to even out the flutter of noise in a narrow band, and short enough to show
 // syllables.
@@ -19,19 +22,18 @@ const average_time = 40ms
 pub type Follower {
   pub readonly window_steps: Row,
 
-  // Added to a magnitude's level to make it dB SPL.
-  pub readonly calibration: i32,
-  pub readonly average_share: i32,
+  pub readonly calibration: Calibration,
+  pub readonly average_share: Share,
 
   steps_done: Row = [0; band_count],
   this_window: Row = [0; band_count],
   last_window: Row = [0; band_count],
 
   // In dB SPL. Anything below 0 dB, which nobody hears, counts as 0.
-  pub readonly levels: Row = [0; band_count],
+  pub readonly levels: Levels = [0; band_count],
 
   // The same, but with a time constant that no program changes. Steadiness is judged by these.
-  pub readonly averages: Row = [0; band_count],
+  pub readonly averages: Levels = [0; band_count],
 }
 
 pub fn Follower.new(rate: SampleRate, full_scale_db: FullScaleDb) -> Follower {
@@ -53,8 +55,8 @@ pub inline fn Follower.hear(edit self, signal: Row) {
 }
 
 // Ends a step.
-pub inline fn Follower.step(edit self, attack: Row, release: Row) {
-  var envelopes = [i32(0); band_count]
+pub inline fn Follower.step(edit self, attack: Shares, release: Shares) {
+  var envelopes: Levels = [0; band_count]
   for k in 0..band_count {
     envelopes[k] = envelope_of(max(@this_window[k], @last_window[k]), @calibration)
   }
@@ -73,11 +75,11 @@ pub inline fn Follower.step(edit self, attack: Row, release: Row) {
   }
 }
 
-pub inline fn envelope_of(peak: i32, calibration: i32) -> i32 {
-  max(level_of(peak) +% calibration, 0)
+pub inline fn envelope_of(peak: i32, calibration: Calibration) -> Level {
+  max(level_of(peak) + calibration, 0)
 }
 
 // The level covers the share `attack` of its way up, or `release` of its way down.
-pub inline fn follow(level: i32, envelope: i32, attack: i32, release: i32) -> i32 {
+pub inline fn follow(level: Level, envelope: Level, attack: Share, release: Share) -> Level {
   blend(level, envelope, if envelope > level { attack } else { release })
 }

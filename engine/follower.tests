@@ -1,7 +1,7 @@
 import math { tau }
 import ./decibels { to_db, whole_share }
 
-const at_once: Row = [whole_share; band_count]
+const at_once: Shares = [whole_share; band_count]
 
 test "a tone at a band's lowest frequency has a level with no ripple" {
   band = each(0..band_count)
@@ -16,8 +16,8 @@ test "a tone at a band's lowest frequency has a level with no ripple" {
 }
 
 test "the level covers 63% of a change in one time constant" {
-  attack = [share_per_step(10ms, 16_000); band_count]
-  release = [share_per_step(100ms, 16_000); band_count]
+  attack: Shares = [share_per_step(10ms, 16_000); band_count]
+  release: Shares = [share_per_step(100ms, 16_000); band_count]
   var follower = Follower(16_000, 100)
   for _ in 0..20 {
     follower.hear([-32768 * 1024; band_count])

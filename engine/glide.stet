@@ -1,8 +1,8 @@
 // Moves from one program to another. Meanwhile everything that a program sets is a blend of the
 // two, so a band's gain is always between what the two would give it at its level.
 
-import ./bands { Row, band_count }
-import ./decibels { blend, share_bits, whole_share }
+import ./bands { band_count }
+import ./decibels { Cuts, Gains, Levels, Share, Shares, blend, share_bits, whole_share }
 import ./tuning { Tuning }
 
 pub type GlideTime = Duration where 0s <= it <= 24h
@@ -14,7 +14,7 @@ pub type Glide {
   step_count: Int = 0,
 
   // How much of the blend is `to`.
-  share: i32 = whole_share,
+  share: Share = whole_share,
 }
 
 // It starts at rest.
@@ -22,7 +22,7 @@ pub fn Glide.new(tuning: Tuning) -> Glide { Glide { from: tuning, to: tuning } }
 
 // Sets out from the present blend, so that it makes no jump if an earlier glide is unfinished.
 pub fn Glide.start(edit self, take to: Tuning, step_count: Int) {
-  for level, edit gains in @from.gains { gains = blend_rows(gains, @to.gains[level], @share) }
+  for level, edit gains in @from.gains { gains = blend_gains(gains, @to.gains[level], @share) }
   @from.attack = @attack(@share)
   @from.release = @release(@share)
   @from.noise_cuts = @noise_cuts(@share)
@@ -35,7 +35,7 @@ pub fn Glide.start(edit self, take to: Tuning, step_count: Int) {
 pub inline fn Glide.is_moving(self) -> Bool { @steps_done < @step_count }
 
 // Returns the new share, which the methods below take.
-pub inline fn Glide.step(edit self) -> i32 {
+pub inline fn Glide.step(edit self) -> Share {
   if @is_moving() {
     @steps_done += 1
     @share = i32((@steps_done << share_bits) / @step_count)
@@ -44,26 +44,37 @@ pub inline fn Glide.step(edit self) -> i32 {
   @share
 }
 
-pub inline fn Glide.attack(self, share: i32) -> Row {
-  if share == whole_share { @to.attack } else { blend_rows(@from.attack, @to.attack, share) }
+pub inline fn Glide.attack(self, share: Share) -> Shares {
+  if share == whole_share { @to.attack } else { blend_shares(@from.attack, @to.attack, share) }
 }
 
-pub inline fn Glide.release(self, share: i32) -> Row {
-  if share == whole_share { @to.release } else { blend_rows(@from.release, @to.release, share) }
+pub inline fn Glide.release(self, share: Share) -> Shares {
+  if share == whole_share { @to.release } else { blend_shares(@from.release, @to.release, share) }
 }
 
-pub inline fn Glide.noise_cuts(self, share: i32) -> Row {
+pub inline fn Glide.noise_cuts(self, share: Share) -> Cuts {
   if share == whole_share { return @to.noise_cuts }
-  blend_rows(@from.noise_cuts, @to.noise_cuts, share)
+  var cuts: Cuts = [0; band_count]
+  for k in 0..band_count {
+    cuts[k] = blend(@from.noise_cuts[k], @to.noise_cuts[k], share)
+  }
+
+  cuts
 }
 
-pub inline fn Glide.gains_at(self, levels: Row, share: i32) -> Row {
+pub inline fn Glide.gains_at(self, levels: Levels, share: Share) -> Gains {
   gains = @to.gains_at(levels)
-  if share == whole_share { gains } else { blend_rows(@from.gains_at(levels), gains, share) }
+  if share == whole_share { gains } else { blend_gains(@from.gains_at(levels), gains, share) }
 }
 
-inline fn blend_rows(from: Row, to: Row, share: i32) -> Row {
-  var row = [i32(0); band_count]
+inline fn blend_shares(from: Shares, to: Shares, share: Share) -> Shares {
+  var row: Shares = [0; band_count]
+  for k in 0..band_count { row[k] = blend(from[k], to[k], share) }
+  row
+}
+
+inline fn blend_gains(from: Gains, to: Gains, share: Share) -> Gains {
+  var row: Gains = [0; band_count]
   for k in 0..band_count { row[k] = blend(from[k], to[k], share) }
   row
 }

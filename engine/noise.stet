@@ -8,7 +8,7 @@
 // - Noise. The estimate drifts toward the level, so that noise which wanders stays turned down.
 
 import ./bands { Band, Row, SampleRate, band_count }
-import ./decibels { blend, from_db }
+import ./decibels { Cut, Cuts, Levels, Share, blend, from_db }
 import ./steps { share_per_step, step_samples, steps_in }
 
 // A lane counts steps in 32 bits, which is a little over a day at the highest rate.
@@ -24,24 +24,25 @@ const deepen_db_per_second = 20.0
 const lift_db_per_second = 1000.0
 
 type Positive = i32 where it > 0
+type Pace = Cut where it > 0
 
 pub type NoiseReducer {
   pub readonly settling_steps: Positive,
   pub readonly needed_steps: Positive,
-  pub readonly tolerance: i32,
+  pub readonly tolerance: i32 where it >= 0,
 
   // How far an estimate and a cut move in one step.
-  pub readonly drift_share: i32,
-  pub readonly deepen_by: Positive,
-  pub readonly lift_by: Positive,
+  pub readonly drift_share: Share,
+  pub readonly deepen_by: Pace,
+  pub readonly lift_by: Pace,
 
-  pub readonly estimates: Row = [0; band_count],
+  pub readonly estimates: Levels = [0; band_count],
 
   // The count is negative while a band settles, and stops at needed_steps.
   pub readonly steady_steps: Row = [0; band_count],
 
   // How many dB each band is turned down by.
-  pub readonly cuts: Row = [0; band_count],
+  pub readonly cuts: Cuts = [0; band_count],
 }
 
 pub fn NoiseReducer.new(
@@ -68,7 +69,7 @@ pub inline fn NoiseReducer.is_noise(self, band: Band) -> Bool {
 }
 
 // Takes each band's averaged level for one step, and how far the program turns its noise down.
-pub inline fn NoiseReducer.step(edit self, levels: Row, depths: Row) {
+pub inline fn NoiseReducer.step(edit self, levels: Levels, depths: Cuts) {
   claim @needed_steps == old @needed_steps and @tolerance == old @tolerance
   claim every k in 0..band_count {
     if (levels[k] - old @estimates[k]).abs() > @tolerance {
@@ -90,7 +91,8 @@ pub inline fn NoiseReducer.step(edit self, levels: Row, depths: Row) {
   }
 
   for k in 0..band_count {
-    is_steady = (levels[k] - @estimates[k]).abs() <= @tolerance
+    distance = levels[k] - @estimates[k]
+    is_steady = (distance <= @tolerance) & (distance >= -@tolerance)
     drift_share = if @is_noise(k) { @drift_share } else { 0 }
     drifted = blend(@estimates[k], levels[k], drift_share)
     count = min(@steady_steps[k], @needed_steps - 1) + 1

@@ -2,9 +2,9 @@
 // other bands or on the limiter, so this is the gain that it would have in a whole compressor.
 
 import ./bands { Band, SampleRate }
-import ./decibels { gain_of }
+import ./decibels { Level, gain_of }
 import ./filters { BandFilter, FilterBank, band_filter_delay }
-import ./follower { Follower, FullScaleDb, envelope_of, follow }
+import ./follower { Calibration, Follower, FullScaleDb, envelope_of, follow }
 import ./steps { step_samples }
 import ./tone { Tone, batch_samples }
 import ./tuning { Tuning }
@@ -22,11 +22,11 @@ pub type Probe {
 
   // These are one lane of a Follower.
   window_steps: i32,
-  calibration: i32,
+  calibration: Calibration,
   steps_done: i32 = 0,
   this_window: i32 = 0,
   last_window: i32 = 0,
-  level: i32 = 0,
+  level: Level = 0,
 }
 
 pub fn Probe.new(

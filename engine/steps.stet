@@ -2,7 +2,7 @@
 // step. Steps are counted from the first sample, so a block's edges don't move them.
 
 import ./bands { SampleRate, to_fixed_point }
-import ./decibels { share_bits, whole_share }
+import ./decibels { Share, share_bits, whole_share }
 
 pub const step_bits = 3
 pub const step_samples = 1 << step_bits
@@ -12,7 +12,7 @@ pub const run_steps = 8
 pub const run_samples = run_steps * step_samples
 
 // The share of the way to its goal that a value with this time constant covers in a step.
-pub fn share_per_step(time_constant: Duration, rate: SampleRate) -> i32 {
+pub fn share_per_step(time_constant: Duration, rate: SampleRate) -> Share {
   if time_constant == 0s { return whole_share }
   steps = time_constant.float_seconds() * F64(rate) / F64(step_samples)
   to_fixed_point(-(-1.0 / steps).expm1(), share_bits)

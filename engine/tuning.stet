@@ -2,28 +2,29 @@
 
 import cpu/simd
 import ../fitting { Profile, Program }
-import ./bands { Band, Row, SampleRate, band_count }
-import ./decibels { blend, db_bits, from_db, one_db, share_bits }
+import ./bands { Band, SampleRate, band_count }
+import ./decibels {
+  Cuts, Gain, Gains, Level, Levels, Shares, blend, db_bits, from_db, level_limit_db, one_db,
+  share_bits,
+}
 import ./steps { share_per_step }
 
-// A band's level is at most 36.2 dB above full scale, which is at most 140 dB.
-const table_size = 178
+const table_size = level_limit_db + 1
 
 pub data Tuning {
   // The gains for each whole level in dB SPL. A curve's points are at whole levels too.
-  gains: [Row; table_size],
-  attack: Row,
-  release: Row,
-  noise_cuts: Row,
+  gains: [Gains; table_size],
+  attack: Shares,
+  release: Shares,
+  noise_cuts: Cuts,
 }
 
 pub fn Tuning.new(program: Program, profile: Profile, rate: SampleRate) -> Tuning {
-  zeros = [i32(0); band_count]
   var tuning = Tuning {
-    gains: [zeros; table_size],
-    attack: zeros,
-    release: zeros,
-    noise_cuts: zeros,
+    gains: [[0; band_count]; table_size],
+    attack: [0; band_count],
+    release: [0; band_count],
+    noise_cuts: [0; band_count],
   }
 
   for k, band in program.bands {
@@ -40,26 +41,15 @@ pub fn Tuning.new(program: Program, profile: Profile, rate: SampleRate) -> Tunin
 }
 
 // Returns a band's gain in dB, for its level.
-pub inline fn Tuning.gain_at(self, band: Band, level: i32) -> i32 {
+pub inline fn Tuning.gain_at(self, band: Band, level: Level) -> Gain {
   whole = level >> db_bits
   share = (level & (one_db - 1)) << (share_bits - db_bits)
   blend(@gains[whole][band], @gains[whole + 1][band], share)
 }
 
-// Returns each band's gain in dB, for its level.
-pub inline fn Tuning.gains_at(self, levels: Row) -> Row {
+pub inline fn Tuning.gains_at(self, levels: Levels) -> Gains {
   simd.enable_gathers()
-  var below = [i32(0); band_count], above = [i32(0); band_count]
-  for k in 0..band_count {
-    whole = levels[k] >> db_bits
-    below[k] = @gains[whole][k]
-    above[k] = @gains[whole + 1][k]
-  }
-
-  var gains = [i32(0); band_count]
-  for k in 0..band_count {
-    gains[k] = blend(below[k], above[k], (levels[k] & (one_db - 1)) << (share_bits - db_bits))
-  }
-
+  var gains: Gains = [0; band_count]
+  for k in 0..band_count { gains[k] = @gain_at(k, levels[k]) }
   gains
 }

@@ -2,8 +2,6 @@ import ../fitting { BandProgram, Curve, Hearing, Point }
 import ./decibels { level_of, to_db }
 import ./filters { signal_bits }
 
-type Level = i32 where 0 <= it < 177 * one_db
-
 test "the table gives the curve's gain, up to the listener's discomfort" (level: Level) {
   curve = Curve([Point { level_db: 41, gain_db: 30.5 }, Point { level_db: 70, gain_db: 20.0 }])
   profile = Profile.uniform(Hearing { threshold_db: 50, discomfort_db: 100 })
