@@ -115,9 +115,25 @@ pub data Reading { position: Int, bands: [BandReading; band_count], limiter_cut_
 pub fn Compressor.band_reading(self, band: Band) -> BandReading { @amplifier.reading(band) }
 
 pub fn Compressor.reading(self) -> Reading {
-  var bands = [@band_reading(0); band_count]
-  for band in 1..band_count { bands[band] = @band_reading(band) }
-  Reading { position: @position, bands, limiter_cut_db: @limiter.cut_db() }
+  var reading = blank_reading
+  @read_into(edit reading)
+  reading
+}
+
+const blank_band = BandReading {
+  level_db: 0.0,
+  gain_db: 0.0,
+  noise_estimate_db: 0.0,
+  is_noise: false,
+  noise_cut_db: 0.0,
+}
+
+const blank_reading = Reading { position: 0, bands: [blank_band; band_count], limiter_cut_db: 0.0 }
+
+simd fn Compressor.read_into(self, edit reading: Reading) {
+  reading.position = @position
+  @amplifier.read_all(edit reading.bands)
+  reading.limiter_cut_db = @limiter.cut_db()
 }
 
 pub data Traced { sound: List<i16>, trace: List<Reading> }
@@ -130,12 +146,16 @@ pub fn Compressor.process_traced(edit self, input: [i16], interval: Int) -> Trac
   claim result.sound.size == input.size
   tested claim every sample in result.sound { -@settings.ceiling <= sample <= @settings.ceiling }
 
-  var sound = List<i16>(), trace = List<Reading>()
-  while sound.size < input.size {
-    size = min(interval - @position.floor_mod(interval), input.size - sound.size)
-    sound.append(@process(input[sound.size..sound.size + size]))
-    if @position.floor_mod(interval) == 0 { trace.push(@reading()) }
+  var sound = List.filled(input.size, i16(0))
+  count = (@position + input.size) / interval - @position / interval
+  var trace = List.filled(count, blank_reading)
+  var start: Size = 0, size = interval - @position.floor_mod(interval)
+  for edit reading in trace {
+    @process_into(input[start..start + size], edit sound[start..start + size])
+    @read_into(edit reading)
+    (start, size) = (start + size, interval)
   }
 
+  @process_into(input[start..], edit sound[start..])
   Traced { sound, trace }
 }

@@ -10,7 +10,7 @@ import ./filters { FilterBank }
 import ./follower { Follower }
 import ./glide { Glide }
 import ./limiter { Mix }
-import ./mixer { Mixer, ramp_bits }
+import ./mixer { Mixer }
 import ./noise { NoiseReducer }
 import ./steps { run_samples, run_steps, step_samples }
 import ./tuning { Tuning }
@@ -122,9 +122,31 @@ simd fn choose_gains(edit noise: NoiseReducer, glide: Glide, edit run: Run, coun
 pub fn Amplifier.reading(self, band: Band) -> BandReading {
   BandReading {
     level_db: to_db(@follower.levels[band]),
-    gain_db: 20.0 * F64(@mixer.gains[band]).ldexp(-ramp_bits).log10(),
+    gain_db: @mixer.gain_db(band),
     noise_estimate_db: to_db(@noise.estimates[band]),
     is_noise: @noise.is_noise(band),
     noise_cut_db: to_db(@noise.cuts[band]),
+  }
+}
+
+// Gives every band's `reading`. Each kind of number is converted as a row, which is much faster.
+pub inline fn Amplifier.read_all(self, edit readings: [BandReading; band_count]) {
+  var levels = [0.0; band_count], gains = [0.0; band_count]
+  var estimates = [0.0; band_count], cuts = [0.0; band_count]
+  for k in 0..band_count {
+    levels[k] = to_db(@follower.levels[k])
+    gains[k] = @mixer.gain_db(k)
+    estimates[k] = to_db(@noise.estimates[k])
+    cuts[k] = to_db(@noise.cuts[k])
+  }
+
+  for k in 0..band_count {
+    readings[k] = BandReading {
+      level_db: levels[k],
+      gain_db: gains[k],
+      noise_estimate_db: estimates[k],
+      is_noise: @noise.is_noise(k),
+      noise_cut_db: cuts[k],
+    }
   }
 }

@@ -3,20 +3,20 @@
 // The filters' tests bound the bands tightly enough for the sums to fit at the highest gain.
 
 import hint
-import ./bands { Row, band_count }
+import ./bands { Band, Row, band_count }
 import ./decibels { gain_bits }
 import ./filters { signal_bits }
 import ./limiter { Mix, mix_bits }
 import ./steps { step_bits, step_samples }
 
 // A gain moves to its next value in a straight line over one step, which takes this many bits.
-pub const ramp_bits = gain_bits + step_bits
+const ramp_bits = gain_bits + step_bits
 
 const spare_bits = signal_bits + ramp_bits - mix_bits
 
 pub type Mixer {
   // The linear gains of the last sample, and what each sample of this step adds to them.
-  pub readonly gains: Row,
+  gains: Row,
   slopes: Row = [0; band_count],
 }
 
@@ -24,6 +24,11 @@ pub fn Mixer.new(gains: Row) -> Mixer {
   var mixer = Mixer { gains }
   for edit gain in mixer.gains { gain <<= step_bits }
   mixer
+}
+
+// The gain that the band's last sample got.
+pub inline fn Mixer.gain_db(self, band: Band) -> F64 {
+  20.0 * (F64(@gains[band]) / F64(1 << ramp_bits)).log10()
 }
 
 // Takes one sample of each band.
