@@ -61,13 +61,16 @@ simd fn Tone.estimate(self, start: Int, edit batch: Batch) -> Bool {
   cycles = @cycles_per_sample * F64(start + batch_samples)
   doubt = peak * (cycles + 2.0).ldexp(-47)
 
-  var doubtful = 0
-  for at in 0..batch_samples {
-    value = sine * @cosines[at] + cosine * @sines[at]
-    nearest = value.round_half_even()
-    doubtful |= Int((value - nearest).abs() > 0.5 - doubt)
-    batch[at] = i16(nearest.to_int_clamped(-32768, 32767))
+  var worst = [0.0; 16]
+  for first in 0..batch_samples by 16 {
+    for k in 0..16 {
+      value = sine * @cosines[first + k] + cosine * @sines[first + k]
+      nearest = value.round_half_even()
+      rounding = (value - nearest).abs()
+      worst[k] = if rounding > worst[k] { rounding } else { worst[k] }
+      batch[first + k] = i16(nearest.to_int_clamped(-32768, 32767))
+    }
   }
 
-  doubtful == 0
+  worst.all(rounding => rounding <= 0.5 - doubt)
 }
