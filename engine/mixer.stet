@@ -33,8 +33,9 @@ pub inline fn Mixer.gain_db(self, band: Band) -> F64 {
 
 // Takes one sample of each band.
 pub inline fn Mixer.mix(edit self, signal: Row) -> Mix {
-  var sum = 0
-  for part in @ramp(signal, signal[1..]) { sum +%= part }
+  var later = [i32(0); band_count], sum = 0
+  for k in 0..band_count { later[k] = signal[k | 1] }
+  for part in @ramp(signal, later) { sum +%= part }
   sum >> spare_bits
 }
 
@@ -76,11 +77,9 @@ pub simd fn Mixer.mix_steps(edit self, signals: [i32], goals: [Row], edit mixes:
 // Eight numbers that have yet to be added up.
 type Parts = [Int; 8]
 
-// Moves the gains on by a sample, and applies them. `later` is `signal` from band 1 on, since the
-// instruction that gives 64-bit products only reads even lanes.
-inline fn Mixer.ramp(edit self, signal: Row, later: [i32]) -> Parts {
-  require later.size >= band_count - 1
-
+// Moves the gains on by a sample, and applies them. The instruction that gives 64-bit products only
+// reads even lanes, so `later` has the odd bands in those.
+inline fn Mixer.ramp(edit self, signal: Row, later: Row) -> Parts {
   for k in 0..band_count { @gains[k] +%= @slopes[k] }
   var parts = [0; 8]
   for k in 0..8 {
