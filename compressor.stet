@@ -66,7 +66,7 @@ pub fn Compressor.is_gliding(self) -> Bool { @amplifier.glide.is_moving() }
 // Processes the next block of sound, which may have any size.
 pub fn Compressor.process(edit self, input: [i16]) -> List<i16> {
   claim result.size == input.size
-  tested claim every sample in result { -@settings.ceiling <= sample <= @settings.ceiling }
+  claim every sample in result { -@settings.ceiling <= sample <= @settings.ceiling }
 
   var output = List.filled(input.size, i16(0))
   @process_into(input, edit output)
@@ -76,7 +76,7 @@ pub fn Compressor.process(edit self, input: [i16]) -> List<i16> {
 // The same, for a caller that has its own buffer, such as an audio callback.
 pub simd fn Compressor.process_into(edit self, input: [i16], edit output: [i16]) {
   require output.size == input.size
-  tested claim every sample in output { -@settings.ceiling <= sample <= @settings.ceiling }
+  claim every sample in output { -@settings.ceiling <= sample <= @settings.ceiling }
   claim never allocates
 
   // The steps at the block's two ends may be shared with other blocks.
@@ -144,7 +144,7 @@ pub fn Compressor.process_traced(edit self, input: [i16], interval: Int) -> Trac
   require interval > 0
 
   claim result.sound.size == input.size
-  tested claim every sample in result.sound { -@settings.ceiling <= sample <= @settings.ceiling }
+  claim every sample in result.sound { -@settings.ceiling <= sample <= @settings.ceiling }
 
   var sound = List.filled(input.size, i16(0))
   count = (@position + input.size) / interval - @position / interval

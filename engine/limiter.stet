@@ -34,11 +34,11 @@ pub fn Limiter.new(ceiling: Ceiling, rate: SampleRate) -> Limiter {
 }
 
 pub inline fn Limiter.limit(edit self, mix: Mix) -> i16 {
-  tested claim -@ceiling <= result <= @ceiling
-  tested claim @ceiling == old @ceiling
+  claim -@ceiling <= result <= @ceiling
+  claim @ceiling == old @ceiling
 
   // Unless this sample or a recent peak is too loud, the sample is only rounded.
-  tested claim if max(mix.abs(), old @peak) <= @ceiling * 256 { (result * 256 - mix).abs() <= 128 }
+  claim if max(mix.abs(), old @peak) <= @ceiling * 256 { (result * 256 - mix).abs() <= 128 }
 
   @peak = max(mix.abs(), (@peak * @decay) >> decay_bits)
   if @peak <= @ceiling << mix_bits { return i16((mix + (1 << (mix_bits - 1))) >> mix_bits) }
@@ -48,8 +48,13 @@ pub inline fn Limiter.limit(edit self, mix: Mix) -> i16 {
 // Gives what `limit` would for each mix.
 pub simd fn Limiter.limit_all(edit self, mixes: [Int], edit output: [i16]) {
   require output.size == mixes.size
-  tested claim every sample in output { -@ceiling <= sample <= @ceiling }
-  tested claim @ceiling == old @ceiling
+  claim every sample in output { -@ceiling <= sample <= @ceiling }
+  claim @ceiling == old @ceiling
+
+  // Unless one of these samples or a recent peak is too loud, they are only rounded.
+  claim if old @peak <= @ceiling * 256 and every mix in mixes { mix.abs() <= @ceiling * 256 } {
+    every at in 0..mixes.size { (output[at] * 256 - mixes[at]).abs() <= 128 }
+  }
 
   // A peak that is under the ceiling has no effect, now or later, so it needn't be followed.
   threshold = @ceiling << mix_bits
