@@ -59,6 +59,8 @@ pub fn measure_reaction(
 
   var probe = Probe(band, rate, settings.full_scale_db, Tuning(program, profile, rate), tone)
   var gains = List.filled(steps, i32(0))
+
+  // The first stretch only lets the band settle.
   probe.play(edit gains)
 
   probe.play(edit gains)

@@ -34,7 +34,8 @@ pub fn Glide.start(edit self, take to: Tuning, step_count: Int) {
 
 pub inline fn Glide.is_moving(self) -> Bool { @steps_done < @step_count }
 
-// Returns the new share, which the methods below take.
+// Returns the new share. The methods below take one, since a run moves through all of its steps
+// before it uses them.
 pub inline fn Glide.step(edit self) -> Share {
   if @is_moving() {
     @steps_done += 1
