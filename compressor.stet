@@ -74,7 +74,7 @@ pub fn Compressor.process(edit self, input: [i16]) -> List<i16> {
 }
 
 // The same, for a caller that has its own buffer, such as an audio callback.
-pub simd fn Compressor.process_into(edit self, input: [i16], edit output: [i16]) {
+pub fn Compressor.process_into(edit self, input: [i16], edit output: [i16]) {
   require output.size == input.size
   claim every sample in output { -@settings.ceiling <= sample <= @settings.ceiling }
   claim never allocates
@@ -95,9 +95,17 @@ pub simd fn Compressor.process_into(edit self, input: [i16], edit output: [i16])
 inline fn Compressor.process_part_step(edit self, input: [i16], edit output: [i16]) {
   require output.size == input.size
 
-  for at, sample in input { output[at] = @limiter.limit(@amplifier.amplify(sample)) }
+  @process_samples(input, edit output)
   @position += input.size
   if @position.floor_mod(step_samples) == 0 { @amplifier.end_step() }
+}
+
+simd fn Compressor.process_samples(edit self, input: [i16], edit output: [i16]) {
+  require output.size == input.size
+  claim every sample in output { -@settings.ceiling <= sample <= @settings.ceiling }
+  claim @settings.ceiling == old @settings.ceiling
+
+  for at, sample in input { output[at] = @limiter.limit(@amplifier.amplify(sample)) }
 }
 
 inline fn Compressor.process_run(edit self, input: [i16], edit output: [i16]) {

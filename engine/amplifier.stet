@@ -1,9 +1,10 @@
 // Everything that runs in the lanes, from splitting the sound to adding its bands up again.
 //
 // No stage depends on a later one. So a run of several steps goes through one stage at a time,
-// which keeps that stage's state in registers and lets the processor overlap its steps.
+// which keeps that stage's state in registers and lets the processor overlap its steps. Each stage
+// is a `simd fn` that ordinary code calls, since inlining it would have it store its state after
+// every step.
 
-import hint
 import ./bands { Band, Row, band_count }
 import ./decibels { Levels, Share, gain_of, to_db }
 import ./filters { FilterBank }
@@ -71,7 +72,7 @@ pub inline fn Amplifier.amplify(edit self, sample: i16) -> Mix {
 }
 
 // Ends a step whose samples went through `amplify`.
-pub inline fn Amplifier.end_step(edit self) {
+pub simd fn Amplifier.end_step(edit self) {
   @run.peaks[0] = [0; band_count]
   @plan_gains(1)
   @mixer.aim(@run.gains[0])
@@ -94,9 +95,8 @@ inline fn Amplifier.plan_gains(edit self, count: StepCount) {
   choose_gains(edit @noise, @glide, edit @run, count)
 }
 
-// These two aren't methods, since an inlined stage would store all of its state after every step.
+// These two aren't methods, since the compiler only keeps a small record in registers.
 simd fn follow_levels(edit follower: Follower, glide: Glide, edit run: Run, count: StepCount) {
-  hint.no_inline()
   for step in 0..count {
     follower.hear(run.peaks[step])
     follower.step(glide.attack(run.shares[step]), glide.release(run.shares[step]))
@@ -105,7 +105,6 @@ simd fn follow_levels(edit follower: Follower, glide: Glide, edit run: Run, coun
 }
 
 simd fn choose_gains(edit noise: NoiseReducer, glide: Glide, edit run: Run, count: StepCount) {
-  hint.no_inline()
   for step in 0..count {
     noise.step(run.averages[step], glide.noise_cuts(run.shares[step]))
     gains_db = glide.gains_at(run.levels[step], run.shares[step])

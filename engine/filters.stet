@@ -5,7 +5,6 @@
 // only their upper bits are multiplied. With 32-bit integrators, rounding would keep the low bands
 // humming after the sound had stopped, and a gain of 60 dB would make that audible.
 
-import hint
 import math { pi }
 import ./bands { Band, Row, SampleRate, band_count, band_edges_hz, to_fixed_point }
 import ./steps { step_samples }
@@ -99,8 +98,6 @@ pub simd fn FilterBank.split_steps(
   edit peaks: [Row],
 ) {
   require input.size == peaks.size * step_samples, signals.size >= input.size * band_count
-
-  hint.no_inline()
 
   // These copies stay in registers. A plain assignment would have each sample store them.
   var band_pass = [[0; band_count]; section_count], low_pass = [[0; band_count]; section_count]

@@ -3,6 +3,7 @@
 // It follows the sound's peak with no delay, and scales the sound by ceiling / peak while that is
 // less than 1. So a loud sound gets quieter and keeps its shape, where clipping would flatten it.
 
+import cpu/simd512
 import ./bands { SampleRate, to_fixed_point }
 
 // The largest magnitude that an output sample may have.
@@ -55,6 +56,8 @@ pub simd fn Limiter.limit_all(edit self, mixes: [Int], edit output: [i16]) {
   claim if old @peak <= @ceiling * 256 and every mix in mixes { mix.abs() <= @ceiling * 256 } {
     every at in 0..mixes.size { (output[at] * 256 - mixes[at]).abs() <= 128 }
   }
+
+  simd512.enable()
 
   // A peak that is under the ceiling has no effect, now or later, so it needn't be followed.
   threshold = @ceiling << mix_bits

@@ -2,7 +2,6 @@
 //
 // The filters' tests bound the bands tightly enough for the sums to fit at the highest gain.
 
-import hint
 import ./bands { Band, Row, band_count }
 import ./decibels { gain_bits }
 import ./filters { signal_bits }
@@ -48,8 +47,6 @@ pub inline fn Mixer.aim(edit self, goals: Row) {
 // at least one more number of any value.
 pub simd fn Mixer.mix_steps(edit self, signals: [i32], goals: [Row], edit mixes: [Int]) {
   require mixes.size == goals.size * step_samples, signals.size > mixes.size * band_count
-
-  hint.no_inline()
 
   for step, goal in goals {
     var parts = [[0; 8]; step_samples]
