@@ -1,13 +1,20 @@
 // Changing programs, judged by the sound.
 
-import hearing { Compressor, Settings }
-import ./helpers { flat, level_db, peak, tolerant, tone, two_to_one, white_noise, wide_open }
-
-// Plays a 60 dB tone, and returns the output's level in each millisecond, which is one cycle.
-fn play(edit compressor: Compressor, length: Duration) -> List<F64> {
-  output = compressor.process(tone(1000.0, 60.0, length))
-  List.filled_by(output.size / 16, cycle => level_db(output[cycle * 16..cycle * 16 + 16]))
+import hearing { Compressor, SampleRate, Settings }
+import ./helpers {
+  each_rate, flat, level_db, peak, tolerant, tone, two_to_one, white_noise, wide_open,
 }
+
+// Plays a 60 dB tone, and returns the output's level in each of its cycles, which last a
+// millisecond.
+fn play(edit compressor: Compressor, length: Duration) -> List<F64> {
+  rate = compressor.settings.sample_rate
+  output = compressor.process(tone(1000.0, 60.0, length, rate))
+  output.chunks(rate / 1000).map(level_db)
+}
+
+// `play` needs a whole number of samples in a cycle. At 45 kHz that isn't a whole number of steps.
+fn each_round_rate() -> SampleRate { each(16_000, 45_000, 192_000) }
 
 fn largest_jump(levels: [F64]) -> F64 {
   var largest = 0.0
@@ -16,7 +23,8 @@ fn largest_jump(levels: [F64]) -> F64 {
 }
 
 test "the gain moves evenly in decibels, and arrives on time" {
-  var compressor = Compressor(wide_open, tolerant, flat(10.0))
+  rate = each_round_rate()
+  var compressor = Compressor(wide_open(rate), tolerant, flat(10.0))
   before = play(edit compressor, 100ms)[99]
   compressor.change_program(flat(40.0), 200ms)
   for at, level in play(edit compressor, 199ms) {
@@ -30,7 +38,8 @@ test "the gain moves evenly in decibels, and arrives on time" {
 }
 
 test "changing again during a glide makes no jump" {
-  var compressor = Compressor(wide_open, tolerant, flat(10.0))
+  rate = each_round_rate()
+  var compressor = Compressor(wide_open(rate), tolerant, flat(10.0))
   var levels = copy play(edit compressor, 100ms)[90..]
   for gain_db in [40.0, 10.0, 25.0, 40.0] {
     compressor.change_program(flat(gain_db), 100ms)
@@ -43,17 +52,19 @@ test "changing again during a glide makes no jump" {
 }
 
 test "changing to the same program changes nothing" {
-  sound = white_noise(70.0, 100ms)
-  var changed = Compressor(wide_open, tolerant, two_to_one())
-  var left = Compressor(wide_open, tolerant, two_to_one())
+  rate = each_rate()
+  sound = white_noise(70.0, 100ms, rate)
+  var changed = Compressor(wide_open(rate), tolerant, two_to_one())
+  var left = Compressor(wide_open(rate), tolerant, two_to_one())
   expect changed.process(sound[..803]) == left.process(sound[..803])
   changed.change_program(two_to_one(), 20ms)
   expect changed.process(sound[803..]) == left.process(sound[803..])
 }
 
 test "a change from the least gain to the most stays under the ceiling" {
-  var compressor = Compressor(Settings { ..wide_open, ceiling: 5000 }, tolerant, flat(-60.0))
-  blast = white_noise(105.0, 50ms)
+  rate = each_rate()
+  var compressor = Compressor(Settings { ..wide_open(rate), ceiling: 5000 }, tolerant, flat(-60.0))
+  blast = white_noise(105.0, 50ms, rate)
   expect peak(compressor.process(blast)) < 100
   compressor.change_program(flat(80.0), each(0s, 1ms, 40ms))
   expect peak(compressor.process(blast)) == 5000

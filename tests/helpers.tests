@@ -1,11 +1,15 @@
 // Sounds and fittings that several tests use.
 
-import hearing { BandProgram, Curve, Hearing, Point, Profile, Program, Settings }
+import hearing { BandProgram, Curve, Hearing, Point, Profile, Program, SampleRate, Settings }
 import math { tau }
 import random
 
+// Runs the test at the lowest rate, at the highest, and at one where a millisecond isn't a whole
+// number of samples.
+pub fn each_rate() -> SampleRate { each(16_000, 44_100, 192_000) }
+
 // Neither of these holds anything back, so a test sees just the curves.
-pub const wide_open = Settings { sample_rate: 16_000, ceiling: 32767 }
+pub fn wide_open(rate: SampleRate) -> Settings { Settings { sample_rate: rate, ceiling: 32767 } }
 pub const tolerant = Profile.uniform(Hearing { threshold_db: 0, discomfort_db: 140 })
 
 pub fn flat(gain_db: F64) -> Program { Program.uniform(BandProgram { curve: Curve.flat(gain_db) }) }
@@ -18,34 +22,32 @@ pub fn two_to_one(attack: Duration = 5ms, release: Duration = 50ms) -> Program {
 
 pub fn to_sample(value: F64) -> i16 { i16(value.round().to_int_clamped(-32768, 32767)) }
 
-pub fn samples_in(length: Duration, settings: Settings = wide_open) -> Int {
-  length.micros() * settings.sample_rate / 1_000_000
+pub fn samples_in(length: Duration, rate: SampleRate) -> Int { length.micros() * rate / 1_000_000 }
+
+pub fn tone(hz: F64, level_db: F64, length: Duration, rate: SampleRate) -> List<i16> {
+  peak = wide_open(rate).peak_of(level_db)
+  turn = tau * hz / F64(rate)
+  List.filled_by(samples_in(length, rate), at => to_sample(peak * (turn * F64(at)).sin()))
 }
 
-pub fn tone(hz: F64, level_db: F64, length: Duration, settings: Settings = wide_open) -> List<i16> {
-  peak = settings.peak_of(level_db)
-  turn = tau * hz / F64(settings.sample_rate)
-  List.filled_by(samples_in(length, settings), at => to_sample(peak * (turn * F64(at)).sin()))
-}
-
-pub fn white_noise(level_db: F64, length: Duration, seed: Int = 1) -> List<i16> {
+pub fn white_noise(level_db: F64, length: Duration, rate: SampleRate, seed: Int = 1) -> List<i16> {
   var rng = random.new(seed)
-  deviation = wide_open.peak_of(level_db) / 2.0.sqrt()
-  List.filled_by(samples_in(length), _ => to_sample(deviation * rng.normal()))
+  deviation = wide_open(rate).peak_of(level_db) / 2.0.sqrt()
+  List.filled_by(samples_in(length, rate), _ => to_sample(deviation * rng.normal()))
 }
 
 // Swells and fades by 20 dB, four times a second, as speech does.
-pub fn in_syllables(sound: [i16]) -> List<i16> {
+pub fn in_syllables(sound: [i16], rate: SampleRate) -> List<i16> {
   List.filled_by(sound.size, at => {
-    dip_db = 10.0 * ((tau * 4.0 * F64(at) / F64(wide_open.sample_rate)).cos() - 1.0)
+    dip_db = 10.0 * ((tau * 4.0 * F64(at) / F64(rate)).cos() - 1.0)
     to_sample(F64(sound[at]) * 10.0.pow(dip_db / 20.0))
   })
 }
 
-// The level of the sine that has the same power.
+// The level of the sine that has the same power, at the default full scale.
 pub fn level_db(sound: [i16]) -> F64 {
   power = sound.sum(sample => F64(sample) * F64(sample)) / F64(sound.size)
-  F64(wide_open.full_scale_db) + 20.0 * ((2.0 * power).sqrt() / 32768.0).log10()
+  110.0 + 20.0 * ((2.0 * power).sqrt() / 32768.0).log10()
 }
 
 pub fn peak(sound: [i16]) -> Int { sound.map(sample => Int(sample).abs()).max() else 0 }

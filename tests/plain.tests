@@ -115,8 +115,8 @@ test "any sound, in any blocks, through any changes, matches the plain version" 
 // The plain version would panic, or differ, if a lane had wrapped.
 test "so does a full-scale square wave at the highest gain" {
   sample_rate: SampleRate = each(16_000, 192_000)
-  settings = Settings { ..wide_open, sample_rate, full_scale_db: each(0, 140) }
-  sound = tone(band_center_hz(each(0, 9, 15)), 250.0, 30ms, settings)
+  settings = Settings { ..wide_open(sample_rate), full_scale_db: each(0, 140) }
+  sound = tone(band_center_hz(each(0, 9, 15)), 250.0, 30ms, sample_rate)
   var compressor = Compressor(settings, tolerant, flat(80.0))
   var plain = Plain(settings, tolerant, flat(80.0))
   expect compressor.process(sound) == plain.process(sound)

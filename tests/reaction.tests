@@ -1,23 +1,24 @@
 // Measured reaction times.
 
 import hearing { Compressor, Settings, StepTest, band_center_hz, band_count, measure_reaction }
-import ./helpers { flat, level_db, tolerant, tone, two_to_one, wide_open }
+import ./helpers { each_rate, flat, level_db, samples_in, tolerant, tone, two_to_one, wide_open }
 
 fn ms(time: Duration) -> F64 { time.float_seconds() * 1000.0 }
 
 // From 55 to 90 dB, this curve's gain moves 17.5 dB, and an exponential takes ln(17.5 / margin)
 // time constants to get within a margin of that.
 test "reaction times are what the time constants predict, plus a little delay" {
-  settings = Settings { ..wide_open, sample_rate: each(16_000, 44_100) }
-  reaction = measure_reaction(settings, tolerant, two_to_one(10ms, 40ms), each(8, 12, 15))
+  rate = each_rate()
+  reaction = measure_reaction(wide_open(rate), tolerant, two_to_one(10ms, 40ms), each(8, 12, 15))
   expect -0.5 < ms(reaction.attack) - 10.0 * (17.5 / 3.0).ln() < 3.5
   expect -0.5 < ms(reaction.release) - 40.0 * (17.5 / 4.0).ln() < 8.0
   expect reaction.quiet_gain_db.is_near(22.5, 0.3) and reaction.loud_gain_db.is_near(5.0, 0.3)
 }
 
 test "with no smoothing, the filters set the pace, and low bands are slower" {
+  rate = each_rate()
   reactions = List.filled_by(band_count, band => {
-    measure_reaction(wide_open, tolerant, two_to_one(0s, 0s), band)
+    measure_reaction(wide_open(rate), tolerant, two_to_one(0s, 0s), band)
   })
 
   expect reactions.all(reaction => 0s < reaction.attack < 10ms and 0s < reaction.release < 30ms)
@@ -26,41 +27,45 @@ test "with no smoothing, the filters set the pace, and low bands are slower" {
 }
 
 test "the measured release can be heard in the sound" {
+  rate = each_rate()
   var program = flat(-60.0)
   program.bands[12] = two_to_one().bands[12]
-  release = measure_reaction(wide_open, tolerant, program, 12).release
+  release = measure_reaction(wide_open(rate), tolerant, program, 12).release
 
   hz = band_center_hz(12)
-  var compressor = Compressor(wide_open, tolerant, program)
-  _ = compressor.process(tone(hz, 90.0, 200ms))
-  sound = compressor.process(tone(hz, 55.0, 600ms))
-  at = release.micros() * 16 / 1000
-  expect (level_db(sound[9000..]) - level_db(sound[at - 32..at + 32])).is_near(4.0, 0.2)
+  var compressor = Compressor(wide_open(rate), tolerant, program)
+  _ = compressor.process(tone(hz, 90.0, 200ms, rate))
+  sound = compressor.process(tone(hz, 55.0, 600ms, rate))
+  around = sound[samples_in(release - 2ms, rate)..samples_in(release + 2ms, rate)]
+  expect (level_db(sound[samples_in(562.5ms, rate)..]) - level_db(around)).is_near(4.0, 0.2)
 }
 
 test "a flat curve has nothing to react to, and the tone isn't taken for noise" {
-  reaction = measure_reaction(Settings { ..wide_open, steady_time: 10ms }, tolerant, flat(20.0), 5)
+  rate = each_rate()
+  reaction =
+    measure_reaction(Settings { ..wide_open(rate), steady_time: 10ms }, tolerant, flat(20.0), 5)
   expect reaction.attack == 0s and reaction.release == 0s
   expect reaction.quiet_gain_db.is_near(20.0, 0.01) and reaction.loud_gain_db.is_near(20.0, 0.01)
 }
 
 test "a tone that the samples can't hold is refused" {
+  rate = each_rate()
   too_loud = StepTest { loud_db: 111 }
   too_quiet = StepTest { quiet_db: 19 }
   widest = StepTest { quiet_db: 20, loud_db: 110 }
   expect measure_reaction(
-    wide_open,
+    wide_open(rate),
     tolerant,
     flat(0.0),
     0,
     too_loud,
   ) fails hearing.UnplayableTone { level_db: 111 }
   expect measure_reaction(
-    wide_open,
+    wide_open(rate),
     tolerant,
     flat(0.0),
     0,
     too_quiet,
   ) fails hearing.UnplayableTone { level_db: 19 }
-  expect measure_reaction(wide_open, tolerant, flat(0.0), 0, widest) succeeds
+  expect measure_reaction(wide_open(rate), tolerant, flat(0.0), 0, widest) succeeds
 }
