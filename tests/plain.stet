@@ -1,20 +1,17 @@
 // The plain version: one band and one sample at a time, in checked 64-bit arithmetic, with no
 // lanes, wrapping operators or blocks.
 //
-// It takes its coefficients and tables from the engine, and shares none of the code that runs on
-// samples. The tests of what a listener hears are what check those coefficients.
+// It only takes the records that a caller passes and gets back from the package. Its coefficients,
+// times and tables come from design.stet.
 
 import math { tau }
 import ../compressor { Reading, Settings, Traced }
 import ../engine/amplifier { BandReading }
-import ../engine/bands { band_center_hz }
-import ../engine/filters { FilterBank }
-import ../engine/follower { Follower }
-import ../engine/limiter { Limiter }
-import ../engine/noise { NoiseReducer }
-import ../engine/tuning { Tuning }
-import ../fitting { Profile, Program }
+import ../fitting { BandProgram, Hearing, Profile, Program }
 import ../reaction { Reaction, StepTest }
+import ./design {
+  band_sections, curve_gain_db, db_per_step, edges_hz, fixed, step_share, whole_steps,
+}
 
 const one_db = 1 << 22
 const whole = 1 << 30
@@ -32,12 +29,14 @@ fn Section.filter(edit self, input: Int) -> Int {
 // One band's part of a program.
 data Rules { gains: List<Int>, attack: Int, release: Int, noise_cut: Int }
 
-fn Rules.of(tuning: Tuning, band: Int) -> Rules {
+fn Rules.new(program: BandProgram, hearing: Hearing, rate: Int) -> Rules {
   Rules {
-    gains: tuning.gains.map(row => Int(row[band])),
-    attack: tuning.attack[band],
-    release: tuning.release[band],
-    noise_cut: tuning.noise_cuts[band],
+    gains: List.filled_by(187, level => {
+      fixed(min(curve_gain_db(program.curve.points, level), F64(hearing.discomfort_db - level)), 22)
+    }),
+    attack: step_share(program.attack, rate),
+    release: step_share(program.release, rate),
+    noise_cut: fixed(program.noise_cut_db, 22),
   }
 }
 
@@ -86,6 +85,20 @@ data Constants {
   lift_by: Int,
 }
 
+fn Constants.new(settings: Settings) -> Constants {
+  rate = settings.sample_rate
+  Constants {
+    calibration: settings.full_scale_db * one_db - decibels(32768 * 1024),
+    average_share: step_share(40ms, rate),
+    settling_steps: whole_steps(80ms, rate),
+    needed_steps: whole_steps(settings.steady_time, rate),
+    tolerance: fixed(settings.steady_tolerance_db, 22),
+    drift_share: step_share(1s, rate),
+    deepen_by: db_per_step(20.0, rate),
+    lift_by: db_per_step(1000.0, rate),
+  }
+}
+
 data Noise { average: Int = 0, estimate: Int = 0, wait_starts: Int = 0, cut: Int = 0 }
 
 fn Noise.step(edit self, steps: Int, envelope: Int, depth: Int, constants: Constants) {
@@ -118,6 +131,23 @@ data Band {
 
   // The gain that the last sample got, in eighths.
   gain: Int,
+}
+
+fn Band.new(band: Int, rules: Rules, rate: Int) -> Band {
+  gain = linear_gain(rules.gain_db(0))
+  Band {
+    sections: band_sections(band, rate).map(section => Section {
+      drive: section.drive,
+      damping: section.damping,
+      feedback: section.feedback,
+    }),
+    from: rules,
+    to: rules,
+    window_steps: rate.ceil_div(2 * edges_hz[band] * 8),
+    start_gain: gain,
+    end_gain: gain,
+    gain: 8 * gain,
+  }
 }
 
 // `place` counts this step's samples, from 1 to 8.
@@ -156,42 +186,9 @@ pub type Plain {
 
 pub fn Plain.new(settings: Settings, profile: Profile, program: Program) -> Plain {
   rate = settings.sample_rate
-  bank = FilterBank(rate)
-  follower = Follower(rate, settings.full_scale_db)
-  tuning = Tuning(program, profile, rate)
-  bands = List.filled_by(16, k => {
-    sections = bank.sections.map(section => Section {
-      drive: section.drive[k],
-      damping: section.damping[k],
-      feedback: section.feedback[k],
-    })
-
-    rules = Rules.of(tuning, k)
-    gain = linear_gain(rules.gain_db(0))
-    Band {
-      sections,
-      from: rules,
-      to: rules,
-      window_steps: follower.window_steps[k],
-      start_gain: gain,
-      end_gain: gain,
-      gain: 8 * gain,
-    }
-  })
-
-  noise = NoiseReducer(settings.steady_time, settings.steady_tolerance_db, rate)
-  constants = Constants {
-    calibration: follower.calibration,
-    average_share: follower.average_share,
-    settling_steps: noise.settling_steps,
-    needed_steps: noise.needed_steps,
-    tolerance: noise.tolerance,
-    drift_share: noise.drift_share,
-    deepen_by: noise.deepen_by,
-    lift_by: noise.lift_by,
-  }
-
-  Plain { settings, profile, bands, constants, decay: Limiter(settings.ceiling, rate).decay }
+  bands = List.filled_by(16, k => Band(k, Rules(program.bands[k], profile.bands[k], rate), rate))
+  decay = fixed((-1.0 / (0.02 * F64(rate))).exp(), 18)
+  Plain { settings, profile, bands, constants: Constants(settings), decay }
 }
 
 fn Plain.glide_share(self) -> Int {
@@ -199,15 +196,14 @@ fn Plain.glide_share(self) -> Int {
 }
 
 pub fn Plain.change_program(edit self, program: Program, glide_time: Duration) {
-  tuning = Tuning(program, @profile, @settings.sample_rate)
   share = @glide_share()
   for k, edit band in @bands {
     band.from = band.from.toward(band.to, share)
-    band.to = Rules.of(tuning, k)
+    band.to = Rules(program.bands[k], @profile.bands[k], @settings.sample_rate)
   }
 
   @glide_starts = @samples / 8
-  @glide_steps = max((glide_time.micros() * @settings.sample_rate).ceil_div(8_000_000), 1)
+  @glide_steps = max(whole_steps(glide_time, @settings.sample_rate), 1)
 }
 
 pub fn Plain.next(edit self, sample: i16) -> i16 {
@@ -274,7 +270,7 @@ pub fn plain_reaction(
   tested.bands[band].noise_cut_db = 0.0
   var plain = Plain(settings, profile, tested)
   length = max(tested.bands[band].attack, tested.bands[band].release) * 12 + 100ms
-  steps = (length.micros() * settings.sample_rate).ceil_div(8_000_000)
+  steps = whole_steps(length, settings.sample_rate)
   _ = plain.play_tone(band, step_test.quiet_db, steps)
   loud = plain.play_tone(band, step_test.loud_db, steps)
   quiet = plain.play_tone(band, step_test.quiet_db, steps)
@@ -287,8 +283,8 @@ pub fn plain_reaction(
 }
 
 fn Plain.play_tone(edit self, band: Int, level_db: Int, steps: Int) -> List<F64> {
-  peak = @settings.peak_of(F64(level_db))
-  cycles_per_sample = band_center_hz(band) / F64(@settings.sample_rate)
+  peak = 32768.0 * 10.0.pow(F64(level_db - @settings.full_scale_db) / 20.0)
+  cycles_per_sample = F64(edges_hz[band] * edges_hz[band + 1]).sqrt() / F64(@settings.sample_rate)
   var gains = List<F64>()
   for _ in 0..steps {
     for _ in 0..8 {
