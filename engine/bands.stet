@@ -11,6 +11,17 @@ pub type SampleRate = Int where 16_000 <= it <= 192_000
 // A vector with one band in each lane.
 pub type Row = [i32; band_count]
 
+// One of the rows that are laid end to end in a list.
+pub spec fn row_at(rows: [i32], at: Int) -> Row {
+  opaque
+
+  claim every k in 0..band_count { result[k] == (rows.get(at * band_count + k) else 0) }
+
+  var row = [i32(0); band_count]
+  for k in 0..band_count { row[k] = rows.get(at * band_count + k) else 0 }
+  row
+}
+
 // Band b runs from edge b to edge b + 1. The bands are about as wide as the ear's own, and don't
 // depend on the sample rate, so that a fitting means the same at every rate.
 pub const band_edges_hz: [Int; band_count + 1] = [

@@ -6,7 +6,7 @@
 // humming after the sound had stopped, and a gain of 60 dB would make that audible.
 
 import math { pi }
-import ./bands { Band, Row, SampleRate, band_count, band_edges_hz, to_fixed_point }
+import ./bands { Band, Row, SampleRate, band_count, band_edges_hz, row_at, to_fixed_point }
 import ./steps { step_samples }
 
 pub const section_count = 4
@@ -89,6 +89,32 @@ pub inline fn FilterBank.split(edit self, sample: i16) -> Row {
   filter_bands(@sections, edit @band_pass, edit @low_pass, sample)
 }
 
+// What `split` leaves and returns.
+pub spec fn FilterBank.next(self, sample: i16) -> (FilterBank, Row) {
+  opaque
+  var bank = self
+  signal = bank.split(sample)
+  (bank, signal)
+}
+
+// The bank after `count` calls of `split`.
+pub spec fn FilterBank.after(self, input: [i16], count: Int) -> FilterBank {
+  if 0 < count <= input.size { @after(input, count - 1).next(input[count - 1]).0 } else { self }
+}
+
+pub spec fn FilterBank.signal_at(self, input: [i16], at: Int) -> Row {
+  @after(input, at).next(input.get(at) else 0).1
+}
+
+// A band's largest magnitude in the samples from `start` to `end`.
+pub spec fn FilterBank.peak(self, input: [i16], band: Band, start: Int, end: Int) -> i32 {
+  decreases end - start
+  claim result >= 0
+
+  if end <= start { return 0 }
+  max(@peak(input, band, start, end - 1), i32.wrap(@signal_at(input, end - 1)[band].abs()))
+}
+
 // Takes whole steps. It writes each sample's bands in turn to `signals`, and gives each step's
 // largest magnitudes.
 pub simd fn FilterBank.split_steps(
@@ -99,14 +125,38 @@ pub simd fn FilterBank.split_steps(
 ) {
   require input.size == peaks.size * step_samples, signals.size >= input.size * band_count
 
+  spec bank = old self
+
+  claim self == bank.after(input, input.size)
+  claim every at in 0..input.size { row_at(signals, at) == bank.signal_at(input, at) }
+  claim every step in 0..peaks.size {
+    every k in 0..band_count {
+      peaks[step][k] == bank.peak(input, k, step * step_samples, (step + 1) * step_samples)
+    }
+  }
+
   // These copies stay in registers. A plain assignment would have each sample store them.
   var band_pass = [[0; band_count]; section_count], low_pass = [[0; band_count]; section_count]
   copy_integrators(@band_pass, edit band_pass)
   copy_integrators(@low_pass, edit low_pass)
 
   for step in 0..peaks.size {
+    spec start = step * step_samples
+
+    invariant FilterBank { ..bank, band_pass, low_pass } == bank.after(input, start)
+    invariant every at in 0..start { row_at(signals, at) == bank.signal_at(input, at) }
+    invariant every done in 0..step {
+      every k in 0..band_count {
+        peaks[done][k] == bank.peak(input, k, done * step_samples, (done + 1) * step_samples)
+      }
+    }
+
     var peak = [i32(0); band_count]
     for offset in 0..step_samples {
+      invariant FilterBank { ..bank, band_pass, low_pass } == bank.after(input, start + offset)
+      invariant every at in 0..start + offset { row_at(signals, at) == bank.signal_at(input, at) }
+      invariant every k in 0..band_count { peak[k] == bank.peak(input, k, start, start + offset) }
+
       at = step * step_samples + offset
       signal = filter_bands(@sections, edit band_pass, edit low_pass, input[at])
       for k in 0..band_count { signals[at * band_count + k] = signal[k] }
@@ -121,6 +171,8 @@ pub simd fn FilterBank.split_steps(
 }
 
 inline fn copy_integrators(from: Integrators, edit to: Integrators) {
+  claim to == from
+
   for index in 0..section_count {
     for k in 0..band_count { to[index][k] = from[index][k] }
   }

@@ -46,11 +46,39 @@ pub inline fn Limiter.limit(edit self, mix: Mix) -> i16 {
   i16(mix * @ceiling / @peak)
 }
 
+// A peak that is under the ceiling has no effect, now or later, so two limiters that differ only in
+// that are the same to a listener. This gives them one form.
+pub spec fn Limiter.normalized(self) -> Limiter {
+  if @peak <= @ceiling << mix_bits { Limiter { ..self, peak: 0 } } else { self }
+}
+
+// What `limit` leaves and returns.
+pub spec fn Limiter.next(self, mix: Int) -> (Limiter, i16) {
+  opaque
+  var limiter = self
+  sample = limiter.limit(mix.clamp(-largest_mix, largest_mix))
+  (limiter.normalized(), sample)
+}
+
+// The limiter after `count` calls of `limit`.
+pub spec fn Limiter.after(self, mixes: [Int], count: Int) -> Limiter {
+  if 0 < count <= mixes.size { @after(mixes, count - 1).next(mixes[count - 1]).0 } else { self }
+}
+
+pub proof fn quiet_peak_is_ignored(limiter: Limiter, mix: Int) {
+  claim limiter.normalized().next(mix) == limiter.next(mix)
+}
+
 // Gives what `limit` would for each mix.
 pub simd fn Limiter.limit_all(edit self, mixes: [Int], edit output: [i16]) {
   require output.size == mixes.size
   claim every sample in output { -@ceiling <= sample <= @ceiling }
   claim @ceiling == old @ceiling
+
+  spec limiter = (old self).normalized()
+
+  claim @normalized() == limiter.after(mixes, mixes.size)
+  claim every at in 0..mixes.size { output[at] == limiter.after(mixes, at).next(mixes[at]).1 }
 
   // Unless one of these samples or a recent peak is too loud, they are only rounded.
   claim if old @peak <= @ceiling * 256 and every mix in mixes { mix.abs() <= @ceiling * 256 } {
@@ -59,12 +87,23 @@ pub simd fn Limiter.limit_all(edit self, mixes: [Int], edit output: [i16]) {
 
   simd512.enable()
 
-  // A peak that is under the ceiling has no effect, now or later, so it needn't be followed.
+  // A peak that stays under the ceiling needn't be followed.
   threshold = @ceiling << mix_bits
   if @peak <= threshold and mixes.all(mix => -threshold <= mix <= threshold) {
-    for at, mix in mixes { output[at] = i16((mix + (1 << (mix_bits - 1))) >> mix_bits) }
+    for at, mix in mixes {
+      invariant limiter.after(mixes, at) == limiter
+      invariant every i in 0..at { output[i] == limiter.after(mixes, i).next(mixes[i]).1 }
+
+      output[at] = i16((mix + (1 << (mix_bits - 1))) >> mix_bits)
+    }
   } else {
-    for at, mix in mixes { output[at] = @limit(mix) }
+    for at, mix in mixes {
+      invariant limiter.after(mixes, at) == @normalized()
+      invariant every i in 0..at { output[i] == limiter.after(mixes, i).next(mixes[i]).1 }
+
+      proof quiet_peak_is_ignored(self, mix)
+      output[at] = @limit(mix)
+    }
   }
 }
 
