@@ -112,7 +112,7 @@ inline fn Compressor.process_run(edit self, input: [i16], edit output: [i16]) {
   require 0 < input.size <= run_samples, input.size % step_samples == 0, output.size == input.size
 
   var mixes = [0; run_samples]
-  @amplifier.amplify_run(input, edit mixes[..input.size])
+  @amplifier.amplify_run(input, edit mixes[..input.size], proof_only(0))
   @limiter.limit_all(mixes[..input.size], edit output)
   @position += input.size
 }

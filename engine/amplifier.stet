@@ -13,6 +13,7 @@ import ./glide { Glide }
 import ./limiter { Mix }
 import ./mixer { Mixer }
 import ./noise { NoiseReducer }
+import ./state { Control, Lanes, stages_in_turn }
 import ./steps { run_samples, run_steps, step_samples }
 import ./tuning { Tuning }
 
@@ -64,8 +65,18 @@ pub fn Amplifier.new(
   Amplifier { bank, follower, noise, glide: Glide(tuning), mixer: Mixer(gains) }
 }
 
+spec fn Amplifier.control(self) -> Control {
+  Control { follower: @follower, noise: @noise, glide: @glide }
+}
+
+pub spec fn Amplifier.at(self, position: Int) -> Lanes {
+  Lanes { bank: @bank, control: @control(), mixer: @mixer, position }
+}
+
 // Takes one sample, for a step that is split between two blocks.
 pub inline fn Amplifier.amplify(edit self, sample: i16) -> Mix {
+  claim @at(1) == (old self).at(0).amplified(sample) and result == (old self).at(0).mix(sample)
+
   signal = @bank.split(sample)
   @follower.hear(signal)
   @mixer.mix(signal)
@@ -73,45 +84,138 @@ pub inline fn Amplifier.amplify(edit self, sample: i16) -> Mix {
 
 // Ends a step whose samples went through `amplify`.
 pub simd fn Amplifier.end_step(edit self) {
+  claim @at(0) == (old self).at(0).ended()
+
   @run.peaks[0] = [0; band_count]
   @plan_gains(1)
   @mixer.aim(@run.gains[0])
 }
 
 // Takes a run of whole steps.
-pub inline fn Amplifier.amplify_run(edit self, input: [i16], edit mixes: [Int]) {
+pub inline fn Amplifier.amplify_run(
+  edit self,
+  input: [i16],
+  edit mixes: [Int],
+  position: ProofOnly<Int>,
+) {
   require 0 < input.size <= run_samples, input.size % step_samples == 0, mixes.size == input.size
+  proved require position.floor_mod(step_samples) == 0
+
+  spec lanes = (old self).at(position)
+
+  claim @at(position + input.size) == lanes.after(input, input.size)
+  claim every at in 0..input.size { mixes[at] == lanes.after(input, at).mix(input[at]) }
 
   count = input.size / step_samples
   @bank.split_steps(input, edit @run.signals, edit @run.peaks[..count])
   @plan_gains(count)
   @mixer.mix_steps(@run.signals, @run.gains[..count], edit mixes)
+
+  spec goals = @run.gains[..count]
+  prove lanes.passes_on(input, @run.peaks, goals)
+  proof stages_in_turn(lanes, input, @run.peaks, goals, input.size)
+  prove every at in 0..input.size { mixes[at] == lanes.after(input, at).mix(input[at]) } by {
+    stages_in_turn(lanes, input, @run.peaks, goals, at)
+  }
 }
 
 // From each step's peaks, works out the linear gains that the step after it ramps to.
 inline fn Amplifier.plan_gains(edit self, count: StepCount) {
-  for step in 0..count { @run.shares[step] = @glide.step() }
-  follow_levels(edit @follower, @glide, edit @run, count)
-  choose_gains(edit @noise, @glide, edit @run, count)
+  spec control = (old self).control()
+
+  claim @control() == control.after(@run.peaks, count)
+  claim every step in 0..count {
+    @run.gains[step] == control.after(@run.peaks, step + 1).goals()
+  }
+
+  claim @run.peaks == old @run.peaks and @run.signals == old @run.signals
+
+  for step in 0..count {
+    invariant @glide == control.after(@run.peaks, step).glide
+    invariant @run.has_shares(control, step)
+
+    @run.shares[step] = @glide.step()
+  }
+
+  follow_levels(edit @follower, @glide, edit @run, count, proof_only(control))
+  choose_gains(edit @noise, @glide, edit @run, count, proof_only(control))
+}
+
+// These say that the run has what its first steps should, if it started from `control`.
+spec fn Run.has_shares(self, control: Control, count: Int) -> Bool {
+  every step in 0..min(count, run_steps) {
+    @shares[step] == control.after(@peaks, step + 1).glide.share
+  }
+}
+
+spec fn Run.has_levels(self, control: Control, count: Int) -> Bool {
+  every step in 0..min(count, run_steps) {
+    follower = control.after(@peaks, step + 1).follower
+    @levels[step] == follower.levels and @averages[step] == follower.averages
+  }
 }
 
 // These two aren't methods, since the compiler only keeps a small record in registers.
-simd fn follow_levels(edit follower: Follower, glide: Glide, edit run: Run, count: StepCount) {
+simd fn follow_levels(
+  edit follower: Follower,
+  glide: Glide,
+  edit run: Run,
+  count: StepCount,
+  control: ProofOnly<Control>,
+) {
+  proved require follower == control.follower, run.has_shares(control, count)
+  proved require glide.from == control.glide.from, glide.to == control.glide.to
+  claim follower == control.after(run.peaks, count).follower and run.has_levels(control, count)
+
   for step in 0..count {
+    invariant follower == control.after(run.peaks, step).follower
+    invariant run.has_levels(control, step)
+
     follower.hear(run.peaks[step])
     follower.step(glide.attack(run.shares[step]), glide.release(run.shares[step]))
+    prove follower == control.after(run.peaks, step + 1).follower
     (run.levels[step], run.averages[step]) = (follower.levels, follower.averages)
   }
 }
 
-simd fn choose_gains(edit noise: NoiseReducer, glide: Glide, edit run: Run, count: StepCount) {
+simd fn choose_gains(
+  edit noise: NoiseReducer,
+  glide: Glide,
+  edit run: Run,
+  count: StepCount,
+  control: ProofOnly<Control>,
+) {
+  proved require noise == control.noise,
+    run.has_shares(control, count),
+    run.has_levels(control, count)
+  proved require glide.from == control.glide.from, glide.to == control.glide.to
+  claim noise == control.after(run.peaks, count).noise
+  claim every step in 0..count {
+    run.gains[step] == control.after(run.peaks, step + 1).goals()
+  }
+
   for step in 0..count {
+    invariant noise == control.after(run.peaks, step).noise
+    invariant every done in 0..step {
+      every k in 0..band_count {
+        run.gains[done][k] == control.after(run.peaks, done + 1).gain_db(k)
+      }
+    }
+
     noise.step(run.averages[step], glide.noise_cuts(run.shares[step]))
+    prove noise == control.after(run.peaks, step + 1).noise
     gains_db = glide.gains_at(run.levels[step], run.shares[step])
     for k in 0..band_count { run.gains[step][k] = gains_db[k] - noise.cuts[k] }
   }
 
+  spec gains_db = run.gains
   for step in 0..count {
+    invariant every done in 0..step {
+      run.gains[done] == control.after(run.peaks, done + 1).goals()
+    }
+
+    invariant every later in step..count { run.gains[later] == gains_db[later] }
+
     var gains = [i32(0); band_count]
     for k in 0..band_count { gains[k] = gain_of(run.gains[step][k]) }
     run.gains[step] = gains

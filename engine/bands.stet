@@ -22,6 +22,17 @@ pub spec fn row_at(rows: [i32], at: Int) -> Row {
   row
 }
 
+// Each band's peak, raised to its signal's magnitude if that is higher.
+pub spec fn raised(peaks: Row, signal: Row) -> Row {
+  opaque
+
+  claim every k in 0..band_count { result[k] == max(peaks[k], i32.wrap(signal[k].abs())) }
+
+  var row = peaks
+  for k in 0..band_count { row[k] = max(peaks[k], i32.wrap(signal[k].abs())) }
+  row
+}
+
 // Band b runs from edge b to edge b + 1. The bands are about as wide as the ear's own, and don't
 // depend on the sample rate, so that a fitting means the same at every rate.
 pub const band_edges_hz: [Int; band_count + 1] = [

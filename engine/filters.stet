@@ -6,7 +6,7 @@
 // humming after the sound had stopped, and a gain of 60 dB would make that audible.
 
 import math { pi }
-import ./bands { Band, Row, SampleRate, band_count, band_edges_hz, row_at, to_fixed_point }
+import ./bands { Band, Row, SampleRate, band_count, band_edges_hz, raised, row_at, to_fixed_point }
 import ./steps { step_samples }
 
 pub const section_count = 4
@@ -106,13 +106,13 @@ pub spec fn FilterBank.signal_at(self, input: [i16], at: Int) -> Row {
   @after(input, at).next(input.get(at) else 0).1
 }
 
-// A band's largest magnitude in the samples from `start` to `end`.
-pub spec fn FilterBank.peak(self, input: [i16], band: Band, start: Int, end: Int) -> i32 {
+// Each band's largest magnitude in the samples from `start` to `end`.
+pub spec fn FilterBank.peaks(self, input: [i16], start: Int, end: Int) -> Row {
   decreases end - start
-  claim result >= 0
+  claim every k in 0..band_count { result[k] >= 0 }
 
-  if end <= start { return 0 }
-  max(@peak(input, band, start, end - 1), i32.wrap(@signal_at(input, end - 1)[band].abs()))
+  if end <= start { return [0; band_count] }
+  raised(@peaks(input, start, end - 1), @signal_at(input, end - 1))
 }
 
 // Takes whole steps. It writes each sample's bands in turn to `signals`, and gives each step's
@@ -130,9 +130,7 @@ pub simd fn FilterBank.split_steps(
   claim self == bank.after(input, input.size)
   claim every at in 0..input.size { row_at(signals, at) == bank.signal_at(input, at) }
   claim every step in 0..peaks.size {
-    every k in 0..band_count {
-      peaks[step][k] == bank.peak(input, k, step * step_samples, (step + 1) * step_samples)
-    }
+    peaks[step] == bank.peaks(input, step * step_samples, (step + 1) * step_samples)
   }
 
   // These copies stay in registers. A plain assignment would have each sample store them.
@@ -146,16 +144,14 @@ pub simd fn FilterBank.split_steps(
     invariant FilterBank { ..bank, band_pass, low_pass } == bank.after(input, start)
     invariant every at in 0..start { row_at(signals, at) == bank.signal_at(input, at) }
     invariant every done in 0..step {
-      every k in 0..band_count {
-        peaks[done][k] == bank.peak(input, k, done * step_samples, (done + 1) * step_samples)
-      }
+      peaks[done] == bank.peaks(input, done * step_samples, (done + 1) * step_samples)
     }
 
     var peak = [i32(0); band_count]
     for offset in 0..step_samples {
       invariant FilterBank { ..bank, band_pass, low_pass } == bank.after(input, start + offset)
       invariant every at in 0..start + offset { row_at(signals, at) == bank.signal_at(input, at) }
-      invariant every k in 0..band_count { peak[k] == bank.peak(input, k, start, start + offset) }
+      invariant peak == bank.peaks(input, start, start + offset)
 
       at = step * step_samples + offset
       signal = filter_bands(@sections, edit band_pass, edit low_pass, input[at])

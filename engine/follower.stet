@@ -4,7 +4,7 @@
 // the band's lowest frequency, so a steady tone has no ripple for a fast attack to chase. The level
 // then follows the envelope in decibels, so it takes as long over a quiet change as a loud one.
 
-import ./bands { Band, Row, SampleRate, band_count, band_edges_hz }
+import ./bands { Band, Row, SampleRate, band_count, band_edges_hz, raised }
 import ./decibels { Level, Levels, Share, Shares, blend, db_bits, from_db, level_of }
 import ./filters { signal_bits }
 import ./steps { share_per_step, step_samples }
@@ -25,9 +25,9 @@ pub type Follower {
   pub readonly calibration: Calibration,
   pub readonly average_share: Share,
 
-  steps_done: Row = [0; band_count],
-  this_window: Row = [0; band_count],
-  last_window: Row = [0; band_count],
+  pub readonly steps_done: Row = [0; band_count],
+  pub readonly this_window: Row = [0; band_count],
+  pub readonly last_window: Row = [0; band_count],
 
   // In dB SPL. Anything below 0 dB, which nobody hears, counts as 0.
   pub readonly levels: Levels = [0; band_count],
@@ -35,6 +35,7 @@ pub type Follower {
   // The same, but with a time constant that no program changes. Steadiness is judged by these.
   pub readonly averages: Levels = [0; band_count],
 }
+  claim every k in 0..band_count { @this_window[k] >= 0 }
 
 pub fn Follower.new(rate: SampleRate, full_scale_db: FullScaleDb) -> Follower {
   var window_steps = [i32(0); band_count]
@@ -49,9 +50,15 @@ fn half_cycle_steps(band: Band, rate: SampleRate) -> i32 {
 
 // Takes one sample of each band.
 pub inline fn Follower.hear(edit self, signal: Row) {
+  claim self == (old self).heard(signal)
+
   for k in 0..band_count {
     @this_window[k] = max(@this_window[k], i32.wrap(signal[k].abs()))
   }
+}
+
+pub spec fn Follower.heard(self, signal: Row) -> Follower {
+  Follower { ..self, this_window: raised(@this_window, signal) }
 }
 
 // Ends a step.
@@ -73,6 +80,13 @@ pub inline fn Follower.step(edit self, attack: Shares, release: Shares) {
     @this_window[k] = if is_full { 0 } else { @this_window[k] }
     @steps_done[k] = if is_full { 0 } else { done }
   }
+}
+
+pub spec fn Follower.stepped(self, attack: Shares, release: Shares) -> Follower {
+  opaque
+  var follower = self
+  follower.step(attack, release)
+  follower
 }
 
 pub inline fn envelope_of(peak: i32, calibration: Calibration) -> Level {

@@ -1,27 +1,33 @@
 // Moves from one program to another. Meanwhile everything that a program sets is a blend of the
 // two, so a band's gain is always between what the two would give it at its level.
 
-import ./bands { band_count }
-import ./decibels { Cuts, Gains, Levels, Share, Shares, blend, share_bits, whole_share }
+import ./bands { Band, band_count }
+import ./decibels {
+  Cuts, Gain, Gains, Level, Levels, Share, Shares, blend, share_bits, whole_share,
+}
 import ./tuning { Tuning }
 
 pub type GlideTime = Duration where 0s <= it <= 24h
 
+// This is enough for the longest glide at the highest rate.
+pub type StepCount = Int where 0 <= it < 1 << 31
+
 pub type Glide {
-  from: Tuning,
-  to: Tuning,
-  steps_done: Int = 0,
-  step_count: Int = 0,
+  pub readonly from: Tuning,
+  pub readonly to: Tuning,
+  pub readonly steps_done: Int = 0,
+  pub readonly step_count: StepCount = 0,
 
   // How much of the blend is `to`.
-  share: Share = whole_share,
+  pub readonly share: Share = whole_share,
 }
+  claim 0 <= @steps_done <= @step_count
 
 // It starts at rest.
 pub fn Glide.new(tuning: Tuning) -> Glide { Glide { from: tuning, to: tuning } }
 
 // Sets out from the present blend, so that it makes no jump if an earlier glide is unfinished.
-pub fn Glide.start(edit self, take to: Tuning, step_count: Int) {
+pub fn Glide.start(edit self, take to: Tuning, step_count: StepCount) {
   for level, edit gains in @from.gains { gains = blend_gains(gains, @to.gains[level], @share) }
   @from.attack = @attack(@share)
   @from.release = @release(@share)
@@ -45,6 +51,21 @@ pub inline fn Glide.step(edit self) -> Share {
   @share
 }
 
+pub spec fn Glide.stepped(self) -> Glide {
+  opaque
+
+  claim result.from == @from and result.to == @to
+
+  var glide = self
+  _ = glide.step()
+  glide
+}
+
+// The gain in dB that a band would get now, if it had this level.
+pub spec fn Glide.gain_at(self, band: Band, level: Level) -> Gain {
+  blend(@from.gain_at(band, level), @to.gain_at(band, level), @share)
+}
+
 pub inline fn Glide.attack(self, share: Share) -> Shares {
   if share == whole_share { @to.attack } else { blend_shares(@from.attack, @to.attack, share) }
 }
@@ -64,6 +85,8 @@ pub inline fn Glide.noise_cuts(self, share: Share) -> Cuts {
 }
 
 pub inline fn Glide.gains_at(self, levels: Levels, share: Share) -> Gains {
+  claim every k in 0..band_count { result[k] == Glide { ..self, share }.gain_at(k, levels[k]) }
+
   gains = @to.gains_at(levels)
   if share == whole_share { gains } else { blend_gains(@from.gains_at(levels), gains, share) }
 }

@@ -105,3 +105,10 @@ pub inline fn NoiseReducer.step(edit self, levels: Levels, depths: Cuts) {
     @cuts[k] = min(max(goal, @cuts[k] - @lift_by), @cuts[k] + @deepen_by)
   }
 }
+
+pub spec fn NoiseReducer.stepped(self, levels: Levels, depths: Cuts) -> NoiseReducer {
+  opaque
+  var reducer = self
+  reducer.step(levels, depths)
+  reducer
+}

@@ -1,0 +1,131 @@
+// What the engine does when it takes one sample at a time, as values that claims can name.
+//
+// The code for runs and blocks claims to give exactly this, so a rule that is proved of a single
+// sample holds however a caller cuts the sound.
+
+import ./bands { Band, Row, band_count }
+import ./decibels { gain_of }
+import ./filters { FilterBank }
+import ./follower { Follower }
+import ./glide { Glide }
+import ./mixer { Mixer }
+import ./noise { NoiseReducer }
+import ./steps { step_samples }
+
+// The stages that move once in a step.
+pub spec data Control { follower: Follower, noise: NoiseReducer, glide: Glide }
+
+pub spec fn Control.heard(self, signal: Row) -> Control {
+  Control { ..self, follower: @follower.heard(signal) }
+}
+
+pub spec fn Control.stepped(self) -> Control {
+  opaque
+  glide = @glide.stepped()
+  follower = @follower.stepped(glide.attack(glide.share), glide.release(glide.share))
+  noise = @noise.stepped(follower.averages, glide.noise_cuts(glide.share))
+  Control { follower, noise, glide }
+}
+
+// The program's gain for the band's level, less its noise cut.
+pub spec fn Control.gain_db(self, band: Band) -> i32 {
+  @glide.gain_at(band, @follower.levels[band]) - @noise.cuts[band]
+}
+
+// The linear gains that the next step ramps to.
+pub spec fn Control.goals(self) -> Row {
+  opaque
+
+  claim every k in 0..band_count { result[k] == gain_of(@gain_db(k)) }
+
+  var goals = [i32(0); band_count]
+  for k in 0..band_count { goals[k] = gain_of(@gain_db(k)) }
+  goals
+}
+
+pub spec fn Control.after(self, peaks: [Row], steps: Int) -> Control {
+  claim result.glide.from == @glide.from and result.glide.to == @glide.to
+
+  if not (0 < steps <= peaks.size) { return self }
+  @after(peaks, steps - 1).heard(peaks[steps - 1]).stepped()
+}
+
+// An amplifier without its scratch space, after `position` samples.
+pub spec data Lanes { bank: FilterBank, control: Control, mixer: Mixer, position: Int }
+
+pub const silence: Row = [0; band_count]
+
+// Takes a sample, but leaves its step open.
+pub spec fn Lanes.amplified(self, sample: i16) -> Lanes {
+  (bank, signal) = @bank.next(sample)
+  Lanes { bank, control: @control.heard(signal), mixer: @mixer.ramped(), position: @position + 1 }
+}
+
+pub spec fn Lanes.mix(self, sample: i16) -> Int { @mixer.ramped().mix_of(@bank.next(sample).1) }
+
+// Ends the step, if it is full.
+pub spec fn Lanes.ended(self) -> Lanes {
+  if @position.floor_mod(step_samples) != 0 { return self }
+  control = @control.heard(silence).stepped()
+  Lanes { ..self, control, mixer: @mixer.aimed(control.goals()) }
+}
+
+pub spec fn Lanes.next(self, sample: i16) -> Lanes { @amplified(sample).ended() }
+
+pub spec fn Lanes.after(self, input: [i16], count: Int) -> Lanes {
+  claim if 0 <= count <= input.size { result.position == @position + count }
+
+  if 0 < count <= input.size { @after(input, count - 1).next(input[count - 1]) } else { self }
+}
+
+// Whether these are the peaks and goals that the stages pass on, when each takes a whole run.
+pub spec fn Lanes.passes_on(self, input: [i16], peaks: [Row], goals: [Row]) -> Bool {
+  input.size == goals.size * step_samples
+    and goals.size <= peaks.size
+    and every step in 0..goals.size {
+      goals[step] == @control.after(peaks, step + 1).goals()
+        and peaks[step] == @bank.peaks(input, step * step_samples, (step + 1) * step_samples)
+    }
+}
+
+// Taking a run through one stage at a time is the same as taking each sample through them all.
+pub proof fn stages_in_turn(lanes: Lanes, input: [i16], peaks: [Row], goals: [Row], count: Int) {
+  require lanes.position.floor_mod(step_samples) == 0, 0 <= count <= input.size
+  require lanes.passes_on(input, peaks, goals)
+  decreases count
+
+  spec now = lanes.after(input, count)
+  spec step = count / step_samples
+  spec control = lanes.control.after(peaks, step)
+
+  claim now.bank == lanes.bank.after(input, count)
+  claim now.mixer == lanes.mixer.after(goals, count)
+  claim now.control
+    == if count % step_samples == 0 {
+      control
+    } else {
+      control.heard(lanes.bank.peaks(input, step * step_samples, count))
+    }
+
+  if count > 0 {
+    stages_in_turn(lanes, input, peaks, goals, count - 1)
+    start = (count - 1) / step_samples * step_samples
+    follower = lanes.control.after(peaks, (count - 1) / step_samples).follower
+    hears_the_peak(follower, lanes.bank, input, start, count - 1)
+  }
+}
+
+proof fn hears_the_peak(follower: Follower, bank: FilterBank, input: [i16], start: Int, at: Int) {
+  require start <= at
+
+  spec before = if at == start { follower } else { follower.heard(bank.peaks(input, start, at)) }
+  spec after = follower.heard(bank.peaks(input, start, at + 1))
+
+  claim before.heard(bank.signal_at(input, at)) == after
+  claim after.heard(silence) == after
+
+  prove every k in 0..band_count {
+    before.heard(bank.signal_at(input, at)).this_window[k] == after.this_window[k]
+      and after.heard(silence).this_window[k] == after.this_window[k]
+  }
+}
