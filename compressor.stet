@@ -5,8 +5,9 @@ import ./engine/bands { Band, SampleRate, band_count }
 import ./engine/filters { FilterBank }
 import ./engine/follower { Follower, FullScaleDb }
 import ./engine/glide { GlideTime }
-import ./engine/limiter { Ceiling, Limiter }
+import ./engine/limiter { Ceiling, Limiter, quiet_peak_is_ignored }
 import ./engine/noise { NoiseReducer, SteadyTime, ToleranceDb }
+import ./engine/state { State, carries_on, limiter_in_turn }
 import ./engine/steps { run_samples, step_samples, steps_in }
 import ./engine/tuning { Tuning }
 import ./fitting { Profile, Program }
@@ -38,8 +39,13 @@ pub type Compressor {
   // How many samples it has processed.
   pub readonly position: Int = 0,
 }
+  claim @position >= 0
   claim @limiter.ceiling == @settings.ceiling
   claim every pub method { @settings.ceiling == old @settings.ceiling }
+
+internal spec fn Compressor.state(self) -> State {
+  State { lanes: @amplifier.at(@position), limiter: @limiter.normalized() }
+}
 
 pub fn Compressor.new(settings: Settings, profile: Profile, program: Program) -> Compressor {
   claim result.settings.ceiling == settings.ceiling
@@ -67,6 +73,7 @@ pub fn Compressor.is_gliding(self) -> Bool { @amplifier.glide.is_moving() }
 pub fn Compressor.process(edit self, input: [i16]) -> List<i16> {
   claim result.size == input.size
   claim every sample in result { -@settings.ceiling <= sample <= @settings.ceiling }
+  claim (old self).state().leads_to(@state(), input, result, input.size)
 
   var output = List.filled(input.size, i16(0))
   @process_into(input, edit output)
@@ -79,21 +86,35 @@ pub fn Compressor.process_into(edit self, input: [i16], edit output: [i16]) {
   claim every sample in output { -@settings.ceiling <= sample <= @settings.ceiling }
   claim never allocates
 
+  // Wherever the block's edges fall, it is the same as taking one sample at a time.
+  claim (old self).state().leads_to(@state(), input, output, input.size)
+
   // The steps at the block's two ends may be shared with other blocks.
   head = min((-@position).floor_mod(step_samples), input.size)
   tail = input.size - (input.size - head) % step_samples
+  spec state = @state()
+  proof carries_on(state, input, 0, head)
   if head > 0 { @process_part_step(input[..head], edit output[..head]) }
   for start in head..tail by run_samples {
+    invariant state.leads_to(@state(), input, output, min(start, tail))
+    invariant every at in 0..min(start, tail) { output[at].abs() <= @settings.ceiling }
+
     end = min(start + run_samples, tail)
+    proof carries_on(state, input, start, end)
     @process_run(input[start..end], edit output[start..end])
   }
 
+  prove state.leads_to(@state(), input, output, tail)
+  proof carries_on(state, input, tail, input.size)
   if tail < input.size { @process_part_step(input[tail..], edit output[tail..]) }
 }
 
 // Takes samples that are all in one step.
 inline fn Compressor.process_part_step(edit self, input: [i16], edit output: [i16]) {
   require output.size == input.size
+  proved require 0 < input.size <= step_samples - @position.floor_mod(step_samples)
+  claim every sample in output { -@settings.ceiling <= sample <= @settings.ceiling }
+  claim (old self).state().leads_to(@state(), input, output, input.size)
 
   @process_samples(input, edit output)
   @position += input.size
@@ -102,17 +123,36 @@ inline fn Compressor.process_part_step(edit self, input: [i16], edit output: [i1
 
 simd fn Compressor.process_samples(edit self, input: [i16], edit output: [i16]) {
   require output.size == input.size
+  proved require input.size <= step_samples - @position.floor_mod(step_samples)
   claim every sample in output { -@settings.ceiling <= sample <= @settings.ceiling }
   claim @settings.ceiling == old @settings.ceiling
+  claim (old self).state().leads_to(@state_after(input.size), input, output, input.size)
 
-  for at, sample in input { output[at] = @limiter.limit(@amplifier.amplify(sample)) }
+  for at, sample in input {
+    invariant (old self).state().leads_to(@state_after(at), input, output, at)
+
+    prove @state_after(at).lanes == @amplifier.at(@position + at)
+    mix = @amplifier.amplify(sample)
+    proof quiet_peak_is_ignored(@limiter, mix)
+    output[at] = @limiter.limit(mix)
+  }
+}
+
+// What the state will be, once these samples have been counted and any full step has been ended.
+spec fn Compressor.state_after(self, count: Int) -> State {
+  if count == 0 { return @state() }
+  State { ..@state(), lanes: @amplifier.at(@position + count).ended() }
 }
 
 inline fn Compressor.process_run(edit self, input: [i16], edit output: [i16]) {
   require 0 < input.size <= run_samples, input.size % step_samples == 0, output.size == input.size
+  proved require @position.floor_mod(step_samples) == 0
+  claim every sample in output { -@settings.ceiling <= sample <= @settings.ceiling }
+  claim (old self).state().leads_to(@state(), input, output, input.size)
 
   var mixes = [0; run_samples]
-  @amplifier.amplify_run(input, edit mixes[..input.size], proof_only(0))
+  @amplifier.amplify_run(input, edit mixes[..input.size], proof_only(@position))
+  proof limiter_in_turn((old self).state(), input, mixes[..input.size])
   @limiter.limit_all(mixes[..input.size], edit output)
   @position += input.size
 }
@@ -120,9 +160,22 @@ inline fn Compressor.process_run(edit self, input: [i16], edit output: [i16]) {
 // What a compressor was doing after `position` samples.
 pub data Reading { position: Int, bands: [BandReading; band_count], limiter_cut_db: F64 }
 
-pub fn Compressor.band_reading(self, band: Band) -> BandReading { @amplifier.reading(band) }
+internal spec fn Reading.shows(self, state: State) -> Bool {
+  opaque
+  @position == state.lanes.position
+    and identical(@limiter_cut_db, state.limiter.cut_db())
+    and every band in 0..band_count { identical(@bands[band], state.lanes.reading(band)) }
+}
+
+pub fn Compressor.band_reading(self, band: Band) -> BandReading {
+  claim identical(result, @state().lanes.reading(band))
+
+  @amplifier.reading(band)
+}
 
 pub fn Compressor.reading(self) -> Reading {
+  claim result.shows(@state())
+
   var reading = blank_reading
   @read_into(edit reading)
   reading
@@ -139,6 +192,8 @@ const blank_band = BandReading {
 const blank_reading = Reading { position: 0, bands: [blank_band; band_count], limiter_cut_db: 0.0 }
 
 simd fn Compressor.read_into(self, edit reading: Reading) {
+  claim reading.shows(@state())
+
   reading.position = @position
   @amplifier.read_all(edit reading.bands)
   reading.limiter_cut_db = @limiter.cut_db()
@@ -154,16 +209,35 @@ pub fn Compressor.process_traced(edit self, input: [i16], interval: Int) -> Trac
   claim result.sound.size == input.size
   claim every sample in result.sound { -@settings.ceiling <= sample <= @settings.ceiling }
 
+  spec state = (old self).state()
+  spec first = interval - old @position % interval
+
+  // Tracing changes no sound, and there is a reading of each moment that was asked for.
+  claim state.leads_to(@state(), input, result.sound, input.size)
+  claim result.trace.size == @position / interval - old @position / interval
+  claim every index, reading in result.trace {
+    reading.shows(state.after(input, first + index * interval))
+  }
+
   var sound = List.filled(input.size, i16(0))
   count = (@position + input.size) / interval - @position / interval
   var trace = List.filled(count, blank_reading)
   var start: Size = 0, size = interval - @position.floor_mod(interval)
-  for edit reading in trace {
+  for index, edit reading in trace {
+    invariant start + size == first + index * interval
+    invariant state.leads_to(@state(), input, sound, start)
+    invariant every at in 0..start { sound[at].abs() <= @settings.ceiling }
+    invariant every done in 0..index {
+      trace[done].shows(state.after(input, first + done * interval))
+    }
+
+    proof if 0 <= size <= input.size - start { carries_on(state, input, start, start + size) }
     @process_into(input[start..start + size], edit sound[start..start + size])
     @read_into(edit reading)
     (start, size) = (start + size, interval)
   }
 
+  proof carries_on(state, input, start, input.size)
   @process_into(input[start..], edit sound[start..])
   Traced { sound, trace }
 }

@@ -223,6 +223,8 @@ simd fn choose_gains(
 }
 
 pub fn Amplifier.reading(self, band: Band) -> BandReading {
+  claim identical(result, @at(0).reading(band))
+
   BandReading {
     level_db: to_db(@follower.levels[band]),
     gain_db: @mixer.gain_db(band),
@@ -234,6 +236,8 @@ pub fn Amplifier.reading(self, band: Band) -> BandReading {
 
 // Gives every band's `reading`. Each kind of number is converted as a row, which is much faster.
 pub inline fn Amplifier.read_all(self, edit readings: [BandReading; band_count]) {
+  claim every band in 0..band_count { identical(readings[band], @at(0).reading(band)) }
+
   var levels = [0.0; band_count], gains = [0.0; band_count]
   var estimates = [0.0; band_count], cuts = [0.0; band_count]
   for k in 0..band_count {

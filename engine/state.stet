@@ -3,11 +3,13 @@
 // The code for runs and blocks claims to give exactly this, so a rule that is proved of a single
 // sample holds however a caller cuts the sound.
 
+import ./amplifier { BandReading }
 import ./bands { Band, Row, band_count }
-import ./decibels { gain_of }
+import ./decibels { gain_of, to_db }
 import ./filters { FilterBank }
 import ./follower { Follower }
 import ./glide { Glide }
+import ./limiter { Limiter }
 import ./mixer { Mixer }
 import ./noise { NoiseReducer }
 import ./steps { step_samples }
@@ -78,6 +80,16 @@ pub spec fn Lanes.after(self, input: [i16], count: Int) -> Lanes {
   if 0 < count <= input.size { @after(input, count - 1).next(input[count - 1]) } else { self }
 }
 
+pub spec fn Lanes.reading(self, band: Band) -> BandReading {
+  BandReading {
+    level_db: to_db(@control.follower.levels[band]),
+    gain_db: @mixer.gain_db(band),
+    noise_estimate_db: to_db(@control.noise.estimates[band]),
+    is_noise: @control.noise.is_noise(band),
+    noise_cut_db: to_db(@control.noise.cuts[band]),
+  }
+}
+
 // Whether these are the peaks and goals that the stages pass on, when each takes a whole run.
 pub spec fn Lanes.passes_on(self, input: [i16], peaks: [Row], goals: [Row]) -> Bool {
   input.size == goals.size * step_samples
@@ -127,5 +139,46 @@ proof fn hears_the_peak(follower: Follower, bank: FilterBank, input: [i16], star
   prove every k in 0..band_count {
     before.heard(bank.signal_at(input, at)).this_window[k] == after.this_window[k]
       and after.heard(silence).this_window[k] == after.this_window[k]
+  }
+}
+
+// All that decides a compressor's sound from here on, if its program isn't changed.
+pub spec data State { lanes: Lanes, limiter: Limiter }
+
+// The state after a sample, and the sample that comes out.
+pub spec fn State.next(self, sample: i16) -> (State, i16) {
+  opaque
+  (limiter, output) = @limiter.next(@lanes.mix(sample))
+  (State { lanes: @lanes.next(sample), limiter }, output)
+}
+
+pub spec fn State.after(self, input: [i16], count: Int) -> State {
+  claim result.lanes == @lanes.after(input, count)
+
+  if 0 < count <= input.size { @after(input, count - 1).next(input[count - 1]).0 } else { self }
+}
+
+// Whether the first `count` samples of the input give those of the output, and the state `end`.
+pub spec fn State.leads_to(self, end: State, input: [i16], output: [i16], count: Int) -> Bool {
+  0 <= count <= input.size
+    and output.size == input.size
+    and end == @after(input, count)
+    and every at in 0..count { output[at] == @after(input, at).next(input[at]).1 }
+}
+
+// A piece of a block carries on from the pieces before it.
+pub proof fn carries_on(state: State, input: [i16], start: Int, end: Int) {
+  require 0 <= start <= end <= input.size
+  claim every count in 0..end - start + 1 {
+    state.after(input, start).after(input[start..end], count) == state.after(input, start + count)
+  }
+}
+
+// The limiter can also take a run after the lanes have finished it.
+pub proof fn limiter_in_turn(state: State, input: [i16], mixes: [Int]) {
+  require mixes.size == input.size
+  require every at in 0..input.size { mixes[at] == state.lanes.after(input, at).mix(input[at]) }
+  claim every count in 0..input.size + 1 {
+    state.after(input, count).limiter == state.limiter.after(mixes, count)
   }
 }
