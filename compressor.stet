@@ -2,6 +2,7 @@
 
 import ./engine/amplifier { Amplifier, BandReading }
 import ./engine/bands { Band, SampleRate, band_count }
+import ./engine/decibels { to_db }
 import ./engine/filters { FilterBank }
 import ./engine/follower { Follower, FullScaleDb }
 import ./engine/glide { GlideTime }
@@ -30,6 +31,12 @@ pub fn Settings.peak_of(self, level_db: F64) -> F64 {
   32768.0 * 10.0.pow((level_db - F64(@full_scale_db)) / 20.0)
 }
 
+// Whether a noise reducer waits for the whole steady time, and has the tolerance.
+internal spec fn Settings.is_kept_by(self, noise: NoiseReducer) -> Bool {
+  noise.needed_steps * step_samples * 1_000_000 >= @steady_time.micros() * @sample_rate
+    and (to_db(noise.tolerance) - @steady_tolerance_db).abs() <= 1e-6
+}
+
 pub type Compressor {
   pub readonly settings: Settings,
   profile: Profile,
@@ -41,14 +48,21 @@ pub type Compressor {
 }
   claim @position >= 0
   claim @limiter.ceiling == @settings.ceiling
-  claim every pub method { @settings.ceiling == old @settings.ceiling }
+  claim @amplifier.at(@position).has_history()
+  claim @settings.is_kept_by(@amplifier.at(@position).control.noise)
+  claim every pub method { identical(@settings, old @settings) }
+
+  // No block or program change can rewrite what a band has heard, and so shorten its wait.
+  claim every pub method { @noise().follows((old self).noise()) }
+
+internal spec fn Compressor.noise(self) -> NoiseReducer { @state().lanes.control.noise }
 
 internal spec fn Compressor.state(self) -> State {
   State { lanes: @amplifier.at(@position), limiter: @limiter.normalized() }
 }
 
 pub fn Compressor.new(settings: Settings, profile: Profile, program: Program) -> Compressor {
-  claim result.settings.ceiling == settings.ceiling
+  claim identical(result.settings, settings) and result.position == 0
 
   rate = settings.sample_rate
   amplifier = Amplifier(
@@ -131,10 +145,12 @@ simd fn Compressor.process_samples(edit self, input: [i16], edit output: [i16]) 
   for at, sample in input {
     invariant (old self).state().leads_to(@state_after(at), input, output, at)
 
-    prove @state_after(at).lanes == @amplifier.at(@position + at)
+    spec before = @state_after(at)
+    prove before.lanes == @amplifier.at(@position + at)
     mix = @amplifier.amplify(sample)
     proof quiet_peak_is_ignored(@limiter, mix)
     output[at] = @limiter.limit(mix)
+    prove before.next(sample) == (@state_after(at + 1), output[at])
   }
 }
 

@@ -67,14 +67,25 @@ pub spec fn Glide.gain_at(self, band: Band, level: Level) -> Gain {
 }
 
 pub inline fn Glide.attack(self, share: Share) -> Shares {
+  claim never panics
+  claim every k in 0..band_count { result[k] == blend(@from.attack[k], @to.attack[k], share) }
+
   if share == whole_share { @to.attack } else { blend_shares(@from.attack, @to.attack, share) }
 }
 
 pub inline fn Glide.release(self, share: Share) -> Shares {
+  claim never panics
+  claim every k in 0..band_count { result[k] == blend(@from.release[k], @to.release[k], share) }
+
   if share == whole_share { @to.release } else { blend_shares(@from.release, @to.release, share) }
 }
 
 pub inline fn Glide.noise_cuts(self, share: Share) -> Cuts {
+  claim never panics
+  claim every k in 0..band_count {
+    result[k] == blend(@from.noise_cuts[k], @to.noise_cuts[k], share)
+  }
+
   if share == whole_share { return @to.noise_cuts }
   var cuts: Cuts = [0; band_count]
   for k in 0..band_count {

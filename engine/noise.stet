@@ -7,8 +7,10 @@
 // - Waiting, for the steady time. The estimate holds still, so that a swell can't pass as steady.
 // - Noise. The estimate drifts toward the level, so that noise which wanders stays turned down.
 
+part proofs/noise
+
 import ./bands { Band, Row, SampleRate, band_count }
-import ./decibels { Cut, Cuts, Levels, Share, blend, from_db }
+import ./decibels { Cut, Cuts, Levels, Share, blend, from_db, to_db }
 import ./steps { share_per_step, step_samples, steps_in }
 
 // A lane counts steps in 32 bits, which is a little over a day at the highest rate.
@@ -43,6 +45,57 @@ pub type NoiseReducer {
 
   // How many dB each band is turned down by.
   pub readonly cuts: Cuts = [0; band_count],
+
+  // How it started, and how each step has left it. Only proofs keep this.
+  pub readonly history: ProofOnly<List<Snapshot>> = proof_only([Snapshot {}]),
+}
+  claim @history.last() is some(last)
+    and last.estimates == @estimates
+    and last.steady_steps == @steady_steps
+    and last.cuts == @cuts
+  claim every band in 0..band_count { keeps_the_wait(@history, band, @needed_steps, @tolerance) }
+  claim every band in 0..band_count {
+    count = @steady_steps[band]
+    count >= @needed_steps or has_held(@history, band, count, @estimates[band], @tolerance)
+  }
+
+pub spec data Snapshot {
+  levels: Levels = [0; band_count],
+  estimates: Levels = [0; band_count],
+  steady_steps: Row = [0; band_count],
+  cuts: Cuts = [0; band_count],
+}
+
+// Whether a band's levels in the `steps` steps up to `end` were all within twice the tolerance of
+// each other.
+pub spec fn was_steady(
+  history: [Snapshot],
+  band: Band,
+  end: Int,
+  steps: Int,
+  tolerance: Int,
+) -> Bool {
+  opaque
+  0 < steps <= end < history.size and every a in end - steps + 1..end + 1 {
+    every b in end - steps + 1..end + 1 {
+      history[a].levels[band] - history[b].levels[band] <= 2 * tolerance
+    }
+  }
+}
+
+// Whether a band has only ever become noise after a whole steady wait, and only been cut as noise.
+pub spec fn keeps_the_wait(history: [Snapshot], band: Band, needed: Int, tolerance: Int) -> Bool {
+  opaque
+  history.first() == Snapshot {} and every step in 1..history.size {
+    (before, now) = (history[step - 1], history[step])
+    if now.steady_steps[band] < needed {
+      now.cuts[band] == 0 or now.cuts[band] < before.cuts[band]
+    } else if before.steady_steps[band] < needed {
+      was_steady(history, band, step, needed, tolerance)
+    } else {
+      (now.levels[band] - before.estimates[band]).abs() <= tolerance
+    }
+  }
 }
 
 pub fn NoiseReducer.new(
@@ -51,6 +104,7 @@ pub fn NoiseReducer.new(
   rate: SampleRate,
 ) -> NoiseReducer {
   claim result.needed_steps * step_samples * 1_000_000 >= steady_time.micros() * rate
+  claim (to_db(result.tolerance) - tolerance_db).abs() <= 1e-6
   claim every k in 0..band_count { result.steady_steps[k] == 0 and result.cuts[k] == 0 }
 
   step_seconds = F64(step_samples) / F64(rate)
@@ -71,6 +125,9 @@ pub inline fn NoiseReducer.is_noise(self, band: Band) -> Bool {
 // Takes each band's averaged level for one step, and how far the program turns its noise down.
 pub inline fn NoiseReducer.step(edit self, levels: Levels, depths: Cuts) {
   claim @needed_steps == old @needed_steps and @tolerance == old @tolerance
+  claim @history
+    == old @history
+      + [Snapshot { levels, estimates: @estimates, steady_steps: @steady_steps, cuts: @cuts }]
   claim every k in 0..band_count {
     if (levels[k] - old @estimates[k]).abs() > @tolerance {
       @steady_steps[k] < 0
@@ -93,7 +150,7 @@ pub inline fn NoiseReducer.step(edit self, levels: Levels, depths: Cuts) {
   for k in 0..band_count {
     distance = levels[k] - @estimates[k]
     is_steady = (distance <= @tolerance) & (distance >= -@tolerance)
-    drift_share = if @is_noise(k) { @drift_share } else { 0 }
+    drift_share = if @steady_steps[k] >= @needed_steps { @drift_share } else { 0 }
     drifted = blend(@estimates[k], levels[k], drift_share)
     count = min(@steady_steps[k], @needed_steps - 1) + 1
     @estimates[k] = if is_steady & (count != 0) { drifted } else { levels[k] }
@@ -101,14 +158,36 @@ pub inline fn NoiseReducer.step(edit self, levels: Levels, depths: Cuts) {
   }
 
   for k in 0..band_count {
-    goal = if @is_noise(k) { depths[k] } else { 0 }
+    goal = if @steady_steps[k] >= @needed_steps { depths[k] } else { 0 }
     @cuts[k] = min(max(goal, @cuts[k] - @lift_by), @cuts[k] + @deepen_by)
+  }
+
+  spec now = Snapshot { levels, estimates: @estimates, steady_steps: @steady_steps, cuts: @cuts }
+  @history = proof_only(@history + [now])
+  prove every k in 0..band_count { (old self).may_become(now, k) }
+  prove every k in 0..band_count {
+    keeps_the_wait(@history, k, @needed_steps, @tolerance)
+      and (@steady_steps[k] >= @needed_steps
+        or has_held(@history, k, @steady_steps[k], @estimates[k], @tolerance))
+  } by {
+    step_keeps_the_wait(old self, now, k)
   }
 }
 
 pub spec fn NoiseReducer.stepped(self, levels: Levels, depths: Cuts) -> NoiseReducer {
   opaque
+
+  claim result.follows(self) and result.history.size == @history.size + 1
+  claim result.history[@history.size].levels == levels
+
   var reducer = self
   reducer.step(levels, depths)
   reducer
+}
+
+// Whether this has the same wait and tolerance as an earlier reducer, and carries on its history.
+pub spec fn NoiseReducer.follows(self, earlier: NoiseReducer) -> Bool {
+  @needed_steps == earlier.needed_steps
+    and @tolerance == earlier.tolerance
+    and earlier.history.is_prefix_of(@history)
 }

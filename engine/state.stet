@@ -23,6 +23,10 @@ pub spec fn Control.heard(self, signal: Row) -> Control {
 
 pub spec fn Control.stepped(self) -> Control {
   opaque
+
+  claim result.noise.follows(@noise) and result.noise.history.size == @noise.history.size + 1
+  claim result.noise.history[@noise.history.size].levels == result.follower.averages
+
   glide = @glide.stepped()
   follower = @follower.stepped(glide.attack(glide.share), glide.release(glide.share))
   noise = @noise.stepped(follower.averages, glide.noise_cuts(glide.share))
@@ -72,10 +76,24 @@ pub spec fn Lanes.ended(self) -> Lanes {
   Lanes { ..self, control, mixer: @mixer.aimed(control.goals()) }
 }
 
-pub spec fn Lanes.next(self, sample: i16) -> Lanes { @amplified(sample).ended() }
+// Whether the noise reducer has been given the follower's averages, once for each full step.
+pub spec fn Lanes.has_history(self) -> Bool {
+  history = @control.noise.history
+  history.size == @position.floor_div(step_samples) + 1
+    and history[history.size - 1].levels == @control.follower.averages
+}
+
+pub spec fn Lanes.next(self, sample: i16) -> Lanes {
+  claim result.control.noise.follows(@control.noise)
+  claim if @has_history() { result.has_history() }
+
+  @amplified(sample).ended()
+}
 
 pub spec fn Lanes.after(self, input: [i16], count: Int) -> Lanes {
   claim if 0 <= count <= input.size { result.position == @position + count }
+  claim result.control.noise.follows(@control.noise)
+  claim if @has_history() { result.has_history() }
 
   if 0 < count <= input.size { @after(input, count - 1).next(input[count - 1]) } else { self }
 }

@@ -42,6 +42,8 @@ pub fn Tuning.new(program: Program, profile: Profile, rate: SampleRate) -> Tunin
 
 // Returns a band's gain in dB, for its level.
 pub inline fn Tuning.gain_at(self, band: Band, level: Level) -> Gain {
+  claim never panics
+
   whole = level >> db_bits
   share = (level & (one_db - 1)) << (share_bits - db_bits)
   blend(@gains[whole][band], @gains[whole + 1][band], share)
