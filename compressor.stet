@@ -5,7 +5,7 @@ import ./engine/bands { Band, SampleRate, band_count }
 import ./engine/decibels { to_db }
 import ./engine/filters { FilterBank }
 import ./engine/follower { Follower, FullScaleDb }
-import ./engine/glide { GlideTime }
+import ./engine/glide { Glide, GlideTime }
 import ./engine/limiter { Ceiling, Limiter, quiet_peak_is_ignored }
 import ./engine/noise { NoiseReducer, SteadyTime, ToleranceDb }
 import ./engine/state { State, carries_on, limiter_in_turn }
@@ -55,6 +55,8 @@ pub type Compressor {
   // No block or program change can rewrite what a band has heard, and so shorten its wait.
   claim every pub method { @noise().follows((old self).noise()) }
 
+internal spec fn Compressor.glide(self) -> Glide { @amplifier.glide }
+
 internal spec fn Compressor.noise(self) -> NoiseReducer { @state().lanes.control.noise }
 
 internal spec fn Compressor.state(self) -> State {
@@ -77,6 +79,12 @@ pub fn Compressor.new(settings: Settings, profile: Profile, program: Program) ->
 
 // Glides to another program, starting within eight samples. It may be called during a glide.
 pub fn Compressor.change_program(edit self, program: Program, glide_time: GlideTime = 200ms) {
+  spec before = (old self).state()
+
+  // It starts a glide from where the last one had got to, and touches nothing else.
+  claim before.lanes.control.glide.sets_out(@glide(), steps_in(glide_time, @settings.sample_rate))
+  claim @state() == before.with_glide(@glide())
+
   rate = @settings.sample_rate
   @amplifier.glide.start(Tuning(program, @profile, rate), steps_in(glide_time, rate))
 }

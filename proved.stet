@@ -3,7 +3,12 @@
 
 import ./compressor { Compressor }
 import ./engine/bands { Band }
+import ./engine/decibels { Level }
+import ./engine/glide { GlideTime }
 import ./engine/noise { Snapshot, keeps_the_wait, was_steady }
+import ./engine/proofs/glide as gliding { start_makes_no_jump, step_makes_no_jump }
+import ./engine/state { Lanes }
+import ./fitting { Program }
 
 // A band that is noise, or has any cut, has been steady for the whole of the configured time.
 pub proof fn no_cut_without_a_wait(compressor: Compressor, band: Band) {
@@ -32,4 +37,56 @@ proof fn finds_the_wait(history: [Snapshot], band: Band, step: Int, needed: Int,
   if not was_steady(history, band, step, needed, tolerance) {
     finds_the_wait(history, band, step - 1, needed, tolerance)
   }
+}
+
+// A program change moves no band's gain, at any level, by more than its last bit, which is under a
+// millionth of a decibel. That holds in the middle of another glide too.
+pub fn change_makes_no_jump(
+  edit compressor: Compressor,
+  program: Program,
+  glide_time: GlideTime,
+  band: Band,
+  level: Level,
+) {
+  spec before = (old compressor).glide()
+
+  claim (compressor.glide().gain_at(band, level) - before.gain_at(band, level)).abs() <= 1
+
+  // The glide lasts for the time that was asked, rounded up to a step of 8 samples.
+  spec asked = glide_time.micros() * (old compressor).settings.sample_rate
+  claim compressor.glide().steps_done == 0
+  claim asked <= compressor.glide().step_count * 8_000_000 <= asked + 8_000_000
+
+  compressor.change_program(program, glide_time)
+  proof start_makes_no_jump(before, compressor.glide(), compressor.glide().step_count, band, level)
+}
+
+// Sound moves a glide on by one step in every 8 samples, until it arrives.
+pub proof fn glide_keeps_time(lanes: Lanes, input: [i16], count: Int) {
+  require 0 <= count <= input.size
+  decreases count
+
+  spec (before, now) = (lanes.control.glide, lanes.after(input, count).control.glide)
+  spec steps = (lanes.position + count).floor_div(8) - lanes.position.floor_div(8)
+
+  claim now.from == before.from and now.to == before.to and now.step_count == before.step_count
+  claim now.steps_done == min(before.steps_done + steps, before.step_count)
+
+  if count > 0 { glide_keeps_time(lanes, input, count - 1) }
+}
+
+// No sample moves the gain for a level by more than one step's share of the whole change.
+pub proof fn sample_makes_no_jump(lanes: Lanes, sample: i16, band: Band, level: Level) {
+  spec (before, now) = (lanes.control.glide, lanes.next(sample).control.glide)
+  spec way = Int(before.to.gain_at(band, level)) - before.from.gain_at(band, level)
+  spec moved = Int(now.gain_at(band, level)) - before.gain_at(band, level)
+
+  claim if before.is_moving() {
+    (moved.abs() - 2) * before.step_count <= way.abs()
+  } else {
+    moved == 0
+  }
+
+  prove now == before or now == before.stepped()
+  step_makes_no_jump(before, band, level)
 }

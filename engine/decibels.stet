@@ -70,7 +70,13 @@ pub inline fn gain_of(db: i32) -> i32 {
 
 // Returns the value that is `share` of the way from `from` to `to`, rounded down.
 pub inline fn blend(from: i32, to: i32, share: Share) -> i32 {
+  claim result == blended(from, to, share)
   claim min(from, to) <= result <= max(from, to)
 
   from + i32((Int(to - from) * share) >> share_bits)
+}
+
+pub spec fn blended(from: Int, to: Int, share: Int) -> Int {
+  opaque
+  from + ((to - from) * share).floor_div(whole_share)
 }

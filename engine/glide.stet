@@ -5,7 +5,7 @@ import ./bands { Band, band_count }
 import ./decibels {
   Cuts, Gain, Gains, Level, Levels, Share, Shares, blend, share_bits, whole_share,
 }
-import ./tuning { Tuning }
+import ./tuning { Tuning, table_size }
 
 pub type GlideTime = Duration where 0s <= it <= 24h
 
@@ -22,12 +22,16 @@ pub type Glide {
   pub readonly share: Share = whole_share,
 }
   claim 0 <= @steps_done <= @step_count
+  claim @share
+    == if @step_count == 0 { whole_share } else { (@steps_done << share_bits) / @step_count }
 
 // It starts at rest.
 pub fn Glide.new(tuning: Tuning) -> Glide { Glide { from: tuning, to: tuning } }
 
 // Sets out from the present blend, so that it makes no jump if an earlier glide is unfinished.
 pub fn Glide.start(edit self, take to: Tuning, step_count: StepCount) {
+  claim (old self).sets_out(self, step_count) and @to == to
+
   for level, edit gains in @from.gains { gains = blend_gains(gains, @to.gains[level], @share) }
   @from.attack = @attack(@share)
   @from.release = @release(@share)
@@ -36,6 +40,18 @@ pub fn Glide.start(edit self, take to: Tuning, step_count: StepCount) {
 
   // Even an instant change takes one step, since gains only change from step to step.
   (@steps_done, @step_count, @share) = (0, max(step_count, 1), 0)
+}
+
+// Whether `next` is at the start of a glide of this many steps, from the present blend.
+pub spec fn Glide.sets_out(self, next: Glide, step_count: Int) -> Bool {
+  next.steps_done == 0 and next.step_count == max(step_count, 1) and every k in 0..band_count {
+    next.from.attack[k] == blend(@from.attack[k], @to.attack[k], @share)
+      and next.from.release[k] == blend(@from.release[k], @to.release[k], @share)
+      and next.from.noise_cuts[k] == blend(@from.noise_cuts[k], @to.noise_cuts[k], @share)
+      and every level in 0..table_size {
+        next.from.gains[level][k] == blend(@from.gains[level][k], @to.gains[level][k], @share)
+      }
+  }
 }
 
 pub inline fn Glide.is_moving(self) -> Bool { @steps_done < @step_count }
@@ -54,7 +70,8 @@ pub inline fn Glide.step(edit self) -> Share {
 pub spec fn Glide.stepped(self) -> Glide {
   opaque
 
-  claim result.from == @from and result.to == @to
+  claim result.from == @from and result.to == @to and result.step_count == @step_count
+  claim result.steps_done == min(@steps_done + 1, @step_count)
 
   var glide = self
   _ = glide.step()
@@ -109,6 +126,8 @@ inline fn blend_shares(from: Shares, to: Shares, share: Share) -> Shares {
 }
 
 inline fn blend_gains(from: Gains, to: Gains, share: Share) -> Gains {
+  claim every k in 0..band_count { result[k] == blend(from[k], to[k], share) }
+
   var row: Gains = [0; band_count]
   for k in 0..band_count { row[k] = blend(from[k], to[k], share) }
   row

@@ -163,6 +163,10 @@ proof fn hears_the_peak(follower: Follower, bank: FilterBank, input: [i16], star
 // All that decides a compressor's sound from here on, if its program isn't changed.
 pub spec data State { lanes: Lanes, limiter: Limiter }
 
+pub spec fn State.with_glide(self, glide: Glide) -> State {
+  State { ..self, lanes: Lanes { ..@lanes, control: Control { ..@lanes.control, glide } } }
+}
+
 // The state after a sample, and the sample that comes out.
 pub spec fn State.next(self, sample: i16) -> (State, i16) {
   opaque

@@ -4,12 +4,12 @@ import cpu/simd
 import ../fitting { Profile, Program }
 import ./bands { Band, SampleRate, band_count }
 import ./decibels {
-  Cuts, Gain, Gains, Level, Levels, Shares, blend, db_bits, from_db, level_limit_db, one_db,
-  share_bits,
+  Cuts, Gain, Gains, Level, Levels, Shares, blend, blended, db_bits, from_db, level_limit_db,
+  one_db, share_bits,
 }
 import ./steps { share_per_step }
 
-const table_size = level_limit_db + 1
+pub const table_size = level_limit_db + 1
 
 pub data Tuning {
   // The gains for each whole level in dB SPL. A curve's points are at whole levels too.
@@ -43,6 +43,10 @@ pub fn Tuning.new(program: Program, profile: Profile, rate: SampleRate) -> Tunin
 // Returns a band's gain in dB, for its level.
 pub inline fn Tuning.gain_at(self, band: Band, level: Level) -> Gain {
   claim never panics
+
+  // It is on the straight line between the gains for the whole levels on either side.
+  claim result
+    == blended(@gains[level / one_db][band], @gains[level / one_db + 1][band], level % one_db * 256)
 
   whole = level >> db_bits
   share = (level & (one_db - 1)) << (share_bits - db_bits)
