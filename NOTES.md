@@ -17,6 +17,7 @@
 - Levels, gains and glides move once every 8 samples, counted from the first sample. A gain reaches its new value in a straight line over the next 8. Steady times and glide times are rounded up to such steps.
 - A band's level is its peak level, calibrated for a sine. Below 0 dB SPL it counts as 0.
 - A band hears a tone that is off its center as quieter. So with 2:1 compression a tone can come out up to about 3 dB louder than the curve says.
+- A capped curve is kept for each whole decibel of level, with straight lines between. So within the one decibel where the cap begins, the gain can be a little under both the curve and the cap: up to 0.25 dB for a flat curve, and more for a rising one.
 - Discomfort caps a band's gain for its measured level. A sudden sound can pass discomfort until the attack catches up, and so can the sum of several bands. Only the ceiling is absolute.
 - The limiter reacts at once, adds no delay, and recovers with a time constant of 20 ms.
 - Steadiness is judged on the level averaged over 40 ms, so a very short click doesn't restart the wait. After a band strays, it settles for 80 ms before the wait begins.

@@ -8,6 +8,7 @@ import ./engine/follower { Follower, FullScaleDb }
 import ./engine/glide { Glide, GlideTime }
 import ./engine/limiter { Ceiling, Limiter, quiet_peak_is_ignored }
 import ./engine/noise { NoiseReducer, SteadyTime, ToleranceDb }
+import ./engine/proofs/glide as gliding { start_keeps_the_cap }
 import ./engine/state { State, carries_on, limiter_in_turn }
 import ./engine/steps { run_samples, step_samples, steps_in }
 import ./engine/tuning { Tuning }
@@ -39,7 +40,7 @@ internal spec fn Settings.is_kept_by(self, noise: NoiseReducer) -> Bool {
 
 pub type Compressor {
   pub readonly settings: Settings,
-  profile: Profile,
+  internal readonly profile: Profile,
   amplifier: Amplifier,
   limiter: Limiter,
 
@@ -50,7 +51,10 @@ pub type Compressor {
   claim @limiter.ceiling == @settings.ceiling
   claim @amplifier.at(@position).has_history()
   claim @settings.is_kept_by(@amplifier.at(@position).control.noise)
-  claim every pub method { identical(@settings, old @settings) }
+  claim @amplifier.glide.from.is_capped(@profile) and @amplifier.glide.to.is_capped(@profile)
+  claim every pub method {
+    identical(@settings, old @settings) and @profile == old @profile
+  }
 
   // No block or program change can rewrite what a band has heard, and so shorten its wait.
   claim every pub method { @noise().follows((old self).noise()) }
@@ -64,7 +68,9 @@ internal spec fn Compressor.state(self) -> State {
 }
 
 pub fn Compressor.new(settings: Settings, profile: Profile, program: Program) -> Compressor {
-  claim identical(result.settings, settings) and result.position == 0
+  claim identical(result.settings, settings) and result.profile == profile
+  claim result.position == 0 and not result.is_gliding()
+  claim result.glide().to.is_for(program, profile, settings.sample_rate)
 
   rate = settings.sample_rate
   amplifier = Amplifier(
@@ -83,10 +89,17 @@ pub fn Compressor.change_program(edit self, program: Program, glide_time: GlideT
 
   // It starts a glide from where the last one had got to, and touches nothing else.
   claim before.lanes.control.glide.sets_out(@glide(), steps_in(glide_time, @settings.sample_rate))
+  claim @glide().to.is_for(program, @profile, @settings.sample_rate)
   claim @state() == before.with_glide(@glide())
 
   rate = @settings.sample_rate
   @amplifier.glide.start(Tuning(program, @profile, rate), steps_in(glide_time, rate))
+  proof start_keeps_the_cap(
+    old @amplifier.glide,
+    @amplifier.glide,
+    steps_in(glide_time, rate),
+    @profile,
+  )
 }
 
 pub fn Compressor.is_gliding(self) -> Bool { @amplifier.glide.is_moving() }

@@ -20,6 +20,9 @@ pub data Point { level_db: LevelDb, gain_db: GainDb }
 
 // Straight lines join the points, and the gain is constant beyond the first and the last.
 pub type Curve { pub readonly points: List<Point> } where not points.is_empty()
+  claim every b in 0..@points.size {
+    every a in 0..b { @points[a].level_db < @points[b].level_db }
+  }
 
 pub type CurveProblem = no_points | out_of_order(Int)
 
@@ -33,8 +36,17 @@ CurveProblem is Shown {
 }
 
 pub fn Curve.new(points: [Point]) -> Curve fails CurveProblem {
+  claim succeeds
+    == (points.size > 0
+      and every at in 1..points.size { points[at - 1].level_db < points[at].level_db })
+  claim if succeeds { identical(result.points, points) }
+
   if points.is_empty() { fail :no_points }
   for index in 1..points.size {
+    invariant every b in 0..index {
+      every a in 0..b { points[a].level_db < points[b].level_db }
+    }
+
     if points[index].level_db <= points[index - 1].level_db { fail :out_of_order(index) }
   }
 
@@ -44,11 +56,28 @@ pub fn Curve.new(points: [Point]) -> Curve fails CurveProblem {
 pub fn Curve.flat(gain_db: GainDb) -> Curve { Curve { points: [Point { level_db: 0, gain_db }] } }
 
 pub fn Curve.gain_db(self, level_db: F64) -> F64 {
+  spec first = @points[0]
+  spec last = @points[@points.size - 1]
+
+  claim result.abs() <= max_gain_db + 1.0
+  claim if level_db <= F64(first.level_db) { identical(result, first.gain_db) }
+  claim if level_db >= F64(last.level_db) { identical(result, last.gain_db) }
+  claim every at in 1..@points.size {
+    (from, to) = (@points[at - 1], @points[at])
+    if F64(first.level_db) < level_db and F64(from.level_db) <= level_db < F64(to.level_db) {
+      part = (level_db - F64(from.level_db)) / F64(to.level_db - from.level_db)
+      identical(result, from.gain_db + part * (to.gain_db - from.gain_db))
+    }
+  }
+
   var below = @points[0]
   if level_db <= F64(below.level_db) { return below.gain_db }
-  for above in @points[1..] {
+  for passed, above in @points[1..] {
+    invariant identical(below, @points[passed]) and not (level_db < F64(below.level_db))
+
     if level_db < F64(above.level_db) {
       share = (level_db - F64(below.level_db)) / F64(above.level_db - below.level_db)
+      prove 0.0 <= share <= 1.0001
       return below.gain_db + share * (above.gain_db - below.gain_db)
     }
 

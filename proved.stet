@@ -3,10 +3,10 @@
 
 import ./compressor { Compressor }
 import ./engine/bands { Band }
-import ./engine/decibels { Level }
+import ./engine/decibels { Level, one_db }
 import ./engine/glide { GlideTime }
 import ./engine/noise { Snapshot, keeps_the_wait, was_steady }
-import ./engine/proofs/glide as gliding { start_makes_no_jump, step_makes_no_jump }
+import ./engine/proofs/glide as gliding { gain_is_capped, start_makes_no_jump, step_makes_no_jump }
 import ./engine/state { Lanes }
 import ./fitting { Program }
 
@@ -89,4 +89,20 @@ pub proof fn sample_makes_no_jump(lanes: Lanes, sample: i16, band: Band, level: 
 
   prove now == before or now == before.stepped()
   step_makes_no_jump(before, band, level)
+}
+
+// A band's level plus its gain is never above discomfort, even in a glide. Once a glide is over,
+// the gain is the program's own for that level, less any noise cut.
+pub proof fn band_gets_its_gain(compressor: Compressor, band: Band) {
+  spec control = compressor.state().lanes.control
+  spec level = control.follower.levels[band]
+
+  claim level + control.gain_db(band) <= compressor.profile.bands[band].discomfort_db * one_db
+  claim if not compressor.is_gliding() {
+    control.gain_db(band) == control.glide.to.gain_at(band, level) - control.noise.cuts[band]
+  }
+
+  gain_is_capped(control.glide.from, compressor.profile, band, level)
+  gain_is_capped(control.glide.to, compressor.profile, band, level)
+  step_makes_no_jump(control.glide, band, level)
 }

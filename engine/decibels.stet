@@ -37,7 +37,11 @@ pub type Cuts = [Cut; band_count]
 // A doubling is 6.0206 dB.
 const octave: i32 = 25_252_226
 
-pub fn from_db(db: F64) -> i32 { to_fixed_point(db, db_bits) }
+pub fn from_db(db: F64) -> i32 {
+  claim if -200.0 <= db <= 200.0 { (to_db(result) - db).abs() <= 1e-6 }
+
+  to_fixed_point(db, db_bits)
+}
 
 pub fn to_db(fixed: i32) -> F64 { F64(fixed) / F64(one_db) }
 

@@ -92,6 +92,8 @@ pub spec fn Lanes.next(self, sample: i16) -> Lanes {
 
 pub spec fn Lanes.after(self, input: [i16], count: Int) -> Lanes {
   claim if 0 <= count <= input.size { result.position == @position + count }
+  claim result.control.glide.from == @control.glide.from
+  claim result.control.glide.to == @control.glide.to
   claim result.control.noise.follows(@control.noise)
   claim if @has_history() { result.has_history() }
 

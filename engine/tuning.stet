@@ -1,15 +1,17 @@
 // A program in the form that the lanes read: fixed point, with the curves as a table.
 
 import cpu/simd
-import ../fitting { Profile, Program }
+import ../fitting { Curve, DiscomfortDb, Profile, Program }
 import ./bands { Band, SampleRate, band_count }
 import ./decibels {
   Cuts, Gain, Gains, Level, Levels, Shares, blend, blended, db_bits, from_db, level_limit_db,
-  one_db, share_bits,
+  one_db, share_bits, to_db,
 }
 import ./steps { share_per_step }
 
 pub const table_size = level_limit_db + 1
+
+pub type WholeLevel = Int where 0 <= it < table_size
 
 pub data Tuning {
   // The gains for each whole level in dB SPL. A curve's points are at whole levels too.
@@ -20,6 +22,8 @@ pub data Tuning {
 }
 
 pub fn Tuning.new(program: Program, profile: Profile, rate: SampleRate) -> Tuning {
+  claim result.is_for(program, profile, rate) and result.is_capped(profile)
+
   var tuning = Tuning {
     gains: [[0; band_count]; table_size],
     attack: [0; band_count],
@@ -28,16 +32,61 @@ pub fn Tuning.new(program: Program, profile: Profile, rate: SampleRate) -> Tunin
   }
 
   for k, band in program.bands {
+    invariant every done in 0..k { tuning.has_band(done, program, profile, rate) }
+    invariant every done in 0..k { tuning.has_cap(done, profile) }
+
     tuning.attack[k] = share_per_step(band.attack, rate)
     tuning.release[k] = share_per_step(band.release, rate)
     tuning.noise_cuts[k] = from_db(band.noise_cut_db)
     for level in 0..table_size {
-      bearable_db = F64(profile.bands[k].discomfort_db - level)
-      tuning.gains[level][k] = from_db(min(band.curve.gain_db(F64(level)), bearable_db))
+      tuning.gains[level][k] = capped_gain(band.curve, profile.bands[k].discomfort_db, level)
     }
   }
 
   tuning
+}
+
+pub fn capped_gain(curve: Curve, discomfort_db: DiscomfortDb, level_db: WholeLevel) -> Gain {
+  spec curve_db = curve.gain_db(F64(level_db))
+
+  claim result == min(from_db(curve_db), (discomfort_db - level_db) * one_db)
+  claim (to_db(from_db(curve_db)) - curve_db).abs() <= 1e-6
+
+  min(from_db(curve.gain_db(F64(level_db))), i32(discomfort_db - level_db) * one_db)
+}
+
+// Whether every band has its own times, noise cut and curve from the program.
+pub spec fn Tuning.is_for(self, program: Program, profile: Profile, rate: SampleRate) -> Bool {
+  opaque
+  every band in 0..band_count { @has_band(band, program, profile, rate) }
+}
+
+pub spec fn Tuning.has_band(
+  self,
+  band: Band,
+  program: Program,
+  profile: Profile,
+  rate: SampleRate,
+) -> Bool {
+  asked = program.bands[band]
+  @attack[band] == share_per_step(asked.attack, rate)
+    and @release[band] == share_per_step(asked.release, rate)
+    and @noise_cuts[band] == from_db(asked.noise_cut_db)
+    and every level in 0..table_size {
+      @gains[level][band] == capped_gain(asked.curve, profile.bands[band].discomfort_db, level)
+    }
+}
+
+// Whether no whole level, with its gain, is above the listener's discomfort.
+pub spec fn Tuning.is_capped(self, profile: Profile) -> Bool {
+  opaque
+  every band in 0..band_count { @has_cap(band, profile) }
+}
+
+pub spec fn Tuning.has_cap(self, band: Band, profile: Profile) -> Bool {
+  every level in 0..table_size {
+    level * one_db + @gains[level][band] <= profile.bands[band].discomfort_db * one_db
+  }
 }
 
 // Returns a band's gain in dB, for its level.

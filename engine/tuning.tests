@@ -21,3 +21,10 @@ test "the table reaches the loudest level that a lane can hold" {
   above_full_scale = to_db(level_of(i32.max_value()) - level_of(32768 << signal_bits))
   expect 140.0 + above_full_scale < F64(table_size - 1)
 }
+
+test "between two whole levels, the table cuts the corner where the cap begins" {
+  profile = Profile.uniform(Hearing { threshold_db: 50, discomfort_db: 100 })
+  tuning = Tuning(Program.uniform(BandProgram { curve: Curve.flat(20.5) }), profile, 16_000)
+  gains = [79.0, 79.5, 80.0].map(level => to_db(tuning.gain_at(0, from_db(level))))
+  expect gains == [20.5, 20.25, 20.0]
+}

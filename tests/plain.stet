@@ -32,7 +32,8 @@ data Rules { gains: List<Int>, attack: Int, release: Int, noise_cut: Int }
 fn Rules.new(program: BandProgram, hearing: Hearing, rate: Int) -> Rules {
   Rules {
     gains: List.filled_by(187, level => {
-      fixed(min(curve_gain_db(program.curve.points, level), F64(hearing.discomfort_db - level)), 22)
+      bearable = (hearing.discomfort_db - level) * one_db
+      min(fixed(curve_gain_db(program.curve.points, level), 22), bearable)
     }),
     attack: step_share(program.attack, rate),
     release: step_share(program.release, rate),

@@ -1,8 +1,10 @@
-// Why a glide makes no jump.
+// Why a glide makes no jump, and stays under discomfort.
 
+import ../../fitting { Profile }
 import ../bands { Band }
 import ../decibels { Level, Share, blended, one_db, whole_share }
 import ../glide { Glide }
+import ../tuning { Tuning }
 import ./arithmetic { product_is_within }
 
 // Starting a glide leaves the gain for every level where it was, but for rounding.
@@ -71,4 +73,21 @@ pub proof fn step_makes_no_jump(glide: Glide, band: Band, level: Level) {
       glide.step_count,
     )
   }
+}
+
+pub proof fn start_keeps_the_cap(glide: Glide, next: Glide, steps: Int, profile: Profile) {
+  require glide.sets_out(next, steps), glide.from.is_capped(profile), glide.to.is_capped(profile)
+  claim next.from.is_capped(profile)
+}
+
+// The cap on a table's whole levels holds between them too.
+pub proof fn gain_is_capped(tuning: Tuning, profile: Profile, band: Band, level: Level) {
+  require tuning.is_capped(profile)
+  claim level + tuning.gain_at(band, level) <= profile.bands[band].discomfort_db * one_db
+
+  (whole, across) = (level / one_db, level % one_db * 256)
+  most = (profile.bands[band].discomfort_db - whole) * one_db
+  prove tuning.has_cap(band, profile)
+  mul_monotonic(tuning.gains[whole][band], most, whole_share - across)
+  mul_monotonic(tuning.gains[whole + 1][band], most - one_db, across)
 }
