@@ -49,7 +49,7 @@ pub type Compressor {
 }
   claim @position >= 0
   claim @limiter.ceiling == @settings.ceiling
-  claim @amplifier.at(@position).has_history()
+  claim @amplifier.at(@position).has_history() and @amplifier.at(@position).is_on_course()
   claim @settings.is_kept_by(@amplifier.at(@position).control.noise)
   claim @amplifier.glide.from.is_capped(@profile) and @amplifier.glide.to.is_capped(@profile)
   claim every pub method {
@@ -151,34 +151,44 @@ inline fn Compressor.process_part_step(edit self, input: [i16], edit output: [i1
   claim every sample in output { -@settings.ceiling <= sample <= @settings.ceiling }
   claim (old self).state().leads_to(@state(), input, output, input.size)
 
-  @process_samples(input, edit output)
+  process_samples(edit @amplifier, edit @limiter, input, edit output, proof_only(@position))
   @position += input.size
   if @position.floor_mod(step_samples) == 0 { @amplifier.end_step() }
 }
 
-simd fn Compressor.process_samples(edit self, input: [i16], edit output: [i16]) {
+// This isn't a method, since a Compressor's claims only hold again once the samples are counted.
+simd fn process_samples(
+  edit amplifier: Amplifier,
+  edit limiter: Limiter,
+  input: [i16],
+  edit output: [i16],
+  position: ProofOnly<Int>,
+) {
   require output.size == input.size
-  proved require input.size <= step_samples - @position.floor_mod(step_samples)
-  claim every sample in output { -@settings.ceiling <= sample <= @settings.ceiling }
-  claim @settings.ceiling == old @settings.ceiling
-  claim (old self).state().leads_to(@state_after(input.size), input, output, input.size)
+  proved require input.size <= step_samples - position.floor_mod(step_samples)
+
+  spec state = counted(old amplifier, old limiter, position, 0)
+
+  claim every sample in output { -limiter.ceiling <= sample <= limiter.ceiling }
+  claim limiter.ceiling == old limiter.ceiling
+  claim state.leads_to(counted(amplifier, limiter, position, input.size), input, output, input.size)
 
   for at, sample in input {
-    invariant (old self).state().leads_to(@state_after(at), input, output, at)
+    invariant state.leads_to(counted(amplifier, limiter, position, at), input, output, at)
 
-    spec before = @state_after(at)
-    prove before.lanes == @amplifier.at(@position + at)
-    mix = @amplifier.amplify(sample)
-    proof quiet_peak_is_ignored(@limiter, mix)
-    output[at] = @limiter.limit(mix)
-    prove before.next(sample) == (@state_after(at + 1), output[at])
+    spec before = counted(amplifier, limiter, position, at)
+    prove before.lanes == amplifier.at(position + at)
+    mix = amplifier.amplify(sample)
+    proof quiet_peak_is_ignored(limiter, mix)
+    output[at] = limiter.limit(mix)
+    prove before.next(sample) == (counted(amplifier, limiter, position, at + 1), output[at])
   }
 }
 
-// What the state will be, once these samples have been counted and any full step has been ended.
-spec fn Compressor.state_after(self, count: Int) -> State {
-  if count == 0 { return @state() }
-  State { ..@state(), lanes: @amplifier.at(@position + count).ended() }
+// What the state will be, once `count` more samples have been counted and any full step has ended.
+spec fn counted(amplifier: Amplifier, limiter: Limiter, position: Int, count: Int) -> State {
+  lanes = amplifier.at(position + count)
+  State { lanes: if count == 0 { lanes } else { lanes.ended() }, limiter: limiter.normalized() }
 }
 
 inline fn Compressor.process_run(edit self, input: [i16], edit output: [i16]) {

@@ -60,6 +60,15 @@ pub fn Amplifier.new(
   take noise: NoiseReducer,
   tuning: Tuning,
 ) -> Amplifier {
+  claim result.bank == bank
+    and result.control() == Control { follower, noise, glide: Glide(tuning) }
+  claim every k in 0..band_count {
+    result.mixer.gains[k] == gain_of(tuning.gain_at(k, follower.levels[k])) * step_samples
+      and result.mixer.slopes[k] == 0
+  }
+
+  claim result.at(0).is_on_course()
+
   var gains = [i32(0); band_count]
   for k in 0..band_count { gains[k] = gain_of(tuning.gain_at(k, follower.levels[k])) }
   Amplifier { bank, follower, noise, glide: Glide(tuning), mixer: Mixer(gains) }

@@ -62,6 +62,8 @@ pub inline fn level_of(magnitude: i32) -> i32 {
 
 // Returns the linear gain for up to 84 dB, rounded down. Below -84 dB that is 0.
 pub inline fn gain_of(db: i32) -> i32 {
+  claim if db <= 80 * one_db { 0 <= result < 1 << 28 }
+
   octaves = i32.wrap((Int(db) * 5_573_270) >> 32)  // This has 15 bits of fraction.
   fraction = octaves & 0x7fff
 

@@ -20,6 +20,10 @@ pub type Mixer {
 }
 
 pub fn Mixer.new(gains: Row) -> Mixer {
+  claim every k in 0..band_count {
+    result.gains[k] == gains[k] * step_samples and result.slopes[k] == 0
+  }
+
   var mixer = Mixer { gains }
   for edit gain in mixer.gains { gain <<= step_bits }
   mixer

@@ -83,15 +83,69 @@ pub spec fn Lanes.has_history(self) -> Bool {
     and history[history.size - 1].levels == @control.follower.averages
 }
 
+// The gain that a band will have at the end of this step, in the mixer's units.
+pub spec fn Lanes.goal(self, band: Band) -> Int {
+  left = step_samples - @position.floor_mod(step_samples)
+  @mixer.gains[band] + left * @mixer.slopes[band]
+}
+
+// Whether a band is on its way to a whole linear gain that fits in its lane.
+pub spec fn Lanes.has_course(self, band: Band) -> Bool {
+  @mixer.gains[band] >= 0 and 0 <= @goal(band) < 1 << 31 and @goal(band) % step_samples == 0
+}
+
+pub spec fn Lanes.is_on_course(self) -> Bool {
+  opaque
+  every band in 0..band_count { @has_course(band) }
+}
+
+// Whether a sample has moved a band's gain along a straight line, without wrapping. At the end of a
+// step the gain is exactly at its goal, and sets out for the one that its level now calls for.
+pub spec fn Lanes.ramps_to(self, next: Lanes, band: Band) -> Bool {
+  next.mixer.gains[band] == @mixer.gains[band] + @mixer.slopes[band]
+    and if next.position.floor_mod(step_samples) != 0 {
+      next.goal(band) == @goal(band) and next.mixer.slopes[band] == @mixer.slopes[band]
+    } else {
+      next.mixer.gains[band] == @goal(band)
+        and next.goal(band) == gain_of(next.control.gain_db(band)) * step_samples
+    }
+}
+
+pub proof fn sample_ramps(lanes: Lanes, sample: i16, band: Band) {
+  require lanes.is_on_course()
+
+  spec next = lanes.amplified(sample).ended()
+
+  claim lanes.ramps_to(next, band)
+  claim next.has_course(band)
+
+  prove lanes.has_course(band)
+  prove 0 <= lanes.mixer.gains[band] + lanes.mixer.slopes[band] < 1 << 31 by {
+    cases lanes.position.floor_mod(step_samples)
+  }
+
+  prove next.mixer.gains[band] == lanes.mixer.gains[band] + lanes.mixer.slopes[band]
+  prove 0 <= gain_of(next.control.gain_db(band)) < 1 << 28
+}
+
 pub spec fn Lanes.next(self, sample: i16) -> Lanes {
   claim result.control.noise.follows(@control.noise)
   claim if @has_history() { result.has_history() }
+  claim if @is_on_course() { result.is_on_course() }
+
+  prove every band in 0..band_count {
+    next = @amplified(sample).ended()
+    if @is_on_course() { next.has_course(band) }
+  } by {
+    sample_ramps(self, sample, band)
+  }
 
   @amplified(sample).ended()
 }
 
 pub spec fn Lanes.after(self, input: [i16], count: Int) -> Lanes {
   claim if 0 <= count <= input.size { result.position == @position + count }
+  claim if @is_on_course() { result.is_on_course() }
   claim result.control.glide.from == @control.glide.from
   claim result.control.glide.to == @control.glide.to
   claim result.control.noise.follows(@control.noise)
