@@ -2,12 +2,14 @@
 // This file is only here for its proofs, and callers can't import it.
 
 import ./compressor { Compressor }
-import ./engine/bands { Band }
+import ./engine/bands { Band, band_count }
 import ./engine/decibels { Level, one_db }
+import ./engine/filters { band_is_exact, bank_goes_on_fitting }
 import ./engine/glide { GlideTime }
 import ./engine/noise { Snapshot, keeps_the_wait, was_steady }
 import ./engine/proofs/glide as gliding { gain_is_capped, start_makes_no_jump, step_makes_no_jump }
-import ./engine/state { Lanes }
+import ./engine/proofs/sums { mix_is_exact }
+import ./engine/state { Lanes, sample_ramps }
 import ./fitting { Program }
 
 // A band that is noise, or has any cut, has been steady for the whole of the configured time.
@@ -105,4 +107,33 @@ pub proof fn band_gets_its_gain(compressor: Compressor, band: Band) {
   gain_is_capped(control.glide.from, compressor.profile, band, level)
   gain_is_capped(control.glide.to, compressor.profile, band, level)
   step_makes_no_jump(control.glide, band, level)
+}
+
+// If the filters have passed `has_headroom`, then after any sound, the next sample's filtering,
+// ramping and mixing all give what numbers with no limit would.
+pub proof fn nothing_wraps(compressor: Compressor, input: [i16], sample: i16, band: Band) {
+  require compressor.state().lanes.bank.always_fits()
+
+  spec lanes = compressor.state().lanes.after(input, input.size)
+  spec split = lanes.bank.next(sample)
+
+  claim lanes.bank.always_fits()
+  claim (split.0.cascade(band), Int(split.1[band])) == lanes.bank.cascade(band).next(sample)
+  claim lanes.ramps_to(lanes.next(sample), band)
+  claim lanes.mix(sample) == lanes.mixer.ramped().sum_of(split.1, band_count) >> 19
+
+  sound_keeps_headroom(compressor.state().lanes, input, input.size)
+  band_is_exact(lanes.bank, sample, band)
+  sample_ramps(lanes, sample, band)
+  mix_is_exact(lanes, sample)
+}
+
+proof fn sound_keeps_headroom(lanes: Lanes, input: [i16], count: Int) {
+  require lanes.bank.always_fits(), 0 <= count <= input.size
+  claim lanes.after(input, count).bank.always_fits()
+
+  if count > 0 {
+    sound_keeps_headroom(lanes, input, count - 1)
+    bank_goes_on_fitting(lanes.after(input, count - 1).bank, input[count - 1])
+  }
 }

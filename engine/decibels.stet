@@ -11,6 +11,9 @@ pub const one_db: i32 = 1 << db_bits
 // A linear gain of 1 is 1 << gain_bits.
 pub const gain_bits = 14
 
+// No linear gain is above this, which is a little over 80 dB.
+pub const largest_gain = 10_900 << gain_bits
+
 // A share is a number from 0 to 1, such as how far a glide has got.
 pub const share_bits = 30
 pub const whole_share: i32 = 1 << share_bits
@@ -62,7 +65,7 @@ pub inline fn level_of(magnitude: i32) -> i32 {
 
 // Returns the linear gain for up to 84 dB, rounded down. Below -84 dB that is 0.
 pub inline fn gain_of(db: i32) -> i32 {
-  claim if db <= 80 * one_db { 0 <= result < 1 << 28 }
+  claim if db <= 80 * one_db { 0 <= result <= largest_gain }
 
   octaves = i32.wrap((Int(db) * 5_573_270) >> 32)  // This has 15 bits of fraction.
   fraction = octaves & 0x7fff

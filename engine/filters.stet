@@ -5,8 +5,13 @@
 // only their upper bits are multiplied. With 32-bit integrators, rounding would keep the low bands
 // humming after the sound had stopped, and a gain of 60 dB would make that audible.
 
+part proofs/filters
+
 import math { pi }
 import ./bands { Band, Row, SampleRate, band_count, band_edges_hz, raised, row_at, to_fixed_point }
+import ./headroom {
+  Cascade, Coefficients, Exact, at_rest, band_pass_limit, design_of, goes_on_fitting,
+}
 import ./steps { step_samples }
 
 pub const section_count = 4
@@ -34,18 +39,24 @@ pub type WideRow = [Int; band_count]
 
 pub data Section { drive: WideRow, damping: WideRow, feedback: WideRow }
 
-type Integrators = [WideRow; section_count]
+pub inline fn Section.lane(self, band: Band) -> Coefficients {
+  Coefficients { drive: @drive[band], damping: @damping[band], feedback: @feedback[band] }
+}
+
+pub type Integrators = [WideRow; section_count]
 
 pub type FilterBank {
   pub readonly sections: [Section; section_count],
-  band_pass: Integrators = [[0; band_count]; section_count],
-  low_pass: Integrators = [[0; band_count]; section_count],
+  pub readonly band_pass: Integrators = [[0; band_count]; section_count],
+  pub readonly low_pass: Integrators = [[0; band_count]; section_count],
 }
 
 // The section scale * s / (s^2 + width * s + frequency^2), on the warped frequency axis.
 data Resonance { frequency: F64, width: F64, scale: F64 }
 
 pub fn FilterBank.new(rate: SampleRate) -> FilterBank {
+  claim every band in 0..band_count { result.cascade(band) == at_rest(design_of(result, band)) }
+
   zeros = [0; band_count]
   var sections = [Section { drive: zeros, damping: zeros, feedback: zeros }; section_count]
   for band in 0..band_count {
@@ -174,31 +185,107 @@ inline fn copy_integrators(from: Integrators, edit to: Integrators) {
   }
 }
 
-// Nothing here really wraps: the tests bound every signal, for the worst input that there is. The
-// wrapping operators only spare the vector code its overflow guards.
 inline fn filter_bands(
   sections: [Section; section_count],
   edit band_pass: Integrators,
   edit low_pass: Integrators,
   sample: i16,
 ) -> Row {
+  spec before = FilterBank { sections, band_pass: old band_pass, low_pass: old low_pass }
+
+  claim every k in 0..band_count {
+    if before.has_room(k, sample) {
+      (FilterBank { sections, band_pass, low_pass }.cascade(k), Int(result[k]))
+        == before.cascade(k).next(sample)
+    }
+  }
+
   var signal = [Int(sample) << signal_bits; band_count]
   for index in 0..section_count {
-    section = sections[index]
-    for k in 0..band_count {
-      error = signal[k] -% upper_bits(low_pass[index][k])
-      held = upper_bits(band_pass[index][k])
-      change = multiply(section.drive[k], error) -% multiply(section.damping[k], held)
-      halfway = band_pass[index][k] +% change
-      signal[k] = upper_bits(halfway)
-      band_pass[index][k] = halfway +% change
-      low_pass[index][k] +%= multiply(section.feedback[k], signal[k])
+    invariant every later in index..section_count {
+      band_pass[later] == before.band_pass[later] and low_pass[later] == before.low_pass[later]
     }
+
+    invariant every k in 0..band_count {
+      if before.has_room(k, sample) { i32.wrap(signal[k]) == before.input_to(index, k, sample) }
+    }
+
+    invariant every done in 0..index {
+      before.row_is_exact(done, sample, band_pass[done], low_pass[done])
+    }
+
+    filter_row(sections[index], edit band_pass[index], edit low_pass[index], edit signal)
+    prove every k in 0..band_count {
+      if before.has_room(k, sample) {
+        (sections[index].exact(k, band_pass[index], low_pass[index]), Int(i32.wrap(signal[k])))
+          == before.exact(index, k).next(before.input_to(index, k, sample))
+      }
+    } by {
+      prove before.exact(index, k).has_room(before.input_to(index, k, sample))
+    }
+
+    prove before.row_is_exact(index, sample, band_pass[index], low_pass[index])
+  }
+
+  spec after = FilterBank { sections, band_pass, low_pass }
+  prove every k in 0..band_count {
+    if before.has_room(k, sample) {
+      (after.cascade(k), before.input_to(section_count, k, sample))
+        == before.cascade(k).next(sample)
+    }
+  } by {
+    rows_make_a_cascade(before, after, sample, k)
   }
 
   var row = [i32(0); band_count]
   for k in 0..band_count { row[k] = i32.wrap(signal[k]) }
   row
+}
+
+inline fn filter_row(
+  section: Section,
+  edit band_pass: WideRow,
+  edit low_pass: WideRow,
+  edit signal: WideRow,
+) {
+  claim every k in 0..band_count {
+    section.exact(k, old band_pass, old low_pass)
+      .becomes(section.exact(k, band_pass, low_pass), i32.wrap(old signal[k]), i32.wrap(signal[k]))
+  }
+
+  for k in 0..band_count {
+    signal[k] = filter_section(section.lane(k), edit band_pass[k], edit low_pass[k], signal[k])
+  }
+}
+
+// Takes one sample in one lane. Only the low 32 bits of the input and the output count. The
+// wrapping operators only spare the vector code its overflow guards.
+inline fn filter_section(
+  section: Coefficients,
+  edit band_pass: Int,
+  edit low_pass: Int,
+  input: Int,
+) -> Int {
+  spec before = Exact { coefficients: section, band_pass: old band_pass, low_pass: old low_pass }
+  spec exact = before.next(i32.wrap(input))
+
+  claim before.becomes(Exact { ..before, band_pass, low_pass }, i32.wrap(input), i32.wrap(result))
+
+  error = input -% upper_bits(low_pass)
+  held = upper_bits(band_pass)
+  change = multiply(section.drive, error) -% multiply(section.damping, held)
+  halfway = band_pass +% change
+  output = upper_bits(halfway)
+  proof if before.has_room(i32.wrap(input)) {
+    prove i32.wrap(error) == i32.wrap(input) - (low_pass >> coefficient_bits)
+    prove i32.wrap(held) == band_pass >> coefficient_bits
+    prove band_pass + 2 * change == exact.0.band_pass
+    prove i32.wrap(output) == exact.1
+  }
+
+  band_pass = halfway +% change
+  low_pass +%= multiply(section.feedback, output)
+  output
 }
 
 // One band's filter by itself, with a section in each lane. A section works on what the one before

@@ -48,6 +48,19 @@ pub spec fn Exact.fits(self) -> Bool {
     and @low_pass.abs() <= low_pass_limit * one
 }
 
+// Whether it fits before and after this input, and so do the input and the output.
+pub spec fn Exact.has_room(self, input: Int) -> Bool {
+  opaque
+  (next, output) = @next(input)
+  @fits() and next.fits() and input.abs() <= band_pass_limit and output.abs() <= band_pass_limit
+}
+
+// Whether a lane that had room took a sample exactly. A lane's signal is its low 32 bits.
+pub spec fn Exact.becomes(self, next: Exact, input: i32, output: i32) -> Bool {
+  opaque
+  not @has_room(input) or @next(input) == (next, Int(output))
+}
+
 // A band's four sections, in the order that the sound goes through them.
 pub spec data Cascade { a: Exact, b: Exact, c: Exact, d: Exact }
 
@@ -94,23 +107,8 @@ pub spec fn Cascade.always_fits(self) -> Bool {
 }
 
 pub fn design_of(bank: FilterBank, band: Band) -> Design {
-  [
-    coefficients(bank, 0, band),
-    coefficients(bank, 1, band),
-    coefficients(bank, 2, band),
-    coefficients(bank, 3, band),
-  ]
-}
-
-pub fn coefficients(bank: FilterBank, index: Int, band: Band) -> Coefficients {
-  require 0 <= index < section_count
-
-  section = bank.sections[index]
-  Coefficients {
-    drive: section.drive[band],
-    damping: section.damping[band],
-    feedback: section.feedback[band],
-  }
+  [a, b, c, d] = bank.sections
+  [a.lane(band), b.lane(band), c.lane(band), d.lane(band)]
 }
 
 pub fn has_headroom(bank: FilterBank) -> Bool {

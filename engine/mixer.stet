@@ -1,6 +1,6 @@
 // Gives each band its gain, and adds the bands up again.
 //
-// The filters' tests bound the bands tightly enough for the sums to fit at the highest gain.
+// The wrapping operators only spare the vector code its guards: see `nothing_wraps` in proved.stet.
 
 import ./bands { Band, Row, band_count, row_at }
 import ./decibels { gain_bits }

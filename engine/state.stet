@@ -5,7 +5,7 @@
 
 import ./amplifier { BandReading }
 import ./bands { Band, Row, band_count }
-import ./decibels { gain_of, to_db }
+import ./decibels { gain_of, largest_gain, to_db }
 import ./filters { FilterBank }
 import ./follower { Follower }
 import ./glide { Glide }
@@ -91,7 +91,8 @@ pub spec fn Lanes.goal(self, band: Band) -> Int {
 
 // Whether a band is on its way to a whole linear gain that fits in its lane.
 pub spec fn Lanes.has_course(self, band: Band) -> Bool {
-  @mixer.gains[band] >= 0 and 0 <= @goal(band) < 1 << 31 and @goal(band) % step_samples == 0
+  most = largest_gain * step_samples
+  0 <= @mixer.gains[band] <= most and 0 <= @goal(band) <= most and @goal(band) % step_samples == 0
 }
 
 pub spec fn Lanes.is_on_course(self) -> Bool {
@@ -120,12 +121,12 @@ pub proof fn sample_ramps(lanes: Lanes, sample: i16, band: Band) {
   claim next.has_course(band)
 
   prove lanes.has_course(band)
-  prove 0 <= lanes.mixer.gains[band] + lanes.mixer.slopes[band] < 1 << 31 by {
+  prove 0 <= lanes.mixer.gains[band] + lanes.mixer.slopes[band] <= largest_gain * step_samples by {
     cases lanes.position.floor_mod(step_samples)
   }
 
   prove next.mixer.gains[band] == lanes.mixer.gains[band] + lanes.mixer.slopes[band]
-  prove 0 <= gain_of(next.control.gain_db(band)) < 1 << 28
+  prove 0 <= gain_of(next.control.gain_db(band)) <= largest_gain
 }
 
 pub spec fn Lanes.next(self, sample: i16) -> Lanes {
