@@ -5,7 +5,7 @@
 // then follows the envelope in decibels, so it takes as long over a quiet change as a loud one.
 
 import ./bands { Band, Row, SampleRate, band_count, band_edges_hz, raised }
-import ./decibels { Level, Levels, Share, Shares, blend, db_bits, from_db, level_of }
+import ./decibels { Level, Levels, Share, Shares, blend, blended, db_bits, from_db, level_of }
 import ./filters { signal_bits }
 import ./steps { share_per_step, step_samples }
 
@@ -63,6 +63,8 @@ pub spec fn Follower.heard(self, signal: Row) -> Follower {
 
 // Ends a step.
 pub inline fn Follower.step(edit self, attack: Shares, release: Shares) {
+  claim every k in 0..band_count { (old self).steps_to(self, k, attack[k], release[k]) }
+
   var envelopes: Levels = [0; band_count]
   for k in 0..band_count {
     envelopes[k] = envelope_of(max(@this_window[k], @last_window[k]), @calibration)
@@ -82,8 +84,31 @@ pub inline fn Follower.step(edit self, attack: Shares, release: Shares) {
   }
 }
 
+pub spec fn Follower.envelope(self, k: Band) -> Level {
+  envelope_of(max(@this_window[k], @last_window[k]), @calibration)
+}
+
+// What a step does to one lane.
+pub spec fn Follower.steps_to(self, next: Follower, k: Band, attack: Int, release: Int) -> Bool {
+  share = if @envelope(k) > @levels[k] { attack } else { release }
+  done = @steps_done[k] +% 1
+  next.levels[k] == blended(@levels[k], @envelope(k), share)
+    and next.averages[k] == blended(@averages[k], @envelope(k), @average_share)
+    and next.window_steps[k] == @window_steps[k]
+    and (next.last_window[k], next.this_window[k], next.steps_done[k])
+      == if done == @window_steps[k] {
+        (@this_window[k], 0, 0)
+      } else {
+        (@last_window[k], @this_window[k], done)
+      }
+}
+
 pub spec fn Follower.stepped(self, attack: Shares, release: Shares) -> Follower {
   opaque
+
+  claim result.calibration == @calibration and result.average_share == @average_share
+  claim every k in 0..band_count { @steps_to(result, k, attack[k], release[k]) }
+
   var follower = self
   follower.step(attack, release)
   follower

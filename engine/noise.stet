@@ -10,7 +10,7 @@
 part proofs/noise
 
 import ./bands { Band, Row, SampleRate, band_count }
-import ./decibels { Cut, Cuts, Levels, Share, blend, from_db, to_db }
+import ./decibels { Cut, Cuts, Levels, Share, blend, blended, from_db, to_db }
 import ./steps { share_per_step, step_samples, steps_in }
 
 // A lane counts steps in 32 bits, which is a little over a day at the highest rate.
@@ -124,6 +124,7 @@ pub inline fn NoiseReducer.is_noise(self, band: Band) -> Bool {
 
 // Takes each band's averaged level for one step, and how far the program turns its noise down.
 pub inline fn NoiseReducer.step(edit self, levels: Levels, depths: Cuts) {
+  claim every k in 0..band_count { (old self).steps_to(self, k, levels[k], depths[k]) }
   claim @needed_steps == old @needed_steps and @tolerance == old @tolerance
   claim @history
     == old @history
@@ -174,8 +175,29 @@ pub inline fn NoiseReducer.step(edit self, levels: Levels, depths: Cuts) {
   }
 }
 
+// What a step does to one lane.
+pub spec fn NoiseReducer.steps_to(
+  self,
+  next: NoiseReducer,
+  k: Band,
+  level: Int,
+  depth: Int,
+) -> Bool {
+  has_strayed = (level - @estimates[k]).abs() > @tolerance
+  count = if has_strayed { -@settling_steps } else { min(@steady_steps[k] + 1, @needed_steps) }
+  drifted = if @is_noise(k) { blended(@estimates[k], level, @drift_share) } else { @estimates[k] }
+  goal = if count >= @needed_steps { depth } else { 0 }
+  next.steady_steps[k] == count
+    and next.estimates[k] == (if has_strayed or count == 0 { level } else { drifted })
+    and next.cuts[k] == min(max(goal, @cuts[k] - @lift_by), @cuts[k] + @deepen_by)
+}
+
 pub spec fn NoiseReducer.stepped(self, levels: Levels, depths: Cuts) -> NoiseReducer {
   opaque
+
+  claim result.settling_steps == @settling_steps and result.drift_share == @drift_share
+  claim result.deepen_by == @deepen_by and result.lift_by == @lift_by
+  claim every k in 0..band_count { @steps_to(result, k, levels[k], depths[k]) }
 
   claim result.follows(self) and result.history.size == @history.size + 1
   claim result.history[@history.size].levels == levels

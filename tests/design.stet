@@ -44,7 +44,7 @@ pub data Coefficients { drive: Int, damping: Int, feedback: Int }
 const prototype = [(0.73, 1.63), (1.33, 0.85)]
 
 // Each pole p of the prototype becomes the two roots of s^2 - p (high - low) s + low high.
-pub fn band_sections(band: Int, rate: Int) -> List<Coefficients> {
+pub fn band_sections(band: Int, rate: Int) -> [Coefficients; 4] {
   low = (pi * F64(edges_hz[band]) / F64(rate)).tan()
   high = (pi * F64(edges_hz[band + 1]) / F64(rate)).tan()
   var sections = List<Coefficients>()
@@ -59,7 +59,7 @@ pub fn band_sections(band: Int, rate: Int) -> List<Coefficients> {
     sections.push(section_with_pole(x - root_x, y - root_y, scale))
   }
 
-  sections
+  [sections[0], sections[1], sections[2], sections[3]]
 }
 
 fn complex_root(x: F64, y: F64) -> (F64, F64) {

@@ -4,6 +4,8 @@
 // It only takes the records that a caller passes and gets back from the package. Its coefficients,
 // times and tables come from design.stet.
 
+part proofs/bands
+
 import math { tau }
 import ../compressor { Reading, Settings, Traced }
 import ../engine/amplifier { BandReading }
@@ -13,12 +15,28 @@ import ./design {
   band_sections, curve_gain_db, db_per_step, edges_hz, fixed, step_share, whole_steps,
 }
 
+// These are only for the claims that it matches the engine.
+import ../engine/bands as engine_bands
+import ../engine/decibels as engine_decibels { Level, blended, gain_of, largest_gain, level_of }
+import ../engine/filters { band_is_exact }
+import ../engine/follower { Follower }
+import ../engine/headroom { Cascade, Coefficients, Exact }
+import ../engine/mixer { Mixer }
+import ../engine/state { Control, Lanes, sample_ramps }
+import ../engine/tuning { Tuning }
+
 const one_db = 1 << 22
 const whole = 1 << 30
 
 data Section { drive: Int, damping: Int, feedback: Int, band_pass: Int = 0, low_pass: Int = 0 }
 
+fn Section.new(given: design.Coefficients) -> Section {
+  Section { drive: given.drive, damping: given.damping, feedback: given.feedback }
+}
+
 fn Section.filter(edit self, input: Int) -> Int {
+  claim (@exact(), result) == (old self).exact().next(input)
+
   change = @drive * (input - (@low_pass >> 24)) - @damping * (@band_pass >> 24)
   output = (@band_pass + change) >> 24
   @band_pass += 2 * change
@@ -42,6 +60,8 @@ fn Rules.new(program: BandProgram, hearing: Hearing, rate: Int) -> Rules {
 }
 
 fn Rules.gain_db(self, level: Int) -> Int {
+  claim result == @on_line(level)
+
   below = @gains[level / one_db]
   above = @gains[level / one_db + 1]
   below + ((above - below) * (level % one_db)).floor_div(one_db)
@@ -56,17 +76,26 @@ fn Rules.toward(self, other: Rules, share: Int) -> Rules {
   }
 }
 
-fn between(from: Int, to: Int, share: Int) -> Int { from + ((to - from) * share).floor_div(whole) }
+fn between(from: Int, to: Int, share: Int) -> Int {
+  claim result == blended(from, to, share)
+
+  from + ((to - from) * share).floor_div(whole)
+}
 
 fn decibels(magnitude: Int) -> Int {
+  claim if 0 <= magnitude < 1 << 31 { result == level_of(i32(magnitude)) }
+
   if magnitude == 0 { return 0 }
   octaves = magnitude.bit_width() - 1
   fraction = (magnitude << 15 >> octaves) - 32768
+  proof if 0 < magnitude < 1 << 31 { finds_the_same_bits(u32(magnitude)) }
   bow = fraction * (32768 - fraction) / 32768
   octaves * 25_252_226 + (fraction + bow * (13856 - fraction * 5125 / 32768) / 32768) * 771
 }
 
 fn linear_gain(db: Int) -> Int {
+  claim if -186 * one_db <= db <= 80 * one_db { result == gain_of(i32(db)) }
+
   octaves = (db * 5_573_270) >> 32
   fraction = octaves.floor_mod(32768)
   bow = fraction * (32768 - fraction) / 32768
@@ -103,6 +132,18 @@ fn Constants.new(settings: Settings) -> Constants {
 data Noise { average: Int = 0, estimate: Int = 0, wait_starts: Int = 0, cut: Int = 0 }
 
 fn Noise.step(edit self, steps: Int, envelope: Int, depth: Int, constants: Constants) {
+  claim every lane: Lane {
+    (control, k) = (lane.lanes.control, lane.k)
+    if (old self).matches(control, k, steps - 1)
+        and constants.matches(control)
+        and envelope == control.follower.envelope(k)
+        and depth == depth_of(control, k) {
+      @matches(control.stepped(), k, steps)
+    }
+  } by {
+    lane_steps(lane.lanes.control, lane.k)
+  }
+
   @average = between(@average, envelope, constants.average_share)
   if (@average - @estimate).abs() > constants.tolerance {
     (@estimate, @wait_starts) = (@average, steps + constants.settling_steps)
@@ -117,7 +158,7 @@ fn Noise.step(edit self, steps: Int, envelope: Int, depth: Int, constants: Const
 }
 
 data Band {
-  sections: List<Section>,
+  sections: [Section; 4],
   from: Rules,
   to: Rules,
   window_steps: Int,
@@ -135,13 +176,10 @@ data Band {
 }
 
 fn Band.new(band: Int, rules: Rules, rate: Int) -> Band {
+  [a, b, c, d] = band_sections(band, rate)
   gain = linear_gain(rules.gain_db(0))
   Band {
-    sections: band_sections(band, rate).map(section => Section {
-      drive: section.drive,
-      damping: section.damping,
-      feedback: section.feedback,
-    }),
+    sections: [Section(a), Section(b), Section(c), Section(d)],
     from: rules,
     to: rules,
     window_steps: rate.ceil_div(2 * edges_hz[band] * 8),
@@ -152,15 +190,34 @@ fn Band.new(band: Int, rules: Rules, rate: Int) -> Band {
 }
 
 // `place` counts this step's samples, from 1 to 8.
-fn Band.amplify(edit self, sample: Int, place: Int) -> Int {
-  var signal = sample * 1024
+fn Band.amplify(edit self, sample: i16, place: Int) -> Int {
+  claim every lane: Lane {
+    if (old self).matches(lane)
+        and place == lane.place + 1
+        and lane.lanes.bank.always_fits()
+        and lane.lanes.is_on_course() {
+      @matches(lane.amplified(sample))
+        and result
+          == Int(lane.lanes.bank.next(sample).1[lane.k]) * lane.lanes.mixer.ramped().gains[lane.k]
+    }
+  } by {
+    band_is_exact(lane.lanes.bank, sample, lane.k)
+    sample_ramps(lane.lanes, sample, lane.k)
+  }
+
+  var signal = Int(sample) * 1024
   for edit section in @sections { signal = section.filter(signal) }
+  prove (@cascade(), signal) == (old self).cascade().next(sample)
   @this_window = max(@this_window, signal.abs())
   @gain = @start_gain * (8 - place) + @end_gain * place
   signal * @gain
 }
 
 fn Band.step(edit self, steps: Int, share: Int, constants: Constants) {
+  claim every lane: Lane {
+    if (old self).is_due(lane, steps, share, constants) { @matches(lane.ended()) }
+  }
+
   envelope = max(decibels(max(@this_window, @last_window)) + constants.calibration, 0)
   if steps % @window_steps == 0 { (@last_window, @this_window) = (@this_window, 0) }
 
@@ -171,6 +228,24 @@ fn Band.step(edit self, steps: Int, share: Int, constants: Constants) {
 
   gain_db = between(@from.gain_db(@level), @to.gain_db(@level), share)
   (@start_gain, @end_gain) = (@end_gain, linear_gain(gain_db - @noise.cut))
+
+  prove every lane: Lane {
+    if (old self).is_due(lane, steps, share, constants) { @matches(lane.ended()) }
+  } by {
+    (control, k) = (lane.lanes.control, lane.k)
+    next = control.stepped()
+    prove (old self).has_control(control, k, steps - 1)
+    lane_steps(control, k)
+    counts_around(steps - 1, @window_steps)
+    reads_the_table(@from, control.glide.from, k, next.follower.levels[k])
+    reads_the_table(@to, control.glide.to, k, next.follower.levels[k])
+    prove envelope == control.follower.envelope(k)
+    prove @has_level(next.follower, k, steps)
+    prove @noise.matches(next, k, steps)
+    prove gain_db - @noise.cut == next.gain_db(k)
+    prove @end_gain == next.goals()[k] and 0 <= @end_gain <= largest_gain
+    prove @has_gain(lane.ended().lanes.mixer, k, 0)
+  }
 }
 
 pub type Plain {

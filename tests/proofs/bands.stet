@@ -1,0 +1,149 @@
+// What it means for a plain band to match one of the engine's lanes. Only claims use this.
+
+part of plain
+
+// A lane that has had `steps` whole steps, and `place` samples of the next.
+spec data Lane { lanes: Lanes, k: engine_bands.Band, steps: Int, place: Int }
+
+spec fn Section.exact(self) -> Exact {
+  Exact {
+    coefficients: Coefficients { drive: @drive, damping: @damping, feedback: @feedback },
+    band_pass: @band_pass,
+    low_pass: @low_pass,
+  }
+}
+
+spec fn Band.cascade(self) -> Cascade {
+  [a, b, c, d] = @sections
+  Cascade { a: a.exact(), b: b.exact(), c: c.exact(), d: d.exact() }
+}
+
+spec fn Rules.matches(self, tuning: Tuning, k: engine_bands.Band) -> Bool {
+  opaque
+  @attack == tuning.attack[k]
+    and @release == tuning.release[k]
+    and @noise_cut == tuning.noise_cuts[k]
+    and @gains.size == 187
+    and every level in 0..187 { @gains[level] == tuning.gains[level][k] }
+}
+
+spec fn Rules.on_line(self, level: Int) -> Int {
+  opaque
+  (below, above) = (@gains.get(level / one_db) else 0, @gains.get(level / one_db + 1) else 0)
+  blended(below, above, level % one_db * 256)
+}
+
+spec fn Constants.matches(self, control: Control) -> Bool {
+  (follower, noise) = (control.follower, control.noise)
+  @calibration == follower.calibration
+    and @average_share == follower.average_share
+    and @settling_steps == noise.settling_steps
+    and @needed_steps == noise.needed_steps
+    and @tolerance == noise.tolerance
+    and @drift_share == noise.drift_share
+    and @deepen_by == noise.deepen_by
+    and @lift_by == noise.lift_by
+}
+
+spec fn Noise.matches(self, control: Control, k: engine_bands.Band, steps: Int) -> Bool {
+  @average == control.follower.averages[k]
+    and @estimate == control.noise.estimates[k]
+    and @cut == control.noise.cuts[k]
+    and min(steps - @wait_starts, control.noise.needed_steps) == control.noise.steady_steps[k]
+}
+
+spec fn Band.has_level(self, follower: Follower, k: engine_bands.Band, steps: Int) -> Bool {
+  @window_steps > 0
+    and @window_steps == follower.window_steps[k]
+    and steps % @window_steps == follower.steps_done[k]
+    and @this_window == follower.this_window[k]
+    and @last_window == follower.last_window[k]
+    and @level == follower.levels[k]
+}
+
+spec fn Band.has_gain(self, mixer: Mixer, k: engine_bands.Band, place: Int) -> Bool {
+  @gain == mixer.gains[k]
+    and @end_gain - @start_gain == mixer.slopes[k]
+    and @gain == @start_gain * (8 - place) + @end_gain * place
+}
+
+spec fn Band.has_control(self, control: Control, k: engine_bands.Band, steps: Int) -> Bool {
+  steps >= 0
+    and @from.matches(control.glide.from, k)
+    and @to.matches(control.glide.to, k)
+    and @has_level(control.follower, k, steps)
+    and @noise.matches(control, k, steps)
+}
+
+spec fn Band.matches(self, lane: Lane) -> Bool {
+  opaque
+  @cascade() == lane.lanes.bank.cascade(lane.k)
+    and @has_control(lane.lanes.control, lane.k, lane.steps)
+    and @has_gain(lane.lanes.mixer, lane.k, lane.place)
+    and 0 <= @end_gain <= largest_gain
+}
+
+spec fn Lane.amplified(self, sample: i16) -> Lane {
+  Lane { ..self, lanes: @lanes.amplified(sample), place: @place + 1 }
+}
+
+spec fn Lane.ended(self) -> Lane {
+  control = @lanes.control.stepped()
+  lanes = Lanes { ..@lanes, control, mixer: @lanes.mixer.aimed(control.goals()) }
+  Lane { ..self, lanes, steps: @steps + 1, place: 0 }
+}
+
+proof fn reads_the_table(rules: Rules, tuning: Tuning, k: engine_bands.Band, level: Level) {
+  require rules.matches(tuning, k)
+  claim rules.on_line(level) == tuning.gain_at(k, level)
+  claim rules.attack == tuning.attack[k] and rules.release == tuning.release[k]
+  claim rules.noise_cut == tuning.noise_cuts[k]
+}
+
+proof fn counts_around(steps: Int, window: Int) {
+  require steps >= 0, window > 0
+  claim (steps + 1) % window == if steps % window + 1 == window { 0 } else { steps % window + 1 }
+}
+
+// Whether the band matches a lane whose step is full, and these are that step's numbers.
+spec fn Band.is_due(self, lane: Lane, steps: Int, share: Int, constants: Constants) -> Bool {
+  @matches(lane)
+    and lane.place == 8
+    and steps == lane.steps + 1
+    and share == lane.lanes.control.glide.stepped().share
+    and constants.matches(lane.lanes.control)
+}
+
+spec fn depth_of(control: Control, k: engine_bands.Band) -> Int {
+  blended(
+    control.glide.from.noise_cuts[k],
+    control.glide.to.noise_cuts[k],
+    control.glide.stepped().share,
+  )
+}
+
+proof fn lane_steps(control: Control, k: engine_bands.Band) {
+  spec next = control.stepped()
+  spec glide = control.glide.stepped()
+
+  claim next.glide == glide
+  claim control.follower.steps_to(
+    next.follower,
+    k,
+    blended(glide.from.attack[k], glide.to.attack[k], glide.share),
+    blended(glide.from.release[k], glide.to.release[k], glide.share),
+  )
+  claim control.noise.steps_to(next.noise, k, next.follower.averages[k], depth_of(control, k))
+}
+
+proof fn finds_the_same_bits(magnitude: u32) {
+  require 0 < magnitude < 1 << 31
+
+  spec octaves = Int(magnitude).bit_width() - 1
+  spec zeros = (magnitude | 1).leading_zeros()
+
+  claim zeros == 31 - octaves by { cases octaves }
+  claim ((magnitude <<% zeros) >> 16) & 0x7fff == (Int(magnitude) << 15 >> octaves) - 32768 by {
+    cases octaves
+  }
+}
