@@ -25,7 +25,11 @@ type Decay = Int where 0 <= it <= 1 << decay_bits
 // fast the bands' own gains recover.
 const release_seconds = 0.02
 
-pub type Limiter { pub readonly ceiling: Ceiling, pub readonly decay: Decay, peak: Peak = 0 }
+pub type Limiter {
+  pub readonly ceiling: Ceiling,
+  pub readonly decay: Decay,
+  pub readonly peak: Peak = 0,
+}
 
 pub fn Limiter.new(ceiling: Ceiling, rate: SampleRate) -> Limiter {
   claim result.ceiling == ceiling

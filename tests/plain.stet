@@ -4,7 +4,7 @@
 // It only takes the records that a caller passes and gets back from the package. Its coefficients,
 // times and tables come from design.stet.
 
-part proofs/bands
+part proofs/bands, proofs/whole
 
 import math { tau }
 import ../compressor { Reading, Settings, Traced }
@@ -18,11 +18,14 @@ import ./design {
 // These are only for the claims that it matches the engine.
 import ../engine/bands as engine_bands
 import ../engine/decibels as engine_decibels { Level, blended, gain_of, largest_gain, level_of }
-import ../engine/filters { band_is_exact }
+import ../engine/filters { band_is_exact, bank_goes_on_fitting }
 import ../engine/follower { Follower }
+import ../engine/glide { Glide }
 import ../engine/headroom { Cascade, Coefficients, Exact }
+import ../engine/limiter { Limiter }
 import ../engine/mixer { Mixer }
-import ../engine/state { Control, Lanes, sample_ramps }
+import ../engine/proofs/sums { mix_is_exact }
+import ../engine/state { Control, Lanes, State, sample_ramps, silence }
 import ../engine/tuning { Tuning }
 
 const one_db = 1 << 22
@@ -256,7 +259,9 @@ pub type Plain {
   decay: Int,
   peak: Int = 0,
   samples: Int = 0,
-  glide_starts: Int = 0,
+
+  // It starts as if a glide had just ended.
+  glide_starts: Int = -1,
   glide_steps: Int = 1,
 }
 
@@ -283,23 +288,120 @@ pub fn Plain.change_program(edit self, program: Program, glide_time: Duration) {
 }
 
 pub fn Plain.next(edit self, sample: i16) -> i16 {
-  var sum = 0
-  for edit band in @bands { sum += band.amplify(sample, @samples % 8 + 1) }
-  @samples += 1
-  if @samples % 8 == 0 {
-    share = @glide_share()
-    for edit band in @bands { band.step(@samples / 8, share, @constants) }
+  claim every state: State {
+    if (old self).matches(state) {
+      @matches(state.next(sample).0) and result == state.next(sample).1
+    }
   }
 
-  mix = sum >> 19
+  sum = amplify_bands(edit @bands, sample, @samples)
+  @samples += 1
+  spec amplified = self
+  if @samples % 8 == 0 {
+    step_bands(edit @bands, @samples / 8, @glide_share(), @constants)
+  }
+
+  output = @limit(sum >> 19)
+
+  prove every state: State {
+    if (old self).matches(state) {
+      @matches(state.next(sample).0) and output == state.next(sample).1
+    }
+  } by {
+    unfold (old self).matches(state)
+    unfold state.next(sample)
+    (lanes, next) = (state.lanes.amplified(sample), state.lanes.next(sample))
+    mix_is_exact(state.lanes, sample)
+    bank_goes_on_fitting(state.lanes.bank, sample)
+    prove bands_match(amplified.bands, 16, lanes, old @samples / 8, old @samples % 8 + 1)
+    prove sum >> 19 == state.lanes.mix(sample)
+    if @samples % 8 == 0 {
+      step_ends(lanes)
+      constants_stay(@constants, lanes.control)
+      shares_match(amplified, lanes.control.glide.stepped())
+    }
+
+    prove bands_match(@bands, 16, next, @samples / 8, @samples % 8)
+    prove @constants.matches(next.control) and @has_glide(next.control.glide)
+    prove @has_limiter(state.next(sample).0.limiter) and output == state.next(sample).1
+  }
+
+  output
+}
+
+fn amplify_bands(edit bands: [Band], sample: i16, position: Int) -> Int {
+  spec steps = position / 8
+  spec place = position % 8
+
+  claim every lanes: Lanes {
+    if can_amplify(old bands, lanes, steps, place) {
+      bands_match(bands, 16, lanes.amplified(sample), steps, place + 1)
+        and result == lanes.mixer.ramped().sum_of(lanes.bank.next(sample).1, 16)
+    }
+  }
+
+  var sum = 0
+  for k, edit band in bands {
+    invariant every lanes: Lanes {
+      if can_amplify(old bands, lanes, steps, place) {
+        bands_match(bands, k, lanes.amplified(sample), steps, place + 1)
+          and sum == lanes.mixer.ramped().sum_of(lanes.bank.next(sample).1, k)
+      }
+    }
+
+    sum += band.amplify(sample, position % 8 + 1)
+  }
+
+  sum
+}
+
+fn step_bands(edit bands: [Band], steps: Int, share: Int, constants: Constants) {
+  claim every lanes: Lanes {
+    if can_step(old bands, lanes, steps, share, constants) {
+      bands_match(bands, 16, stepped(lanes), steps, 0)
+    }
+  }
+
+  for k, edit band in bands {
+    invariant every lanes: Lanes {
+      if can_step(old bands, lanes, steps, share, constants) {
+        bands_match(bands, k, stepped(lanes), steps, 0)
+      }
+    }
+
+    band.step(steps, share, constants)
+  }
+}
+
+fn Plain.limit(edit self, mix: Int) -> i16 {
+  claim every limiter: Limiter {
+    if (old self).has_limiter(limiter) and mix.abs() <= 1 << 44 {
+      @has_limiter(limiter.next(mix).0) and result == limiter.next(mix).1
+    }
+  }
+
   @peak = max(mix.abs(), (@peak * @decay) >> 18)
   is_too_loud = @peak > @settings.ceiling * 256
   i16(if is_too_loud { mix * @settings.ceiling / @peak } else { (mix + 128).floor_div(256) })
 }
 
 pub fn Plain.process(edit self, input: [i16]) -> List<i16> {
+  claim every state: State {
+    if (old self).matches(state) {
+      @has_followed(state, input, result) and result.size == input.size
+    }
+  }
+
   var output = List<i16>()
-  for sample in input { output.push(@next(sample)) }
+  for at, sample in input {
+    invariant output.size == at
+    invariant every state: State {
+      if (old self).matches(state) { @has_followed(state, input, output) }
+    }
+
+    output.push(@next(sample))
+  }
+
   output
 }
 

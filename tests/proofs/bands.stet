@@ -88,9 +88,12 @@ spec fn Lane.amplified(self, sample: i16) -> Lane {
 }
 
 spec fn Lane.ended(self) -> Lane {
-  control = @lanes.control.stepped()
-  lanes = Lanes { ..@lanes, control, mixer: @lanes.mixer.aimed(control.goals()) }
-  Lane { ..self, lanes, steps: @steps + 1, place: 0 }
+  Lane { ..self, lanes: stepped(@lanes), steps: @steps + 1, place: 0 }
+}
+
+spec fn stepped(lanes: Lanes) -> Lanes {
+  control = lanes.control.stepped()
+  Lanes { ..lanes, control, mixer: lanes.mixer.aimed(control.goals()) }
 }
 
 proof fn reads_the_table(rules: Rules, tuning: Tuning, k: engine_bands.Band, level: Level) {
