@@ -2,7 +2,7 @@
 
 import ./engine/amplifier { Amplifier, BandReading }
 import ./engine/bands { Band, SampleRate, band_count }
-import ./engine/decibels { to_db }
+import ./engine/decibels { gain_of, to_db }
 import ./engine/filters { FilterBank }
 import ./engine/follower { Follower, FullScaleDb }
 import ./engine/glide { Glide, GlideTime }
@@ -67,9 +67,24 @@ internal spec fn Compressor.state(self) -> State {
   State { lanes: @amplifier.at(@position), limiter: @limiter.normalized() }
 }
 
+// Whether each stage is as the settings make it, and each gain is the one for silence.
+internal spec fn Compressor.is_new(self) -> Bool {
+  (rate, lanes) = (@settings.sample_rate, @state().lanes)
+  lanes.bank == FilterBank(rate)
+    and lanes.control.follower.is_new(rate, @settings.full_scale_db)
+    and @noise().is_new(@settings.steady_time, @settings.steady_tolerance_db, rate)
+    and @glide() == Glide(@glide().to)
+    and @limiter.is_new(rate)
+    and every k in 0..band_count {
+      lanes.mixer.gains[k] == gain_of(@glide().to.gain_at(k, 0)) * step_samples
+        and lanes.mixer.slopes[k] == 0
+    }
+}
+
 pub fn Compressor.new(settings: Settings, profile: Profile, program: Program) -> Compressor {
   claim identical(result.settings, settings) and result.profile == profile
   claim result.position == 0 and not result.is_gliding()
+  claim result.is_new()
   claim result.glide().to.is_for(program, profile, settings.sample_rate)
 
   rate = settings.sample_rate

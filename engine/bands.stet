@@ -45,5 +45,12 @@ pub fn band_center_hz(band: Band) -> F64 {
 
 // Converts a real number to fixed point. The caller's ranges have to make it fit.
 pub fn to_fixed_point(value: F64, fraction_bits: Int) -> i32 {
+  claim result == scaled(value, fraction_bits)
+
   i32(value.ldexp(fraction_bits).round().to_int() else panic("a design value isn't finite"))
+}
+
+pub spec fn scaled(value: F64, fraction_bits: Int) -> Int {
+  opaque
+  value.ldexp(fraction_bits).round().to_int() else 0
 }

@@ -87,5 +87,8 @@ pub inline fn blend(from: i32, to: i32, share: Share) -> i32 {
 
 pub spec fn blended(from: Int, to: Int, share: Int) -> Int {
   opaque
+
+  claim if 0 <= share <= whole_share { min(from, to) <= result <= max(from, to) }
+
   from + ((to - from) * share).floor_div(whole_share)
 }

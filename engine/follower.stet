@@ -5,9 +5,9 @@
 // then follows the envelope in decibels, so it takes as long over a quiet change as a loud one.
 
 import ./bands { Band, Row, SampleRate, band_count, band_edges_hz, raised }
-import ./decibels { Level, Levels, Share, Shares, blend, blended, db_bits, from_db, level_of }
+import ./decibels { Level, Levels, Share, Shares, blend, blended, db_bits, level_of, one_db }
 import ./filters { signal_bits }
-import ./steps { share_per_step, step_samples }
+import ./steps { share_for, share_per_step, step_samples }
 
 // The level in dB SPL of a sine whose peaks just reach the ends of an i16.
 pub type FullScaleDb = Int where 0 <= it <= 140
@@ -38,10 +38,23 @@ pub type Follower {
   claim every k in 0..band_count { @this_window[k] >= 0 }
 
 pub fn Follower.new(rate: SampleRate, full_scale_db: FullScaleDb) -> Follower {
+  claim result.is_new(rate, full_scale_db)
+
   var window_steps = [i32(0); band_count]
   for band in 0..band_count { window_steps[band] = half_cycle_steps(band, rate) }
-  calibration = from_db(F64(full_scale_db)) - level_of(32768 << signal_bits)
+  calibration = i32(full_scale_db) * one_db - level_of(32768 << signal_bits)
   Follower { window_steps, calibration, average_share: share_per_step(average_time, rate) }
+}
+
+pub spec fn Follower.is_new(self, rate: SampleRate, full_scale_db: FullScaleDb) -> Bool {
+  self == Follower {
+    window_steps: @window_steps,
+    calibration: @calibration,
+    average_share: @average_share,
+  }
+    and @calibration == full_scale_db * one_db - level_of(32768 << signal_bits)
+    and @average_share == share_for(average_time, rate)
+    and every k in 0..band_count { @window_steps[k] == half_cycle_steps(k, rate) }
 }
 
 fn half_cycle_steps(band: Band, rate: SampleRate) -> i32 {

@@ -3,7 +3,7 @@
 
 import ./bands { Band, band_count }
 import ./decibels {
-  Cuts, Gain, Gains, Level, Levels, Share, Shares, blend, share_bits, whole_share,
+  Cuts, Gain, Gains, Level, Levels, Share, Shares, blend, blended, share_bits, whole_share,
 }
 import ./tuning { Tuning, table_size }
 
@@ -45,11 +45,11 @@ pub fn Glide.start(edit self, take to: Tuning, step_count: StepCount) {
 // Whether `next` is at the start of a glide of this many steps, from the present blend.
 pub spec fn Glide.sets_out(self, next: Glide, step_count: Int) -> Bool {
   next.steps_done == 0 and next.step_count == max(step_count, 1) and every k in 0..band_count {
-    next.from.attack[k] == blend(@from.attack[k], @to.attack[k], @share)
-      and next.from.release[k] == blend(@from.release[k], @to.release[k], @share)
-      and next.from.noise_cuts[k] == blend(@from.noise_cuts[k], @to.noise_cuts[k], @share)
+    next.from.attack[k] == blended(@from.attack[k], @to.attack[k], @share)
+      and next.from.release[k] == blended(@from.release[k], @to.release[k], @share)
+      and next.from.noise_cuts[k] == blended(@from.noise_cuts[k], @to.noise_cuts[k], @share)
       and every level in 0..table_size {
-        next.from.gains[level][k] == blend(@from.gains[level][k], @to.gains[level][k], @share)
+        next.from.gains[level][k] == blended(@from.gains[level][k], @to.gains[level][k], @share)
       }
   }
 }
@@ -80,19 +80,21 @@ pub spec fn Glide.stepped(self) -> Glide {
 
 // The gain in dB that a band would get now, if it had this level.
 pub spec fn Glide.gain_at(self, band: Band, level: Level) -> Gain {
-  blend(@from.gain_at(band, level), @to.gain_at(band, level), @share)
+  i32(blended(@from.gain_at(band, level), @to.gain_at(band, level), @share))
 }
 
 pub inline fn Glide.attack(self, share: Share) -> Shares {
   claim never panics
-  claim every k in 0..band_count { result[k] == blend(@from.attack[k], @to.attack[k], share) }
+  claim every k in 0..band_count { result[k] == blended(@from.attack[k], @to.attack[k], share) }
 
   if share == whole_share { @to.attack } else { blend_shares(@from.attack, @to.attack, share) }
 }
 
 pub inline fn Glide.release(self, share: Share) -> Shares {
   claim never panics
-  claim every k in 0..band_count { result[k] == blend(@from.release[k], @to.release[k], share) }
+  claim every k in 0..band_count {
+    result[k] == blended(@from.release[k], @to.release[k], share)
+  }
 
   if share == whole_share { @to.release } else { blend_shares(@from.release, @to.release, share) }
 }
@@ -100,7 +102,7 @@ pub inline fn Glide.release(self, share: Share) -> Shares {
 pub inline fn Glide.noise_cuts(self, share: Share) -> Cuts {
   claim never panics
   claim every k in 0..band_count {
-    result[k] == blend(@from.noise_cuts[k], @to.noise_cuts[k], share)
+    result[k] == blended(@from.noise_cuts[k], @to.noise_cuts[k], share)
   }
 
   if share == whole_share { return @to.noise_cuts }
@@ -126,7 +128,7 @@ inline fn blend_shares(from: Shares, to: Shares, share: Share) -> Shares {
 }
 
 inline fn blend_gains(from: Gains, to: Gains, share: Share) -> Gains {
-  claim every k in 0..band_count { result[k] == blend(from[k], to[k], share) }
+  claim every k in 0..band_count { result[k] == blended(from[k], to[k], share) }
 
   var row: Gains = [0; band_count]
   for k in 0..band_count { row[k] = blend(from[k], to[k], share) }

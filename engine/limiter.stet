@@ -4,7 +4,7 @@
 // less than 1. So a loud sound gets quieter and keeps its shape, where clipping would flatten it.
 
 import cpu/simd512
-import ./bands { SampleRate, to_fixed_point }
+import ./bands { SampleRate, scaled, to_fixed_point }
 
 // The largest magnitude that an output sample may have.
 pub type Ceiling = Int where 1 <= it <= 32767
@@ -32,10 +32,18 @@ pub type Limiter {
 }
 
 pub fn Limiter.new(ceiling: Ceiling, rate: SampleRate) -> Limiter {
-  claim result.ceiling == ceiling
+  claim result.ceiling == ceiling and result.is_new(rate)
 
   decay = (-1.0 / (release_seconds * F64(rate))).exp()
   Limiter { ceiling, decay: to_fixed_point(decay, decay_bits) }
+}
+
+pub spec fn Limiter.is_new(self, rate: SampleRate) -> Bool {
+  @peak == 0 and @decay == decay_at(rate)
+}
+
+pub spec fn decay_at(rate: SampleRate) -> Int {
+  scaled((-1.0 / (release_seconds * F64(rate))).exp(), decay_bits)
 }
 
 pub inline fn Limiter.limit(edit self, mix: Mix) -> i16 {

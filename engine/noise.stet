@@ -9,9 +9,9 @@
 
 part proofs/noise
 
-import ./bands { Band, Row, SampleRate, band_count }
-import ./decibels { Cut, Cuts, Levels, Share, blend, blended, from_db, to_db }
-import ./steps { share_per_step, step_samples, steps_in }
+import ./bands { Band, Row, SampleRate, band_count, scaled }
+import ./decibels { Cut, Cuts, Levels, Share, blend, blended, db_bits, from_db, to_db }
+import ./steps { share_for, share_per_step, step_samples, steps_in }
 
 // A lane counts steps in 32 bits, which is a little over a day at the highest rate.
 pub type SteadyTime = Duration where 0s < it <= 24h
@@ -104,6 +104,7 @@ pub fn NoiseReducer.new(
   rate: SampleRate,
 ) -> NoiseReducer {
   claim result.needed_steps * step_samples * 1_000_000 >= steady_time.micros() * rate
+  claim result.is_new(steady_time, tolerance_db, rate)
   claim (to_db(result.tolerance) - tolerance_db).abs() <= 1e-6
   claim every k in 0..band_count { result.steady_steps[k] == 0 and result.cuts[k] == 0 }
 
@@ -116,6 +117,22 @@ pub fn NoiseReducer.new(
     deepen_by: from_db(deepen_db_per_second * step_seconds),
     lift_by: from_db(lift_db_per_second * step_seconds),
   }
+}
+
+pub spec fn NoiseReducer.is_new(
+  self,
+  steady_time: SteadyTime,
+  tolerance_db: F64,
+  rate: SampleRate,
+) -> Bool {
+  step_seconds = F64(step_samples) / F64(rate)
+  @settling_steps == steps_in(settling_time, rate)
+    and @needed_steps == steps_in(steady_time, rate)
+    and @tolerance == scaled(tolerance_db, db_bits)
+    and @drift_share == share_for(drift_time, rate)
+    and @deepen_by == scaled(deepen_db_per_second * step_seconds, db_bits)
+    and @lift_by == scaled(lift_db_per_second * step_seconds, db_bits)
+    and @history == [Snapshot {}]
 }
 
 pub inline fn NoiseReducer.is_noise(self, band: Band) -> Bool {

@@ -2,12 +2,12 @@
 
 import cpu/simd
 import ../fitting { Curve, DiscomfortDb, Profile, Program }
-import ./bands { Band, SampleRate, band_count }
+import ./bands { Band, SampleRate, band_count, scaled }
 import ./decibels {
   Cuts, Gain, Gains, Level, Levels, Shares, blend, blended, db_bits, from_db, level_limit_db,
   one_db, share_bits, to_db,
 }
-import ./steps { share_per_step }
+import ./steps { share_for, share_per_step }
 
 pub const table_size = level_limit_db + 1
 
@@ -46,11 +46,17 @@ pub fn Tuning.new(program: Program, profile: Profile, rate: SampleRate) -> Tunin
   tuning
 }
 
-pub fn capped_gain(curve: Curve, discomfort_db: DiscomfortDb, level_db: WholeLevel) -> Gain {
-  spec curve_db = curve.gain_db(F64(level_db))
+// The curve's gain for a level, unless that would take the level past discomfort.
+pub spec fn capped(curve: Curve, discomfort_db: Int, level_db: WholeLevel) -> Int {
+  opaque
+  min(scaled(curve.gain_db(F64(level_db)), db_bits), (discomfort_db - level_db) * one_db)
+}
 
-  claim result == min(from_db(curve_db), (discomfort_db - level_db) * one_db)
-  claim (to_db(from_db(curve_db)) - curve_db).abs() <= 1e-6
+fn capped_gain(curve: Curve, discomfort_db: DiscomfortDb, level_db: WholeLevel) -> Gain {
+  spec bearable = (discomfort_db - level_db) * one_db
+
+  claim result == capped(curve, discomfort_db, level_db) and result <= bearable
+  claim result == bearable or (to_db(result) - curve.gain_db(F64(level_db))).abs() <= 1e-6
 
   min(from_db(curve.gain_db(F64(level_db))), i32(discomfort_db - level_db) * one_db)
 }
@@ -69,11 +75,11 @@ pub spec fn Tuning.has_band(
   rate: SampleRate,
 ) -> Bool {
   asked = program.bands[band]
-  @attack[band] == share_per_step(asked.attack, rate)
-    and @release[band] == share_per_step(asked.release, rate)
-    and @noise_cuts[band] == from_db(asked.noise_cut_db)
+  @attack[band] == share_for(asked.attack, rate)
+    and @release[band] == share_for(asked.release, rate)
+    and @noise_cuts[band] == scaled(asked.noise_cut_db, db_bits)
     and every level in 0..table_size {
-      @gains[level][band] == capped_gain(asked.curve, profile.bands[band].discomfort_db, level)
+      @gains[level][band] == capped(asked.curve, profile.bands[band].discomfort_db, level)
     }
 }
 

@@ -5,13 +5,19 @@
 // as the engine's, since they have to round the same way for any value that a caller gives.
 
 import math { pi }
-import ../fitting { Point }
+import ../fitting { Curve }
+
+// These are only for the claims that it matches the engine.
+import ../engine/bands { SampleRate, scaled }
+import ../engine/steps { share_for }
 
 pub const edges_hz = [
   100, 250, 400, 560, 730, 920, 1140, 1400, 1700, 2050, 2460, 2950, 3530, 4220, 5040, 6020, 7200,
 ]
 
 pub fn fixed(value: F64, fraction_bits: Int) -> Int {
+  claim result == scaled(value, fraction_bits)
+
   value.ldexp(fraction_bits).round().to_int() else panic("a design value is finite")
 }
 
@@ -19,7 +25,9 @@ pub fn fixed(value: F64, fraction_bits: Int) -> Int {
 pub fn whole_steps(time: Duration, rate: Int) -> Int { (time.micros() * rate).ceil_div(8_000_000) }
 
 // How much of its way a value with this time constant covers in a step.
-pub fn step_share(time: Duration, rate: Int) -> Int {
+pub fn step_share(time: Duration, rate: SampleRate) -> Int {
+  claim result == share_for(time, rate)
+
   if time == 0s { return 1 << 30 }
   fixed(-(-1.0 / (time.float_seconds() * F64(rate) / 8.0)).expm1(), 30)
 }
@@ -28,7 +36,10 @@ pub fn db_per_step(db_per_second: F64, rate: Int) -> Int {
   fixed(db_per_second * (8.0 / F64(rate)), 22)
 }
 
-pub fn curve_gain_db(points: [Point], level_db: Int) -> F64 {
+pub fn curve_gain_db(curve: Curve, level_db: Int) -> F64 {
+  claim if 0 <= level_db < 187 { identical(result, curve.gain_db(F64(level_db))) }
+
+  points = curve.points
   if level_db <= points[0].level_db { return points[0].gain_db }
   next = points.find_where(point => level_db < point.level_db)
     else return points[points.size - 1].gain_db

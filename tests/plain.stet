@@ -4,29 +4,30 @@
 // It only takes the records that a caller passes and gets back from the package. Its coefficients,
 // times and tables come from design.stet.
 
-part proofs/bands, proofs/whole
+part proofs/bands, proofs/programs, proofs/whole
 
 import math { tau }
-import ../compressor { Reading, Settings, Traced }
+import ../compressor { Compressor, Reading, Settings, Traced }
 import ../engine/amplifier { BandReading }
-import ../fitting { BandProgram, Hearing, Profile, Program }
+import ../fitting { BandProgram, Curve, Hearing, Profile, Program }
 import ../reaction { Reaction, StepTest }
 import ./design {
   band_sections, curve_gain_db, db_per_step, edges_hz, fixed, step_share, whole_steps,
 }
 
 // These are only for the claims that it matches the engine.
-import ../engine/bands as engine_bands
+import ../engine/bands as engine_bands { SampleRate, scaled }
 import ../engine/decibels as engine_decibels { Level, blended, gain_of, largest_gain, level_of }
-import ../engine/filters { band_is_exact, bank_goes_on_fitting }
+import ../engine/filters { FilterBank, band_is_exact, bank_goes_on_fitting }
 import ../engine/follower { Follower }
-import ../engine/glide { Glide }
-import ../engine/headroom { Cascade, Coefficients, Exact }
-import ../engine/limiter { Limiter }
+import ../engine/glide { Glide, GlideTime }
+import ../engine/headroom { Cascade, Coefficients, Exact, at_rest, design_of, has_headroom }
+import ../engine/limiter { Limiter, decay_at }
 import ../engine/mixer { Mixer }
 import ../engine/proofs/sums { mix_is_exact }
 import ../engine/state { Control, Lanes, State, sample_ramps, silence }
-import ../engine/tuning { Tuning }
+import ../engine/steps as engine_steps { share_for, steps_in }
+import ../engine/tuning { Tuning, capped }
 
 const one_db = 1 << 22
 const whole = 1 << 30
@@ -50,16 +51,21 @@ fn Section.filter(edit self, input: Int) -> Int {
 // One band's part of a program.
 data Rules { gains: List<Int>, attack: Int, release: Int, noise_cut: Int }
 
-fn Rules.new(program: BandProgram, hearing: Hearing, rate: Int) -> Rules {
+fn Rules.new(program: BandProgram, hearing: Hearing, rate: SampleRate) -> Rules {
+  claim result.is_for(program, hearing, rate)
+
   Rules {
-    gains: List.filled_by(187, level => {
-      bearable = (hearing.discomfort_db - level) * one_db
-      min(fixed(curve_gain_db(program.curve.points, level), 22), bearable)
-    }),
+    gains: List.filled_by(187, level => table_gain(program.curve, hearing, level)),
     attack: step_share(program.attack, rate),
     release: step_share(program.release, rate),
     noise_cut: fixed(program.noise_cut_db, 22),
   }
+}
+
+fn table_gain(curve: Curve, hearing: Hearing, level: Int) -> Int {
+  claim if 0 <= level < 187 { result == capped(curve, hearing.discomfort_db, level) }
+
+  min(fixed(curve_gain_db(curve, level), 22), (hearing.discomfort_db - level) * one_db)
 }
 
 fn Rules.gain_db(self, level: Int) -> Int {
@@ -71,6 +77,8 @@ fn Rules.gain_db(self, level: Int) -> Int {
 }
 
 fn Rules.toward(self, other: Rules, share: Int) -> Rules {
+  claim result.is_between(self, other, share)
+
   Rules {
     gains: List.filled_by(@gains.size, level => between(@gains[level], other.gains[level], share)),
     attack: between(@attack, other.attack, share),
@@ -119,6 +127,8 @@ data Constants {
 }
 
 fn Constants.new(settings: Settings) -> Constants {
+  claim result.is_for(settings)
+
   rate = settings.sample_rate
   Constants {
     calibration: settings.full_scale_db * one_db - decibels(32768 * 1024),
@@ -179,6 +189,8 @@ data Band {
 }
 
 fn Band.new(band: Int, rules: Rules, rate: Int) -> Band {
+  claim result.is_new(band, rate) and result.to == rules
+
   [a, b, c, d] = band_sections(band, rate)
   gain = linear_gain(rules.gain_db(0))
   Band {
@@ -252,8 +264,8 @@ fn Band.step(edit self, steps: Int, share: Int, constants: Constants) {
 }
 
 pub type Plain {
-  settings: Settings,
-  profile: Profile,
+  pub readonly settings: Settings,
+  pub readonly profile: Profile,
   bands: List<Band>,
   constants: Constants,
   decay: Int,
@@ -264,8 +276,15 @@ pub type Plain {
   glide_starts: Int = -1,
   glide_steps: Int = 1,
 }
+  claim every pub method {
+    identical(@settings, old @settings) and @profile == old @profile
+  }
 
 pub fn Plain.new(settings: Settings, profile: Profile, program: Program) -> Plain {
+  claim identical(result.settings, settings)
+    and result.profile == profile
+    and result.is_new(program)
+
   rate = settings.sample_rate
   bands = List.filled_by(16, k => Band(k, Rules(program.bands[k], profile.bands[k], rate), rate))
   decay = fixed((-1.0 / (0.02 * F64(rate))).exp(), 18)
@@ -277,6 +296,8 @@ fn Plain.glide_share(self) -> Int {
 }
 
 pub fn Plain.change_program(edit self, program: Program, glide_time: Duration) {
+  claim @has_changed(old self, program, glide_time)
+
   share = @glide_share()
   for k, edit band in @bands {
     band.from = band.from.toward(band.to, share)
@@ -416,6 +437,17 @@ fn Band.reading(self, steps: Int, constants: Constants) -> BandReading {
 }
 
 pub fn Plain.band_reading(self, band: Int) -> BandReading {
+  claim every state: State {
+    if @matches(state) and 0 <= band < 16 { identical(result, state.lanes.reading(band)) }
+  } by {
+    prove @bands[band].matches(Lane {
+      lanes: state.lanes,
+      k: band,
+      steps: @samples / 8,
+      place: @samples % 8,
+    })
+  }
+
   @bands[band].reading(@samples / 8, @constants)
 }
 

@@ -173,3 +173,7 @@ test "reaction times match the plain version's" (seed: u32) {
   expect measure_reaction(settings, profile, program, band, step_test)
     == plain_reaction(settings, profile, program, band, step_test)
 }
+
+test "the usual rates meet the condition of the proof that the two match" {
+  expect has_sound_filters(each(16_000, 44_100, 48_000))
+}
