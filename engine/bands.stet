@@ -6,7 +6,10 @@ pub type Band = Int where 0 <= it < band_count
 
 // The lowest rate is the usual one for speech, and just leaves room for the top band. The highest
 // is as far as the filters' coefficients have been checked.
-pub type SampleRate = Int where 16_000 <= it <= 192_000
+pub const lowest_rate = 16_000
+pub const highest_rate = 192_000
+
+pub type SampleRate = Int where lowest_rate <= it <= highest_rate
 
 // A vector with one band in each lane.
 pub type Row = [i32; band_count]

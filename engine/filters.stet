@@ -87,7 +87,10 @@ fn PolePair.resonances(self, center: F64, band_width: F64) -> List<Resonance> {
   squared = (scale / center).powi(2)
   root = ((4.0 + squared).powi(2) - 4.0 * @damping * @damping * squared).sqrt()
   sum = ((4.0 + squared + root) / 2.0).sqrt()  // This is spread + 1 / spread.
-  spread = (sum + (sum * sum - 4.0).sqrt()) / 2.0
+
+  // This is sum^2 - 4, in a form that keeps its precision when the band is narrow.
+  excess = squared / 2.0 * (1.0 + (8.0 + squared - 4.0 * @damping * @damping) / (root + 4.0))
+  spread = (sum + excess.sqrt()) / 2.0
   width = @damping * scale / sum
   [
     Resonance { frequency: center / spread, width: width / spread, scale },

@@ -1,5 +1,6 @@
 // A check of a band's coefficients, with a proof that if they pass, no sound of any length takes
 // the band's integrators past their limits. It takes milliseconds, so a compressor doesn't run it.
+// test/every-rate.sh runs it for every sample rate.
 //
 // An integrator is a weighted sum of the integrators a sample earlier, plus that sample's part and
 // some rounding. The check goes back a sample at a time, and adds up the most that those can be.

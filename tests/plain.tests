@@ -177,3 +177,8 @@ test "reaction times match the plain version's" (seed: u32) {
 test "the usual rates meet the condition of the proof that the two match" {
   expect has_sound_filters(each(16_000, 44_100, 48_000))
 }
+
+// Band 8's first feedback is 43,303,456.50000005 there.
+test "so does a rate where a coefficient is almost halfway between two integers" {
+  expect has_sound_filters(30_224)
+}
