@@ -5,7 +5,7 @@ import ../compressor { Compressor }
 import ../engine/bands { SampleRate, band_center_hz }
 import ../fitting { BandProgram, Curve, Hearing, Point }
 import ../reaction { measure_reaction }
-import ./helpers { flat, peak, to_sample, tolerant, tone, wide_open }
+import ./helpers { flat, peak, to_sample, tolerant, tone, two_to_one, wide_open }
 
 fn pick<T: Copy>(edit rng: Rng, choices: [T]) -> T { choices[rng.below(choices.size)] }
 
@@ -181,4 +181,11 @@ test "the usual rates meet the condition of the proof that the two match" {
 // Band 8's first feedback is 43,303,456.50000005 there.
 test "so does a rate where a coefficient is almost halfway between two integers" {
   expect has_sound_filters(30_224)
+}
+
+test "reaction times match at high rates too, with a full-scale tone" {
+  settings = wide_open(each(44_100, 192_000))
+  (program, band, step_test) = (two_to_one(1ms, 2ms), each(0, 15), StepTest { loud_db: 110 })
+  expect measure_reaction(settings, tolerant, program, band, step_test)
+    == plain_reaction(settings, tolerant, program, band, step_test)
 }
