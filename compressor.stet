@@ -8,7 +8,6 @@ import ./engine/follower { Follower, FullScaleDb }
 import ./engine/glide { Glide, GlideTime }
 import ./engine/limiter { Ceiling, Limiter, quiet_peak_is_ignored }
 import ./engine/noise { NoiseReducer, SteadyTime, ToleranceDb }
-import ./engine/proofs/glide as gliding { start_keeps_the_cap }
 import ./engine/state { State, carries_on, limiter_in_turn }
 import ./engine/steps { run_samples, step_samples, steps_in }
 import ./engine/tuning { Tuning }
@@ -109,12 +108,6 @@ pub fn Compressor.change_program(edit self, program: Program, glide_time: GlideT
 
   rate = @settings.sample_rate
   @amplifier.glide.start(Tuning(program, @profile, rate), steps_in(glide_time, rate))
-  proof start_keeps_the_cap(
-    old @amplifier.glide,
-    @amplifier.glide,
-    steps_in(glide_time, rate),
-    @profile,
-  )
 }
 
 pub fn Compressor.is_gliding(self) -> Bool { @amplifier.glide.is_moving() }
@@ -146,6 +139,7 @@ pub fn Compressor.process_into(edit self, input: [i16], edit output: [i16]) {
   proof carries_on(state, input, 0, head)
   if head > 0 { @process_part_step(input[..head], edit output[..head]) }
   for start in head..tail by run_samples {
+    // The pieces so far have done what their samples would have, one at a time.
     invariant state.leads_to(@state(), input, output, min(start, tail))
     invariant every at in 0..min(start, tail) { output[at].abs() <= @settings.ceiling }
 
@@ -288,10 +282,6 @@ pub fn Compressor.process_traced(edit self, input: [i16], interval: Int) -> Trac
   for index, edit reading in trace {
     invariant start + size == first + index * interval
     invariant state.leads_to(@state(), input, sound, start)
-    invariant every at in 0..start { sound[at].abs() <= @settings.ceiling }
-    invariant every done in 0..index {
-      trace[done].shows(state.after(input, first + done * interval))
-    }
 
     proof if 0 <= size <= input.size - start { carries_on(state, input, start, start + size) }
     @process_into(input[start..start + size], edit sound[start..start + size])

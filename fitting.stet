@@ -43,10 +43,6 @@ pub fn Curve.new(points: [Point]) -> Curve fails CurveProblem {
 
   if points.is_empty() { fail :no_points }
   for index in 1..points.size {
-    invariant every b in 0..index {
-      every a in 0..b { points[a].level_db < points[b].level_db }
-    }
-
     if points[index].level_db <= points[index - 1].level_db { fail :out_of_order(index) }
   }
 

@@ -106,7 +106,6 @@ pub proof fn band_gets_its_gain(compressor: Compressor, band: Band) {
 
   gain_is_capped(control.glide.from, compressor.profile, band, level)
   gain_is_capped(control.glide.to, compressor.profile, band, level)
-  step_makes_no_jump(control.glide, band, level)
 }
 
 // If the filters have passed `has_headroom`, then after any sound, the next sample's filtering,

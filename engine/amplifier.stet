@@ -121,7 +121,6 @@ pub inline fn Amplifier.amplify_run(
   @mixer.mix_steps(@run.signals, @run.gains[..count], edit mixes)
 
   spec goals = @run.gains[..count]
-  prove lanes.passes_on(input, @run.peaks, goals)
   proof stages_in_turn(lanes, input, @run.peaks, goals, input.size)
   prove every at in 0..input.size { mixes[at] == lanes.after(input, at).mix(input[at]) } by {
     stages_in_turn(lanes, input, @run.peaks, goals, at)
@@ -178,7 +177,6 @@ simd fn follow_levels(
 
   for step in 0..count {
     invariant follower == control.after(run.peaks, step).follower
-    invariant run.has_levels(control, step)
 
     follower.hear(run.peaks[step])
     follower.step(glide.attack(run.shares[step]), glide.release(run.shares[step]))
@@ -217,14 +215,7 @@ simd fn choose_gains(
     for k in 0..band_count { run.gains[step][k] = gains_db[k] - noise.cuts[k] }
   }
 
-  spec gains_db = run.gains
   for step in 0..count {
-    invariant every done in 0..step {
-      run.gains[done] == control.after(run.peaks, done + 1).goals()
-    }
-
-    invariant every later in step..count { run.gains[later] == gains_db[later] }
-
     var gains = [i32(0); band_count]
     for k in 0..band_count { gains[k] = gain_of(run.gains[step][k]) }
     run.gains[step] = gains

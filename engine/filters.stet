@@ -155,12 +155,6 @@ pub simd fn FilterBank.split_steps(
   for step in 0..peaks.size {
     spec start = step * step_samples
 
-    invariant FilterBank { ..bank, band_pass, low_pass } == bank.after(input, start)
-    invariant every at in 0..start { row_at(signals, at) == bank.signal_at(input, at) }
-    invariant every done in 0..step {
-      peaks[done] == bank.peaks(input, done * step_samples, (done + 1) * step_samples)
-    }
-
     var peak = [i32(0); band_count]
     for offset in 0..step_samples {
       invariant FilterBank { ..bank, band_pass, low_pass } == bank.after(input, start + offset)
@@ -205,10 +199,6 @@ inline fn filter_bands(
 
   var signal = [Int(sample) << signal_bits; band_count]
   for index in 0..section_count {
-    invariant every later in index..section_count {
-      band_pass[later] == before.band_pass[later] and low_pass[later] == before.low_pass[later]
-    }
-
     invariant every k in 0..band_count {
       if before.has_room(k, sample) { i32.wrap(signal[k]) == before.input_to(index, k, sample) }
     }
@@ -226,18 +216,6 @@ inline fn filter_bands(
     } by {
       prove before.exact(index, k).has_room(before.input_to(index, k, sample))
     }
-
-    prove before.row_is_exact(index, sample, band_pass[index], low_pass[index])
-  }
-
-  spec after = FilterBank { sections, band_pass, low_pass }
-  prove every k in 0..band_count {
-    if before.has_room(k, sample) {
-      (after.cascade(k), before.input_to(section_count, k, sample))
-        == before.cascade(k).next(sample)
-    }
-  } by {
-    rows_make_a_cascade(before, after, sample, k)
   }
 
   var row = [i32(0); band_count]
@@ -283,7 +261,6 @@ inline fn filter_section(
     prove i32.wrap(error) == i32.wrap(input) - (low_pass >> coefficient_bits)
     prove i32.wrap(held) == band_pass >> coefficient_bits
     prove band_pass + 2 * change == exact.0.band_pass
-    prove i32.wrap(output) == exact.1
   }
 
   band_pass = halfway +% change

@@ -129,8 +129,6 @@ fn stays_in_limits(design: Design) -> Bool {
 
   if not design.all(section => section.is_in_range()) { return false }
   for index in 0..section_count {
-    invariant every done in 0..index { section_stays(design, done) }
-
     if not stays_under(design, only(index, Weight { band_pass: unit }), band_pass_limit * unit) {
       return false
     }
@@ -173,6 +171,7 @@ fn stays_under(design: Design, target: Weights, limit: Int) -> Bool {
 
   var weights = target, spent = 0, age = 0
   while spent <= limit {
+    // `spent` is the most that the last `age` samples, and their rounding, can have added.
     invariant is_traced_back(design, target, weights, spent, age) and age >= 0
 
     if age > 0 and spent + largest_sum(weights) <= limit {

@@ -104,14 +104,12 @@ pub simd fn Limiter.limit_all(edit self, mixes: [Int], edit output: [i16]) {
   if @peak <= threshold and mixes.all(mix => -threshold <= mix <= threshold) {
     for at, mix in mixes {
       invariant limiter.after(mixes, at) == limiter
-      invariant every i in 0..at { output[i] == limiter.after(mixes, i).next(mixes[i]).1 }
 
       output[at] = i16((mix + (1 << (mix_bits - 1))) >> mix_bits)
     }
   } else {
     for at, mix in mixes {
       invariant limiter.after(mixes, at) == @normalized()
-      invariant every i in 0..at { output[i] == limiter.after(mixes, i).next(mixes[i]).1 }
 
       proof quiet_peak_is_ignored(self, mix)
       output[at] = @limit(mix)

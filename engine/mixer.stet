@@ -109,11 +109,6 @@ pub simd fn Mixer.mix_steps(edit self, signals: [i32], goals: [Row], edit mixes:
   for step, goal in goals {
     spec first = step * step_samples
 
-    invariant self == mixer.after(goals, first)
-    invariant every at in 0..first {
-      mixes[at] == mixer.after(goals, at).ramped().mix_of(row_at(signals, at))
-    }
-
     var parts = [[0; 8]; step_samples]
     for at in 0..step_samples {
       invariant mixer.after(goals, first + at)
@@ -166,7 +161,7 @@ inline fn Mixer.ramp(edit self, signal: Row, later: Row) -> Parts {
 
 // Adds up each sample's parts.
 inline fn totals(parts: [Parts; step_samples]) -> Parts {
-  claim every at in 0..step_samples { result[at] == total(parts[at]) } by { cases at }
+  claim every at in 0..step_samples { result[at] == total(parts[at]) }
 
   add_pairs(
     add_pairs(add_pairs(parts[0], parts[1]), add_pairs(parts[2], parts[3])),

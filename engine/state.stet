@@ -210,11 +210,6 @@ proof fn hears_the_peak(follower: Follower, bank: FilterBank, input: [i16], star
 
   claim before.heard(bank.signal_at(input, at)) == after
   claim after.heard(silence) == after
-
-  prove every k in 0..band_count {
-    before.heard(bank.signal_at(input, at)).this_window[k] == after.this_window[k]
-      and after.heard(silence).this_window[k] == after.this_window[k]
-  }
 }
 
 // All that decides a compressor's sound from here on, if its program isn't changed.

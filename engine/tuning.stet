@@ -32,7 +32,6 @@ pub fn Tuning.new(program: Program, profile: Profile, rate: SampleRate) -> Tunin
   }
 
   for k, band in program.bands {
-    invariant every done in 0..k { tuning.has_band(done, program, profile, rate) }
     invariant every done in 0..k { tuning.has_cap(done, profile) }
 
     tuning.attack[k] = share_per_step(band.attack, rate)

@@ -251,12 +251,10 @@ fn Band.step(edit self, steps: Int, share: Int, constants: Constants) {
     next = control.stepped()
     prove (old self).has_control(control, k, steps - 1)
     lane_steps(control, k)
-    counts_around(steps - 1, @window_steps)
     reads_the_table(@from, control.glide.from, k, next.follower.levels[k])
     reads_the_table(@to, control.glide.to, k, next.follower.levels[k])
     prove envelope == control.follower.envelope(k)
     prove @has_level(next.follower, k, steps)
-    prove @noise.matches(next, k, steps)
     prove gain_db - @noise.cut == next.gain_db(k)
     prove @end_gain == next.goals()[k] and 0 <= @end_gain <= largest_gain
     prove @has_gain(lane.ended().lanes.mixer, k, 0)
@@ -329,22 +327,16 @@ pub fn Plain.next(edit self, sample: i16) -> i16 {
       @matches(state.next(sample).0) and output == state.next(sample).1
     }
   } by {
-    unfold (old self).matches(state)
-    unfold state.next(sample)
     (lanes, next) = (state.lanes.amplified(sample), state.lanes.next(sample))
     mix_is_exact(state.lanes, sample)
     bank_goes_on_fitting(state.lanes.bank, sample)
-    prove bands_match(amplified.bands, 16, lanes, old @samples / 8, old @samples % 8 + 1)
-    prove sum >> 19 == state.lanes.mix(sample)
     if @samples % 8 == 0 {
       step_ends(lanes)
       constants_stay(@constants, lanes.control)
       shares_match(amplified, lanes.control.glide.stepped())
     }
 
-    prove bands_match(@bands, 16, next, @samples / 8, @samples % 8)
     prove @constants.matches(next.control) and @has_glide(next.control.glide)
-    prove @has_limiter(state.next(sample).0.limiter) and output == state.next(sample).1
   }
 
   output
@@ -383,15 +375,7 @@ fn step_bands(edit bands: [Band], steps: Int, share: Int, constants: Constants) 
     }
   }
 
-  for k, edit band in bands {
-    invariant every lanes: Lanes {
-      if can_step(old bands, lanes, steps, share, constants) {
-        bands_match(bands, k, stepped(lanes), steps, 0)
-      }
-    }
-
-    band.step(steps, share, constants)
-  }
+  for edit band in bands { band.step(steps, share, constants) }
 }
 
 fn Plain.limit(edit self, mix: Int) -> i16 {

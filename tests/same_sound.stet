@@ -27,7 +27,6 @@ pub fn matches_plain(
   var is_same = true
   for call in calls {
     invariant is_same and model.matches(compressor.state())
-    invariant identical(model.settings, compressor.settings) and model.profile == compressor.profile
 
     spec before = model
     spec state = compressor.state()

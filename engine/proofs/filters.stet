@@ -42,24 +42,6 @@ spec fn FilterBank.row_is_exact(
   }
 }
 
-proof fn rows_make_a_cascade(before: FilterBank, after: FilterBank, sample: i16, band: Band) {
-  require before.has_room(band, sample), after.sections == before.sections
-  require every index in 0..section_count {
-    before.row_is_exact(index, sample, after.band_pass[index], after.low_pass[index])
-  }
-
-  claim (after.cascade(band), before.input_to(section_count, band, sample))
-    == before.cascade(band).next(sample)
-
-  prove every index in 0..section_count {
-    after.exact(index, band)
-      == before.exact(index, band).next(before.input_to(index, band, sample)).0
-  }
-
-  unfold before.input_to(4, band, sample) 5
-  unfold before.cascade(band).next(sample)
-}
-
 spec fn FilterBank.has_room(self, band: Band, sample: i16) -> Bool {
   opaque
   every index in 0..section_count { @exact(index, band).has_room(@input_to(index, band, sample)) }
@@ -80,10 +62,11 @@ pub proof fn band_is_exact(bank: FilterBank, sample: i16, band: Band) {
   claim Int(next.1[band]).abs() <= band_pass_limit and next.0.cascade(band).always_fits()
 
   goes_on_fitting(bank.cascade(band), sample)
-  unfold bank.input_to(4, band, sample) 5
   unfold bank.cascade(band).next(sample)
   unfold bank.cascade(band).fits()
   unfold bank.cascade(band).next(sample).0.fits()
+
+  // Each section's output is small enough to be the next one's input.
   section_has_room(bank.exact(0, band), bank.input_to(0, band, sample))
   section_has_room(bank.exact(1, band), bank.input_to(1, band, sample))
   section_has_room(bank.exact(2, band), bank.input_to(2, band, sample))

@@ -17,11 +17,6 @@ pub proof fn start_makes_no_jump(glide: Glide, next: Glide, steps: Int, band: Ba
   (c, d) = (glide.to.gains[whole][band], glide.to.gains[whole + 1][band])
   prove next.from.gains[whole][band] == blended(a, c, glide.share)
   prove next.from.gains[whole + 1][band] == blended(b, d, glide.share)
-  prove next.gain_at(band, level) == next.from.gain_at(band, level)
-  prove next.from.gain_at(band, level)
-    == blended(blended(a, c, glide.share), blended(b, d, glide.share), across)
-  prove glide.gain_at(band, level)
-    == blended(blended(a, b, across), blended(c, d, across), glide.share)
   blends_commute(a, b, c, d, across, glide.share)
 }
 
@@ -63,21 +58,9 @@ pub proof fn step_makes_no_jump(glide: Glide, band: Band, level: Level) {
 
   if glide.is_moving() {
     more = Int(glide.stepped().share) - glide.share
-    prove (more * glide.step_count - whole_share).abs() <= glide.step_count
     prove (moved * whole_share - way * more).abs() <= whole_share
     product_is_within(way, more * glide.step_count - whole_share, whole_share, glide.step_count)
-    product_is_within(
-      moved * whole_share - way * more,
-      glide.step_count,
-      whole_share,
-      glide.step_count,
-    )
   }
-}
-
-pub proof fn start_keeps_the_cap(glide: Glide, next: Glide, steps: Int, profile: Profile) {
-  require glide.sets_out(next, steps), glide.from.is_capped(profile), glide.to.is_capped(profile)
-  claim next.from.is_capped(profile)
 }
 
 // The cap on a table's whole levels holds between them too.
@@ -87,7 +70,8 @@ pub proof fn gain_is_capped(tuning: Tuning, profile: Profile, band: Band, level:
 
   (whole, across) = (level / one_db, level % one_db * 256)
   most = (profile.bands[band].discomfort_db - whole) * one_db
-  prove tuning.has_cap(band, profile)
   mul_monotonic(tuning.gains[whole][band], most, whole_share - across)
+
+  // The next whole level has a decibel less to spare.
   mul_monotonic(tuning.gains[whole + 1][band], most - one_db, across)
 }

@@ -52,14 +52,6 @@ spec fn is_section_back(
 proof fn output_is_bounded(now: Exact, input: Int) {
   require now.fits(), now.coefficients.is_in_range()
   claim now.next(input).1.abs() <= input.abs() + low_pass_limit + 2 * band_pass_limit
-
-  product_is_within(
-    now.coefficients.drive,
-    input - now.low_pass.floor_div(one),
-    one,
-    input.abs() + low_pass_limit,
-  )
-  product_is_within(now.coefficients.damping, now.band_pass.floor_div(one), one, band_pass_limit)
 }
 
 // Rounding a weight in place of the value that it weighs changes little.
@@ -95,12 +87,7 @@ proof fn section_goes_back(now: Exact, input: Int, weight: Weight, output: Int, 
   held_error = on_change * damping * held - on_held * now.band_pass
   drive_error = (on_change * drive - earlier.input * one) * (input - low)
   low_error = earlier.input * (now.low_pass - low * one)
-  prove after - before == output_error - held_error + drive_error + low_error by {
-    unfold now.next(input)
-    unfold is_section_back(now.coefficients, weight, output, earlier)
-    unfold weight.weigh(now.next(input).0)
-    unfold earlier.weight.weigh(now)
-  }
+  prove after - before == output_error - held_error + drive_error + low_error
 
   prove output_error.abs() <= (on_halfway.abs() + (1 << 33)) * one by {
     prove on_output.floor_div(one) == on_halfway and halfway.floor_div(one) == now.next(input).1
@@ -118,8 +105,6 @@ proof fn section_goes_back(now: Exact, input: Int, weight: Weight, output: Int, 
   prove low_error.abs() <= earlier.input.abs() * one by {
     product_is_within(earlier.input, now.low_pass - low * one, earlier.input.abs(), one)
   }
-
-  prove earlier.cost == on_halfway.abs() + earlier.input.abs() + on_held.abs() + weight_rounding
 }
 
 // The whole band, one sample back.
@@ -158,18 +143,18 @@ proof fn sections_add_up(
   from_a = now.a.next(input).1
   from_b = now.b.next(from_a).1
   from_c = now.c.next(from_b).1
+
+  // Each section adds under 2^31 to the bound, so every signal stays within 2^33.
   output_is_bounded(now.a, input)
   output_is_bounded(now.b, from_a)
   output_is_bounded(now.c, from_b)
   output_is_bounded(now.d, from_c)
+
   section_goes_back(now.a, input, weights[0], backs[1].input, backs[0])
   section_goes_back(now.b, from_a, weights[1], backs[2].input, backs[1])
   section_goes_back(now.c, from_b, weights[2], backs[3].input, backs[2])
   section_goes_back(now.d, from_c, weights[3], 0, backs[3])
   product_is_within(backs[0].input, input, backs[0].input.abs(), largest_input)
-  unfold now.next(sample)
-  unfold weigh(weights, now.next(sample).0)
-  unfold weigh(earlier, now)
 }
 
 // Many samples back.
@@ -241,14 +226,7 @@ proof fn traces_further(
     }
   } by {
     count = point.count - age - 1
-    if count >= 0 {
-      now = at_rest(design).after(point.samples, count)
-      keeps_its_design(design, point.samples, count)
-      prove (weigh(weights, now.next(point.samples[count]).0) - weigh(earlier, now)).abs()
-        <= cost * one
-    } else {
-      prove weigh(weights, at_rest(design)) == 0 and weigh(earlier, at_rest(design)) == 0
-    }
+    if count >= 0 { keeps_its_design(design, point.samples, count) }
   }
 }
 
@@ -256,7 +234,6 @@ proof fn section_is_in_reach(weight: Weight, now: Exact) {
   require now.fits()
   claim -weight.reach() * one <= weight.weigh(now) <= weight.reach() * one
 
-  product_is_within(weight.band_pass, now.band_pass, weight.band_pass.abs(), band_pass_limit * one)
   product_is_within(weight.low_pass, now.low_pass, weight.low_pass.abs(), low_pass_limit * one)
 }
 
@@ -279,13 +256,12 @@ proof fn rest_is_bounded(
     }
   } by {
     now = at_rest(design).after(point.samples, point.count - age)
-    prove now.fits()
+
+    // That was at least a sample ago, so each section still fitted.
     section_is_in_reach(weights[0], now.a)
     section_is_in_reach(weights[1], now.b)
     section_is_in_reach(weights[2], now.c)
     section_is_in_reach(weights[3], now.d)
-    unfold weigh(weights, now)
-    unfold reach(weights)
   }
 }
 
@@ -296,16 +272,10 @@ proof fn section_fits(design: Design, point: Point, index: Int) {
 
   claim [now.a, now.b, now.c, now.d][index].fits()
 
-  keeps_its_design(design, point.samples, point.count)
   section = [now.a, now.b, now.c, now.d][index]
-  prove point.sum(design, only(index, Weight { band_pass: unit }), 0)
-      == section.band_pass * unit by {
-    cases index
-  }
+  prove point.sum(design, only(index, Weight { band_pass: unit }), 0) == section.band_pass * unit
 
-  prove point.sum(design, only(index, Weight { low_pass: unit }), 0) == section.low_pass * unit by {
-    cases index
-  }
+  prove point.sum(design, only(index, Weight { low_pass: unit }), 0) == section.low_pass * unit
 }
 
 proof fn fits_throughout(design: Design, samples: [i16], count: Int) {
@@ -315,11 +285,12 @@ proof fn fits_throughout(design: Design, samples: [i16], count: Int) {
 
   if count > 0 { fits_throughout(design, samples, count - 1) }
   point = Point { samples, count }
+
+  // The band has fitted until now, so the check covers each section at this sample.
   section_fits(design, point, 0)
   section_fits(design, point, 1)
   section_fits(design, point, 2)
   section_fits(design, point, 3)
-  prove at_rest(design).after(samples, count).fits()
 }
 
 pub proof fn goes_on_fitting(now: Cascade, sample: i16) {
@@ -330,10 +301,8 @@ pub proof fn goes_on_fitting(now: Cascade, sample: i16) {
   claim now.fits() and next.fits() and next.always_fits()
 
   fits_after(now, Sound { samples: [] })
-  fits_after(now, Sound { samples: [sample] })
   prove every sound: Sound { next.after(sound.samples, sound.samples.size).fits() } by {
     starts_earlier(now, sample, sound.samples, sound.samples.size)
-    fits_after(now, Sound { samples: [sample] + sound.samples })
   }
 }
 

@@ -38,15 +38,4 @@ proof fn step_keeps_the_wait(reducer: NoiseReducer, now: Snapshot, band: Band) {
 
   claim keeps_the_wait(history, band, needed, reducer.tolerance)
   claim count >= needed or has_held(history, band, count, now.estimates[band], reducer.tolerance)
-
-  prove every step in 0..reducer.history.size {
-    if was_steady(reducer.history, band, step, needed, reducer.tolerance) {
-      was_steady(history, band, step, needed, reducer.tolerance)
-    }
-  }
-
-  if not reducer.is_noise(band) {
-    prove has_held(history, band, count, now.estimates[band], reducer.tolerance)
-    prove count < needed or was_steady(history, band, history.size - 1, needed, reducer.tolerance)
-  }
 }

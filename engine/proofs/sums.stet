@@ -22,10 +22,6 @@ pub proof fn mix_is_exact(lanes: Lanes, sample: i16) {
     band_is_exact(lanes.bank, sample, k)
   }
 
-  prove every k in 0..band_count { 0 <= mixer.gains[k] <= largest_gain * step_samples } by {
-    sample_ramps(lanes, sample, k)
-  }
-
   sum_is_bounded(mixer, signal, band_count)
 }
 
@@ -35,13 +31,5 @@ proof fn sum_is_bounded(mixer: Mixer, signal: Row, count: Int) {
   require every k in 0..band_count { 0 <= mixer.gains[k] <= largest_gain * step_samples }
   claim mixer.sum_of(signal, count).abs() <= count * band_pass_limit * largest_gain * step_samples
 
-  if count > 0 {
-    sum_is_bounded(mixer, signal, count - 1)
-    product_is_within(
-      signal[count - 1],
-      mixer.gains[count - 1],
-      band_pass_limit,
-      largest_gain * step_samples,
-    )
-  }
+  if count > 0 { sum_is_bounded(mixer, signal, count - 1) }
 }

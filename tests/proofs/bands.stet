@@ -103,11 +103,6 @@ proof fn reads_the_table(rules: Rules, tuning: Tuning, k: engine_bands.Band, lev
   claim rules.noise_cut == tuning.noise_cuts[k]
 }
 
-proof fn counts_around(steps: Int, window: Int) {
-  require steps >= 0, window > 0
-  claim (steps + 1) % window == if steps % window + 1 == window { 0 } else { steps % window + 1 }
-}
-
 // Whether the band matches a lane whose step is full, and these are that step's numbers.
 spec fn Band.is_due(self, lane: Lane, steps: Int, share: Int, constants: Constants) -> Bool {
   @matches(lane)
@@ -145,8 +140,6 @@ proof fn finds_the_same_bits(magnitude: u32) {
   spec octaves = Int(magnitude).bit_width() - 1
   spec zeros = (magnitude | 1).leading_zeros()
 
-  claim zeros == 31 - octaves by { cases octaves }
-  claim ((magnitude <<% zeros) >> 16) & 0x7fff == (Int(magnitude) << 15 >> octaves) - 32768 by {
-    cases octaves
-  }
+  claim zeros == 31 - octaves
+  claim ((magnitude <<% zeros) >> 16) & 0x7fff == (Int(magnitude) << 15 >> octaves) - 32768
 }

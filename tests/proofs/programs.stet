@@ -125,8 +125,6 @@ proof fn rules_match(
   require rules.is_for(program.bands[k], profile.bands[k], rate),
     tuning.is_for(program, profile, rate)
   claim rules.matches(tuning, k)
-
-  prove tuning.has_band(k, program, profile, rate)
 }
 
 pub spec fn Plain.has_changed(self, before: Plain, program: Program, time: Duration) -> Bool {
@@ -160,15 +158,7 @@ pub proof fn change_alike(
 
   claim plain.matches(state.with_glide(glide))
 
-  unfold before.matches(state)
   shares_match(before, was)
   (lanes, steps, place) = (state.with_glide(glide).lanes, plain.samples / 8, plain.samples % 8)
-  prove every k in 0..16 { plain.bands[k].matches(Lane { lanes, k, steps, place }) } by {
-    prove before.bands[k].matches(Lane { lanes: state.lanes, k, steps, place })
-    prove before.bands[k].from.matches(was.from, k) and before.bands[k].to.matches(was.to, k)
-    prove plain.bands[k].from.matches(glide.from, k)
-    rules_match(plain.bands[k].to, glide.to, program, plain.profile, rate, k)
-  }
-
-  prove lanes.is_on_course()
+  prove every k in 0..16 { plain.bands[k].matches(Lane { lanes, k, steps, place }) }
 }

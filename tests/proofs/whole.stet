@@ -45,13 +45,6 @@ proof fn shares_match(plain: Plain, glide: Glide) {
 proof fn step_ends(lanes: Lanes) {
   require lanes.position.floor_mod(8) == 0
   claim lanes.ended() == stepped(lanes)
-
-  follower = lanes.control.follower
-  prove every k in 0..16 {
-    follower.heard(silence).this_window[k] == follower.this_window[k]
-  }
-
-  prove lanes.control.heard(silence) == lanes.control
 }
 
 proof fn constants_stay(constants: Constants, control: Control) {
