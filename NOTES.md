@@ -9,7 +9,7 @@
 1. No sample that I hear is beyond the ceiling, whatever the sound, even while the program changes.
 2. I get the plain version's sound, sample for sample, however I cut the audio into blocks.
 3. A band is turned down as noise only after it has stayed steady for the time that I set.
-4. A band gets the gain that its curve gives for its level, so quiet speech is lifted.
+4. A band gets the gain that its curve gives for its level, so quiet speech is lifted, but never a gain that takes that level past my discomfort.
 5. Changing programs never makes the gain jump, even if I change again halfway through.
 6. The traces and reaction times that I read are those of the gain that was really applied.
 
@@ -21,6 +21,7 @@
 - Discomfort caps a band's gain for its measured level. A sudden sound can pass discomfort until the attack catches up, and so can the sum of several bands. Only the ceiling is absolute.
 - The limiter reacts at once, adds no delay, and recovers with a time constant of 20 ms.
 - Steadiness is judged on the level averaged over 40 ms, so a very short click doesn't restart the wait. After a band strays, it settles for 80 ms before the wait begins.
+- Once a band is noise, its estimate follows its level with a time constant of 1 s. So noise that changes slowly stays turned down.
 - Noise in the narrow, low bands now and then flutters past the tolerance, and that band then waits again. Speech that is barely above the noise can count as steady. A smaller tolerance trades one for the other.
 - A noise cut deepens at 20 dB a second, and lifts at 1000 dB a second.
 - A program change keeps each band's level, noise estimate and wait. It blends gains and cuts evenly in dB, and attack and release evenly as rates. A glide time of 0 takes one step.

@@ -12,7 +12,8 @@ import ./engine/proofs/sums { mix_is_exact }
 import ./engine/state { Lanes, sample_ramps }
 import ./fitting { Program }
 
-// A band that is noise, or has any cut, has been steady for the whole of the configured time.
+// A band that is noise, or has any cut, has at some point been steady for the whole configured
+// time. The claims on a NoiseReducer say that this is so each time that it becomes noise.
 pub proof fn no_cut_without_a_wait(compressor: Compressor, band: Band) {
   spec noise = compressor.noise()
   spec settings = compressor.settings
