@@ -69,3 +69,15 @@ test "a change from the least gain to the most stays under the ceiling" {
   compressor.change_program(flat(80.0), each(0s, 1ms, 40ms))
   expect peak(compressor.process(blast)) == 5000
 }
+
+test "a hum doesn't swell on the way to a program with more gain and a deeper cut" {
+  var plain = flat(0.0), strong = flat(30.0)
+  for edit band in plain.bands { band.noise_cut_db = 0.0 }
+  for edit band in strong.bands { band.noise_cut_db = 30.0 }
+
+  // Once the hum is noise, both programs leave it at the same level.
+  var compressor = Compressor(wide_open(each_round_rate()), tolerant, plain)
+  before = play(edit compressor, 3s)[2999]
+  compressor.change_program(strong, 200ms)
+  for level in play(edit compressor, 300ms) { expect level.is_near(before, 0.05) }
+}
