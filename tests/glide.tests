@@ -1,6 +1,7 @@
 // Changing programs, judged by the sound.
 
-import hearing { Compressor, SampleRate, Settings }
+import hearing { Compressor, Curve, Program, SampleRate, Settings }
+import random { Rng }
 import ./helpers {
   each_rate, flat, level_db, peak, tolerant, tone, two_to_one, white_noise, wide_open,
 }
@@ -80,4 +81,45 @@ test "a hum doesn't swell on the way to a program with more gain and a deeper cu
   before = play(edit compressor, 3s)[2999]
   compressor.change_program(strong, 200ms)
   for level in play(edit compressor, 300ms) { expect level.is_near(before, 0.05) }
+}
+
+// The gains are high, so that even the deepest cut leaves one whose last bit is under 0.01 dB.
+fn any_gains_and_cuts(edit rng: Rng) -> Program {
+  var program = flat(0.0)
+  for edit band in program.bands {
+    band.curve = Curve.flat(40.0 + 40.0 * rng.float())
+    band.noise_cut_db = F64(rng.below(61))
+  }
+
+  program
+}
+
+// Two more compressors hear the same sound, and each has had one of the programs all along.
+test "in any glide, noise goes evenly from one program's gain to the other's" (seed: u32) {
+  var rng = random.new(seed)
+  (from, to) = (any_gains_and_cuts(edit rng), any_gains_and_cuts(edit rng))
+  settings = Settings { ..wide_open(16_000), steady_time: 1ms, steady_tolerance_db: 140.0 }
+  var first = Compressor(settings, tolerant, from), second = Compressor(settings, tolerant, to)
+
+  // The change may come while the deeper cuts are still fading in.
+  lead_in = white_noise(40.0, 1ms * (2 + rng.below(3200)), 16_000)
+  _ = first.process(lead_in)
+  _ = second.process(lead_in)
+  steps = 1 + rng.below(1 << rng.below(10))
+  var gliding = copy first
+  gliding.change_program(to, 500us * steps)
+
+  sound = white_noise(40.0, 500us * (steps + 10), 16_000)
+  (starts, ends) = (first.process_traced(sound, 8).trace, second.process_traced(sound, 8).trace)
+  for step, reading in gliding.process_traced(sound, 8).trace {
+    share = F64(min(step, steps)) / F64(steps)
+    for k, band in reading.bands {
+      even_db = (1.0 - share) * starts[step].bands[k].gain_db + share * ends[step].bands[k].gain_db
+      has_faded_in = starts[0].bands[k].noise_cut_db == from.bands[k].noise_cut_db
+        and ends[0].bands[k].noise_cut_db == to.bands[k].noise_cut_db
+
+      expect band.is_noise and band.gain_db < even_db + 0.02
+      if has_faded_in or step >= steps { expect band.gain_db > even_db - 0.02 }
+    }
+  }
 }
