@@ -23,6 +23,6 @@
 - Steadiness is judged on the level averaged over 40 ms, so a very short click doesn't restart the wait. After a band strays, it settles for 80 ms before the wait begins.
 - Once a band is noise, its estimate follows its level with a time constant of 1 s. So noise that changes slowly stays turned down.
 - Noise in the narrow, low bands now and then flutters past the tolerance, and that band then waits again. Speech that is barely above the noise can count as steady. A smaller tolerance trades one for the other.
-- A noise cut deepens at 20 dB a second, and lifts at 1000 dB a second.
+- A noise cut is the program's, but at most 20 dB for each second that the band has been noise. So a program change moves it with the glide, once the band has been noise for long enough. When a band stops being noise, its cut lifts at 1000 dB a second.
 - A program change keeps each band's level, noise estimate and wait. It blends gains and cuts evenly in dB, and attack and release evenly as rates. A glide time of 0 takes one step.
 - A reaction time is measured on the band's gain, before the limiter and with its noise reduction off. It ends when the gain stays within 3 dB (attack) or 4 dB (release) of where it settles.

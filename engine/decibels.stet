@@ -33,8 +33,10 @@ pub type Levels = [Level; band_count]
 pub type Gain = i32 where (60 - level_limit_db) * (1 << db_bits) <= it <= 80 << db_bits
 pub type Gains = [Gain; band_count]
 
+pub const deepest_cut: i32 = 60 << db_bits
+
 // How far noise is turned down.
-pub type Cut = i32 where 0 <= it <= 60 << db_bits
+pub type Cut = i32 where 0 <= it <= deepest_cut
 pub type Cuts = [Cut; band_count]
 
 // A doubling is 6.0206 dB.

@@ -10,7 +10,7 @@
 part proofs/noise
 
 import ./bands { Band, Row, SampleRate, band_count, scaled }
-import ./decibels { Cut, Cuts, Levels, Share, blend, blended, db_bits, from_db, to_db }
+import ./decibels { Cut, Cuts, Levels, Share, blend, blended, db_bits, deepest_cut, from_db, to_db }
 import ./steps { share_for, share_per_step, step_samples, steps_in }
 
 // A lane counts steps in 32 bits, which is a little over a day at the highest rate.
@@ -42,6 +42,10 @@ pub type NoiseReducer {
 
   // The count is negative while a band settles, and stops at needed_steps.
   pub readonly steady_steps: Row = [0; band_count],
+
+  // How deep a cut has had time to fade in. It goes on past the program's depth, so that a glide
+  // to a deeper cut keeps pace with the glide's gain.
+  pub readonly allowances: Cuts = [0; band_count],
 
   // How many dB each band is turned down by.
   pub readonly cuts: Cuts = [0; band_count],
@@ -133,6 +137,7 @@ pub spec fn NoiseReducer.is_new(
     and @deepen_by == scaled(deepen_db_per_second * step_seconds, db_bits)
     and @lift_by == scaled(lift_db_per_second * step_seconds, db_bits)
     and @history == [Snapshot {}]
+    and every k in 0..band_count { @allowances[k] == 0 }
 }
 
 pub inline fn NoiseReducer.is_noise(self, band: Band) -> Bool {
@@ -176,8 +181,11 @@ pub inline fn NoiseReducer.step(edit self, levels: Levels, depths: Cuts) {
   }
 
   for k in 0..band_count {
-    goal = if @steady_steps[k] >= @needed_steps { depths[k] } else { 0 }
-    @cuts[k] = min(max(goal, @cuts[k] - @lift_by), @cuts[k] + @deepen_by)
+    is_noise = @steady_steps[k] >= @needed_steps
+    deepened = min(@allowances[k] + @deepen_by, deepest_cut)
+    lifted = max(@cuts[k] - @lift_by, 0)
+    @allowances[k] = if is_noise { deepened } else { lifted }
+    @cuts[k] = if is_noise { min(deepened, depths[k]) } else { lifted }
   }
 
   spec now = Snapshot { levels, estimates: @estimates, steady_steps: @steady_steps, cuts: @cuts }
@@ -203,10 +211,14 @@ pub spec fn NoiseReducer.steps_to(
   has_strayed = (level - @estimates[k]).abs() > @tolerance
   count = if has_strayed { -@settling_steps } else { min(@steady_steps[k] + 1, @needed_steps) }
   drifted = if @is_noise(k) { blended(@estimates[k], level, @drift_share) } else { @estimates[k] }
-  goal = if count >= @needed_steps { depth } else { 0 }
   next.steady_steps[k] == count
     and next.estimates[k] == (if has_strayed or count == 0 { level } else { drifted })
-    and next.cuts[k] == min(max(goal, @cuts[k] - @lift_by), @cuts[k] + @deepen_by)
+    and if count >= @needed_steps {
+      next.allowances[k] == min(@allowances[k] + @deepen_by, deepest_cut)
+        and next.cuts[k] == min(next.allowances[k], depth)
+    } else {
+      next.cuts[k] == max(@cuts[k] - @lift_by, 0) and next.allowances[k] == next.cuts[k]
+    }
 }
 
 pub spec fn NoiseReducer.stepped(self, levels: Levels, depths: Cuts) -> NoiseReducer {

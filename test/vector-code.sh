@@ -1,7 +1,7 @@
 #!/bin/sh
 # The other tests run vector code a lane at a time. This runs the real instructions, with and
 # without AVX-512. The benchmark fails if they differ from the plain version over a minute of
-# sound, and the sweep has to give the checksums that it gave before the package was tuned.
+# sound, and the sweep has to give the checksums that it gave when run on the plain version.
 set -e
 
 folder=$(mktemp -d)

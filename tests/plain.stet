@@ -142,7 +142,13 @@ fn Constants.new(settings: Settings) -> Constants {
   }
 }
 
-data Noise { average: Int = 0, estimate: Int = 0, wait_starts: Int = 0, cut: Int = 0 }
+data Noise {
+  average: Int = 0,
+  estimate: Int = 0,
+  wait_starts: Int = 0,
+  allowance: Int = 0,
+  cut: Int = 0,
+}
 
 fn Noise.step(edit self, steps: Int, envelope: Int, depth: Int, constants: Constants) {
   claim every lane: Lane {
@@ -166,8 +172,13 @@ fn Noise.step(edit self, steps: Int, envelope: Int, depth: Int, constants: Const
     @estimate = between(@estimate, @average, constants.drift_share)
   }
 
-  goal = if steps - @wait_starts >= constants.needed_steps { depth } else { 0 }
-  @cut += (goal - @cut).clamp(-constants.lift_by, constants.deepen_by)
+  if steps - @wait_starts >= constants.needed_steps {
+    @allowance = min(@allowance + constants.deepen_by, 60 * one_db)
+    @cut = min(depth, @allowance)
+  } else {
+    @cut = max(@cut - constants.lift_by, 0)
+    @allowance = @cut
+  }
 }
 
 data Band {

@@ -48,6 +48,7 @@ spec fn Constants.matches(self, control: Control) -> Bool {
 spec fn Noise.matches(self, control: Control, k: engine_bands.Band, steps: Int) -> Bool {
   @average == control.follower.averages[k]
     and @estimate == control.noise.estimates[k]
+    and @allowance == control.noise.allowances[k]
     and @cut == control.noise.cuts[k]
     and min(steps - @wait_starts, control.noise.needed_steps) == control.noise.steady_steps[k]
 }
