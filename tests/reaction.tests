@@ -1,6 +1,9 @@
 // Measured reaction times.
 
-import hearing { Compressor, Settings, StepTest, band_center_hz, band_count, measure_reaction }
+import hearing {
+  BandProgram, Compressor, Curve, Point, Program, Settings, StepTest, band_center_hz, band_count,
+  measure_reaction,
+}
 import ./helpers { each_rate, flat, level_db, samples_in, tolerant, tone, two_to_one, wide_open }
 
 fn ms(time: Duration) -> F64 { time.float_seconds() * 1000.0 }
@@ -68,4 +71,13 @@ test "a tone that the samples can't hold is refused" {
     too_quiet,
   ) fails hearing.UnplayableTone { level_db: 19 }
   expect measure_reaction(wide_open(rate), tolerant, flat(0.0), 0, widest) succeeds
+}
+
+// Band 14's center is 4 Hz from a quarter of this rate, so the samples drift on and off the tone's
+// peaks, and its level wavers by 3 dB. Below 60 dB, this curve doubles that.
+test "a gain that keeps wavering has no reaction time" {
+  curve = Curve([Point { level_db: 45, gain_db: 0.0 }, Point { level_db: 60, gain_db: 30.0 }])
+  program = Program.uniform(BandProgram { curve, attack: 0s, release: 0s })
+  expect measure_reaction(wide_open(22_050), tolerant, program, 14) fails _
+  expect measure_reaction(wide_open(48_000), tolerant, program, 14).release < 5ms
 }
