@@ -1,9 +1,10 @@
 // Measured reaction times.
 
 import hearing {
-  BandProgram, Compressor, Curve, Point, Program, Settings, StepTest, band_center_hz, band_count,
-  measure_reaction,
+  Band, BandProgram, Compressor, Curve, Point, Program, SampleRate, Settings, StepTest,
+  band_center_hz, band_count, measure_reaction,
 }
+import random
 import ./helpers { each_rate, flat, level_db, samples_in, tolerant, tone, two_to_one, wide_open }
 
 fn ms(time: Duration) -> F64 { time.float_seconds() * 1000.0 }
@@ -80,4 +81,50 @@ test "a gain that keeps wavering has no reaction time" {
   program = Program.uniform(BandProgram { curve, attack: 0s, release: 0s })
   expect measure_reaction(wide_open(22_050), tolerant, program, 14) fails _
   expect measure_reaction(wide_open(48_000), tolerant, program, 14).release < 5ms
+}
+
+// The lowest and highest gain that a tone gets in half a second, once it has lasted for 200 ms.
+fn late_gains(rate: SampleRate, program: Program, band: Band, tone_db: F64) -> (F64, F64) {
+  var compressor = Compressor(wide_open(rate), tolerant, program)
+  sound = tone(band_center_hz(band), tone_db, 700ms, rate)
+  _ = compressor.process(sound[..samples_in(200ms, rate)])
+  trace = compressor.process_traced(sound[compressor.position..], 8).trace
+  gains = trace.map(reading => reading.bands[band].gain_db).sorted()
+  (gains[0], gains[gains.size - 1])
+}
+
+test "a reaction is timed if the gain settles, and only then" (seed: u32) {
+  var rng = random.new(seed)
+  band = 11 + rng.below(5)
+
+  // A level wavers most if a cycle has nearly a whole number of samples.
+  cycle = (16_000.0 / band_center_hz(band)).ceil() + F64(rng.below(3))
+  offset_hz = 2 + rng.below(1 << rng.below(12))
+  rate = (cycle * band_center_hz(band)).ceil().to_int_clamped(16_000, 192_000) + offset_hz
+
+  var program = two_to_one(100us * rng.below(50), 100us * rng.below(50))
+  program.bands[band].curve =
+    Curve([45, 60, 80, 95].map(level => Point { level_db: level, gain_db: 40.0 * rng.float() }))
+  step_test = StepTest {
+    attack_margin_db: 4.0 / F64(1 << rng.below(5)),
+    release_margin_db: 4.0 / F64(1 << rng.below(5)),
+  }
+
+  // These tones have other phases than the measurement's, so their extremes differ a little.
+  slack_db = 0.1
+  (loud_low, loud_high) = late_gains(rate, program, band, 90.0)
+  (quiet_low, quiet_high) = late_gains(rate, program, band, 55.0)
+  reaction = measure_reaction(wide_open(rate), tolerant, program, band, step_test) catch _ {
+    expect loud_high - loud_low > step_test.attack_margin_db - slack_db
+      or quiet_high - quiet_low > step_test.release_margin_db - slack_db
+    return
+  }
+
+  for gain_db in [loud_low, loud_high] {
+    expect gain_db.is_near(reaction.loud_gain_db, step_test.attack_margin_db + slack_db)
+  }
+
+  for gain_db in [quiet_low, quiet_high] {
+    expect gain_db.is_near(reaction.quiet_gain_db, step_test.release_margin_db + slack_db)
+  }
 }
