@@ -25,4 +25,4 @@
 - Noise in the narrow, low bands now and then flutters past the tolerance, and that band then waits again. Speech that is barely above the noise can count as steady. A smaller tolerance trades one for the other.
 - A noise cut is the program's, but at most 20 dB for each second that the band has been noise. So a program change moves it with the glide, once the band has been noise for long enough. When a band stops being noise, its cut lifts at 1000 dB a second.
 - A program change keeps each band's level, noise estimate and wait. It blends gains and cuts evenly in dB, and attack and release evenly as rates. A glide time of 0 takes one step.
-- A reaction time is measured on the band's gain, before the limiter and with its noise reduction off. It ends when the gain stays within 3 dB (attack) or 4 dB (release) of where it settles.
+- A reaction time is measured on the band's gain, before the limiter and with its noise reduction off. It ends when the gain stays within 3 dB (attack) or 4 dB (release) of where it settles. If another half second of the tone would take the gain outside that margin, the measurement fails.

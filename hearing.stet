@@ -60,6 +60,7 @@ pub type BandReading = amplifier.BandReading
 pub type StepTest = reaction.StepTest
 pub type Reaction = reaction.Reaction
 pub type UnplayableTone = reaction.UnplayableTone
+pub type UnsettledGain = reaction.UnsettledGain
 
 // Plays a tone at a band's center that jumps up and back down, and times that band's gain.
 pub fn measure_reaction(
@@ -68,6 +69,6 @@ pub fn measure_reaction(
   program: Program,
   band: Band,
   step_test: StepTest = StepTest {},
-) -> Reaction fails UnplayableTone {
+) -> Reaction fails UnplayableTone | UnsettledGain {
   reaction.measure_reaction(settings, profile, program, band, step_test)
 }

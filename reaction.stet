@@ -3,7 +3,7 @@
 // constants that a program sets.
 
 import ./compressor { Settings }
-import ./engine/bands { Band, band_center_hz }
+import ./engine/bands { Band, SampleRate, band_center_hz }
 import ./engine/decibels { gain_to_db }
 import ./engine/noise { ToleranceDb }
 import ./engine/probe { Probe }
@@ -34,6 +34,19 @@ UnplayableTone is Shown {
   }
 }
 
+// While a test tone held its level, the gain went on moving by more than the margin.
+pub data UnsettledGain { level_db: LevelDb }
+
+UnsettledGain is Shown {
+  fn text(self) -> Text {
+    "the gain for a tone at {@level_db} dB SPL doesn't settle to within the margin"
+  }
+}
+
+// A level wavers as the samples drift on and off a tone's peaks, which can take longer than a
+// stretch of the tone. So a gain has only settled if it stays within the margin for this long too.
+const hold_time = 500ms
+
 // The band's noise reduction is off for the test, since it would take the tone for a hum.
 pub fn measure_reaction(
   settings: Settings,
@@ -41,7 +54,7 @@ pub fn measure_reaction(
   program: Program,
   band: Band,
   step_test: StepTest = StepTest {},
-) -> Reaction fails UnplayableTone {
+) -> Reaction fails UnplayableTone | UnsettledGain {
   for level_db in [step_test.quiet_db, step_test.loud_db] {
     if not (1.0 <= settings.peak_of(F64(level_db)) <= 32768.0) { fail UnplayableTone { level_db } }
   }
@@ -63,27 +76,46 @@ pub fn measure_reaction(
   // The first stretch only lets the band settle.
   probe.play(edit gains)
 
-  probe.play(edit gains)
-  attack = settling_time(gains, step_test.attack_margin_db, settings)
+  attack = time_stretch(edit probe, edit gains, step_test.attack_margin_db, rate)
+    else fail UnsettledGain { level_db: step_test.loud_db }
   loud_gain_db = gain_to_db(gains[steps - 1])
 
-  probe.play(edit gains)
-  release = settling_time(gains, step_test.release_margin_db, settings)
+  release = time_stretch(edit probe, edit gains, step_test.release_margin_db, rate)
+    else fail UnsettledGain { level_db: step_test.quiet_db }
   Reaction { attack, release, quiet_gain_db: gain_to_db(gains[steps - 1]), loud_gain_db }
 }
 
-// The time until the last linear gain that is outside the margin.
-fn settling_time(gains: [i32], margin_db: F64, settings: Settings) -> Duration {
-  settled = gains[gains.size - 1]
+// Plays the tone's next stretch, and returns the time until the last gain that is outside the
+// margin. Returns none if the gain doesn't settle.
+fn time_stretch(
+  edit probe: Probe,
+  edit gains: [i32],
+  margin_db: F64,
+  rate: SampleRate,
+) -> Duration? {
+  // A probe reads its tone a little ahead, so it is held before the stretch's last step.
+  last_step = gains.size - 1
+  probe.play(edit gains[..last_step])
+  var held = probe.held()
+  probe.play(edit gains[last_step..])
+  settled = gains[last_step]
 
+  var later = List.filled(1 + steps_in(hold_time, rate), i32(0))
+  held.play(edit later)
+  if last_outside(later, settled, margin_db) is not none { return none }
+
+  step = last_outside(gains, settled, margin_db) else return 0s
+  1us * ((step + 1) * step_samples * 1_000_000 / rate)
+}
+
+// Finds the last linear gain that is more than the margin from the settled one.
+fn last_outside(gains: [i32], settled: i32, margin_db: F64) -> Int? {
   // Most gains are plainly inside it, and need no logarithm.
   ratio = 10.0.pow(margin_db / 20.0) * (1.0 - 1e-9)
   (low, high) = (F64(settled) / ratio, F64(settled) * ratio)
-  last = gains.find_last_where(gain => {
+  gains.find_last_where(gain => {
     gain != settled
       and not (low <= F64(gain) <= high)
       and (gain_to_db(gain) - gain_to_db(settled)).abs() > margin_db
-  }) else return 0s
-
-  1us * ((last + 1) * step_samples * 1_000_000 / settings.sample_rate)
+  })
 }

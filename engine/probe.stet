@@ -43,6 +43,9 @@ pub fn Probe.new(
   Probe { band, tuning, tone, filter, window_steps, calibration: follower.calibration }
 }
 
+// A copy whose tone stays at its present level.
+pub fn Probe.held(self) -> Probe { Probe { ..self, tone: @tone.held_at(@position) } }
+
 // Plays one step for each of `gains`, and sets it to the linear gain of that step's last sample.
 pub fn Probe.play(edit self, edit gains: [i32]) {
   var batch = [i16(0); batch_samples]

@@ -30,6 +30,11 @@ pub fn Tone.new(cycles_per_sample: F64, quiet_peak: F64, loud_peak: F64, stretch
   tone
 }
 
+// The same sine, but always at the level that it has at this position.
+pub fn Tone.held_at(self, position: Int) -> Tone {
+  Tone { ..self, quiet_peak: @peak_at(position), loud_peak: @peak_at(position) }
+}
+
 fn Tone.angle_at(self, position: Int) -> F64 {
   tau * (@cycles_per_sample * F64(position)).floor_mod(1.0)
 }

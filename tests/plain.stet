@@ -9,8 +9,8 @@ part proofs/bands, proofs/programs, proofs/whole
 import math { tau }
 import ../compressor { Compressor, Reading, Settings, Traced }
 import ../engine/amplifier { BandReading }
-import ../fitting { BandProgram, Curve, Hearing, Profile, Program }
-import ../reaction { Reaction, StepTest }
+import ../fitting { BandProgram, Curve, Hearing, LevelDb, Profile, Program }
+import ../reaction { Reaction, StepTest, UnsettledGain }
 import ./design {
   band_sections, curve_gain_db, db_per_step, edges_hz, fixed, step_share, whole_steps,
 }
@@ -478,7 +478,9 @@ pub fn plain_reaction(
   steps = whole_steps(length, settings.sample_rate)
   _ = plain.play_tone(band, step_test.quiet_db, steps)
   loud = plain.play_tone(band, step_test.loud_db, steps)
+  plain.check_settled(band, step_test.loud_db, step_test.attack_margin_db)
   quiet = plain.play_tone(band, step_test.quiet_db, steps)
+  plain.check_settled(band, step_test.quiet_db, step_test.release_margin_db)
   Reaction {
     attack: plain.settling_time(loud, step_test.attack_margin_db),
     release: plain.settling_time(quiet, step_test.release_margin_db),
@@ -501,6 +503,14 @@ fn Plain.play_tone(edit self, band: Int, level_db: Int, steps: Int) -> List<F64>
   }
 
   gains
+}
+
+// Fails if another half second of the tone would move the gain by more than the margin.
+fn Plain.check_settled(self, band: Int, level_db: LevelDb, margin_db: F64) {
+  settled = @band_reading(band).gain_db
+  var held = copy self
+  later = held.play_tone(band, level_db, whole_steps(500ms, @settings.sample_rate))
+  if later.any(gain => (gain - settled).abs() > margin_db) { fail UnsettledGain { level_db } }
 }
 
 fn Plain.settling_time(self, gains: [F64], margin_db: F64) -> Duration {

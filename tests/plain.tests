@@ -157,6 +157,7 @@ fn any_step_test(settings: Settings, edit rng: Rng) -> StepTest {
 
 // The times and rates are low, since the plain version is slow. test/vector-code.sh has long ones.
 test "reaction times match the plain version's" (seed: u32) {
+  set_time_limit(120s)
   var rng = random.new(seed)
   settings = Settings {
     ..any_settings(edit rng),
@@ -170,8 +171,18 @@ test "reaction times match the plain version's" (seed: u32) {
   program.bands[band].attack = pick(edit rng, [0s, 1us, 300us, 5ms])
   program.bands[band].release = pick(edit rng, [0s, 1us, 300us, 5ms])
   step_test = any_step_test(settings, edit rng)
-  expect measure_reaction(settings, profile, program, band, step_test)
-    == plain_reaction(settings, profile, program, band, step_test)
+  expected = plain_reaction(settings, profile, program, band, step_test) catch unsettled {
+    answer = ("{measure_reaction(settings, profile, program, band, step_test)}") catch e { "{e}" }
+    expect answer == "{unsettled}"
+
+    // Wider margins let the gains be compared all the same.
+    widest = StepTest { ..step_test, attack_margin_db: 140.0, release_margin_db: 140.0 }
+    expect measure_reaction(settings, profile, program, band, widest)
+      == plain_reaction(settings, profile, program, band, widest)
+    return
+  }
+
+  expect measure_reaction(settings, profile, program, band, step_test) == expected
 }
 
 test "the usual rates meet the condition of the proof that the two match" {

@@ -79,7 +79,10 @@ test "a tone that the samples can't hold is refused" {
 test "a gain that keeps wavering has no reaction time" {
   curve = Curve([Point { level_db: 45, gain_db: 0.0 }, Point { level_db: 60, gain_db: 30.0 }])
   program = Program.uniform(BandProgram { curve, attack: 0s, release: 0s })
-  expect measure_reaction(wide_open(22_050), tolerant, program, 14) fails _
+  expect measure_reaction(wide_open(22_050), tolerant, program, 14) fails hearing.UnsettledGain {
+    level_db: 55,
+  }
+
   expect measure_reaction(wide_open(48_000), tolerant, program, 14).release < 5ms
 }
 
