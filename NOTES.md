@@ -2,8 +2,11 @@
 
 ## Open questions
 - **Is there one ceiling, or one for each program?** SPEC.md says "the ceiling", so there is one. It is set when a compressor is made, and no program can move it.
-- **What is "steady"?** SPEC.md doesn't say. Here a band is steady while its averaged level stays near its noise estimate. By that measure a held note and silence are steady too, and get turned down.
+- **What is "steady"?** SPEC.md doesn't say. Here a band is steady while its averaged level stays near its noise estimate. By that measure a held note and silence are steady too, and get turned down. So are a tone that pulses by 20 dB sixteen times a second, and one that swells by 4 dB a second.
 - **What does a hearing profile do, when the caller also gives the gain curves?** Here it caps them at the listener's discomfort level, and it can suggest curves to start from.
+- **Should discomfort limit the whole sound?** Here it caps each band by itself, and a tone reaches several. A steady 100 dB tone can come out 4 dB past a discomfort level of 90 dB with suggested curves, and 12 dB past it with a flat 40 dB of gain. The alternative is to cap a band by its neighbors' levels too.
+- **Should a level count the peaks between samples?** Here it doesn't. So the level of a steady tone near a quarter of the sample rate wavers by up to 3 dB, as for 4 kHz at 16 kHz, or band 14's center at 22.05 kHz. That band's reaction times there can be far from those at other rates, or be refused. Interpolating each band's samples would mend it, but slow every sample and change all output.
+- **How should a glide blend attack and release?** Here it blends them evenly as rates, so the faster program soon takes over. In a 500 ms glide from a 5 s release to one of 0, a gain that was being held down can rise by 18 dB in the first 20 ms. Blending them as times would have the slower program rule until near the end.
 
 ## Rules that must always hold
 1. No sample that I hear is beyond the ceiling, whatever the sound, even while the program changes.
@@ -17,12 +20,13 @@
 - Levels, gains and glides move once every 8 samples, counted from the first sample. A gain reaches its new value in a straight line over the next 8. Steady times and glide times are rounded up to such steps.
 - A band's level is its peak level, calibrated for a sine. Below 0 dB SPL it counts as 0.
 - A band hears a tone that is off its center as quieter. So with 2:1 compression a tone can come out up to about 3 dB louder than the curve says.
-- A capped curve is kept for each whole decibel of level, with straight lines between. So within the one decibel where the cap begins, the gain can be a little under both the curve and the cap: up to 0.25 dB for a flat curve, and more for a rising one.
+- A capped curve is kept for each whole decibel of level, with straight lines between. So within the one decibel where the cap begins, the gain can be under both the curve and the cap: by up to 0.25 dB, plus a quarter of what the curve rises in that decibel.
 - Discomfort caps a band's gain for its measured level. A sudden sound can pass discomfort until the attack catches up, and so can the sum of several bands. Only the ceiling is absolute.
+- After a sound has stopped, rounding can keep the filters humming at about a hundredth of the input's last bit. At 16 kHz, where it is worst, a gain of 60 dB brings that out as samples of about 10.
 - The limiter reacts at once, adds no delay, and recovers with a time constant of 20 ms.
 - Steadiness is judged on the level averaged over 40 ms, so a very short click doesn't restart the wait. After a band strays, it settles for 80 ms before the wait begins.
 - Once a band is noise, its estimate follows its level with a time constant of 1 s. So noise that changes slowly stays turned down.
 - Noise in the narrow, low bands now and then flutters past the tolerance, and that band then waits again. Speech that is barely above the noise can count as steady. A smaller tolerance trades one for the other.
 - A noise cut is the program's, but at most 20 dB for each second that the band has been noise. So a program change moves it with the glide, once the band has been noise for long enough. When a band stops being noise, its cut lifts at 1000 dB a second.
-- A program change keeps each band's level, noise estimate and wait. It blends gains and cuts evenly in dB, and attack and release evenly as rates. A glide time of 0 takes one step.
+- A program change keeps each band's level, noise estimate and wait. It blends gains and cuts evenly in dB. A glide time of 0 takes one step.
 - A reaction time is measured on the band's gain, before the limiter and with its noise reduction off. It ends when the gain stays within 3 dB (attack) or 4 dB (release) of where it settles. If another half second of the tone would take the gain outside that margin, the measurement fails.

@@ -1,8 +1,10 @@
 // Measures each band's level.
 //
 // A band's envelope is its highest peak in the last one or two windows. A window is half a cycle of
-// the band's lowest frequency, so a steady tone has no ripple for a fast attack to chase. The level
+// the band's lowest frequency, so a fast attack doesn't chase a steady tone's cycles. The level
 // then follows the envelope in decibels, so it takes as long over a quiet change as a loud one.
+//
+// Only samples count, so the envelope is low while a high tone's peaks fall between them.
 
 import ./bands { Band, Row, SampleRate, band_count, band_edges_hz, raised }
 import ./decibels { Level, Levels, Share, Shares, blend, blended, db_bits, level_of, one_db }

@@ -14,6 +14,22 @@ test "a trace shows a tone's level, and its curve's gain for that level" {
   expect trace[1].limiter_cut_db == 0.0
 }
 
+test "a tone whose samples miss its peaks is measured as up to 3 dB quieter" {
+  rate = each_rate()
+  var compressor = Compressor(wide_open(rate), tolerant, two_to_one(0s, 0s))
+
+  // It is worst when a cycle has close to a small, even number of samples.
+  (cycle, band, waver_db) = match rate {
+    16_000 => (4.0, 12, 3.0)
+    44_100 => (8.0, 14, 0.69)
+    else => (28.0, 15, 0.05)
+  }
+
+  trace = compressor.process_traced(tone(F64(rate) / cycle + 1.0, 90.0, 400ms, rate), 8).trace
+  levels = trace[trace.size / 4..].map(reading => reading.bands[band].level_db).sorted()
+  expect (levels[levels.size - 1] - levels[0]).is_near(waver_db, 0.05)
+}
+
 test "the traced gain is the one that each sample got" {
   rate = each_rate()
   var program = flat(-60.0), fixed = flat(-60.0)
