@@ -1,32 +1,44 @@
 # Notes
 
 ## Open questions
-- **Is there one ceiling, or one for each program?** SPEC.md says "the ceiling", so there is one. It is set when a compressor is made, and no program can move it.
-- **What is "steady"?** SPEC.md doesn't say. Here a band is steady while its averaged level stays near its noise estimate. By that measure a held note and silence are steady too, and get turned down. So are a tone that pulses by 20 dB sixteen times a second, and one that swells by 4 dB a second.
-- **What does a hearing profile do, when the caller also gives the gain curves?** Here it caps them at the listener's discomfort level, and it can suggest curves to start from.
-- **Should discomfort limit the whole sound?** Here it caps each band by itself, and a tone reaches several. A steady 100 dB tone can come out 4 dB past a discomfort level of 90 dB with suggested curves, and 12 dB past it with a flat 40 dB of gain. The alternative is to cap a band by its neighbors' levels too.
-- **Should a level count the peaks between samples?** Here it doesn't. So the level of a steady tone near a quarter of the sample rate wavers by up to 3 dB, as for 4 kHz at 16 kHz, or band 14's center at 22.05 kHz. That band's reaction times there can be far from those at other rates, or be refused. Interpolating each band's samples would mend it, but slow every sample and change all output.
-- **How should a glide blend attack and release?** Here it blends them evenly as rates, so the faster program soon takes over. In a 500 ms glide from a 5 s release to one of 0, a gain that was being held down can rise by 18 dB in the first 20 ms. Blending them as times would have the slower program rule until near the end.
+None.
 
 ## Rules that must always hold
 1. No sample that I hear is beyond the ceiling, whatever the sound, even while the program changes.
 2. I get the plain version's sound, sample for sample, however I cut the audio into blocks.
 3. A band is turned down as noise only after it has stayed steady for the time that I set.
-4. A band gets the gain that its curve gives for its level, so quiet speech is lifted, but never a gain that takes that level past my discomfort.
+4. A band gets the gain that its curve gives for its level, so quiet speech is lifted, but never a gain that takes that level past my discomfort. It may get a little less at the corner where that cap begins.
 5. Changing programs never makes the gain jump, even if I change again halfway through.
 6. The traces and reaction times that I read are those of the gain that was really applied.
+7. A trial's sound is exactly a compressor's for the sum, and its two parts add up to that sound at every sample.
+8. A trial's parts and report are exactly the same however I cut the audio into blocks.
 
 ## Other rules
+- There is one ceiling. It is set when a compressor is made, and no program can move it.
+- A hearing profile caps the caller's curves at the listener's discomfort, and can suggest curves to start from. It does nothing else.
 - Levels, gains and glides move once every 8 samples, counted from the first sample. A gain reaches its new value in a straight line over the next 8. Steady times and glide times are rounded up to such steps.
 - A band's level is its peak level, calibrated for a sine. Below 0 dB SPL it counts as 0.
+- A level doesn't count the peaks between samples. So that of a steady tone near a quarter of the sample rate wavers by up to 3 dB, as for 4 kHz at 16 kHz, or band 14's center at 22.05 kHz. That band's reaction times there can be far from those at other rates, or be refused.
 - A band hears a tone that is off its center as quieter. So with 2:1 compression a tone can come out up to about 3 dB louder than the curve says.
 - A capped curve is kept for each whole decibel of level, with straight lines between. So within the one decibel where the cap begins, the gain can be under both the curve and the cap: by up to 0.25 dB, plus a quarter of what the curve rises in that decibel.
-- Discomfort caps a band's gain for its measured level. A sudden sound can pass discomfort until the attack catches up, and so can the sum of several bands. Only the ceiling is absolute.
+- Discomfort caps each band's gain by itself, for its measured level. A sudden sound can pass discomfort until the attack catches up, and so can the sum of several bands. A steady 100 dB tone can come out 4 dB past a discomfort level of 90 dB with suggested curves, and 12 dB past it with a flat 40 dB of gain. Only the ceiling is absolute.
 - After a sound has stopped, rounding can keep the filters humming at about a hundredth of the input's last bit. At 16 kHz, where it is worst, a gain of 60 dB brings that out as samples of about 10.
 - The limiter reacts at once, adds no delay, and recovers with a time constant of 20 ms.
+- A band is steady while its averaged level stays near its noise estimate. So a held note and silence get turned down, and so do a tone that pulses by 20 dB sixteen times a second, and one that swells by 4 dB a second.
 - Steadiness is judged on the level averaged over 40 ms, so a very short click doesn't restart the wait. After a band strays, it settles for 80 ms before the wait begins.
 - Once a band is noise, its estimate follows its level with a time constant of 1 s. So noise that changes slowly stays turned down.
 - Noise in the narrow, low bands now and then flutters past the tolerance, and that band then waits again. Speech that is barely above the noise can count as steady. A smaller tolerance trades one for the other.
 - A noise cut is the program's, but at most 20 dB for each second that the band has been noise. So a program change moves it with the glide, once the band has been noise for long enough. When a band stops being noise, its cut lifts at 1000 dB a second.
 - A program change keeps each band's level, noise estimate and wait. It blends gains and cuts evenly in dB. A glide time of 0 takes one step.
+- A glide blends attack and release evenly as rates, so the faster program soon takes over. In a 500 ms glide from a 5 s release to one of 0, a gain that was being held down can rise by 18 dB in the first 20 ms.
 - A reaction time is measured on the band's gain, before the limiter and with its noise reduction off. It ends when the gain stays within 3 dB (attack) or 4 dB (release) of where it settles. If another half second of the tone would take the gain outside that margin, the measurement fails.
+
+A trial:
+- Each part is its input, to within rounding, through the band filters and the gains that the sum got at that sample, with noise cuts, glides and the limiter. Parts are never clipped. An input that has always been silent has a part of zeros.
+- At each sample the smaller part is rounded to the nearest whole number, and the larger is the rest of the sound. If they are equal in size, the speech is the one that is rounded.
+- A block is refused if its inputs differ in length, or else at the first sum that doesn't fit in 16 bits. The trial is left as it was.
+- The report covers everything since the trial was made or the report was restarted, however long. Neither restarting nor reading it affects the sound.
+- Its levels are RMS levels in dB SPL, calibrated for a sine. Below 0, or with no samples, a level is 0. An SNR is absent if either of its levels is 0.
+- The whole sound's levels are those of the inputs and the parts. A band's are taken after its filter (in), and after its gain and the limiter (out), before any rounding to whole numbers.
+- For a band's ranges, the report's span is cut from its first sample into frames of an eighth of the sample rate, rounded down. An unfinished frame is ignored. A frame whose speech level in is more than 40 dB under the band's loudest is a pause, and is left out of both ranges. A frame's level stops at 0 too, so silence is only a pause in a band that has had a frame above 40 dB.
+- A range is the 99th percentile less the 30th, with in and out ranked separately, or 0 with no frames. The pth percentile of n frames is the kth quietest, where k is p × n / 100, rounded up. The ratio is range in over range out, and is absent if either is under 1 dB.
