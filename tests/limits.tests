@@ -1,0 +1,50 @@
+// The limits that README.md warns of, which are rules all the same.
+
+import hearing { Compressor, Hearing, Profile, band_center_hz }
+import math { tau }
+import ./helpers {
+  each_rate, flat, level_db, samples_in, to_sample, tolerant, tone, two_to_one, wide_open,
+}
+
+test "a held note and a quickly pulsing tone count as noise" {
+  rate = each_rate()
+  depth_db = each(0.0, 20.0)
+  note = tone(band_center_hz(7), 80.0, 2s, rate)
+  sound = List.filled_by(note.size, at => {
+    dip_db = depth_db / 2.0 * ((tau * 16.0 * F64(at) / F64(rate)).cos() - 1.0)
+    to_sample(F64(note[at]) * 10.0.pow(dip_db / 20.0))
+  })
+
+  var compressor = Compressor(wide_open(rate), tolerant, flat(0.0))
+  _ = compressor.process(sound)
+  expect compressor.band_reading(7).is_noise and compressor.band_reading(7).noise_cut_db == 10.0
+}
+
+test "in a glide, the faster attack or release soon takes over" {
+  rate = each_rate()
+  (from, to, before_db, after_db) = each(
+    (two_to_one(0s, 5s), two_to_one(0s, 0s), 90.0, 54.0),
+    (two_to_one(5s, 0s), two_to_one(0s, 0s), 0.0, 90.0),
+  )
+
+  var compressor = Compressor(wide_open(rate), tolerant, from)
+  _ = compressor.process(tone(band_center_hz(7), before_db, 100ms, rate))
+  compressor.change_program(to, 500ms)
+  _ = compressor.process(tone(band_center_hz(7), after_db, 100ms, rate))
+  expect compressor.band_reading(7).level_db.is_near(after_db, 0.5)
+}
+
+test "discomfort caps each band alone, so only the ceiling holds the whole sound" {
+  rate = each_rate()
+  listener = Profile.uniform(Hearing { threshold_db: 40, discomfort_db: 90 })
+  sound = tone(band_center_hz(7), 100.0, 300ms, rate)
+  settled = samples_in(200ms, rate)
+
+  var settings = wide_open(rate)
+  var open = Compressor(settings, listener, flat(40.0))
+  expect level_db(open.process(sound)[settled..]) > 95.0
+
+  settings.ceiling = settings.peak_of(90.0).floor().to_int() else panic("the peak is finite")
+  var protected = Compressor(settings, listener, flat(40.0))
+  expect level_db(protected.process(sound)[settled..]).is_near(90.0, 0.3)
+}
