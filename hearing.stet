@@ -14,6 +14,7 @@ import ./engine/limiter
 import ./engine/noise
 import ./fitting
 import ./reaction
+import ./trial
 
 pub const band_count = bands.band_count
 
@@ -55,6 +56,12 @@ pub type ToleranceDb = noise.ToleranceDb
 pub type Traced = compressor.Traced
 pub type Reading = compressor.Reading
 pub type BandReading = amplifier.BandReading
+
+// Measuring what it does to speech in noise.
+pub type Trial = trial.Trial
+pub type TrialOutput = trial.TrialOutput
+pub type UnequalLengths = trial.UnequalLengths
+pub type SumOutOfRange = trial.SumOutOfRange
 
 // Measuring reaction times.
 pub type StepTest = reaction.StepTest

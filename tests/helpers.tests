@@ -44,6 +44,10 @@ pub fn in_syllables(sound: [i16], rate: SampleRate) -> List<i16> {
   })
 }
 
+pub fn added(first: [i16], second: [i16]) -> List<i16> {
+  List.filled_by(first.size, at => first[at] + second[at])
+}
+
 // The level of the sine that has the same power, at the default full scale.
 pub fn level_db(sound: [i16]) -> F64 {
   power = sound.sum(sample => F64(sample) * F64(sample)) / F64(sound.size)
