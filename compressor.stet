@@ -213,6 +213,14 @@ inline fn Compressor.process_run(edit self, input: [i16], edit output: [i16]) {
   @position += input.size
 }
 
+// What each band of the last sample was multiplied by, including the limiter's part.
+internal simd fn Compressor.applied_gains(self) -> [F64; band_count] {
+  limiter_gain = @limiter.gain()
+  var gains = [0.0; band_count]
+  for k in 0..band_count { gains[k] = @amplifier.mixer.gain(k) * limiter_gain }
+  gains
+}
+
 // What a compressor was doing after `position` samples.
 pub data Reading { position: Int, bands: [BandReading; band_count], limiter_cut_db: F64 }
 

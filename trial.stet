@@ -4,14 +4,19 @@ import ./compressor { Compressor, Reading, Settings }
 import ./engine/amplifier { BandReading }
 import ./engine/bands { Band }
 import ./engine/glide { GlideTime }
+import ./engine/shadow { Shadow }
 import ./fitting { Profile, Program }
 
 pub type Trial {
   // It hears the sum of the speech and the noise.
   pub readonly compressor: Compressor,
+  speech: Shadow,
+  noise: Shadow,
 }
 
-pub data TrialOutput { sound: List<i16> }
+// The two parts add up to the sound. They are measurements, so nothing clips them, and they may
+// pass the ceiling or 16 bits.
+pub data TrialOutput { sound: List<i16>, speech: List<Int>, noise: List<Int> }
 
 pub data UnequalLengths { speech_size: Int, noise_size: Int }
 
@@ -31,7 +36,8 @@ SumOutOfRange is Shown {
 }
 
 pub fn Trial.new(settings: Settings, profile: Profile, program: Program) -> Trial {
-  Trial { compressor: Compressor(settings, profile, program) }
+  shadow = Shadow(settings.sample_rate)
+  Trial { compressor: Compressor(settings, profile, program), speech: shadow, noise: shadow }
 }
 
 pub fn Trial.change_program(edit self, program: Program, glide_time: GlideTime = 200ms) {
@@ -47,7 +53,36 @@ pub fn Trial.band_reading(self, band: Band) -> BandReading { @compressor.band_re
 // Processes the next block, which may have any size. One that is refused changes nothing.
 pub fn Trial.process(edit self, speech: [i16], noise: [i16]) -> TrialOutput
     fails UnequalLengths | SumOutOfRange {
-  TrialOutput { sound: @compressor.process(sum_of(speech, noise)) }
+  sums = sum_of(speech, noise)
+  var output = TrialOutput {
+    sound: List.filled(sums.size, i16(0)),
+    speech: List.filled(sums.size, 0),
+    noise: List.filled(sums.size, 0),
+  }
+
+  // A compressor only keeps the gains of its last sample, so it takes one at a time.
+  for at in 0..sums.size {
+    @compressor.process_into(sums[at..at + 1], edit output.sound[at..at + 1])
+    (output.speech[at], output.noise[at]) = @follow(speech[at], noise[at], output.sound[at])
+  }
+
+  output
+}
+
+// Takes the two inputs whose sum the compressor has just turned into `sound`, and gives its parts.
+fn Trial.follow(edit self, speech: i16, noise: i16, sound: i16) -> (Int, Int) {
+  gains = @compressor.applied_gains()
+  (speech_bands, noise_bands) = (@speech.follow(speech, gains), @noise.follow(noise, gains))
+  whole_parts(sound, speech_bands.amplified.sum(), noise_bands.amplified.sum())
+}
+
+// Rounds two parts so that they add up to the sound. The larger takes up what rounding leaves over,
+// since that would show in the level of a faint part, or of a silent one.
+fn whole_parts(sound: i16, speech: F64, noise: F64) -> (Int, Int) {
+  is_speech_smaller = speech.abs() <= noise.abs()
+  smaller = if is_speech_smaller { speech } else { noise }
+  rounded = smaller.round().to_int() else panic("a part is under 2^38")
+  if is_speech_smaller { (rounded, sound - rounded) } else { (sound - rounded, rounded) }
 }
 
 fn sum_of(speech: [i16], noise: [i16]) -> List<i16> fails UnequalLengths | SumOutOfRange {

@@ -22,7 +22,7 @@ pub type Amplifier {
   follower: Follower,
   noise: NoiseReducer,
   pub glide: Glide,
-  mixer: Mixer,
+  pub readonly mixer: Mixer,
   run: Run = Run {},
 }
 

@@ -122,3 +122,8 @@ pub fn Limiter.cut_db(self) -> F64 {
   if @peak <= @ceiling << mix_bits { return 0.0 }
   20.0 * (F64(@peak) / F64(@ceiling << mix_bits)).log10()
 }
+
+// The same, as what that sample was multiplied by.
+pub fn Limiter.gain(self) -> F64 {
+  if @peak <= @ceiling << mix_bits { 1.0 } else { F64(@ceiling << mix_bits) / F64(@peak) }
+}

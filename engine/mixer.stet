@@ -30,9 +30,9 @@ pub fn Mixer.new(gains: Row) -> Mixer {
 }
 
 // The gain that the band's last sample got.
-pub inline fn Mixer.gain_db(self, band: Band) -> F64 {
-  20.0 * (F64(@gains[band]) / F64(1 << ramp_bits)).log10()
-}
+pub inline fn Mixer.gain(self, band: Band) -> F64 { F64(@gains[band]) / F64(1 << ramp_bits) }
+
+pub inline fn Mixer.gain_db(self, band: Band) -> F64 { 20.0 * @gain(band).log10() }
 
 // Takes one sample of each band.
 pub inline fn Mixer.mix(edit self, signal: Row) -> Mix {

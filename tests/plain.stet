@@ -4,7 +4,7 @@
 // It only takes the records that a caller passes and gets back from the package. Its coefficients,
 // times and tables come from design.stet.
 
-part proofs/bands, proofs/programs, proofs/whole
+part plain_trial, proofs/bands, proofs/programs, proofs/whole
 
 import math { tau }
 import ../compressor { Compressor, Reading, Settings, Traced }

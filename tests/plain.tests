@@ -5,6 +5,7 @@ import ../compressor { Compressor }
 import ../engine/bands { SampleRate, band_center_hz }
 import ../fitting { BandProgram, Curve, Hearing, Point }
 import ../reaction { measure_reaction }
+import ../trial { Trial }
 import ./helpers { flat, peak, to_sample, tolerant, tone, two_to_one, wide_open }
 
 fn pick<T: Copy>(edit rng: Rng, choices: [T]) -> T { choices[rng.below(choices.size)] }
@@ -199,4 +200,45 @@ test "reaction times match at high rates too, with a full-scale tone" {
   (program, band, step_test) = (two_to_one(1ms, 2ms), each(0, 15), StepTest { loud_db: 110 })
   expect measure_reaction(settings, tolerant, program, band, step_test)
     == plain_reaction(settings, tolerant, program, band, step_test)
+}
+
+// Two sounds of one length. Each may be as loud as can be, so long as their sum fits.
+fn any_inputs(edit rng: Rng) -> (List<i16>, List<i16>) {
+  var speech = any_sound(edit rng), noise = any_sound(edit rng)
+  size = max(speech.size, noise.size)
+  speech.grow_to(size, 0)
+  noise.grow_to(size, 0)
+  for at, edit sample in noise { sample = speech[at].saturating_add(sample) - speech[at] }
+  (speech, noise)
+}
+
+test "a trial's parts match the plain version's, to within rounding" (seed: u32) {
+  var rng = random.new(seed)
+  settings = any_settings(edit rng)
+  profile = any_profile(edit rng)
+  program = any_program(edit rng)
+  var trial = Trial(settings, profile, program), plain = PlainTrial(settings, profile, program)
+  for _ in 0..4 {
+    (speech, noise) = any_inputs(edit rng)
+    (output, expected) = (trial.process(speech, noise), plain.process(speech, noise))
+    expect output.sound == expected.sound
+    for at, sound in output.sound {
+      expect output.speech[at] + output.noise[at] == sound
+
+      // One part is only rounded. The other also has whatever the sound has beyond the plain parts.
+      errors = [
+        F64(output.speech[at]) - expected.speech[at],
+        F64(output.noise[at]) - expected.noise[at],
+      ]
+      expect min(errors[0].abs(), errors[1].abs()) <= 0.501
+
+      // That is the sound's own rounding, and the filters', which 80 dB of gain makes much larger.
+      expect (errors[0] + errors[1]).abs() <= 1.0 + 0.05 * expected.highest_gains[at]
+    }
+
+    next = any_program(edit rng)
+    glide_time = pick(edit rng, [0s, 1ms, 20ms, 24h])
+    trial.change_program(next, glide_time)
+    plain.change_program(next, glide_time)
+  }
 }

@@ -1,8 +1,8 @@
 // Trials of speech in noise.
 
-import hearing { Compressor, Settings, SumOutOfRange, Trial, UnequalLengths }
+import hearing { Compressor, Settings, SumOutOfRange, Trial, TrialOutput, UnequalLengths }
 import ./helpers {
-  added, each_rate, flat, in_syllables, tolerant, two_to_one, white_noise, wide_open,
+  added, each_rate, flat, in_syllables, tolerant, tone, two_to_one, white_noise, wide_open,
 }
 
 test "a trial sounds, glides and reads like a compressor that hears the sum" {
@@ -43,6 +43,38 @@ test "a block that is refused leaves the trial as it was" {
 
 test "an empty block is accepted, and so is the lowest sum" {
   var trial = Trial(wide_open(16_000), tolerant, two_to_one())
-  expect trial.process(List<i16>(), List<i16>()).sound.is_empty()
+  expect trial.process(List<i16>(), List<i16>()) == TrialOutput { sound: [], speech: [], noise: [] }
   expect trial.process([-32767], [-1]).sound.size == 1
+}
+
+test "an input that has always been silent has a part of zeros" {
+  rate = each_rate()
+  settings = Settings { ..wide_open(rate), ceiling: each(100, 32767) }
+  sound = white_noise(70.0, 50ms, rate) + tone(1000.0, 0.0, 50ms, rate)
+  silence = List.filled(sound.size, i16(0))
+  var only_speech = Trial(settings, tolerant, flat(each(-60.0, 0.0, 80.0)))
+  var only_noise = copy only_speech
+  (spoken, noisy) = (only_speech.process(sound, silence), only_noise.process(silence, sound))
+  expect spoken.noise.all(part => part == 0) and spoken.speech == spoken.sound.map(Int)
+  expect noisy.speech.all(part => part == 0) and noisy.noise == noisy.sound.map(Int)
+}
+
+test "a loud input's rounding doesn't leak into the part of one that has stopped" {
+  rate = each_rate()
+  loud = white_noise(70.0, 400ms, rate)
+  click = List.filled_by(loud.size, at => if at == 0 { i16(1000) } else { i16(0) })
+  var trial = Trial(wide_open(rate), tolerant, flat(20.0))
+  var swapped = copy trial
+  expect trial.process(loud, click).noise[loud.size / 2..].all(part => part == 0)
+  expect swapped.process(click, loud).speech[loud.size / 2..].all(part => part == 0)
+}
+
+test "parts that cancel aren't clipped, even at full scale and the highest gain" {
+  rate = each_rate()
+  speech = tone(1544.0, 109.9, 50ms, rate)
+  var trial = Trial(Settings { ..wide_open(rate), ceiling: 1 }, tolerant, flat(80.0))
+  output = trial.process(speech, speech.map(sample => -sample))
+  expect output.sound.all(sample => sample == 0)
+  expect output.noise == output.speech.map(part => -part)
+  expect (output.speech.max() else 0) > 300_000_000
 }
