@@ -14,6 +14,7 @@ import ./engine/limiter
 import ./engine/noise
 import ./fitting
 import ./reaction
+import ./report
 import ./trial
 
 pub const band_count = bands.band_count
@@ -60,6 +61,9 @@ pub type BandReading = amplifier.BandReading
 // Measuring what it does to speech in noise.
 pub type Trial = trial.Trial
 pub type TrialOutput = trial.TrialOutput
+pub type Report = report.Report
+pub type BandReport = report.BandReport
+pub type Balance = report.Balance
 pub type UnequalLengths = trial.UnequalLengths
 pub type SumOutOfRange = trial.SumOutOfRange
 

@@ -6,12 +6,14 @@ import ./engine/bands { Band }
 import ./engine/glide { GlideTime }
 import ./engine/shadow { Shadow }
 import ./fitting { Profile, Program }
+import ./report { Meter, Passage, Report }
 
 pub type Trial {
   // It hears the sum of the speech and the noise.
   pub readonly compressor: Compressor,
   speech: Shadow,
   noise: Shadow,
+  meter: Meter,
 }
 
 // The two parts add up to the sound. They are measurements, so nothing clips them, and they may
@@ -37,7 +39,12 @@ SumOutOfRange is Shown {
 
 pub fn Trial.new(settings: Settings, profile: Profile, program: Program) -> Trial {
   shadow = Shadow(settings.sample_rate)
-  Trial { compressor: Compressor(settings, profile, program), speech: shadow, noise: shadow }
+  Trial {
+    compressor: Compressor(settings, profile, program),
+    speech: shadow,
+    noise: shadow,
+    meter: Meter(settings),
+  }
 }
 
 pub fn Trial.change_program(edit self, program: Program, glide_time: GlideTime = 200ms) {
@@ -49,6 +56,13 @@ pub fn Trial.is_gliding(self) -> Bool { @compressor.is_gliding() }
 pub fn Trial.reading(self) -> Reading { @compressor.reading() }
 
 pub fn Trial.band_reading(self, band: Band) -> BandReading { @compressor.band_reading(band) }
+
+// Covers everything since the trial was made, or since `restart_report`.
+pub fn Trial.report(self) -> Report { @meter.report() }
+
+// Forgets what has been measured, as when the gains have only now settled. The sound goes on as it
+// would have.
+pub fn Trial.restart_report(edit self) { @meter = Meter(@compressor.settings) }
 
 // Processes the next block, which may have any size. One that is refused changes nothing.
 pub fn Trial.process(edit self, speech: [i16], noise: [i16]) -> TrialOutput
@@ -73,7 +87,13 @@ pub fn Trial.process(edit self, speech: [i16], noise: [i16]) -> TrialOutput
 fn Trial.follow(edit self, speech: i16, noise: i16, sound: i16) -> (Int, Int) {
   gains = @compressor.applied_gains()
   (speech_bands, noise_bands) = (@speech.follow(speech, gains), @noise.follow(noise, gains))
-  whole_parts(sound, speech_bands.amplified.sum(), noise_bands.amplified.sum())
+  parts = whole_parts(sound, speech_bands.amplified.sum(), noise_bands.amplified.sum())
+  @meter.add(
+    Passage { input: speech, bands: speech_bands, part: parts.0 },
+    Passage { input: noise, bands: noise_bands, part: parts.1 },
+  )
+
+  parts
 }
 
 // Rounds two parts so that they add up to the sound. The larger takes up what rounding leaves over,

@@ -32,10 +32,11 @@ test "a block that is refused leaves the trial as it was" {
   expect trial.process([1, 2, 3], [1, 2]) fails UnequalLengths { speech_size: 3, noise_size: 2 }
   expect trial.process([-32768], [-1]) fails SumOutOfRange { index: 0 }
   expect trial.process([32767], [1, 1]) fails UnequalLengths { speech_size: 1, noise_size: 2 }
-  expect trial.reading() == fresh.reading()
+  expect trial.reading() == fresh.reading() and trial.report() == fresh.report()
 
   (speech, noise) = (white_noise(80.0, 150ms, 16_000), white_noise(70.0, 150ms, 16_000, 2))
   expect trial.process(speech, noise) == fresh.process(speech, noise)
+  expect trial.report() == fresh.report()
 
   // The index counts from the block's start.
   expect trial.process([0, 32767], [0, 1]) fails SumOutOfRange { index: 1 }

@@ -1,0 +1,162 @@
+// A trial's report.
+
+import hearing {
+  Balance, BandProgram, Compressor, Curve, Program, Report, Settings, Trial, TrialOutput,
+  band_center_hz,
+}
+import ./helpers { added, each_rate, tolerant, tone, two_to_one, wide_open }
+
+fn with_cut(take program: Program, noise_cut_db: F64) -> Program {
+  for edit band in program.bands { band.noise_cut_db = noise_cut_db }
+  program
+}
+
+fn linear(gain_db: F64, noise_cut_db: F64 = 0.0) -> Program {
+  Program.uniform(BandProgram { curve: Curve.flat(gain_db), noise_cut_db })
+}
+
+fn compressing(release: Duration = 50ms) -> Program { with_cut(two_to_one(5ms, release), 0.0) }
+
+fn steady(hz: F64, level_db: F64) -> List<i16> { tone(hz, level_db, 6s, 16_000) }
+
+fn silence() -> List<i16> { List.filled(96_000, i16(0)) }
+
+// A tone that is at 55 dB for a second and at 85 dB for the next, in turn.
+fn talk() -> List<i16> {
+  (quiet, loud) = (steady(1544.0, 55.0), steady(1544.0, 85.0))
+  List.filled_by(quiet.size, at => if at / 16_000 % 2 == 0 { quiet[at] } else { loud[at] })
+}
+
+// Plays the first 2 s, restarts the report, and then plays the rest, whose output it returns.
+fn played(
+  program: Program,
+  speech: [i16],
+  noise: [i16],
+  ceiling: Int = 32767,
+) -> (Trial, TrialOutput) {
+  var trial = Trial(Settings { sample_rate: 16_000, ceiling }, tolerant, program)
+  _ = trial.process(speech[..32_000], noise[..32_000])
+  trial.restart_report()
+  output = trial.process(speech[32_000..], noise[32_000..])
+  (trial, output)
+}
+
+fn report_of(program: Program, speech: [i16], noise: [i16], ceiling: Int = 32767) -> Report {
+  played(program, speech, noise, ceiling).0.report()
+}
+
+fn is_db(figure: F64?, expected: F64) -> Bool { figure is some(db) and db.is_near(expected, 0.2) }
+
+fn balances(report: Report) -> List<Balance> {
+  var all: List<Balance> = [report.input, report.output]
+  for band in report.bands { all.extend([band.input, band.output]) }
+  all
+}
+
+test "a flat gain lifts speech and noise alike" {
+  report = report_of(linear(10.0), steady(1544.0, 65.0), steady(3864.0, 55.0))
+  expect is_db(report.input.speech_db, 65.0) and is_db(report.output.speech_db, 75.3)
+  expect is_db(report.input.noise_db, 55.0) and is_db(report.output.noise_db, 65.2)
+  band = report.bands[7]
+  expect is_db(band.input.speech_db, 65.0) and is_db(band.output.speech_db, 75.0)
+}
+
+test "with silent noise, the speech part is the sound, and there is no SNR" {
+  (trial, output) = played(compressing(), talk(), silence())
+  expect output.noise.all(part => part == 0) and output.speech == output.sound.map(Int)
+  expect balances(trial.report()).all(balance => balance.snr_db is none)
+}
+
+test "a fast release lifts the noise between syllables" {
+  fast = report_of(compressing(), talk(), steady(1600.0, 60.0))
+  expect is_db(fast.input.snr_db, 22.0) and is_db(fast.output.snr_db, 13.6)
+  expect is_db(fast.bands[7].input.snr_db, 22.4) and is_db(fast.bands[7].output.snr_db, 14.1)
+
+  slow = report_of(compressing(2s), talk(), steady(1600.0, 60.0))
+  expect is_db(slow.output.snr_db, 19.5) and is_db(slow.bands[7].output.snr_db, 20.8)
+}
+
+test "a noise cut shows in the noise's level" {
+  report = report_of(linear(0.0, 10.0), talk(), steady(320.0, 70.0))
+  expect is_db(report.bands[1].input.noise_db, 70.0)
+    and is_db(report.bands[1].output.noise_db, 60.0)
+  expect is_db(report.input.snr_db, 12.0) and is_db(report.output.snr_db, 22.7)
+}
+
+test "the limiter turns speech and noise down alike" {
+  report = report_of(linear(0.0), steady(1544.0, 90.0), steady(3864.0, 80.0), ceiling: 1000)
+  expect is_db(report.output.speech_db, 77.9) and is_db(report.output.noise_db, 67.9)
+  band = report.bands[7]
+  expect is_db(band.input.speech_db, 90.0) and is_db(band.output.speech_db, 77.6)
+}
+
+test "speech and noise that cancel are each measured past the ceiling" {
+  speech = steady(1544.0, 105.0)
+  (trial, output) = played(linear(10.0), speech, speech.map(sample => -sample), ceiling: 1000)
+  expect output.sound.all(sample => sample == 0)
+  expect output.noise == output.speech.map(part => -part)
+  expect F64(output.speech.map(part => part.abs()).max() else 0).is_near(60_200.0, 602.0)
+
+  report = trial.report()
+  expect is_db(report.output.speech_db, 115.3) and is_db(report.output.noise_db, 115.3)
+  expect is_db(report.input.snr_db, 0.0) and is_db(report.output.snr_db, 0.0)
+}
+
+test "a new report is blank, and so is one that has just been restarted" {
+  var trial = Trial(wide_open(16_000), tolerant, compressing())
+  blank = trial.report()
+  expect balances(blank)
+    .all(balance => balance == Balance { speech_db: 0.0, noise_db: 0.0, snr_db: none })
+
+  _ = trial.process(talk()[..4500], steady(320.0, 70.0)[..4500])
+  trial.restart_report()
+  expect trial.report() == blank
+}
+
+test "a sine reads its own level at any rate and full scale, and 0 if that is below 0" {
+  (rate, band) = (each_rate(), each(0, 7, 15))
+  (full_scale_db, speech_db, noise_db) =
+    each((140, 130.0, 100.0), (90, 80.0, 50.0), (20, 10.0, 0.0))
+  hz = band_center_hz(band)
+  (speech, noise) = (tone(hz, 100.0, 500ms, rate), tone(hz, 70.0, 500ms, rate))
+  var trial = Trial(Settings { ..wide_open(rate), full_scale_db }, tolerant, linear(0.0))
+  _ = trial.process(speech, noise)
+  report = trial.report()
+  for balance in [report.input, report.bands[band].input, report.bands[band].output] {
+    expect is_db(balance.speech_db, speech_db) and is_db(balance.noise_db, noise_db)
+    expect if noise_db == 0.0 { balance.snr_db is none } else { is_db(balance.snr_db, 30.0) }
+  }
+}
+
+test "blocks and reading change nothing, across a restart and a glide" {
+  (block_size, is_read) = (each(1, 7, 4096), each(false, true))
+  (speech, noise) = (talk(), steady(1600.0, 60.0))
+  var whole = Trial(wide_open(16_000), tolerant, compressing())
+  var split = copy whole, compressor = Compressor(wide_open(16_000), tolerant, compressing())
+  for (start, end) in [(0, 32_003), (32_003, 56_005), (56_005, 96_000)] {
+    if start == 32_003 {
+      whole.restart_report()
+      split.restart_report()
+    } else if start == 56_005 {
+      whole.change_program(linear(10.0, 10.0), 200ms)
+      split.change_program(linear(10.0, 10.0), 200ms)
+      compressor.change_program(linear(10.0, 10.0), 200ms)
+    }
+
+    var joined = TrialOutput { sound: [], speech: [], noise: [] }
+    for from in start..end by block_size {
+      to = min(from + block_size, end)
+      output = split.process(speech[from..to], noise[from..to])
+      joined.sound.append(output.sound)
+      joined.speech.append(output.speech)
+      joined.noise.append(output.noise)
+      if is_read { expect split.report().input.speech_db >= 0.0 }
+    }
+
+    expect joined == whole.process(speech[start..end], noise[start..end])
+    expect joined.sound == compressor.process(added(speech[start..end], noise[start..end]))
+    expect split.report() == whole.report()
+  }
+
+  expect split.reading() == compressor.reading()
+}
