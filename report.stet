@@ -7,6 +7,13 @@ import ./compressor { Settings }
 import ./engine/bands { Band, band_count }
 import ./engine/shadow { BandSignals, FloatRow }
 
+const frames_per_second = 8
+
+// A frame is a pause if its input is further than this under its band's loudest.
+const pause_depth_db = 40.0
+
+const smallest_range_db = 1.0
+
 // RMS levels in dB SPL, at which a steady sine reads its own level. One that would be below 0, or
 // that has no samples, is 0.
 pub data Balance {
@@ -18,7 +25,18 @@ pub data Balance {
 }
 
 // The input is taken after the band's filter, and the output after its gain and the limiter.
-pub data BandReport { input: Balance, output: Balance }
+pub data BandReport {
+  input: Balance,
+  output: Balance,
+
+  // How widely the speech's level varies between eighths of a second, leaving out pauses.
+  input_range_db: F64,
+  output_range_db: F64,
+
+  // The effective compression ratio, which is the first range over the second, unless either is
+  // under 1 dB.
+  ratio: F64?,
+}
 
 // The whole sound's figures are those of the inputs and the parts.
 pub data Report { input: Balance, output: Balance, bands: [BandReport; band_count] }
@@ -44,20 +62,30 @@ fn Energy.add(edit self, passage: Passage) {
 internal type Meter {
   // The mean square of a sine at 0 dB SPL.
   reference: F64,
+  frame_size: Int,
 
   samples: Int = 0,
   speech: Energy = Energy {},
   noise: Energy = Energy {},
+
+  // The speech in each frame. All are kept, since a later one can show that any was a pause.
+  frames: List<BandEnergy> = [],
+  unfinished_frame: BandEnergy = BandEnergy {},
 }
 
 internal fn Meter.new(settings: Settings) -> Meter {
-  Meter { reference: settings.peak_of(0.0).powi(2) / 2.0 }
+  Meter {
+    reference: settings.peak_of(0.0).powi(2) / 2.0,
+    frame_size: settings.sample_rate / frames_per_second,
+  }
 }
 
 internal fn Meter.add(edit self, speech: Passage, noise: Passage) {
   @speech.add(speech)
   @noise.add(noise)
+  @unfinished_frame.add(speech.bands)
   @samples += 1
+  if @samples % @frame_size == 0 { @frames.push(replace(edit @unfinished_frame, BandEnergy {})) }
 }
 
 fn Meter.level_db(self, energy: F64, samples: Int) -> F64 {
@@ -71,10 +99,43 @@ fn Meter.balance(self, speech_energy: F64, noise_energy: F64) -> Balance {
   Balance { speech_db, noise_db, snr_db }
 }
 
+// One band's speech levels in one frame.
+data Frame { input_db: F64, output_db: F64 }
+
+fn without_pauses(frames: [Frame]) -> List<Frame> {
+  loudest = frames.max_by(frame => frame.input_db) else return []
+  frames.filter(frame => loudest.input_db - frame.input_db <= pause_depth_db)
+}
+
+fn range_db(take levels: List<F64>) -> F64 {
+  if levels.is_empty() { return 0.0 }
+  levels.sort()
+  percentile(levels, 99) - percentile(levels, 30)
+}
+
+fn percentile(sorted: [F64], percent: Int) -> F64 {
+  sorted[(percent * sorted.size).ceil_div(100) - 1]
+}
+
+fn compression_ratio(input_range_db: F64, output_range_db: F64) -> F64? {
+  if input_range_db < smallest_range_db or output_range_db < smallest_range_db { return none }
+  input_range_db / output_range_db
+}
+
 fn Meter.band_report(self, band: Band) -> BandReport {
+  frames = without_pauses(@frames.map(energy => Frame {
+    input_db: @level_db(energy.input[band], @frame_size),
+    output_db: @level_db(energy.output[band], @frame_size),
+  }))
+
+  input_range_db = range_db(frames.map(frame => frame.input_db))
+  output_range_db = range_db(frames.map(frame => frame.output_db))
   BandReport {
     input: @balance(@speech.bands.input[band], @noise.bands.input[band]),
     output: @balance(@speech.bands.output[band], @noise.bands.output[band]),
+    input_range_db,
+    output_range_db,
+    ratio: compression_ratio(input_range_db, output_range_db),
   }
 }
 

@@ -11,6 +11,7 @@ import ../compressor { Compressor, Reading, Settings, Traced }
 import ../engine/amplifier { BandReading }
 import ../fitting { BandProgram, Curve, Hearing, LevelDb, Profile, Program }
 import ../reaction { Reaction, StepTest, UnsettledGain }
+import ../report { Balance, BandReport }
 import ./design {
   band_sections, curve_gain_db, db_per_step, edges_hz, fixed, step_share, whole_steps,
 }

@@ -242,3 +242,48 @@ test "a trial's parts match the plain version's, to within rounding" (seed: u32)
     plain.change_program(next, glide_time)
   }
 }
+
+// Half of the rates are low, since only there is the sound long enough for many frames.
+test "a trial's report matches the plain version's, and blocks change nothing" (seed: u32) {
+  set_time_limit(120s)
+  var rng = random.new(seed)
+  var settings = any_settings(edit rng)
+  if rng.chance(0.5) { settings.sample_rate = 16_000 + rng.below(100) }
+  profile = any_profile(edit rng)
+  program = any_program(edit rng)
+  var trial = Trial(settings, profile, program), plain = PlainTrial(settings, profile, program)
+  var split = copy trial, speech_parts = List<F64>(), noise_parts = List<F64>()
+  for _ in 0..12 {
+    (speech, noise) = any_inputs(edit rng)
+    output = trial.process(speech, noise)
+    _ = plain.process(speech, noise)
+    speech_parts.append(output.speech.map(F64))
+    noise_parts.append(output.noise.map(F64))
+
+    var start = 0
+    while start < speech.size {
+      end = min(start + rng.below(pick(edit rng, [2, 10, 70, 1000])), speech.size)
+      piece = split.process(speech[start..end], noise[start..end])
+      expect piece.speech == output.speech[start..end] and piece.noise == output.noise[start..end]
+      start = end
+    }
+
+    if rng.chance(0.1) {
+      trial.restart_report()
+      split.restart_report()
+      plain.restart_report()
+      (speech_parts, noise_parts) = ([], [])
+    } else if rng.chance(0.3) {
+      (next, glide_time) = (any_program(edit rng), pick(edit rng, [0s, 1ms, 200ms]))
+      trial.change_program(next, glide_time)
+      split.change_program(next, glide_time)
+      plain.change_program(next, glide_time)
+    }
+  }
+
+  report = trial.report()
+  expect split.report() == report
+  expect balances_agree(report.input, plain.input_balance())
+  expect balances_agree(report.output, plain.balance(speech_parts, noise_parts))
+  for k, band in report.bands { expect bands_agree(band, plain.band_report(k)) }
+}

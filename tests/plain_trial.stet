@@ -58,3 +58,68 @@ pub fn PlainTrial.process(edit self, speech: [i16], noise: [i16]) -> PlainOutput
 
   output
 }
+
+pub fn PlainTrial.restart_report(edit self) { (@speech.passages, @noise.passages) = ([], []) }
+
+fn PlainTrial.level_db(self, values: [F64]) -> F64 {
+  if values.is_empty() { return 0.0 }
+  peak = (2.0 * values.sum(value => value * value) / F64(values.size)).sqrt()
+  max(F64(@plain.settings.full_scale_db) + 20.0 * (peak / 32768.0).log10(), 0.0)
+}
+
+pub fn PlainTrial.balance(self, speech: [F64], noise: [F64]) -> Balance {
+  (speech_db, noise_db) = (@level_db(speech), @level_db(noise))
+  snr_db = if speech_db > 0.0 and noise_db > 0.0 { some(speech_db - noise_db) } else { none }
+  Balance { speech_db, noise_db, snr_db }
+}
+
+pub fn PlainTrial.input_balance(self) -> Balance {
+  @balance(@speech.passages.map(at => at.input), @noise.passages.map(at => at.input))
+}
+
+// The quietest level that at least this share of the levels are at or under.
+fn percentile(levels: [F64], percent: Int) -> F64 {
+  levels.filter(level => 100 * levels.count(other => other <= level) >= percent * levels.size).min()
+    else 0.0
+}
+
+pub fn PlainTrial.band_report(self, band: Int) -> BandReport {
+  speech_in = @speech.passages.map(at => at.filtered[band])
+  speech_out = @speech.passages.map(at => at.amplified[band])
+  size = @plain.settings.sample_rate / 8
+  frames = List.filled_by(speech_in.size / size, frame => {
+    (start, end) = (frame * size, (frame + 1) * size)
+    (@level_db(speech_in[start..end]), @level_db(speech_out[start..end]))
+  })
+
+  spoken = frames.filter(frame => not frames.any(other => other.0 > frame.0 + 40.0))
+  (ins, outs) = (spoken.map(frame => frame.0), spoken.map(frame => frame.1))
+  range_in = percentile(ins, 99) - percentile(ins, 30)
+  range_out = percentile(outs, 99) - percentile(outs, 30)
+  BandReport {
+    input: @balance(speech_in, @noise.passages.map(at => at.filtered[band])),
+    output: @balance(speech_out, @noise.passages.map(at => at.amplified[band])),
+    input_range_db: range_in,
+    output_range_db: range_out,
+    ratio: if min(range_in, range_out) >= 1.0 { some(range_in / range_out) } else { none },
+  }
+}
+
+fn are_near(first: F64?, second: F64?) -> Bool {
+  if first is some(a) and second is some(b) { (a - b).abs() < 1e-6 } else { first == second }
+}
+
+// These two allow for floating-point steps that are taken in another order.
+pub fn balances_agree(first: Balance, second: Balance) -> Bool {
+  are_near(first.speech_db, second.speech_db)
+    and are_near(first.noise_db, second.noise_db)
+    and are_near(first.snr_db, second.snr_db)
+}
+
+pub fn bands_agree(first: BandReport, second: BandReport) -> Bool {
+  balances_agree(first.input, second.input)
+    and balances_agree(first.output, second.output)
+    and are_near(first.input_range_db, second.input_range_db)
+    and are_near(first.output_range_db, second.output_range_db)
+    and are_near(first.ratio, second.ratio)
+}

@@ -1,8 +1,8 @@
 // A trial's report.
 
 import hearing {
-  Balance, BandProgram, Compressor, Curve, Program, Report, Settings, Trial, TrialOutput,
-  band_center_hz,
+  Balance, BandProgram, BandReport, Compressor, Curve, Program, Report, Settings, Trial,
+  TrialOutput, band_center_hz,
 }
 import ./helpers { added, each_rate, tolerant, tone, two_to_one, wide_open }
 
@@ -47,6 +47,14 @@ fn report_of(program: Program, speech: [i16], noise: [i16], ceiling: Int = 32767
 
 fn is_db(figure: F64?, expected: F64) -> Bool { figure is some(db) and db.is_near(expected, 0.2) }
 
+fn is_ratio(figure: F64?, expected: F64) -> Bool {
+  figure is some(ratio) and ratio.is_near(expected, 0.03)
+}
+
+fn has_ranges(band: BandReport, input_db: F64, output_db: F64) -> Bool {
+  is_db(band.input_range_db, input_db) and is_db(band.output_range_db, output_db)
+}
+
 fn balances(report: Report) -> List<Balance> {
   var all: List<Balance> = [report.input, report.output]
   for band in report.bands { all.extend([band.input, band.output]) }
@@ -59,6 +67,7 @@ test "a flat gain lifts speech and noise alike" {
   expect is_db(report.input.noise_db, 55.0) and is_db(report.output.noise_db, 65.2)
   band = report.bands[7]
   expect is_db(band.input.speech_db, 65.0) and is_db(band.output.speech_db, 75.0)
+  expect has_ranges(band, 0.0, 0.0) and band.ratio is none
 }
 
 test "with silent noise, the speech part is the sound, and there is no SNR" {
@@ -67,13 +76,45 @@ test "with silent noise, the speech part is the sound, and there is no SNR" {
   expect balances(trial.report()).all(balance => balance.snr_db is none)
 }
 
+test "a slow release hardly compresses, and a pause changes no range" {
+  var trial = played(compressing(), talk(), silence()).0
+  fast = trial.report().bands[7]
+  expect has_ranges(fast, 30.0, 16.0) and is_ratio(fast.ratio, 1.87)
+
+  _ = trial.process(silence(), silence())
+  paused = trial.report().bands[7]
+  expect has_ranges(paused, 30.0, 16.0) and is_ratio(paused.ratio, 1.87)
+
+  slow = report_of(compressing(2s), talk(), silence()).bands[7]
+  expect has_ranges(slow, 30.0, 25.9) and is_ratio(slow.ratio, 1.16)
+}
+
+test "frames count from the restart, and only once they are finished" {
+  rate = each_rate()
+  frame = rate / 8
+  (quiet, loud) = (tone(1544.0, 60.0, 250ms, rate), tone(1544.0, 80.0, 250ms, rate))
+  zeros = List.filled(frame, i16(0))
+  var trial = Trial(wide_open(rate), tolerant, linear(0.0))
+  _ = trial.process(quiet[..frame - 101], zeros[101..])
+  trial.restart_report()
+  _ = trial.process(quiet[frame - 101..2 * frame - 101], zeros)
+  _ = trial.process(loud[..frame - 1], zeros[1..])
+  expect trial.report().bands[7].input_range_db == 0.0
+
+  _ = trial.process(loud[frame - 1..frame], [0])
+  band = trial.report().bands[7]
+  expect has_ranges(band, 19.9, 19.9) and is_ratio(band.ratio, 1.0)
+}
+
 test "a fast release lifts the noise between syllables" {
   fast = report_of(compressing(), talk(), steady(1600.0, 60.0))
   expect is_db(fast.input.snr_db, 22.0) and is_db(fast.output.snr_db, 13.6)
   expect is_db(fast.bands[7].input.snr_db, 22.4) and is_db(fast.bands[7].output.snr_db, 14.1)
+  expect is_ratio(fast.bands[7].ratio, 1.56)
 
   slow = report_of(compressing(2s), talk(), steady(1600.0, 60.0))
   expect is_db(slow.output.snr_db, 19.5) and is_db(slow.bands[7].output.snr_db, 20.8)
+  expect is_ratio(slow.bands[7].ratio, 1.13)
 }
 
 test "a noise cut shows in the noise's level" {
@@ -107,6 +148,9 @@ test "a new report is blank, and so is one that has just been restarted" {
   blank = trial.report()
   expect balances(blank)
     .all(balance => balance == Balance { speech_db: 0.0, noise_db: 0.0, snr_db: none })
+
+  expect blank.bands.all(band => band.input_range_db == 0.0 and band.output_range_db == 0.0)
+  expect blank.bands.all(band => band.ratio is none)
 
   _ = trial.process(talk()[..4500], steady(320.0, 70.0)[..4500])
   trial.restart_report()
