@@ -2,6 +2,7 @@
 # The other tests run vector code a lane at a time. This runs the real instructions, with and
 # without AVX-512. The benchmark fails if they differ from the plain version over a minute of
 # sound, and the sweep has to give the checksums that it gave when run on the plain version.
+# A trial has to give the plain version's report, and keep its figures for ten minutes.
 set -e
 
 folder=$(mktemp -d)
@@ -13,4 +14,6 @@ for option in "" --no-avx512; do
   stet build bench/sweep.stet $option -o "$folder/sweep"
   "$folder/sweep" > "$folder/results"
   diff test/sweep.expected "$folder/results"
+  stet build bench/trial.stet $option -o "$folder/trial"
+  "$folder/trial" 10
 done
