@@ -1,7 +1,7 @@
 // A sixteen-band hearing aid compressor, for trying out how quickly amplification should react.
 //
 // Describe a listener with a Profile, give each band a Curve in a Program, and pass sound through
-// a Compressor.
+// a Compressor. A Trial shows what that does to speech in noise.
 
 pub module
 
