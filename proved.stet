@@ -11,6 +11,7 @@ import ./engine/proofs/glide as gliding { gain_is_capped, start_makes_no_jump, s
 import ./engine/proofs/sums { mix_is_exact }
 import ./engine/state { Lanes, sample_ramps }
 import ./fitting { Program }
+import ./trial { Trial }
 
 // A band that is noise, or has any cut, has at some point been steady for the whole configured
 // time. The claims on a NoiseReducer say that this is so each time that it becomes noise.
@@ -135,5 +136,41 @@ proof fn sound_keeps_headroom(lanes: Lanes, input: [i16], count: Int) {
   if count > 0 {
     sound_keeps_headroom(lanes, input, count - 1)
     bank_goes_on_fitting(lanes.after(input, count - 1).bank, input[count - 1])
+  }
+}
+
+// Cutting a trial's block in two changes none of its sound, parts or report. It leaves the very
+// same trial too, so the pieces can be cut again, and later calls can't tell.
+pub fn cutting_changes_nothing(
+  trial: Trial,
+  speech: [i16],
+  noise: [i16],
+  cut: Int,
+) -> ProofOnly<Bool> {
+  require 0 <= cut <= speech.size, noise.size == speech.size
+  claim if succeeds { result }
+
+  var whole = copy trial, split = copy trial
+  all = whole.process(speech, noise)
+  first = split.process(speech[..cut], noise[..cut])
+  second = split.process(speech[cut..], noise[cut..])
+  proof trial_carries_on(trial, speech, noise, 0, cut)
+  proof trial_carries_on(trial, speech, noise, cut, speech.size)
+  proof_only(
+    identical(split, whole)
+      and identical(split.report(), whole.report())
+      and first.sound + second.sound == all.sound
+      and first.speech + second.speech == all.speech
+      and first.noise + second.noise == all.noise,
+  )
+}
+
+proof fn trial_carries_on(trial: Trial, speech: [i16], noise: [i16], start: Int, end: Int) {
+  require 0 <= start <= end <= speech.size, noise.size == speech.size
+  claim every count in 0..end - start + 1 {
+    identical(
+      trial.after(speech, noise, start).after(speech[start..end], noise[start..end], count),
+      trial.after(speech, noise, start + count),
+    )
   }
 }

@@ -98,11 +98,13 @@ pub fn Trial.process(edit self, speech: [i16], noise: [i16]) -> TrialOutput
 
   claim if fails { identical(self, old self) }
 
-  spec state = (old @compressor).state()
+  spec trial = old self
+  spec state = trial.compressor.state()
+  spec sums = added(speech, noise)
 
   // The sound is a compressor's for the sum, and the parts add up to it.
   claim if succeeds {
-    state.leads_to(@compressor.state(), added(speech, noise), result.sound, speech.size)
+    state.leads_to(@compressor.state(), sums, result.sound, speech.size)
   }
 
   claim if succeeds {
@@ -111,41 +113,47 @@ pub fn Trial.process(edit self, speech: [i16], noise: [i16]) -> TrialOutput
       and every at, sample in result.sound { result.speech[at] + result.noise[at] == sample }
   }
 
-  sums = sum_of(speech, noise)
+  // Wherever the block's edges fall, it is the same as taking one sample at a time.
+  claim if succeeds { trial.leads_to(self, speech, noise, result, speech.size) }
+
+  check_block(speech, noise)
   var output = TrialOutput {
-    sound: List.filled(sums.size, i16(0)),
-    speech: List.filled(sums.size, 0),
-    noise: List.filled(sums.size, 0),
+    sound: List.filled(speech.size, i16(0)),
+    speech: List.filled(speech.size, 0),
+    noise: List.filled(speech.size, 0),
   }
 
-  // A compressor only keeps the gains of its last sample, so it takes one at a time.
-  for at in 0..sums.size {
+  for at in 0..speech.size {
+    invariant trial.leads_to(self, speech, noise, output, at)
     invariant state.leads_to(@compressor.state(), sums, output.sound, at)
     invariant every done in 0..at {
       output.speech[done] + output.noise[done] == output.sound[done]
     }
 
     proof carries_on(state, sums, at, at + 1)
-    @compressor.process_into(sums[at..at + 1], edit output.sound[at..at + 1])
-    (output.speech[at], output.noise[at]) = @follow(speech[at], noise[at], output.sound[at])
+    (output.sound[at], output.speech[at], output.noise[at]) = @process_sample(speech[at], noise[at])
   }
 
   output
 }
 
-// Takes the two inputs whose sum the compressor has just turned into `sound`, and gives its parts.
-fn Trial.follow(edit self, speech: i16, noise: i16, sound: i16) -> (Int, Int) {
-  claim result.0 + result.1 == sound and identical(@compressor, old @compressor)
+// Returns a sample of the sound, and its speech and noise parts. A compressor only keeps the gains
+// of its last sample, so it can't be given more at a time.
+fn Trial.process_sample(edit self, speech: i16, noise: i16) -> (i16, Int, Int) {
+  claim result.1 + result.2 == result.0
+  claim (old @compressor).state().next(speech +% noise) == (@compressor.state(), result.0)
 
+  var sound = [i16(0)]
+  @compressor.process_into([speech + noise], edit sound)
   gains = @compressor.applied_gains()
   (speech_bands, noise_bands) = (@speech.follow(speech, gains), @noise.follow(noise, gains))
-  parts = whole_parts(sound, speech_bands.amplified.sum(), noise_bands.amplified.sum())
+  parts = whole_parts(sound[0], speech_bands.amplified.sum(), noise_bands.amplified.sum())
   @meter.add(
     Passage { input: speech, bands: speech_bands, part: parts.0 },
     Passage { input: noise, bands: noise_bands, part: parts.1 },
   )
 
-  parts
+  (sound[0], parts.0, parts.1)
 }
 
 // Rounds two parts so that they add up to the sound. The larger takes up what rounding leaves over,
@@ -157,20 +165,14 @@ fn whole_parts(sound: i16, speech: F64, noise: F64) -> (Int, Int) {
   if is_speech_smaller { (rounded, sound - rounded) } else { (sound - rounded, rounded) }
 }
 
-fn sum_of(speech: [i16], noise: [i16]) -> List<i16> fails UnequalLengths | SumOutOfRange {
-  claim succeeds == (speech.size == noise.size and fits_until(speech, noise, speech.size))
-  claim if succeeds { result == added(speech, noise) }
-
+fn check_block(speech: [i16], noise: [i16]) fails UnequalLengths | SumOutOfRange {
   if speech.size != noise.size {
     fail UnequalLengths { speech_size: speech.size, noise_size: noise.size }
   }
 
-  var sums = List.filled(speech.size, i16(0))
-  for index, edit sum in sums {
-    sum = speech[index].checked_add(noise[index]) else fail SumOutOfRange { index }
+  for index, sample in speech {
+    if sample.checked_add(noise[index]) is none { fail SumOutOfRange { index } }
   }
-
-  sums
 }
 
 // Whether the first `count` sums fit in 16 bits.
@@ -185,4 +187,36 @@ spec fn added(speech: [i16], noise: [i16]) -> [i16] {
   claim every at in 0..result.size { result[at] == speech[at] +% noise[at] }
 
   range_list(0, min(speech.size, noise.size)).map(at => speech[at] +% noise[at])
+}
+
+// What `process_sample` leaves and returns. Only claims call this, but a spec function would have
+// to show that the call can't panic.
+internal fn Trial.next(self, speech: i16, noise: i16) -> (Trial, (i16, Int, Int)) {
+  var trial = copy self
+  output = trial.process_sample(speech, noise)
+  (trial, output)
+}
+
+// The trial after `count` calls of `process_sample`.
+internal spec fn Trial.after(self, speech: [i16], noise: [i16], count: Int) -> Trial {
+  if not (0 < count <= min(speech.size, noise.size)) { return self }
+  @after(speech, noise, count - 1).next(speech[count - 1], noise[count - 1]).0
+}
+
+// Whether the first `count` samples of the inputs give those of the output, and the trial `end`.
+spec fn Trial.leads_to(
+  self,
+  end: Trial,
+  speech: [i16],
+  noise: [i16],
+  output: TrialOutput,
+  count: Int,
+) -> Bool {
+  0 <= count <= min(speech.size, noise.size)
+    and count <= min(output.sound.size, min(output.speech.size, output.noise.size))
+    and identical(end, @after(speech, noise, count))
+    and every at in 0..count {
+      (output.sound[at], output.speech[at], output.noise[at])
+        == @after(speech, noise, at).next(speech[at], noise[at]).1
+    }
 }
