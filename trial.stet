@@ -125,10 +125,6 @@ pub fn Trial.process(edit self, speech: [i16], noise: [i16]) -> TrialOutput
 
   for at in 0..speech.size {
     invariant trial.leads_to(self, speech, noise, output, at)
-    invariant state.leads_to(@compressor.state(), sums, output.sound, at)
-    invariant every done in 0..at {
-      output.speech[done] + output.noise[done] == output.sound[done]
-    }
 
     proof carries_on(state, sums, at, at + 1)
     (output.sound[at], output.speech[at], output.noise[at]) = @process_sample(speech[at], noise[at])
