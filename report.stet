@@ -2,7 +2,6 @@
 //
 // The meter adds up one sample at a time, so a block's edges can't change its sums' rounding.
 
-import arrays
 import ./compressor { Settings }
 import ./engine/bands { Band, band_count }
 import ./engine/shadow { BandSignals, FloatRow }
@@ -140,9 +139,11 @@ fn Meter.band_report(self, band: Band) -> BandReport {
 }
 
 internal fn Meter.report(self) -> Report {
+  var bands = [@band_report(0); band_count]
+  for band in 1..band_count { bands[band] = @band_report(band) }
   Report {
     input: @balance(@speech.input, @noise.input),
     output: @balance(@speech.output, @noise.output),
-    bands: arrays.filled_by(band => @band_report(band)),
+    bands,
   }
 }
