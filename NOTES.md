@@ -35,7 +35,7 @@ None.
 
 A trial:
 - Each part is its input, to within rounding, through the band filters and the gains that the sum got at that sample, with noise cuts, glides and the limiter. Parts are never clipped. An input that has always been silent has a part of zeros.
-- At each sample the smaller part is rounded to the nearest whole number, and the larger is the rest of the sound. If they are equal in size, the speech is the one that is rounded.
+- At each sample the smaller part is rounded to the nearest whole number, and the larger is the rest of the sound. So the larger also carries the filters' rounding, which a high gain brings out. If they are equal in size, the speech is the one that is rounded.
 - A block is refused if its inputs differ in length, or else at the first sum that doesn't fit in 16 bits. The trial is left as it was.
 - The report covers everything since the trial was made or the report was restarted, however long. Neither restarting nor reading it affects the sound.
 - Its levels are RMS levels in dB SPL, calibrated for a sine. Below 0, or with no samples, a level is 0. An SNR is absent if either of its levels is 0.
