@@ -1,22 +1,25 @@
 # Notes
 
 ## Open questions
-None.
+- Should the volume be able to take a band past discomfort? The ticket names only the limit of 80 dB, but rule 4 forbids it. So a band gets less than the volume asks for wherever that would pass discomfort, and any noise cut comes off after that.
+- Where discomfort is already holding a curve back, should turning the volume down be heard at once? Here it is: a curve of 40 dB that is capped at 20 gives 14 at a volume of -6. Lowering the curve itself by 6 dB would still give 20.
 
 ## Rules that must always hold
 1. No sample that I hear is beyond the ceiling, whatever the sound, even while the program changes.
 2. I get the plain version's sound, sample for sample, however I cut the audio into blocks.
 3. A band is turned down as noise only after it has stayed steady for the time that I set.
-4. A band gets the gain that its curve gives for its level, so quiet speech is lifted, but never a gain that takes that level past my discomfort. It may get a little less at the corner where that cap begins.
+4. A band gets the gain that its curve gives for its level, plus my volume, up to 80 dB in all, so quiet speech is lifted. But it never gets a gain that takes that level past my discomfort, whatever the volume. It may get a little less at the corner where that cap begins.
 5. Changing programs never makes the gain jump, even if I change again halfway through.
 6. The traces and reaction times that I read are those of the gain that was really applied.
 7. A trial's sound is exactly a compressor's for the sum, and its two parts add up to that sound at every sample.
 8. A trial's parts and report are exactly the same however I cut the audio into blocks.
+9. If I never touch the volume, the sound and the gains are exactly those of a compressor that has no volume control.
+10. The volume only moves toward the value that I last set, at 100 dB a second, and stops exactly there.
 
 ## Other rules
 - There is one ceiling. It is set when a compressor is made, and no program can move it.
-- A hearing profile caps the caller's curves at the listener's discomfort, and can suggest curves to start from. It does nothing else.
-- Levels, gains and glides move once every 8 samples, counted from the first sample. A gain reaches its new value in a straight line over the next 8. Steady times and glide times are rounded up to such steps.
+- A hearing profile caps the caller's curves at the listener's discomfort, and can suggest curves to start from. It caps the volume there too, and does nothing else.
+- Levels, gains, glides and the volume move once every 8 samples, counted from the first sample. A gain reaches its new value in a straight line over the next 8. Steady times and glide times are rounded up to such steps.
 - A band's level is its peak level, calibrated for a sine. Below 0 dB SPL it counts as 0.
 - A level doesn't count the peaks between samples. So that of a steady tone near a quarter of the sample rate wavers by up to 3 dB, as for 4 kHz at 16 kHz, or band 14's center at 22.05 kHz. That band's reaction times there can be far from those at other rates, or be refused.
 - A band hears a tone that is off its center as quieter. So with 2:1 compression a tone can come out up to about 3 dB louder than the curve says.
@@ -31,14 +34,21 @@ None.
 - A noise cut is the program's, but at most 20 dB for each second that the band has been noise. So a program change moves it with the glide, once the band has been noise for long enough. When a band stops being noise, its cut lifts at 1000 dB a second.
 - A program change keeps each band's level, noise estimate and wait. It blends gains and cuts evenly in dB. A glide time of 0 takes one step.
 - A glide blends attack and release evenly as rates, so the faster program soon takes over. In a 500 ms glide from a 5 s release to one of 0, a gain that was being held down can rise by 18 dB in the first 20 ms.
-- A reaction time is measured on the band's gain, before the limiter and with its noise reduction off. It ends when the gain stays within 3 dB (attack) or 4 dB (release) of where it settles. If another half second of the tone would take the gain outside that margin, the measurement fails.
+- A reaction time is measured on the band's gain, before the limiter, at a volume of 0 and with its noise reduction off. It ends when the gain stays within 3 dB (attack) or 4 dB (release) of where it settles. If another half second of the tone would take the gain outside that margin, the measurement fails.
+
+The volume:
+- It is from -20 to +20 dB, and starts at 0. It never jumps, even if it is set before the first block. If it is set again on the way, it sets out from where it has got to.
+- It is added to the program's gain, which in a glide is the blend. The sum is held to 80 dB and to discomfort, and a noise cut comes off after that. While a band is held, the volume itself goes on moving.
+- It belongs to no program. A program change keeps it, neither disturbs the other's timing, and a moving volume isn't a glide.
+- It changes no band's level, noise estimate or wait.
+- A reading gives the volume as of the last whole step. The gains take the next 8 samples to reach it, as they do for a level or a cut.
 
 A trial:
-- Each part is its input, to within rounding, through the band filters and the gains that the sum got at that sample, with noise cuts, glides and the limiter. Parts are never clipped. An input that has always been silent has a part of zeros.
+- Each part is its input, to within rounding, through the band filters and the gains that the sum got at that sample, with the volume, noise cuts, glides and the limiter. Parts are never clipped. An input that has always been silent has a part of zeros.
 - At each sample the smaller part is rounded to the nearest whole number, and the larger is the rest of the sound. So the larger also carries the filters' rounding, which a high gain brings out. If they are equal in size, the speech is the one that is rounded.
 - A block is refused if its inputs differ in length, or else at the first sum that doesn't fit in 16 bits. The trial is left as it was.
 - The report covers everything since the trial was made or the report was restarted, however long. Neither restarting nor reading it affects the sound.
 - Its levels are RMS levels in dB SPL, calibrated for a sine. Below 0, or with no samples, a level is 0. An SNR is absent if either of its levels is 0.
 - The whole sound's levels are those of the inputs and the parts. A band's are taken after its filter (in), and after its gain and the limiter (out), before any rounding to whole numbers.
-- For a band's ranges, the report's span is cut from its first sample into frames of an eighth of the sample rate, rounded down. An unfinished frame is ignored. A frame whose speech level in is more than 40 dB under the band's loudest is a pause, and is left out of both ranges. A frame's level stops at 0 too, so silence is only a pause in a band that has had a frame above 40 dB.
+- For a band's ranges, the report's span is cut from its first sample into frames of an eighth of the sample rate, rounded down. An unfinished frame is ignored. A frame whose speech level in is 0, or is more than 40 dB under the band's loudest, is a pause, and is left out of both ranges.
 - A range is the 99th percentile less the 30th, with in and out ranked separately, or 0 with no frames. The pth percentile of n frames is the kth quietest, where k is p × n / 100, rounded up. The ratio is range in over range out, and is absent if either is under 1 dB.
