@@ -8,7 +8,7 @@ import ./engine/shadow { BandSignals, FloatRow }
 
 const frames_per_second = 8
 
-// A frame is a pause if its input is further than this under its band's loudest.
+// A frame is a pause if its input's level is 0, or is further than this under its band's loudest.
 const pause_depth_db = 40.0
 
 const smallest_range_db = 1.0
@@ -103,7 +103,9 @@ data Frame { input_db: F64, output_db: F64 }
 
 fn without_pauses(frames: [Frame]) -> List<Frame> {
   loudest = frames.max_by(frame => frame.input_db) else return []
-  frames.filter(frame => loudest.input_db - frame.input_db <= pause_depth_db)
+  frames.filter(frame => {
+    frame.input_db > 0.0 and loudest.input_db - frame.input_db <= pause_depth_db
+  })
 }
 
 fn range_db(take levels: List<F64>) -> F64 {

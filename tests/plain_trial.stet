@@ -92,7 +92,8 @@ pub fn PlainTrial.band_report(self, band: Int) -> BandReport {
     (@level_db(speech_in[start..end]), @level_db(speech_out[start..end]))
   })
 
-  spoken = frames.filter(frame => not frames.any(other => other.0 > frame.0 + 40.0))
+  heard = frames.filter(frame => frame.0 != 0.0)
+  spoken = heard.filter(frame => not frames.any(other => other.0 > frame.0 + 40.0))
   (ins, outs) = (spoken.map(frame => frame.0), spoken.map(frame => frame.1))
   range_in = percentile(ins, 99) - percentile(ins, 30)
   range_out = percentile(outs, 99) - percentile(outs, 30)

@@ -89,6 +89,20 @@ test "a slow release hardly compresses, and a pause changes no range" {
   expect has_ranges(slow, 30.0, 25.9) and is_ratio(slow.ratio, 1.16)
 }
 
+test "silence is a pause in a band that never gets above 40 dB too" {
+  // The helper's levels are for a full scale that is 30 dB higher, so these are at 25 and 35 dB.
+  speech = steady(1544.0, 55.0)[..32_000] + steady(1544.0, 65.0)[32_000..64_000]
+  zeros = silence()[..64_000]
+  var trial = Trial(Settings { ..wide_open(16_000), full_scale_db: 80 }, tolerant, linear(10.0))
+  _ = trial.process(speech, zeros)
+  spoken = trial.report().bands[7]
+  expect has_ranges(spoken, 10.0, 10.0) and is_ratio(spoken.ratio, 1.0)
+
+  _ = trial.process(zeros, zeros)
+  paused = trial.report().bands[7]
+  expect has_ranges(paused, 10.0, 10.0) and is_ratio(paused.ratio, 1.0)
+}
+
 test "frames count from the restart, and only once they are finished" {
   rate = each_rate()
   frame = rate / 8
