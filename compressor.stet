@@ -11,6 +11,7 @@ import ./engine/noise { NoiseReducer, SteadyTime, ToleranceDb }
 import ./engine/state { State, carries_on, limiter_in_turn }
 import ./engine/steps { run_samples, step_samples, steps_in }
 import ./engine/tuning { Tuning }
+import ./engine/volume { Volume, VolumeDb }
 import ./fitting { Profile, Program }
 
 // What stays the same for a compressor's life, whichever program it runs.
@@ -91,6 +92,7 @@ pub fn Compressor.new(settings: Settings, profile: Profile, program: Program) ->
     FilterBank(rate),
     Follower(rate, settings.full_scale_db),
     NoiseReducer(settings.steady_time, settings.steady_tolerance_db, rate),
+    Volume(profile, rate),
     Tuning(program, profile, rate),
   )
 
@@ -111,6 +113,10 @@ pub fn Compressor.change_program(edit self, program: Program, glide_time: GlideT
 }
 
 pub fn Compressor.is_gliding(self) -> Bool { @amplifier.glide.is_moving() }
+
+// Asks for this many decibels more in every band, up to 80 dB in all and never past discomfort. The
+// volume moves there at 100 dB a second, from wherever it is, starting within eight samples.
+pub fn Compressor.set_volume(edit self, volume_db: VolumeDb) { @amplifier.volume.set(volume_db) }
 
 // Processes the next block of sound, which may have any size.
 pub fn Compressor.process(edit self, input: [i16]) -> List<i16> {
@@ -222,12 +228,20 @@ internal simd fn Compressor.applied_gains(self) -> [F64; band_count] {
 }
 
 // What a compressor was doing after `position` samples.
-pub data Reading { position: Int, bands: [BandReading; band_count], limiter_cut_db: F64 }
+pub data Reading {
+  position: Int,
+  bands: [BandReading; band_count],
+  limiter_cut_db: F64,
+
+  // Where the volume has got to, on its way to the value that was last set.
+  volume_db: VolumeDb,
+}
 
 internal spec fn Reading.shows(self, state: State) -> Bool {
   opaque
   @position == state.lanes.position
     and identical(@limiter_cut_db, state.limiter.cut_db())
+    and identical(@volume_db, state.lanes.control.volume.now_db)
     and every band in 0..band_count { identical(@bands[band], state.lanes.reading(band)) }
 }
 
@@ -253,7 +267,12 @@ const blank_band = BandReading {
   noise_cut_db: 0.0,
 }
 
-const blank_reading = Reading { position: 0, bands: [blank_band; band_count], limiter_cut_db: 0.0 }
+const blank_reading = Reading {
+  position: 0,
+  bands: [blank_band; band_count],
+  limiter_cut_db: 0.0,
+  volume_db: 0.0,
+}
 
 simd fn Compressor.read_into(self, edit reading: Reading) {
   claim reading.shows(@state())
@@ -261,6 +280,7 @@ simd fn Compressor.read_into(self, edit reading: Reading) {
   reading.position = @position
   @amplifier.read_all(edit reading.bands)
   reading.limiter_cut_db = @limiter.cut_db()
+  reading.volume_db = @amplifier.volume.now_db
 }
 
 pub data Traced { sound: List<i16>, trace: List<Reading> }

@@ -12,6 +12,7 @@ import ./engine/follower
 import ./engine/glide
 import ./engine/limiter
 import ./engine/noise
+import ./engine/volume
 import ./fitting
 import ./reaction
 import ./report
@@ -50,6 +51,7 @@ pub type SampleRate = bands.SampleRate
 pub type Ceiling = limiter.Ceiling
 pub type FullScaleDb = follower.FullScaleDb
 pub type GlideTime = glide.GlideTime
+pub type VolumeDb = volume.VolumeDb
 pub type SteadyTime = noise.SteadyTime
 pub type ToleranceDb = noise.ToleranceDb
 

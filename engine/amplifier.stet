@@ -16,12 +16,14 @@ import ./noise { NoiseReducer }
 import ./state { Control, Lanes, stages_in_turn }
 import ./steps { run_samples, run_steps, step_samples }
 import ./tuning { Tuning }
+import ./volume { Offset, Volume }
 
 pub type Amplifier {
   bank: FilterBank,
   follower: Follower,
   noise: NoiseReducer,
   pub glide: Glide,
+  pub volume: Volume,
   pub readonly mixer: Mixer,
   run: Run = Run {},
 }
@@ -33,6 +35,7 @@ type Run {
   // These have an item for each step.
   peaks: [Row; run_steps] = [[0; band_count]; run_steps],
   shares: [Share; run_steps] = [0; run_steps],
+  offsets: [Offset; run_steps] = [0; run_steps],
   levels: [Levels; run_steps] = [[0; band_count]; run_steps],
   averages: [Levels; run_steps] = [[0; band_count]; run_steps],
   gains: [Row; run_steps] = [[0; band_count]; run_steps],
@@ -44,8 +47,8 @@ type StepCount = Int where 1 <= it <= run_steps
 pub data BandReading {
   level_db: F64,
 
-  // The gain that the last sample really got, after any noise cut and before the limiter. It is
-  // minus infinity if the band was muted, as it is below -84 dB.
+  // The gain that the last sample really got, after the volume and any noise cut, and before the
+  // limiter. It is minus infinity if the band was muted, as it is below -84 dB.
   gain_db: F64,
 
   noise_estimate_db: F64,
@@ -58,10 +61,11 @@ pub fn Amplifier.new(
   take bank: FilterBank,
   take follower: Follower,
   take noise: NoiseReducer,
+  take volume: Volume,
   tuning: Tuning,
 ) -> Amplifier {
   claim result.bank == bank
-    and result.control() == Control { follower, noise, glide: Glide(tuning) }
+    and identical(result.control(), Control { follower, noise, glide: Glide(tuning), volume })
   claim every k in 0..band_count {
     result.mixer.gains[k] == gain_of(tuning.gain_at(k, follower.levels[k])) * step_samples
       and result.mixer.slopes[k] == 0
@@ -71,11 +75,11 @@ pub fn Amplifier.new(
 
   var gains = [i32(0); band_count]
   for k in 0..band_count { gains[k] = gain_of(tuning.gain_at(k, follower.levels[k])) }
-  Amplifier { bank, follower, noise, glide: Glide(tuning), mixer: Mixer(gains) }
+  Amplifier { bank, follower, noise, glide: Glide(tuning), volume, mixer: Mixer(gains) }
 }
 
 spec fn Amplifier.control(self) -> Control {
-  Control { follower: @follower, noise: @noise, glide: @glide }
+  Control { follower: @follower, noise: @noise, glide: @glide, volume: @volume }
 }
 
 pub spec fn Amplifier.at(self, position: Int) -> Lanes {
@@ -143,10 +147,11 @@ inline fn Amplifier.plan_gains(edit self, count: StepCount) {
     invariant @run.has_shares(control, step)
 
     @run.shares[step] = @glide.step()
+    @run.offsets[step] = @volume.step()
   }
 
   follow_levels(edit @follower, @glide, edit @run, count, proof_only(control))
-  choose_gains(edit @noise, @glide, edit @run, count, proof_only(control))
+  choose_gains(edit @noise, @glide, @volume, edit @run, count, proof_only(control))
 }
 
 // These say that the run has what its first steps should, if it started from `control`.
@@ -188,6 +193,7 @@ simd fn follow_levels(
 simd fn choose_gains(
   edit noise: NoiseReducer,
   glide: Glide,
+  volume: Volume,
   edit run: Run,
   count: StepCount,
   control: ProofOnly<Control>,
@@ -212,7 +218,10 @@ simd fn choose_gains(
     noise.step(run.averages[step], glide.noise_cuts(run.shares[step]))
     prove noise == control.after(run.peaks, step + 1).noise
     gains_db = glide.gains_at(run.levels[step], run.shares[step])
-    for k in 0..band_count { run.gains[step][k] = gains_db[k] - noise.cuts[k] }
+    for k in 0..band_count {
+      gain_db = volume.applied(k, run.levels[step][k], gains_db[k], run.offsets[step])
+      run.gains[step][k] = gain_db - noise.cuts[k]
+    }
   }
 
   for step in 0..count {

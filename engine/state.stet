@@ -13,9 +13,10 @@ import ./limiter { Limiter }
 import ./mixer { Mixer }
 import ./noise { NoiseReducer }
 import ./steps { step_samples }
+import ./volume { Volume }
 
 // The stages that move once in a step.
-pub spec data Control { follower: Follower, noise: NoiseReducer, glide: Glide }
+pub spec data Control { follower: Follower, noise: NoiseReducer, glide: Glide, volume: Volume }
 
 pub spec fn Control.heard(self, signal: Row) -> Control {
   Control { ..self, follower: @follower.heard(signal) }
@@ -30,12 +31,13 @@ pub spec fn Control.stepped(self) -> Control {
   glide = @glide.stepped()
   follower = @follower.stepped(glide.attack(glide.share), glide.release(glide.share))
   noise = @noise.stepped(follower.averages, glide.noise_cuts(glide.share))
-  Control { follower, noise, glide }
+  Control { follower, noise, glide, volume: @volume.stepped() }
 }
 
-// The program's gain for the band's level, less its noise cut.
+// The program's gain for the band's level, with the volume, less its noise cut.
 pub spec fn Control.gain_db(self, band: Band) -> i32 {
-  @glide.gain_at(band, @follower.levels[band]) - @noise.cuts[band]
+  level = @follower.levels[band]
+  @volume.applied(band, level, @glide.gain_at(band, level), @volume.offset) - @noise.cuts[band]
 }
 
 // The linear gains that the next step ramps to.
@@ -212,7 +214,7 @@ proof fn hears_the_peak(follower: Follower, bank: FilterBank, input: [i16], star
   claim after.heard(silence) == after
 }
 
-// All that decides a compressor's sound from here on, if its program isn't changed.
+// All that decides a compressor's sound from here on, if its program and volume are left alone.
 pub spec data State { lanes: Lanes, limiter: Limiter }
 
 pub spec fn State.with_glide(self, glide: Glide) -> State {

@@ -51,6 +51,12 @@ pub inline fn Volume.step(edit self) -> Offset {
   @offset
 }
 
+pub spec fn Volume.stepped(self) -> Volume {
+  var volume = self
+  _ = volume.step()
+  volume
+}
+
 // Adds a volume to a program's gain, up to 80 dB in all. A program's gain already stops at
 // discomfort, so the sum has to be stopped there again.
 pub inline fn Volume.applied(self, band: Band, level: Level, gain: Gain, offset: Offset) -> i32 {

@@ -20,6 +20,18 @@ pub fn two_to_one(attack: Duration = 5ms, release: Duration = 50ms) -> Program {
   Program.uniform(BandProgram { curve, attack, release })
 }
 
+fn with_cut(take program: Program, noise_cut_db: F64) -> Program {
+  for edit band in program.bands { band.noise_cut_db = noise_cut_db }
+  program
+}
+
+// These two cut no noise unless they're asked to, so a steady tone keeps its gain.
+pub fn linear(gain_db: F64, noise_cut_db: F64 = 0.0) -> Program {
+  Program.uniform(BandProgram { curve: Curve.flat(gain_db), noise_cut_db })
+}
+
+pub fn compressing(release: Duration = 50ms) -> Program { with_cut(two_to_one(5ms, release), 0.0) }
+
 pub fn to_sample(value: F64) -> i16 { i16(value.round().to_int_clamped(-32768, 32767)) }
 
 pub fn samples_in(length: Duration, rate: SampleRate) -> Int { length.micros() * rate / 1_000_000 }

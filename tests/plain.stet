@@ -451,7 +451,7 @@ pub fn Plain.reading(self) -> Reading {
   var bands = [@band_reading(0); 16]
   for band in 1..16 { bands[band] = @band_reading(band) }
   excess = max(F64(@peak) / F64(@settings.ceiling * 256), 1.0)
-  Reading { position: @samples, bands, limiter_cut_db: 20.0 * excess.log10() }
+  Reading { position: @samples, bands, limiter_cut_db: 20.0 * excess.log10(), volume_db: 0.0 }
 }
 
 pub fn Plain.process_traced(edit self, input: [i16], interval: Int) -> Traced {

@@ -1,21 +1,9 @@
 // A trial's report.
 
 import hearing {
-  Balance, BandProgram, BandReport, Compressor, Curve, Program, Report, Settings, Trial,
-  TrialOutput, band_center_hz,
+  Balance, BandReport, Compressor, Program, Report, Settings, Trial, TrialOutput, band_center_hz,
 }
-import ./helpers { added, each_rate, tolerant, tone, two_to_one, wide_open }
-
-fn with_cut(take program: Program, noise_cut_db: F64) -> Program {
-  for edit band in program.bands { band.noise_cut_db = noise_cut_db }
-  program
-}
-
-fn linear(gain_db: F64, noise_cut_db: F64 = 0.0) -> Program {
-  Program.uniform(BandProgram { curve: Curve.flat(gain_db), noise_cut_db })
-}
-
-fn compressing(release: Duration = 50ms) -> Program { with_cut(two_to_one(5ms, release), 0.0) }
+import ./helpers { added, compressing, each_rate, linear, tolerant, tone, wide_open }
 
 fn steady(hz: F64, level_db: F64) -> List<i16> { tone(hz, level_db, 6s, 16_000) }
 
