@@ -29,6 +29,7 @@ import ../engine/proofs/sums { mix_is_exact }
 import ../engine/state { Control, Lanes, State, sample_ramps, silence }
 import ../engine/steps as engine_steps { share_for, steps_in }
 import ../engine/tuning { Tuning, capped }
+import ../engine/volume { VolumeDb }
 
 const one_db = 1 << 22
 const whole = 1 << 30
@@ -186,6 +187,7 @@ data Band {
   sections: [Section; 4],
   from: Rules,
   to: Rules,
+  discomfort: Int,
   window_steps: Int,
   this_window: Int = 0,
   last_window: Int = 0,
@@ -200,7 +202,7 @@ data Band {
   gain: Int,
 }
 
-fn Band.new(band: Int, rules: Rules, rate: Int) -> Band {
+fn Band.new(band: Int, rules: Rules, hearing: Hearing, rate: Int) -> Band {
   claim result.is_new(band, rate) and result.to == rules
 
   [a, b, c, d] = band_sections(band, rate)
@@ -209,6 +211,7 @@ fn Band.new(band: Int, rules: Rules, rate: Int) -> Band {
     sections: [Section(a), Section(b), Section(c), Section(d)],
     from: rules,
     to: rules,
+    discomfort: hearing.discomfort_db * one_db,
     window_steps: rate.ceil_div(2 * edges_hz[band] * 8),
     start_gain: gain,
     end_gain: gain,
@@ -240,7 +243,7 @@ fn Band.amplify(edit self, sample: i16, place: Int) -> Int {
   signal * @gain
 }
 
-fn Band.step(edit self, steps: Int, share: Int, constants: Constants) {
+fn Band.step(edit self, steps: Int, share: Int, volume: Int, constants: Constants) {
   claim every lane: Lane {
     if (old self).is_due(lane, steps, share, constants) { @matches(lane.ended()) }
   }
@@ -253,7 +256,8 @@ fn Band.step(edit self, steps: Int, share: Int, constants: Constants) {
   @level = between(@level, envelope, if envelope > @level { attack } else { release })
   @noise.step(steps, envelope, between(@from.noise_cut, @to.noise_cut, share), constants)
 
-  gain_db = between(@from.gain_db(@level), @to.gain_db(@level), share)
+  asked = between(@from.gain_db(@level), @to.gain_db(@level), share) + volume
+  gain_db = min(min(asked, 80 * one_db), @discomfort - @level)
   (@start_gain, @end_gain) = (@end_gain, linear_gain(gain_db - @noise.cut))
 
   prove every lane: Lane {
@@ -281,6 +285,8 @@ pub type Plain {
   decay: Int,
   peak: Int = 0,
   samples: Int = 0,
+  volume_db: VolumeDb = 0.0,
+  wanted_volume_db: VolumeDb = 0.0,
 
   // It starts as if a glide had just ended.
   glide_starts: Int = -1,
@@ -296,7 +302,10 @@ pub fn Plain.new(settings: Settings, profile: Profile, program: Program) -> Plai
     and result.is_new(program)
 
   rate = settings.sample_rate
-  bands = List.filled_by(16, k => Band(k, Rules(program.bands[k], profile.bands[k], rate), rate))
+  bands = List.filled_by(16, k => {
+    Band(k, Rules(program.bands[k], profile.bands[k], rate), profile.bands[k], rate)
+  })
+
   decay = fixed((-1.0 / (0.02 * F64(rate))).exp(), 18)
   Plain { settings, profile, bands, constants: Constants(settings), decay }
 }
@@ -318,6 +327,16 @@ pub fn Plain.change_program(edit self, program: Program, glide_time: Duration) {
   @glide_steps = max(whole_steps(glide_time, @settings.sample_rate), 1)
 }
 
+pub fn Plain.set_volume(edit self, volume_db: VolumeDb) { @wanted_volume_db = volume_db }
+
+// In a step of 8 samples, a volume gets as near as 100 dB a second can take it.
+fn next_volume(volume_db: VolumeDb, wanted_db: VolumeDb, rate: SampleRate) -> VolumeDb {
+  reach = 800.0 / F64(rate)
+  if wanted_db > volume_db + reach { return volume_db + reach }
+  if wanted_db < volume_db - reach { return volume_db - reach }
+  wanted_db
+}
+
 pub fn Plain.next(edit self, sample: i16) -> i16 {
   claim every state: State {
     if (old self).matches(state) {
@@ -329,7 +348,8 @@ pub fn Plain.next(edit self, sample: i16) -> i16 {
   @samples += 1
   spec amplified = self
   if @samples % 8 == 0 {
-    step_bands(edit @bands, @samples / 8, @glide_share(), @constants)
+    @volume_db = next_volume(@volume_db, @wanted_volume_db, @settings.sample_rate)
+    step_bands(edit @bands, @samples / 8, @glide_share(), fixed(@volume_db, 22), @constants)
   }
 
   output = @limit(sum >> 19)
@@ -380,14 +400,14 @@ fn amplify_bands(edit bands: [Band], sample: i16, position: Int) -> Int {
   sum
 }
 
-fn step_bands(edit bands: [Band], steps: Int, share: Int, constants: Constants) {
+fn step_bands(edit bands: [Band], steps: Int, share: Int, volume: Int, constants: Constants) {
   claim every lanes: Lanes {
     if can_step(old bands, lanes, steps, share, constants) {
       bands_match(bands, 16, stepped(lanes), steps, 0)
     }
   }
 
-  for edit band in bands { band.step(steps, share, constants) }
+  for edit band in bands { band.step(steps, share, volume, constants) }
 }
 
 fn Plain.limit(edit self, mix: Int) -> i16 {
@@ -451,7 +471,12 @@ pub fn Plain.reading(self) -> Reading {
   var bands = [@band_reading(0); 16]
   for band in 1..16 { bands[band] = @band_reading(band) }
   excess = max(F64(@peak) / F64(@settings.ceiling * 256), 1.0)
-  Reading { position: @samples, bands, limiter_cut_db: 20.0 * excess.log10(), volume_db: 0.0 }
+  Reading {
+    position: @samples,
+    bands,
+    limiter_cut_db: 20.0 * excess.log10(),
+    volume_db: @volume_db,
+  }
 }
 
 pub fn Plain.process_traced(edit self, input: [i16], interval: Int) -> Traced {

@@ -82,6 +82,11 @@ fn any_sound(edit rng: Rng) -> List<i16> {
   sound
 }
 
+// Some are near enough to be reached within a test.
+fn any_volume(edit rng: Rng) -> F64 {
+  pick(edit rng, [-20.0, 0.0, 20.0, 40.0 * rng.float() - 20.0, rng.float() - 0.5])
+}
+
 fn in_any_blocks(edit compressor: Compressor, sound: [i16], edit rng: Rng) -> List<i16> {
   var output = List<i16>()
   while output.size < sound.size {
@@ -104,6 +109,12 @@ test "any sound, in any blocks, through any changes, matches the plain version" 
     expect output == plain.process(sound)
     expect peak(output) <= settings.ceiling
 
+    if rng.chance(0.5) {
+      volume_db = any_volume(edit rng)
+      compressor.set_volume(volume_db)
+      plain.set_volume(volume_db)
+    }
+
     for _ in 0..rng.below(3) {
       next = any_program(edit rng)
       glide_time = pick(edit rng, [0s, 1ms, 20ms, 200ms, 24h])
@@ -123,6 +134,17 @@ test "so does a full-scale square wave at the highest gain" {
   expect compressor.process(sound) == plain.process(sound)
 }
 
+test "so do the highest and the lowest gain, at either end of the volume's range" {
+  settings = Settings { ..wide_open(16_000), full_scale_db: each(0, 140), steady_time: 1ms }
+  profile = Profile.uniform(Hearing { threshold_db: 0, discomfort_db: each(60, 140) })
+  (program, volume_db) = (flat(each(-60.0, 80.0)), each(-20.0, 20.0))
+  sound = tone(band_center_hz(9), 250.0, 300ms, 16_000)
+  var compressor = Compressor(settings, profile, program), plain = Plain(settings, profile, program)
+  compressor.set_volume(volume_db)
+  plain.set_volume(volume_db)
+  expect compressor.process_traced(sound, 100) == plain.process_traced(sound, 100)
+}
+
 test "traces match the plain version's, to the last bit" (seed: u32) {
   var rng = random.new(seed)
   settings = any_settings(edit rng)
@@ -136,6 +158,12 @@ test "traces match the plain version's, to the last bit" (seed: u32) {
     expect compressor.reading() == plain.reading()
     band = rng.below(16)
     expect compressor.band_reading(band) == plain.band_reading(band)
+
+    if rng.chance(0.5) {
+      volume_db = any_volume(edit rng)
+      compressor.set_volume(volume_db)
+      plain.set_volume(volume_db)
+    }
 
     next = any_program(edit rng)
     glide_time = pick(edit rng, [0s, 1ms, 20ms, 24h])
