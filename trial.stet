@@ -6,6 +6,7 @@ import ./engine/bands { Band }
 import ./engine/glide { GlideTime }
 import ./engine/shadow { Shadow }
 import ./engine/state { carries_on }
+import ./engine/volume { VolumeDb }
 import ./fitting { Profile, Program }
 import ./report { Meter, Passage, Report }
 
@@ -64,6 +65,8 @@ spec fn changed(compressor: Compressor, program: Program, glide_time: GlideTime)
   later.change_program(program, glide_time)
   later
 }
+
+pub fn Trial.set_volume(edit self, volume_db: VolumeDb) { @compressor.set_volume(volume_db) }
 
 pub fn Trial.is_gliding(self) -> Bool { @compressor.is_gliding() }
 

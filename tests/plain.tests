@@ -264,6 +264,12 @@ test "a trial's parts match the plain version's, to within rounding" (seed: u32)
       expect (errors[0] + errors[1]).abs() <= 1.0 + 0.05 * expected.highest_gains[at]
     }
 
+    if rng.chance(0.5) {
+      volume_db = any_volume(edit rng)
+      trial.set_volume(volume_db)
+      plain.set_volume(volume_db)
+    }
+
     next = any_program(edit rng)
     glide_time = pick(edit rng, [0s, 1ms, 20ms, 24h])
     trial.change_program(next, glide_time)
@@ -294,6 +300,13 @@ test "a trial's report matches the plain version's, and blocks change nothing" (
       piece = split.process(speech[start..end], noise[start..end])
       expect piece.speech == output.speech[start..end] and piece.noise == output.noise[start..end]
       start = end
+    }
+
+    if rng.chance(0.2) {
+      volume_db = any_volume(edit rng)
+      trial.set_volume(volume_db)
+      split.set_volume(volume_db)
+      plain.set_volume(volume_db)
     }
 
     if rng.chance(0.1) {

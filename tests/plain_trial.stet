@@ -46,6 +46,8 @@ pub fn PlainTrial.change_program(edit self, program: Program, glide_time: Durati
   @plain.change_program(program, glide_time)
 }
 
+pub fn PlainTrial.set_volume(edit self, volume_db: VolumeDb) { @plain.set_volume(volume_db) }
+
 pub fn PlainTrial.process(edit self, speech: [i16], noise: [i16]) -> PlainOutput {
   var output = PlainOutput {}
   for at in 0..speech.size {

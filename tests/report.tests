@@ -21,8 +21,10 @@ fn played(
   speech: [i16],
   noise: [i16],
   ceiling: Int = 32767,
+  volume_db: F64 = 0.0,
 ) -> (Trial, TrialOutput) {
   var trial = Trial(Settings { sample_rate: 16_000, ceiling }, tolerant, program)
+  trial.set_volume(volume_db)
   _ = trial.process(speech[..32_000], noise[..32_000])
   trial.restart_report()
   output = trial.process(speech[32_000..], noise[32_000..])
@@ -119,6 +121,13 @@ test "a fast release lifts the noise between syllables" {
   expect is_ratio(slow.bands[7].ratio, 1.13)
 }
 
+test "the volume shows in the levels out, and leaves the ratio alone" {
+  report = played(compressing(), talk(), steady(1600.0, 60.0), volume_db: -6.0).0.report()
+  expect is_db(report.input.speech_db, 82.0) and is_db(report.output.speech_db, 85.3)
+  expect is_db(report.input.noise_db, 60.0) and is_db(report.output.noise_db, 71.7)
+  expect is_ratio(report.bands[7].ratio, 1.56)
+}
+
 test "a noise cut shows in the noise's level" {
   report = report_of(linear(0.0, 10.0), talk(), steady(320.0, 70.0))
   expect is_db(report.bands[1].input.noise_db, 70.0)
@@ -205,4 +214,40 @@ test "blocks and reading change nothing, across a restart and a glide" {
   }
 
   expect split.reading() == compressor.reading()
+}
+
+test "blocks change nothing while the volume moves" {
+  block_size = each(1, 7, 4096)
+  (speech, noise) = (talk(), steady(1600.0, 60.0))
+  var whole = Trial(wide_open(16_000), tolerant, compressing())
+  var split = copy whole, compressor = Compressor(wide_open(16_000), tolerant, compressing())
+  for (start, end) in [(0, 32_000), (32_000, 40_003), (40_003, 40_500), (40_500, 96_000)] {
+    if start == 32_000 {
+      whole.restart_report()
+      split.restart_report()
+    } else {
+      volume_db = match start {
+        0 => -6.0
+        40_003 => 3.0
+        else => -1.0
+      }
+
+      whole.set_volume(volume_db)
+      split.set_volume(volume_db)
+      compressor.set_volume(volume_db)
+    }
+
+    output = whole.process(speech[start..end], noise[start..end])
+    expect output.sound == compressor.process(added(speech[start..end], noise[start..end]))
+    for from in start..end by block_size {
+      to = min(from + block_size, end)
+      piece = split.process(speech[from..to], noise[from..to])
+      expect piece.sound == output.sound[from - start..to - start]
+      expect piece.speech == output.speech[from - start..to - start]
+      expect piece.noise == output.noise[from - start..to - start]
+    }
+  }
+
+  expect split.report() == whole.report()
+  expect split.reading() == compressor.reading() and split.reading().volume_db == -1.0
 }
