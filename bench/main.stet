@@ -28,6 +28,22 @@ fn in_blocks(input: [i16], block_size: Int) -> List<i16> {
   output
 }
 
+// Sets another volume about every tenth of a second, so that it is often still moving.
+fn matches_plain_at_any_volume(input: [i16]) -> Bool {
+  var compressor = Compressor(settings, profile, profile.suggested_program())
+  var plain = Plain(settings, profile, profile.suggested_program())
+  var rng = random.new(2)
+  for block in input.chunks(5003) {
+    volume_db = 40.0 * rng.float() - 20.0
+    compressor.set_volume(volume_db)
+    plain.set_volume(volume_db)
+    if compressor.process(block) != plain.process(block) { return false }
+    if compressor.reading() != plain.reading() { return false }
+  }
+
+  true
+}
+
 fn timed(name: Str, seconds: Int, run: fn() -> List<i16>) -> List<i16> {
   start = Clock.monotonic()
   output = run()
@@ -59,6 +75,11 @@ fn main() -> u8 {
       Log.line("blocks of {block_size} differ from the plain version")
       return 1
     }
+  }
+
+  if not matches_plain_at_any_volume(input) {
+    Log.line("with a moving volume, it differs from the plain version")
+    return 1
   }
 
   0

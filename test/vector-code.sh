@@ -1,7 +1,8 @@
 #!/bin/sh
 # The other tests run vector code a lane at a time. This runs the real instructions, with and
 # without AVX-512. The benchmark fails if they differ from the plain version over a minute of
-# sound, and the sweep has to give the checksums that it gave when run on the plain version.
+# sound, with the volume at rest or moving. The sweep, which never touches the volume, has to give
+# the checksums that it gave when run on the plain version.
 # A trial has to give the plain version's report, and keep its figures for ten minutes.
 set -e
 
