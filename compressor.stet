@@ -52,6 +52,7 @@ pub type Compressor {
   claim @amplifier.at(@position).has_history() and @amplifier.at(@position).is_on_course()
   claim @settings.is_kept_by(@amplifier.at(@position).control.noise)
   claim @amplifier.glide.from.is_capped(@profile) and @amplifier.glide.to.is_capped(@profile)
+  claim @amplifier.volume.is_for(@profile, @settings.sample_rate)
   claim every pub method {
     identical(@settings, old @settings) and @profile == old @profile
   }
@@ -60,6 +61,8 @@ pub type Compressor {
   claim every pub method { @noise().follows((old self).noise()) }
 
 internal spec fn Compressor.glide(self) -> Glide { @amplifier.glide }
+
+internal spec fn Compressor.volume(self) -> Volume { @amplifier.volume }
 
 internal spec fn Compressor.noise(self) -> NoiseReducer { @state().lanes.control.noise }
 
@@ -74,6 +77,8 @@ internal spec fn Compressor.is_new(self) -> Bool {
     and lanes.control.follower.is_new(rate, @settings.full_scale_db)
     and @noise().is_new(@settings.steady_time, @settings.steady_tolerance_db, rate)
     and @glide() == Glide(@glide().to)
+    and @volume().is_for(@profile, rate)
+    and @volume().is_untouched()
     and @limiter.is_new(rate)
     and every k in 0..band_count {
       lanes.mixer.gains[k] == gain_of(@glide().to.gain_at(k, 0)) * step_samples
@@ -106,7 +111,7 @@ pub fn Compressor.change_program(edit self, program: Program, glide_time: GlideT
   // It starts a glide from where the last one had got to, and touches nothing else.
   claim before.lanes.control.glide.sets_out(@glide(), steps_in(glide_time, @settings.sample_rate))
   claim @glide().to.is_for(program, @profile, @settings.sample_rate)
-  claim @state() == before.with_glide(@glide())
+  claim identical(@state(), before.with_glide(@glide()))
 
   rate = @settings.sample_rate
   @amplifier.glide.start(Tuning(program, @profile, rate), steps_in(glide_time, rate))
@@ -116,7 +121,14 @@ pub fn Compressor.is_gliding(self) -> Bool { @amplifier.glide.is_moving() }
 
 // Asks for this many decibels more in every band, up to 80 dB in all and never past discomfort. The
 // volume moves there at 100 dB a second, from wherever it is, starting within eight samples.
-pub fn Compressor.set_volume(edit self, volume_db: VolumeDb) { @amplifier.volume.set(volume_db) }
+pub fn Compressor.set_volume(edit self, volume_db: VolumeDb) {
+  // It gives the volume a new goal, and touches nothing else.
+  claim identical(@volume().goal_db, volume_db)
+  claim identical(@volume().now_db, (old self).volume().now_db)
+  claim identical(@state(), (old self).state().with_volume(@volume()))
+
+  @amplifier.volume.set(volume_db)
+}
 
 // Processes the next block of sound, which may have any size.
 pub fn Compressor.process(edit self, input: [i16]) -> List<i16> {
@@ -192,11 +204,14 @@ simd fn process_samples(
     invariant state.leads_to(counted(amplifier, limiter, position, at), input, output, at)
 
     spec before = counted(amplifier, limiter, position, at)
-    prove before.lanes == amplifier.at(position + at)
+    prove identical(before.lanes, amplifier.at(position + at))
     mix = amplifier.amplify(sample)
     proof quiet_peak_is_ignored(limiter, mix)
     output[at] = limiter.limit(mix)
-    prove before.next(sample) == (counted(amplifier, limiter, position, at + 1), output[at])
+    prove identical(
+      before.next(sample),
+      (counted(amplifier, limiter, position, at + 1), output[at]),
+    )
   }
 }
 

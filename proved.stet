@@ -2,14 +2,16 @@
 // This file is only here for its proofs, and callers can't import it.
 
 import ./compressor { Compressor }
-import ./engine/bands { Band, band_count }
-import ./engine/decibels { Level, one_db }
+import ./engine/bands { Band, band_count, scaled }
+import ./engine/decibels { Gain, Level, one_db, to_db }
 import ./engine/filters { band_is_exact, bank_goes_on_fitting }
 import ./engine/glide { GlideTime }
 import ./engine/noise { Snapshot, keeps_the_wait, was_steady }
 import ./engine/proofs/glide as gliding { gain_is_capped, start_makes_no_jump, step_makes_no_jump }
 import ./engine/proofs/sums { mix_is_exact }
+import ./engine/proofs/volume as turning { is_between, is_on_time, volume_travels }
 import ./engine/state { Lanes, sample_ramps }
+import ./engine/volume { Volume }
 import ./fitting { Program }
 import ./trial { Trial }
 
@@ -95,17 +97,65 @@ pub proof fn sample_makes_no_jump(lanes: Lanes, sample: i16, band: Band, level: 
   step_makes_no_jump(before, band, level)
 }
 
-// A band's level plus its gain is never above discomfort, even in a glide. Once a glide is over,
-// the gain is the program's own for that level, less any noise cut.
+// With the volume added, the gain for a level still moves no further than the program's does.
+pub proof fn volume_adds_no_jump(volume: Volume, band: Band, level: Level, from: Gain, to: Gain) {
+  spec before = Int(volume.applied(band, level, from, volume.offset))
+  spec after = Int(volume.applied(band, level, to, volume.offset))
+
+  claim (after - before).abs() <= (Int(to) - from).abs()
+}
+
+// Sound moves the volume toward the value that was last set, at 100 dB a second in steps of 8
+// samples, and it stops exactly there. 10,000 steps are enough for any distance at any rate.
+pub proof fn volume_keeps_time(compressor: Compressor, input: [i16]) {
+  spec lanes = compressor.state().lanes
+  spec (before, now) = (compressor.volume(), lanes.after(input, input.size).control.volume)
+  spec steps = (lanes.position + input.size) / 8 - lanes.position / 8
+  spec db_per_step = 800.0 / F64(compressor.settings.sample_rate)
+
+  claim identical(now.goal_db, before.goal_db)
+  claim is_between(now.now_db, before.now_db, before.goal_db)
+  claim if steps <= 10_000 {
+    is_on_time(now.now_db, before.now_db, before.goal_db, db_per_step, steps)
+  }
+
+  volume_steps(lanes, input, input.size)
+  volume_travels(before, steps)
+}
+
+proof fn volume_steps(lanes: Lanes, input: [i16], count: Int) {
+  require 0 <= count <= input.size
+  decreases count
+
+  spec steps = (lanes.position + count).floor_div(8) - lanes.position.floor_div(8)
+
+  claim identical(lanes.after(input, count).control.volume, lanes.control.volume.after(steps))
+
+  if count > 0 { volume_steps(lanes, input, count - 1) }
+}
+
+// A band's level plus its gain is never above discomfort, even in a glide and at any volume. Once a
+// glide is over, the gain is the program's own for that level plus the volume, up to 80 dB and to
+// discomfort, less any noise cut. At a volume of 0, those two limits take nothing more off.
 pub proof fn band_gets_its_gain(compressor: Compressor, band: Band) {
   spec control = compressor.state().lanes.control
   spec level = control.follower.levels[band]
-
-  claim level + control.gain_db(band) <= compressor.profile.bands[band].discomfort_db * one_db
-  claim if not compressor.is_gliding() {
-    control.gain_db(band) == control.glide.to.gain_at(band, level) - control.noise.cuts[band]
+  spec (volume, cut) = (control.volume, control.noise.cuts[band])
+  spec discomfort = compressor.profile.bands[band].discomfort_db * one_db
+  spec own = if compressor.is_gliding() {
+    control.glide.gain_at(band, level)
+  } else {
+    control.glide.to.gain_at(band, level)
   }
 
+  claim level + control.gain_db(band) <= discomfort
+  claim control.gain_db(band)
+    == min(own + volume.offset, min(80 * one_db, discomfort - level)) - cut
+  claim (to_db(volume.offset) - volume.now_db).abs() <= 1e-6
+  claim if volume.now_db == 0.0 { control.gain_db(band) == own - cut }
+
+  prove scaled(0.0, 22) == 0 and scaled(-0.0, 22) == 0
+  prove if volume.now_db == 0.0 { volume.offset == 0 }
   gain_is_capped(control.glide.from, compressor.profile, band, level)
   gain_is_capped(control.glide.to, compressor.profile, band, level)
 }

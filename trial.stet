@@ -66,7 +66,17 @@ spec fn changed(compressor: Compressor, program: Program, glide_time: GlideTime)
   later
 }
 
-pub fn Trial.set_volume(edit self, volume_db: VolumeDb) { @compressor.set_volume(volume_db) }
+pub fn Trial.set_volume(edit self, volume_db: VolumeDb) {
+  claim identical(self, Trial { ..old self, compressor: turned(old @compressor, volume_db) })
+
+  @compressor.set_volume(volume_db)
+}
+
+spec fn turned(compressor: Compressor, volume_db: VolumeDb) -> Compressor {
+  var later = compressor
+  later.set_volume(volume_db)
+  later
+}
 
 pub fn Trial.is_gliding(self) -> Bool { @compressor.is_gliding() }
 
@@ -140,7 +150,7 @@ pub fn Trial.process(edit self, speech: [i16], noise: [i16]) -> TrialOutput
 // of its last sample, so it can't be given more at a time.
 fn Trial.process_sample(edit self, speech: i16, noise: i16) -> (i16, Int, Int) {
   claim result.1 + result.2 == result.0
-  claim (old @compressor).state().next(speech +% noise) == (@compressor.state(), result.0)
+  claim identical((old @compressor).state().next(speech +% noise), (@compressor.state(), result.0))
 
   var sound = [i16(0)]
   @compressor.process_into([speech + noise], edit sound)

@@ -88,7 +88,8 @@ pub spec fn Amplifier.at(self, position: Int) -> Lanes {
 
 // Takes one sample, for a step that is split between two blocks.
 pub inline fn Amplifier.amplify(edit self, sample: i16) -> Mix {
-  claim @at(1) == (old self).at(0).amplified(sample) and result == (old self).at(0).mix(sample)
+  claim identical(@at(1), (old self).at(0).amplified(sample))
+    and result == (old self).at(0).mix(sample)
 
   signal = @bank.split(sample)
   @follower.hear(signal)
@@ -97,7 +98,7 @@ pub inline fn Amplifier.amplify(edit self, sample: i16) -> Mix {
 
 // Ends a step whose samples went through `amplify`.
 pub simd fn Amplifier.end_step(edit self) {
-  claim @at(0) == (old self).at(0).ended()
+  claim identical(@at(0), (old self).at(0).ended())
 
   @run.peaks[0] = [0; band_count]
   @plan_gains(1)
@@ -116,7 +117,7 @@ pub inline fn Amplifier.amplify_run(
 
   spec lanes = (old self).at(position)
 
-  claim @at(position + input.size) == lanes.after(input, input.size)
+  claim identical(@at(position + input.size), lanes.after(input, input.size))
   claim every at in 0..input.size { mixes[at] == lanes.after(input, at).mix(input[at]) }
 
   count = input.size / step_samples
@@ -135,7 +136,7 @@ pub inline fn Amplifier.amplify_run(
 inline fn Amplifier.plan_gains(edit self, count: StepCount) {
   spec control = (old self).control()
 
-  claim @control() == control.after(@run.peaks, count)
+  claim identical(@control(), control.after(@run.peaks, count))
   claim every step in 0..count {
     @run.gains[step] == control.after(@run.peaks, step + 1).goals()
   }
@@ -144,7 +145,8 @@ inline fn Amplifier.plan_gains(edit self, count: StepCount) {
 
   for step in 0..count {
     invariant @glide == control.after(@run.peaks, step).glide
-    invariant @run.has_shares(control, step)
+    invariant identical(@volume, control.after(@run.peaks, step).volume)
+    invariant @run.has_shares(control, step) and @run.has_offsets(control, step)
 
     @run.shares[step] = @glide.step()
     @run.offsets[step] = @volume.step()
@@ -158,6 +160,12 @@ inline fn Amplifier.plan_gains(edit self, count: StepCount) {
 spec fn Run.has_shares(self, control: Control, count: Int) -> Bool {
   every step in 0..min(count, run_steps) {
     @shares[step] == control.after(@peaks, step + 1).glide.share
+  }
+}
+
+spec fn Run.has_offsets(self, control: Control, count: Int) -> Bool {
+  every step in 0..min(count, run_steps) {
+    @offsets[step] == control.after(@peaks, step + 1).volume.offset
   }
 }
 
@@ -202,6 +210,7 @@ simd fn choose_gains(
     run.has_shares(control, count),
     run.has_levels(control, count)
   proved require glide.from == control.glide.from, glide.to == control.glide.to
+  proved require volume.discomforts == control.volume.discomforts, run.has_offsets(control, count)
   claim noise == control.after(run.peaks, count).noise
   claim every step in 0..count {
     run.gains[step] == control.after(run.peaks, step + 1).goals()

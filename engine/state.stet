@@ -27,6 +27,7 @@ pub spec fn Control.stepped(self) -> Control {
 
   claim result.noise.follows(@noise) and result.noise.history.size == @noise.history.size + 1
   claim result.noise.history[@noise.history.size].levels == result.follower.averages
+  claim identical(result.volume, @volume.stepped())
 
   glide = @glide.stepped()
   follower = @follower.stepped(glide.attack(glide.share), glide.release(glide.share))
@@ -53,6 +54,7 @@ pub spec fn Control.goals(self) -> Row {
 
 pub spec fn Control.after(self, peaks: [Row], steps: Int) -> Control {
   claim result.glide.from == @glide.from and result.glide.to == @glide.to
+  claim result.volume.discomforts == @volume.discomforts
 
   if not (0 < steps <= peaks.size) { return self }
   @after(peaks, steps - 1).heard(peaks[steps - 1]).stepped()
@@ -151,6 +153,8 @@ pub spec fn Lanes.after(self, input: [i16], count: Int) -> Lanes {
   claim if @is_on_course() { result.is_on_course() }
   claim result.control.glide.from == @control.glide.from
   claim result.control.glide.to == @control.glide.to
+  claim result.control.volume.discomforts == @control.volume.discomforts
+  claim identical(result.control.volume.db_per_step, @control.volume.db_per_step)
   claim result.control.noise.follows(@control.noise)
   claim if @has_history() { result.has_history() }
 
@@ -189,12 +193,14 @@ pub proof fn stages_in_turn(lanes: Lanes, input: [i16], peaks: [Row], goals: [Ro
 
   claim now.bank == lanes.bank.after(input, count)
   claim now.mixer == lanes.mixer.after(goals, count)
-  claim now.control
-    == if count % step_samples == 0 {
+  claim identical(
+    now.control,
+    if count % step_samples == 0 {
       control
     } else {
       control.heard(lanes.bank.peaks(input, step * step_samples, count))
-    }
+    },
+  )
 
   if count > 0 {
     stages_in_turn(lanes, input, peaks, goals, count - 1)
@@ -221,6 +227,10 @@ pub spec fn State.with_glide(self, glide: Glide) -> State {
   State { ..self, lanes: Lanes { ..@lanes, control: Control { ..@lanes.control, glide } } }
 }
 
+pub spec fn State.with_volume(self, volume: Volume) -> State {
+  State { ..self, lanes: Lanes { ..@lanes, control: Control { ..@lanes.control, volume } } }
+}
+
 // The state after a sample, and the sample that comes out.
 pub spec fn State.next(self, sample: i16) -> (State, i16) {
   opaque
@@ -229,7 +239,7 @@ pub spec fn State.next(self, sample: i16) -> (State, i16) {
 }
 
 pub spec fn State.after(self, input: [i16], count: Int) -> State {
-  claim result.lanes == @lanes.after(input, count)
+  claim identical(result.lanes, @lanes.after(input, count))
 
   if 0 < count <= input.size { @after(input, count - 1).next(input[count - 1]).0 } else { self }
 }
@@ -238,7 +248,7 @@ pub spec fn State.after(self, input: [i16], count: Int) -> State {
 pub spec fn State.leads_to(self, end: State, input: [i16], output: [i16], count: Int) -> Bool {
   0 <= count <= input.size
     and output.size == input.size
-    and end == @after(input, count)
+    and identical(end, @after(input, count))
     and every at in 0..count { output[at] == @after(input, at).next(input[at]).1 }
 }
 
@@ -246,7 +256,10 @@ pub spec fn State.leads_to(self, end: State, input: [i16], output: [i16], count:
 pub proof fn carries_on(state: State, input: [i16], start: Int, end: Int) {
   require 0 <= start <= end <= input.size
   claim every count in 0..end - start + 1 {
-    state.after(input, start).after(input[start..end], count) == state.after(input, start + count)
+    identical(
+      state.after(input, start).after(input[start..end], count),
+      state.after(input, start + count),
+    )
   }
 }
 

@@ -29,7 +29,7 @@ import ../engine/proofs/sums { mix_is_exact }
 import ../engine/state { Control, Lanes, State, sample_ramps, silence }
 import ../engine/steps as engine_steps { share_for, steps_in }
 import ../engine/tuning { Tuning, capped }
-import ../engine/volume { VolumeDb }
+import ../engine/volume { Volume, VolumeDb, is_toward }
 
 const one_db = 1 << 22
 const whole = 1 << 30
@@ -107,7 +107,7 @@ fn decibels(magnitude: Int) -> Int {
 }
 
 fn linear_gain(db: Int) -> Int {
-  claim if -186 * one_db <= db <= 80 * one_db { result == gain_of(i32(db)) }
+  claim if -206 * one_db <= db <= 80 * one_db { result == gain_of(i32(db)) }
 
   octaves = (db * 5_573_270) >> 32
   fraction = octaves.floor_mod(32768)
@@ -204,6 +204,7 @@ data Band {
 
 fn Band.new(band: Int, rules: Rules, hearing: Hearing, rate: Int) -> Band {
   claim result.is_new(band, rate) and result.to == rules
+  claim result.discomfort == hearing.discomfort_db * one_db
 
   [a, b, c, d] = band_sections(band, rate)
   gain = linear_gain(rules.gain_db(0))
@@ -245,7 +246,7 @@ fn Band.amplify(edit self, sample: i16, place: Int) -> Int {
 
 fn Band.step(edit self, steps: Int, share: Int, volume: Int, constants: Constants) {
   claim every lane: Lane {
-    if (old self).is_due(lane, steps, share, constants) { @matches(lane.ended()) }
+    if (old self).is_due(lane, steps, share, volume, constants) { @matches(lane.ended()) }
   }
 
   envelope = max(decibels(max(@this_window, @last_window)) + constants.calibration, 0)
@@ -261,7 +262,7 @@ fn Band.step(edit self, steps: Int, share: Int, volume: Int, constants: Constant
   (@start_gain, @end_gain) = (@end_gain, linear_gain(gain_db - @noise.cut))
 
   prove every lane: Lane {
-    if (old self).is_due(lane, steps, share, constants) { @matches(lane.ended()) }
+    if (old self).is_due(lane, steps, share, volume, constants) { @matches(lane.ended()) }
   } by {
     (control, k) = (lane.lanes.control, lane.k)
     next = control.stepped()
@@ -327,10 +328,16 @@ pub fn Plain.change_program(edit self, program: Program, glide_time: Duration) {
   @glide_steps = max(whole_steps(glide_time, @settings.sample_rate), 1)
 }
 
-pub fn Plain.set_volume(edit self, volume_db: VolumeDb) { @wanted_volume_db = volume_db }
+pub fn Plain.set_volume(edit self, volume_db: VolumeDb) {
+  claim @has_turned(old self, volume_db)
+
+  @wanted_volume_db = volume_db
+}
 
 // In a step of 8 samples, a volume gets as near as 100 dB a second can take it.
 fn next_volume(volume_db: VolumeDb, wanted_db: VolumeDb, rate: SampleRate) -> VolumeDb {
+  claim is_toward(result, volume_db, wanted_db, 800.0 / F64(rate))
+
   reach = 800.0 / F64(rate)
   if wanted_db > volume_db + reach { return volume_db + reach }
   if wanted_db < volume_db - reach { return volume_db - reach }
@@ -365,10 +372,12 @@ pub fn Plain.next(edit self, sample: i16) -> i16 {
     if @samples % 8 == 0 {
       step_ends(lanes)
       constants_stay(@constants, lanes.control)
+      volumes_match(amplified, lanes.control.volume)
       shares_match(amplified, lanes.control.glide.stepped())
     }
 
     prove @constants.matches(next.control) and @has_glide(next.control.glide)
+    prove @has_volume(next.control.volume)
   }
 
   output
@@ -402,7 +411,7 @@ fn amplify_bands(edit bands: [Band], sample: i16, position: Int) -> Int {
 
 fn step_bands(edit bands: [Band], steps: Int, share: Int, volume: Int, constants: Constants) {
   claim every lanes: Lanes {
-    if can_step(old bands, lanes, steps, share, constants) {
+    if can_step(old bands, lanes, steps, share, volume, constants) {
       bands_match(bands, 16, stepped(lanes), steps, 0)
     }
   }
@@ -468,6 +477,10 @@ pub fn Plain.band_reading(self, band: Int) -> BandReading {
 }
 
 pub fn Plain.reading(self) -> Reading {
+  claim every state: State {
+    if @matches(state) { result.volume_db == state.lanes.control.volume.now_db }
+  }
+
   var bands = [@band_reading(0); 16]
   for band in 1..16 { bands[band] = @band_reading(band) }
   excess = max(F64(@peak) / F64(@settings.ceiling * 256), 1.0)

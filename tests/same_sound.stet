@@ -3,15 +3,20 @@
 import ../compressor { Compressor, Settings }
 import ../engine/bands { Band }
 import ../engine/glide { GlideTime }
+import ../engine/volume { VolumeDb }
 import ../fitting { Profile, Program }
-import ./plain { Plain, change_alike, has_sound_filters, start_alike }
+import ./plain { Plain, change_alike, has_sound_filters, start_alike, turn_alike }
 
 pub type Interval = Int where it > 0
 
-pub type Call = process(List<i16>) | trace(List<i16>, Interval) | change(Program, GlideTime)
+pub type Call =
+  | process(List<i16>)
+  | trace(List<i16>, Interval)
+  | change(Program, GlideTime)
+  | turn(VolumeDb)
 
-// Whatever the settings, the blocks and the program changes, every sample that comes out is the
-// plain version's, and so is each band's reading afterward.
+// Whatever the settings, the blocks, the program changes and the volumes, every sample that comes
+// out is the plain version's, and so are the volume and each band's reading afterward.
 pub fn matches_plain(
   settings: Settings,
   profile: Profile,
@@ -44,9 +49,15 @@ pub fn matches_plain(
         model.change_program(next, time)
         proof change_alike(before, model, state, compressor.glide(), next, time)
       }
+      :turn(volume_db) => {
+        compressor.set_volume(volume_db)
+        model.set_volume(volume_db)
+        proof turn_alike(before, model, state, compressor.volume())
+      }
     }
   }
 
   (reading, expected) = (compressor.band_reading(band), model.band_reading(band))
-  proof_only(is_same and identical(reading, expected))
+  has_same_volume = compressor.reading().volume_db == model.reading().volume_db
+  proof_only(is_same and has_same_volume and identical(reading, expected))
 }

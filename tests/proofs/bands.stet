@@ -72,6 +72,7 @@ spec fn Band.has_control(self, control: Control, k: engine_bands.Band, steps: In
   steps >= 0
     and @from.matches(control.glide.from, k)
     and @to.matches(control.glide.to, k)
+    and @discomfort == control.volume.discomforts[k]
     and @has_level(control.follower, k, steps)
     and @noise.matches(control, k, steps)
 }
@@ -105,11 +106,19 @@ proof fn reads_the_table(rules: Rules, tuning: Tuning, k: engine_bands.Band, lev
 }
 
 // Whether the band matches a lane whose step is full, and these are that step's numbers.
-spec fn Band.is_due(self, lane: Lane, steps: Int, share: Int, constants: Constants) -> Bool {
+spec fn Band.is_due(
+  self,
+  lane: Lane,
+  steps: Int,
+  share: Int,
+  volume: Int,
+  constants: Constants,
+) -> Bool {
   @matches(lane)
     and lane.place == 8
     and steps == lane.steps + 1
     and share == lane.lanes.control.glide.stepped().share
+    and volume == lane.lanes.control.volume.stepped().offset
     and constants.matches(lane.lanes.control)
 }
 

@@ -1,4 +1,5 @@
-// Why the plain version matches a compressor when they are made, and after a program change.
+// Why the plain version matches a compressor when they are made, and after a change of program or
+// volume.
 
 part of plain
 
@@ -61,9 +62,12 @@ pub spec fn Plain.is_new(self, program: Program) -> Bool {
   rate = @settings.sample_rate
   (@samples, @peak, @glide_starts, @glide_steps, @bands.size) == (0, 0, -1, 1, 16)
     and @constants.is_for(@settings)
+    and (@volume_db, @wanted_volume_db) == (0.0, 0.0)
     and @decay == decay_at(rate)
     and every k in 0..16 {
-      @bands[k].is_new(k, rate) and @bands[k].to.is_for(program.bands[k], @profile.bands[k], rate)
+      @bands[k].is_new(k, rate)
+        and @bands[k].to.is_for(program.bands[k], @profile.bands[k], rate)
+        and @bands[k].discomfort == @profile.bands[k].discomfort_db * one_db
     }
 }
 
@@ -95,6 +99,7 @@ pub proof fn start_alike(plain: Plain, compressor: Compressor, program: Program)
   spec lanes = compressor.state().lanes
 
   require identical(plain.settings, compressor.settings), is_sound(lanes.bank, rate)
+  require plain.profile == compressor.profile
   require plain.is_new(program), compressor.is_new(), compressor.position == 0
   require compressor.glide().to.is_for(program, plain.profile, rate)
 
@@ -132,6 +137,7 @@ pub spec fn Plain.has_changed(self, before: Plain, program: Program, time: Durat
   (@samples, @peak, @decay, @constants)
       == (before.samples, before.peak, before.decay, before.constants)
     and (@glide_starts, @glide_steps) == (@samples / 8, max(whole_steps(time, rate), 1))
+    and (@volume_db, @wanted_volume_db) == (before.volume_db, before.wanted_volume_db)
     and @bands.size == before.bands.size
     and every k in 0..min(@bands.size, 16) {
       (was, now) = (before.bands[k], @bands[k])
@@ -160,5 +166,22 @@ pub proof fn change_alike(
 
   shares_match(before, was)
   (lanes, steps, place) = (state.with_glide(glide).lanes, plain.samples / 8, plain.samples % 8)
+  prove every k in 0..16 { plain.bands[k].matches(Lane { lanes, k, steps, place }) }
+}
+
+pub spec fn Plain.has_turned(self, before: Plain, volume_db: VolumeDb) -> Bool {
+  identical(self, Plain { ..before, wanted_volume_db: volume_db })
+}
+
+pub proof fn turn_alike(before: Plain, plain: Plain, state: State, volume: Volume) {
+  spec was = state.lanes.control.volume
+
+  require before.matches(state), plain.has_turned(before, volume.goal_db)
+  require volume.now_db == was.now_db, volume.discomforts == was.discomforts
+  require identical(volume.db_per_step, was.db_per_step)
+
+  claim plain.matches(state.with_volume(volume))
+
+  (lanes, steps, place) = (state.with_volume(volume).lanes, plain.samples / 8, plain.samples % 8)
   prove every k in 0..16 { plain.bands[k].matches(Lane { lanes, k, steps, place }) }
 }

@@ -12,6 +12,7 @@ pub spec fn Plain.matches(self, state: State) -> Bool {
     and bands_match(@bands, 16, lanes, @samples / 8, @samples % 8)
     and @constants.matches(lanes.control)
     and @has_glide(lanes.control.glide)
+    and @has_volume(lanes.control.volume)
     and @has_limiter(state.limiter)
 }
 
@@ -25,6 +26,12 @@ spec fn Plain.has_glide(self, glide: Glide) -> Bool {
   done = min(@samples / 8 - @glide_starts, @glide_steps)
   @glide_steps == max(glide.step_count, 1)
     and done == if glide.step_count == 0 { 1 } else { glide.steps_done }
+}
+
+spec fn Plain.has_volume(self, volume: Volume) -> Bool {
+  @volume_db == volume.now_db
+    and @wanted_volume_db == volume.goal_db
+    and identical(volume.db_per_step, 800.0 / F64(@settings.sample_rate))
 }
 
 spec fn Plain.has_limiter(self, limiter: Limiter) -> Bool {
@@ -42,9 +49,30 @@ proof fn shares_match(plain: Plain, glide: Glide) {
   claim glide.share == min(elapsed * whole / plain.glide_steps, whole)
 }
 
+proof fn volumes_match(plain: Plain, volume: Volume) {
+  require plain.has_volume(volume)
+
+  spec next = next_volume(plain.volume_db, plain.wanted_volume_db, plain.settings.sample_rate)
+
+  claim next == volume.stepped().now_db and scaled(next, 22) == volume.stepped().offset
+
+  prove identical(plain.volume_db + volume.db_per_step, volume.now_db + volume.db_per_step) by {
+    cases volume.now_db == 0.0
+  }
+
+  prove identical(plain.volume_db - volume.db_per_step, volume.now_db - volume.db_per_step) by {
+    cases volume.now_db == 0.0
+  }
+
+  prove is_toward(next, plain.volume_db, plain.wanted_volume_db, volume.db_per_step)
+  prove next == volume.stepped().now_db
+  prove scaled(0.0, 22) == scaled(-0.0, 22)
+  prove next == 0.0 or identical(next, volume.stepped().now_db)
+}
+
 proof fn step_ends(lanes: Lanes) {
   require lanes.position.floor_mod(8) == 0
-  claim lanes.ended() == stepped(lanes)
+  claim identical(lanes.ended(), stepped(lanes))
 }
 
 proof fn constants_stay(constants: Constants, control: Control) {
@@ -61,10 +89,12 @@ spec fn can_step(
   lanes: Lanes,
   steps: Int,
   share: Int,
+  volume: Int,
   constants: Constants,
 ) -> Bool {
   bands_match(bands, 16, lanes, steps - 1, 8)
     and share == lanes.control.glide.stepped().share
+    and volume == lanes.control.volume.stepped().offset
     and constants.matches(lanes.control)
 }
 
