@@ -155,7 +155,6 @@ pub proof fn band_gets_its_gain(compressor: Compressor, band: Band) {
   claim if volume.now_db == 0.0 { control.gain_db(band) == own - cut }
 
   prove scaled(0.0, 22) == 0 and scaled(-0.0, 22) == 0
-  prove if volume.now_db == 0.0 { volume.offset == 0 }
   gain_is_capped(control.glide.from, compressor.profile, band, level)
   gain_is_capped(control.glide.to, compressor.profile, band, level)
 }

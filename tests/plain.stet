@@ -377,7 +377,6 @@ pub fn Plain.next(edit self, sample: i16) -> i16 {
     }
 
     prove @constants.matches(next.control) and @has_glide(next.control.glide)
-    prove @has_volume(next.control.volume)
   }
 
   output

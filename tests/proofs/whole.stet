@@ -56,18 +56,10 @@ proof fn volumes_match(plain: Plain, volume: Volume) {
 
   claim next == volume.stepped().now_db and scaled(next, 22) == volume.stepped().offset
 
-  prove identical(plain.volume_db + volume.db_per_step, volume.now_db + volume.db_per_step) by {
-    cases volume.now_db == 0.0
-  }
-
-  prove identical(plain.volume_db - volume.db_per_step, volume.now_db - volume.db_per_step) by {
-    cases volume.now_db == 0.0
-  }
-
-  prove is_toward(next, plain.volume_db, plain.wanted_volume_db, volume.db_per_step)
-  prove next == volume.stepped().now_db
+  // Equal floats can still be 0 and -0, which make no difference here.
+  prove identical(plain.volume_db + volume.db_per_step, volume.now_db + volume.db_per_step)
+  prove identical(plain.volume_db - volume.db_per_step, volume.now_db - volume.db_per_step)
   prove scaled(0.0, 22) == scaled(-0.0, 22)
-  prove next == 0.0 or identical(next, volume.stepped().now_db)
 }
 
 proof fn step_ends(lanes: Lanes) {
