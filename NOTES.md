@@ -39,6 +39,7 @@
 The volume:
 - It is from -20 to +20 dB, and starts at 0. It never jumps, even if it is set before the first block. If it is set again on the way, it sets out from where it has got to.
 - It is added to the program's gain, which in a glide is the blend. The sum is held to 80 dB and to discomfort, and a noise cut comes off after that. While a band is held, the volume itself goes on moving.
+- Nothing stops the sum going under a curve's lowest gain of -60 dB, but gains are coarse there. One of -80 dB comes out as -84 dB, and below that a band is muted.
 - It belongs to no program. A program change keeps it, neither disturbs the other's timing, and a moving volume isn't a glide.
 - It changes no band's level, noise estimate or wait.
 - A reading gives the volume as of the last whole step. The gains take the next 8 samples to reach it, as they do for a level or a cut.
