@@ -93,14 +93,10 @@ fn time_stretch(
   margin_db: F64,
   rate: SampleRate,
 ) -> Duration? {
-  // A probe reads its tone a little ahead, so it is held before the stretch's last step.
-  last_step = gains.size - 1
-  probe.play(edit gains[..last_step])
-  var held = probe.held()
-  probe.play(edit gains[last_step..])
-  settled = gains[last_step]
+  probe.play(edit gains)
+  settled = gains[gains.size - 1]
 
-  var later = List.filled(1 + steps_in(hold_time, rate), i32(0))
+  var held = probe.held(), later = List.filled(steps_in(hold_time, rate), i32(0))
   held.play(edit later)
   if last_outside(later, settled, margin_db) is not none { return none }
 

@@ -268,50 +268,6 @@ inline fn filter_section(
   output
 }
 
-// One band's filter by itself, with a section in each lane. A section works on what the one before
-// it made from the previous sample, so that all four can run at once.
-pub type BandFilter {
-  drive: Stages,
-  damping: Stages,
-  feedback: Stages,
-  band_pass: Stages = [0; section_count],
-  low_pass: Stages = [0; section_count],
-  outputs: Stages = [0; section_count],
-}
-
-type Stages = [Int; section_count]
-
-// How many samples a BandFilter's output is behind the bank's.
-pub const band_filter_delay = section_count - 1
-
-pub fn FilterBank.band_filter(self, band: Band) -> BandFilter {
-  zeros = [0; section_count]
-  var filter = BandFilter { drive: zeros, damping: zeros, feedback: zeros }
-  for index, section in @sections {
-    filter.drive[index] = section.drive[band]
-    filter.damping[index] = section.damping[band]
-    filter.feedback[index] = section.feedback[band]
-  }
-
-  filter
-}
-
-pub inline fn BandFilter.filter(edit self, sample: i16) -> i32 {
-  inputs = [Int(sample) << signal_bits, @outputs[0], @outputs[1], @outputs[2]]
-  for k in 0..section_count {
-    push = multiply(@drive[k], inputs[k] -% upper_bits(@low_pass[k]))
-    drag = multiply(@damping[k], upper_bits(@band_pass[k]))
-
-    // Each sample waits for the last one's push, so that is added last.
-    halfway = (@band_pass[k] -% drag) +% push
-    @outputs[k] = upper_bits(halfway)
-    @band_pass[k] = halfway +% (push -% drag)
-    @low_pass[k] +%= multiply(@feedback[k], @outputs[k])
-  }
-
-  i32.wrap(@outputs[section_count - 1])
-}
-
 // Only the low 32 bits of the result are read, so the sign needn't be extended. AVX2 has no
 // instruction for that.
 inline fn upper_bits(integrator: Int) -> Int { Int(u64.wrap(integrator) >> coefficient_bits) }

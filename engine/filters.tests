@@ -79,13 +79,3 @@ test "after a loud sound, the bands die away to a sixty-fourth of the input's la
   for _ in 0..rate / 4 { _ = bank.split(0) }
   for _ in 0..rate / 50 { expect bank.split(0).all(value => value.abs() <= 16) }
 }
-
-test "a band's filter by itself gives that band's signal, three samples late" (
-  rate: SampleRate,
-  band: Band,
-  sound: List<i16>,
-) {
-  var bank = FilterBank(rate), filter = bank.band_filter(band)
-  expected = List.filled(band_filter_delay, i32(0)) + sound.map(sample => bank.split(sample)[band])
-  expect (sound + [0, 0, 0]).map(sample => filter.filter(sample)) == expected
-}

@@ -15,7 +15,7 @@ import ./steps { share_for, share_per_step, step_samples }
 pub type FullScaleDb = Int where 0 <= it <= 140
 
 // Added to a magnitude's level to make it dB SPL. Full scale is a magnitude of 150.5 dB.
-pub type Calibration = i32 where -151 * (1 << db_bits) <= it <= -10 * (1 << db_bits)
+type Calibration = i32 where -151 * (1 << db_bits) <= it <= -10 * (1 << db_bits)
 
 // Long enough to even out the flutter of noise in a narrow band, and short enough to show
 // syllables.
@@ -129,11 +129,11 @@ pub spec fn Follower.stepped(self, attack: Shares, release: Shares) -> Follower 
   follower
 }
 
-pub inline fn envelope_of(peak: i32, calibration: Calibration) -> Level {
+inline fn envelope_of(peak: i32, calibration: Calibration) -> Level {
   max(level_of(peak) + calibration, 0)
 }
 
 // The level covers the share `attack` of its way up, or `release` of its way down.
-pub inline fn follow(level: Level, envelope: Level, attack: Share, release: Share) -> Level {
+inline fn follow(level: Level, envelope: Level, attack: Share, release: Share) -> Level {
   blend(level, envelope, if envelope > level { attack } else { release })
 }

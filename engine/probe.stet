@@ -1,10 +1,10 @@
-// Plays the test tone to one band, with no noise reduction. A band's gain doesn't depend on the
-// other bands or on the limiter, so this is the gain that it would have in a whole compressor.
+// Plays the test tone to the filters and the follower, and works out one band's gain with no noise
+// reduction. No later stage affects it, so this is the gain that it would have in a compressor.
 
-import ./bands { Band, SampleRate }
-import ./decibels { Level, gain_of }
-import ./filters { BandFilter, FilterBank, band_filter_delay }
-import ./follower { Calibration, Follower, FullScaleDb, envelope_of, follow }
+import ./bands { Band, Row, SampleRate, band_count }
+import ./decibels { gain_of }
+import ./filters { FilterBank }
+import ./follower { Follower, FullScaleDb }
 import ./steps { step_samples }
 import ./tone { Tone, batch_samples }
 import ./tuning { Tuning }
@@ -15,18 +15,11 @@ pub type Probe {
   band: Band,
   tuning: Tuning,
   tone: Tone,
-  filter: BandFilter,
+  bank: FilterBank,
+  follower: Follower,
 
-  // The tone's next sample. It runs ahead, to make up for the filter's delay.
-  position: Int = band_filter_delay,
-
-  // These are one lane of a Follower.
-  window_steps: i32,
-  calibration: Calibration,
-  steps_done: i32 = 0,
-  this_window: i32 = 0,
-  last_window: i32 = 0,
-  level: Level = 0,
+  // The tone's next sample.
+  position: Int = 0,
 }
 
 pub fn Probe.new(
@@ -36,46 +29,32 @@ pub fn Probe.new(
   take tuning: Tuning,
   take tone: Tone,
 ) -> Probe {
-  var filter = FilterBank(rate).band_filter(band)
-  for position in 0..band_filter_delay { _ = filter.filter(tone.sample_at(position)) }
-  follower = Follower(rate, full_scale_db)
-  window_steps = follower.window_steps[band]
-  Probe { band, tuning, tone, filter, window_steps, calibration: follower.calibration }
+  Probe { band, tuning, tone, bank: FilterBank(rate), follower: Follower(rate, full_scale_db) }
 }
 
-// A copy whose tone stays at its present level.
-pub fn Probe.held(self) -> Probe { Probe { ..self, tone: @tone.held_at(@position) } }
+// A copy whose tone stays at the level of its last sample.
+pub fn Probe.held(self) -> Probe { Probe { ..self, tone: @tone.held_at(@position - 1) } }
 
 // Plays one step for each of `gains`, and sets it to the linear gain of that step's last sample.
 pub fn Probe.play(edit self, edit gains: [i32]) {
-  var batch = [i16(0); batch_samples]
+  var batch = [i16(0); batch_samples], signals = [i32(0); batch_samples * band_count]
+  var peaks: [Row; batch_steps] = [[0; band_count]; batch_steps]
   for start in 0..gains.size by batch_steps {
-    end = min(start + batch_steps, gains.size)
+    count = min(batch_steps, gains.size - start)
     @tone.fill(@position, edit batch)
-    @play_batch(batch, edit gains[start..end])
-    @position += (end - start) * step_samples
+    @bank.split_steps(batch[..count * step_samples], edit signals, edit peaks[..count])
+    @follow(peaks[..count], edit gains[start..start + count])
+    @position += count * step_samples
   }
 }
 
-simd fn Probe.play_batch(edit self, batch: [i16; batch_samples], edit gains: [i32]) {
-  require gains.size <= batch_steps
+simd fn Probe.follow(edit self, peaks: [Row], edit gains: [i32]) {
+  require gains.size == peaks.size
 
   for step, edit gain in gains {
     // A step ramps to the gain for the level that it starts with.
-    gain = gain_of(@tuning.gain_at(@band, @level))
-
-    var peak = @this_window
-    for at in 0..step_samples {
-      peak = max(peak, i32.wrap(@filter.filter(batch[step * step_samples + at]).abs()))
-    }
-
-    envelope = envelope_of(max(peak, @last_window), @calibration)
-    @level = follow(@level, envelope, @tuning.attack[@band], @tuning.release[@band])
-
-    done = @steps_done + 1
-    is_full = done == @window_steps
-    @last_window = if is_full { peak } else { @last_window }
-    @this_window = if is_full { 0 } else { peak }
-    @steps_done = if is_full { 0 } else { done }
+    gain = gain_of(@tuning.gain_at(@band, @follower.levels[@band]))
+    @follower.hear(peaks[step])
+    @follower.step(@tuning.attack, @tuning.release)
   }
 }
