@@ -20,7 +20,7 @@ pub fn two_to_one(attack: Duration = 5ms, release: Duration = 50ms) -> Program {
   Program.uniform(BandProgram { curve, attack, release })
 }
 
-fn with_cut(take program: Program, noise_cut_db: F64) -> Program {
+pub fn with_cut(take program: Program, noise_cut_db: F64) -> Program {
   for edit band in program.bands { band.noise_cut_db = noise_cut_db }
   program
 }
