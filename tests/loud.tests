@@ -1,7 +1,11 @@
 // Loud sounds under strong compression, where one band's leak can cancel another's.
 
-import hearing { Compressor, Hearing, Profile, Program, SampleRate }
+import hearing {
+  BandProgram, Compressor, Curve, Hearing, Point, Profile, Program, SampleRate, Settings,
+  band_edges_hz,
+}
 import math { tau }
+import random { Rng }
 import ./helpers { added, compressing, level_db, linear, tolerant, tone, wide_open, with_cut }
 
 fn bearing(discomfort_db: Int) -> Profile {
@@ -31,6 +35,59 @@ test "a tone at a band's edge follows a severe loss's curve, however loud it is"
 test "nor does it drop out where discomfort caps the curve" {
   expect 86.0 <= settled_db(bearing(90), linear(40.0), 914.0, 90.0) <= 97.0
   expect 76.0 <= settled_db(bearing(80), compressing(), 548.0, 100.0) <= 87.0
+}
+
+// A curve through this point, on which the gain never rises and the output never falls. Most of its
+// stretches are flat or compress without limit, since the worst curves are made of those.
+fn any_compressing_curve(edit rng: Rng, top: Point) -> Curve {
+  var points: List<Point> = [top], point = top
+  while point.level_db > 0 {
+    drop = min(1 + rng.below(30), point.level_db)
+    slope = [0.0, 1.0, 1.0, rng.float()][rng.below(4)]
+    gain_db = min(point.gain_db + slope * F64(drop), 80.0)
+    point = Point { level_db: point.level_db - drop, gain_db }
+    points.push(point)
+  }
+
+  Curve(points.reversed())
+}
+
+// Bands cancel most near their edges, and levels are least exact at simple fractions of the rate.
+fn any_frequency(edit rng: Rng, rate: SampleRate) -> F64 {
+  hz = match rng.below(4) {
+    0 => 150.0 * 44.0.pow(rng.float())
+    1 => F64(rate) / F64(3 + rng.below(10))
+    else => F64(band_edges_hz[1 + rng.below(15)]) * (0.98 + 0.04 * rng.float())
+  }
+
+  min(hz, 6600.0)
+}
+
+test "no steady tone comes out more than 4 dB under a curve that all bands share" (seed: u32) {
+  set_time_limit(120s)
+  var rng = random.new(seed)
+  rate = [16_000, 16_000 + rng.below(32_000), 16_000 + rng.below(176_001)][rng.below(3)]
+  settings = Settings { ..wide_open(rate), full_scale_db: 80 + rng.below(61) }
+
+  // The tone and what the curve makes of it are both well within what the samples can hold.
+  input_db = settings.full_scale_db - rng.below(60)
+  curve_db = settings.full_scale_db - 15 - rng.below(45)
+  discomfort_db = max(60, [140, curve_db - rng.below(12)][rng.below(2)])
+  top = Point { level_db: input_db, gain_db: F64(curve_db - input_db) }
+  var program = Program.uniform(BandProgram { curve: any_compressing_curve(edit rng, top) })
+  for edit band in program.bands {
+    (band.attack, band.release) = (1ms * rng.below(4).pow(2), 1ms * rng.below(5).pow(2))
+    band.noise_cut_db = 0.0
+  }
+
+  // The helpers' levels are for a full scale of 110 dB.
+  offset_db = F64(settings.full_scale_db - 110)
+  sound = tone(any_frequency(edit rng, rate), F64(input_db) - offset_db, 400ms, rate)
+  var compressor = Compressor(settings, bearing(discomfort_db), program)
+  _ = compressor.process(sound[..rate * 3 / 10])
+  expect compressor.reading().limiter_cut_db == 0.0
+  output_db = level_db(compressor.process(sound[rate * 3 / 10..])) + offset_db
+  expect output_db >= F64(min(curve_db, discomfort_db)) - 4.0
 }
 
 // The level of one frequency in half a second of sound at 16 kHz.
