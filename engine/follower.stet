@@ -5,6 +5,10 @@
 // then follows the envelope in decibels, so it takes as long over a quiet change as a loud one.
 //
 // Only samples count, so the envelope is low while a high tone's peaks fall between them.
+//
+// A much louder envelope in another band masks a band's own, and the level follows that instead.
+// Otherwise the bands around a loud tone would hear it as faint, and amplify their leaks until they
+// cancelled it.
 
 import ./bands { Band, Row, SampleRate, band_count, band_edges_hz, raised }
 import ./decibels { Level, Levels, Share, Shares, blend, blended, db_bits, level_of, one_db }
@@ -21,6 +25,12 @@ type Calibration = i32 where -151 * (1 << db_bits) <= it <= -10 * (1 << db_bits)
 // syllables.
 const average_time = 40ms
 
+// How far under a band's envelope it holds another band: 16 dB for the next, and 6 dB more for each
+// band beyond. With these, the worst curve that bands can share leaves a tone about 2.6 dB short.
+pub inline fn masking_depth(from: Band, to: Band) -> i32 {
+  i32(10 + 6 * (from - to).abs()) * one_db
+}
+
 pub type Follower {
   pub readonly window_steps: Row,
 
@@ -34,7 +44,8 @@ pub type Follower {
   // In dB SPL. Anything below 0 dB, which nobody hears, counts as 0.
   pub readonly levels: Levels = [0; band_count],
 
-  // The same, but with a time constant that no program changes. Steadiness is judged by these.
+  // The same, but never masked, and with a time constant that no program changes. Steadiness is
+  // judged by these.
   pub readonly averages: Levels = [0; band_count],
 }
   claim every k in 0..band_count { @this_window[k] >= 0 }
@@ -85,8 +96,9 @@ pub inline fn Follower.step(edit self, attack: Shares, release: Shares) {
     envelopes[k] = envelope_of(max(@this_window[k], @last_window[k]), @calibration)
   }
 
+  goals = masked(envelopes)
   for k in 0..band_count {
-    @levels[k] = follow(@levels[k], envelopes[k], attack[k], release[k])
+    @levels[k] = follow(@levels[k], goals[k], attack[k], release[k])
     @averages[k] = blend(@averages[k], envelopes[k], @average_share)
   }
 
@@ -103,11 +115,18 @@ pub spec fn Follower.envelope(self, k: Band) -> Level {
   envelope_of(max(@this_window[k], @last_window[k]), @calibration)
 }
 
+// What a band's level would follow, if only the first `count` bands could mask it.
+pub spec fn Follower.goal(self, k: Band, count: Int) -> Int {
+  if not (0 < count <= band_count) { return @envelope(k) }
+  max(@goal(k, count - 1), @envelope(count - 1) - masking_depth(count - 1, k))
+}
+
 // What a step does to one lane.
 pub spec fn Follower.steps_to(self, next: Follower, k: Band, attack: Int, release: Int) -> Bool {
-  share = if @envelope(k) > @levels[k] { attack } else { release }
+  goal = @goal(k, band_count)
+  share = if goal > @levels[k] { attack } else { release }
   done = @steps_done[k] +% 1
-  next.levels[k] == blended(@levels[k], @envelope(k), share)
+  next.levels[k] == blended(@levels[k], goal, share)
     and next.averages[k] == blended(@averages[k], @envelope(k), @average_share)
     and next.window_steps[k] == @window_steps[k]
     and (next.last_window[k], next.this_window[k], next.steps_done[k])
@@ -131,6 +150,17 @@ pub spec fn Follower.stepped(self, attack: Shares, release: Shares) -> Follower 
 
 inline fn envelope_of(peak: i32, calibration: Calibration) -> Level {
   max(level_of(peak) + calibration, 0)
+}
+
+inline fn masked(envelopes: Levels) -> Levels {
+  var row = envelopes
+  for from in 0..band_count {
+    for k in 0..band_count {
+      row[k] = max(row[k], envelopes[from] - masking_depth(from, k))
+    }
+  }
+
+  row
 }
 
 // The level covers the share `attack` of its way up, or `release` of its way down.

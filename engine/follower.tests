@@ -18,9 +18,10 @@ test "a tone at a band's lowest frequency has a level with no ripple" {
 test "the level covers 63% of a change in one time constant" {
   attack: Shares = [share_per_step(10ms, 16_000); band_count]
   release: Shares = [share_per_step(100ms, 16_000); band_count]
-  var follower = Follower(16_000, 100)
+  var follower = Follower(16_000, 100), signal = [i32(0); band_count]
+  signal[15] = -32768 * 1024
   for _ in 0..20 {
-    follower.hear([-32768 * 1024; band_count])
+    follower.hear(signal)
     follower.step(attack, release)
   }
 

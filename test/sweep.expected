@@ -1,12 +1,12 @@
-attack 1ms, release 10ms: Tally { checksum: 7344252100672701480, readings: 180000, noisy_readings: 37553, limited: 6172 }
-attack 1ms, release 50ms: Tally { checksum: 1150579226398269147, readings: 0, noisy_readings: 0, limited: 0 }
-attack 1ms, release 150ms: Tally { checksum: 7608999270258228076, readings: 0, noisy_readings: 0, limited: 0 }
-attack 1ms, release 500ms: Tally { checksum: 4269601376238982870, readings: 180000, noisy_readings: 37553, limited: 5695 }
-attack 5ms, release 10ms: Tally { checksum: 622561017920825868, readings: 0, noisy_readings: 0, limited: 0 }
-attack 5ms, release 50ms: Tally { checksum: 4124894130879979608, readings: 180000, noisy_readings: 37553, limited: 6240 }
-attack 5ms, release 150ms: Tally { checksum: 1448777794516234188, readings: 0, noisy_readings: 0, limited: 0 }
-attack 5ms, release 500ms: Tally { checksum: 18203291422609375497, readings: 0, noisy_readings: 0, limited: 0 }
-attack 20ms, release 10ms: Tally { checksum: 62308965720465212, readings: 0, noisy_readings: 0, limited: 0 }
-attack 20ms, release 50ms: Tally { checksum: 978274342132512419, readings: 0, noisy_readings: 0, limited: 0 }
-attack 20ms, release 150ms: Tally { checksum: 835160054547840291, readings: 180000, noisy_readings: 37553, limited: 6795 }
-attack 20ms, release 500ms: Tally { checksum: 17891436519526703864, readings: 0, noisy_readings: 0, limited: 0 }
+attack 1ms, release 10ms: Tally { checksum: 1488803238469992802, readings: 180000, noisy_readings: 37553, limited: 6117 }
+attack 1ms, release 50ms: Tally { checksum: 13506985569030220701, readings: 0, noisy_readings: 0, limited: 0 }
+attack 1ms, release 150ms: Tally { checksum: 6476746638924784866, readings: 0, noisy_readings: 0, limited: 0 }
+attack 1ms, release 500ms: Tally { checksum: 4362199392540532261, readings: 180000, noisy_readings: 37553, limited: 5695 }
+attack 5ms, release 10ms: Tally { checksum: 12302966978522429939, readings: 0, noisy_readings: 0, limited: 0 }
+attack 5ms, release 50ms: Tally { checksum: 3940296501770995558, readings: 180000, noisy_readings: 37553, limited: 6178 }
+attack 5ms, release 150ms: Tally { checksum: 12372179631562817430, readings: 0, noisy_readings: 0, limited: 0 }
+attack 5ms, release 500ms: Tally { checksum: 85010468519972258, readings: 0, noisy_readings: 0, limited: 0 }
+attack 20ms, release 10ms: Tally { checksum: 187365101600790007, readings: 0, noisy_readings: 0, limited: 0 }
+attack 20ms, release 50ms: Tally { checksum: 16039679883124044159, readings: 0, noisy_readings: 0, limited: 0 }
+attack 20ms, release 150ms: Tally { checksum: 463494918279686755, readings: 180000, noisy_readings: 37553, limited: 6683 }
+attack 20ms, release 500ms: Tally { checksum: 2006851964737606679, readings: 0, noisy_readings: 0, limited: 0 }

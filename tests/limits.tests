@@ -42,7 +42,7 @@ test "discomfort caps each band alone, so only the ceiling holds the whole sound
 
   var settings = wide_open(rate)
   var open = Compressor(settings, listener, flat(40.0))
-  expect level_db(open.process(sound)[settled..]) > 95.0
+  expect level_db(open.process(sound)[settled..]) > 92.5
 
   settings.ceiling = settings.peak_of(90.0).floor().to_int() else panic("the peak is finite")
   var protected = Compressor(settings, listener, flat(40.0))

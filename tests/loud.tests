@@ -2,11 +2,14 @@
 
 import hearing {
   BandProgram, Compressor, Curve, Hearing, Point, Profile, Program, SampleRate, Settings,
-  band_edges_hz,
+  band_center_hz, band_edges_hz,
 }
 import math { tau }
 import random { Rng }
-import ./helpers { added, compressing, level_db, linear, tolerant, tone, wide_open, with_cut }
+import ./helpers {
+  added, compressing, each_rate, in_syllables, level_db, linear, tolerant, tone, two_to_one,
+  wide_open, with_cut,
+}
 
 fn bearing(discomfort_db: Int) -> Profile {
   Profile.uniform(Hearing { threshold_db: 0, discomfort_db })
@@ -90,6 +93,15 @@ test "no steady tone comes out more than 4 dB under a curve that all bands share
   expect output_db >= F64(min(curve_db, discomfort_db)) - 4.0
 }
 
+// These are the worst frequencies, and below -72 dB a gain's last bit takes them past the 4 dB.
+test "that holds down to a gain of -72 dB" {
+  settings = Settings { ..wide_open(16_000), full_scale_db: 140 }
+  input_db = 120.0 + F64(each(0..=48)) / 4.0
+  sound = tone(each(334.0, 5400.0, 5430.0), input_db - 30.0, 300ms, 16_000)
+  var compressor = Compressor(settings, bearing(60), linear(-60.0))
+  expect level_db(compressor.process(sound)[3200..]) + 30.0 >= 56.0
+}
+
 // The level of one frequency in half a second of sound at 16 kHz.
 fn level_at(sound: [i16], hz: F64) -> F64 {
   var real = 0.0, imaginary = 0.0
@@ -111,4 +123,31 @@ test "a quiet tone beside a loud one is still lifted" {
   if band == 12 {
     expect reading.level_db.is_near(50.0, 0.2) and reading.gain_db.is_near(25.0, 0.2)
   }
+}
+
+// Band 7's filter passes far less than this to any band but the next.
+test "a loud band holds up the others' levels, but not their noise estimates" {
+  rate = each_rate()
+  var compressor = Compressor(wide_open(rate), tolerant, compressing())
+  _ = compressor.process(tone(band_center_hz(7), 100.0, 600ms, rate))
+  for k, band in compressor.reading().bands {
+    distance = (k - 7).abs()
+    if distance == 0 { continue }
+    held_db = 100.0 - 16.0 - 6.0 * F64(distance - 1)
+    expect band.level_db > held_db - 0.2
+    expect band.gain_db.is_near(min((100.0 - band.level_db) / 2.0, 30.0), 0.05)
+    if distance > 1 {
+      expect band.level_db < held_db + 0.2 and band.noise_estimate_db < held_db - 10.0
+    }
+  }
+}
+
+test "a band that is held up by syllables elsewhere still counts its own hum as noise" {
+  var compressor = Compressor(wide_open(16_000), tolerant, two_to_one())
+  speech = in_syllables(tone(band_center_hz(7), 100.0, 2s, 16_000), 16_000)
+  sound = added(speech, tone(band_center_hz(12), 45.0, 2s, 16_000))
+  trace = compressor.process_traced(sound, 160).trace
+  late = trace[150..].map(reading => reading.bands[12])
+  expect late.all(band => band.is_noise and band.noise_estimate_db.is_near(45.0, 1.0))
+  expect late.any(band => band.level_db > 55.0)
 }

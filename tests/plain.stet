@@ -244,17 +244,34 @@ fn Band.amplify(edit self, sample: i16, place: Int) -> Int {
   signal * @gain
 }
 
-fn Band.step(edit self, steps: Int, share: Int, volume: Int, constants: Constants) {
-  claim every lane: Lane {
-    if (old self).is_due(lane, steps, share, volume, constants) { @matches(lane.ended()) }
+fn Band.envelope(self, constants: Constants) -> Int {
+  max(decibels(max(@this_window, @last_window)) + constants.calibration, 0)
+}
+
+// A band's own envelope, or another band's if that is louder once 16 dB has come off for the next
+// band, and 6 dB for each one further.
+fn loudest_for(bands: [Band], k: Int, constants: Constants) -> Int {
+  var loudest = bands[k].envelope(constants)
+  for other, band in bands {
+    if other == k { continue }
+    further = (other - k).abs() - 1
+    loudest = max(loudest, band.envelope(constants) - (16 + 6 * further) * one_db)
   }
 
-  envelope = max(decibels(max(@this_window, @last_window)) + constants.calibration, 0)
+  loudest
+}
+
+fn Band.step(edit self, loudest: Int, steps: Int, share: Int, volume: Int, constants: Constants) {
+  claim every lane: Lane {
+    if (old self).is_due(lane, loudest, steps, share, volume, constants) { @matches(lane.ended()) }
+  }
+
+  envelope = @envelope(constants)
   if steps % @window_steps == 0 { (@last_window, @this_window) = (@this_window, 0) }
 
   attack = between(@from.attack, @to.attack, share)
   release = between(@from.release, @to.release, share)
-  @level = between(@level, envelope, if envelope > @level { attack } else { release })
+  @level = between(@level, loudest, if loudest > @level { attack } else { release })
   @noise.step(steps, envelope, between(@from.noise_cut, @to.noise_cut, share), constants)
 
   asked = between(@from.gain_db(@level), @to.gain_db(@level), share) + volume
@@ -262,7 +279,7 @@ fn Band.step(edit self, steps: Int, share: Int, volume: Int, constants: Constant
   (@start_gain, @end_gain) = (@end_gain, linear_gain(gain_db - @noise.cut))
 
   prove every lane: Lane {
-    if (old self).is_due(lane, steps, share, volume, constants) { @matches(lane.ended()) }
+    if (old self).is_due(lane, loudest, steps, share, volume, constants) { @matches(lane.ended()) }
   } by {
     (control, k) = (lane.lanes.control, lane.k)
     next = control.stepped()
@@ -415,7 +432,8 @@ fn step_bands(edit bands: [Band], steps: Int, share: Int, volume: Int, constants
     }
   }
 
-  for edit band in bands { band.step(steps, share, volume, constants) }
+  loudest = List.filled_by(16, k => loudest_for(bands, k, constants))
+  for k, edit band in bands { band.step(loudest[k], steps, share, volume, constants) }
 }
 
 fn Plain.limit(edit self, mix: Int) -> i16 {

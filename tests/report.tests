@@ -112,7 +112,7 @@ test "frames count from the restart, and only once they are finished" {
 
 test "a fast release lifts the noise between syllables" {
   fast = report_of(compressing(), talk(), steady(1600.0, 60.0))
-  expect is_db(fast.input.snr_db, 22.0) and is_db(fast.output.snr_db, 13.6)
+  expect is_db(fast.input.snr_db, 22.0) and is_db(fast.output.snr_db, 12.9)
   expect is_db(fast.bands[7].input.snr_db, 22.4) and is_db(fast.bands[7].output.snr_db, 14.1)
   expect is_ratio(fast.bands[7].ratio, 1.56)
 
@@ -123,7 +123,7 @@ test "a fast release lifts the noise between syllables" {
 
 test "the volume shows in the levels out, and leaves the ratio alone" {
   report = played(compressing(), talk(), steady(1600.0, 60.0), volume_db: -6.0).0.report()
-  expect is_db(report.input.speech_db, 82.0) and is_db(report.output.speech_db, 85.3)
+  expect is_db(report.input.speech_db, 82.0) and is_db(report.output.speech_db, 84.4)
   expect is_db(report.input.noise_db, 60.0) and is_db(report.output.noise_db, 71.7)
   expect is_ratio(report.bands[7].ratio, 1.56)
 }

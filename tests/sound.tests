@@ -42,8 +42,8 @@ test "quiet tones are lifted more than loud ones, and no frequency falls in a no
   band = each(1..band_count)
   hz = each(band_center_hz(band), F64(band_edges_hz[band]))
   expect output_db(two_to_one(), hz, 40.0, rate).is_near(70.0, 1.0)
-  expect 84.0 < output_db(two_to_one(), hz, 70.0, rate) < 88.5
-  expect 99.0 < output_db(two_to_one(), hz, 100.0, rate) < 103.5
+  expect 83.8 < output_db(two_to_one(), hz, 70.0, rate) < 88.5
+  expect 98.8 < output_db(two_to_one(), hz, 100.0, rate) < 103.5
 }
 
 test "a profile's discomfort level holds back a curve that asks for too much" {

@@ -109,6 +109,7 @@ proof fn reads_the_table(rules: Rules, tuning: Tuning, k: engine_bands.Band, lev
 spec fn Band.is_due(
   self,
   lane: Lane,
+  loudest: Int,
   steps: Int,
   share: Int,
   volume: Int,
@@ -116,6 +117,7 @@ spec fn Band.is_due(
 ) -> Bool {
   @matches(lane)
     and lane.place == 8
+    and loudest == lane.lanes.control.follower.goal(lane.k, 16)
     and steps == lane.steps + 1
     and share == lane.lanes.control.glide.stepped().share
     and volume == lane.lanes.control.volume.stepped().offset
