@@ -11,7 +11,9 @@
 // cancelled it.
 
 import ./bands { Band, Row, SampleRate, band_count, band_edges_hz, raised }
-import ./decibels { Level, Levels, Share, Shares, blend, blended, db_bits, level_of, one_db }
+import ./decibels {
+  Level, Levels, Share, Shares, blend, blended, db_bits, level_limit_db, level_of, one_db,
+}
 import ./filters { signal_bits }
 import ./steps { share_for, share_per_step, step_samples }
 
@@ -96,6 +98,7 @@ pub inline fn Follower.step(edit self, attack: Shares, release: Shares) {
     envelopes[k] = envelope_of(max(@this_window[k], @last_window[k]), @calibration)
   }
 
+  prove envelopes == @envelopes()
   goals = masked(envelopes)
   for k in 0..band_count {
     @levels[k] = follow(@levels[k], goals[k], attack[k], release[k])
@@ -116,14 +119,26 @@ pub spec fn Follower.envelope(self, k: Band) -> Level {
 }
 
 // What a band's level would follow, if only the first `count` bands could mask it.
-pub spec fn Follower.goal(self, k: Band, count: Int) -> Int {
-  if not (0 < count <= band_count) { return @envelope(k) }
-  max(@goal(k, count - 1), @envelope(count - 1) - masking_depth(count - 1, k))
+pub spec fn masked_by(envelopes: Levels, k: Band, count: Int) -> Int {
+  claim envelopes[k] <= result < level_limit_db * one_db
+
+  if not (0 < count <= band_count) { return envelopes[k] }
+  max(masked_by(envelopes, k, count - 1), envelopes[count - 1] - masking_depth(count - 1, k))
+}
+
+pub spec fn Follower.envelopes(self) -> Levels {
+  opaque
+
+  claim every k in 0..band_count { result[k] == @envelope(k) }
+
+  var row: Levels = [0; band_count]
+  for k in 0..band_count { row[k] = @envelope(k) }
+  row
 }
 
 // What a step does to one lane.
 pub spec fn Follower.steps_to(self, next: Follower, k: Band, attack: Int, release: Int) -> Bool {
-  goal = @goal(k, band_count)
+  goal = masked_by(@envelopes(), k, band_count)
   share = if goal > @levels[k] { attack } else { release }
   done = @steps_done[k] +% 1
   next.levels[k] == blended(@levels[k], goal, share)
@@ -153,8 +168,12 @@ inline fn envelope_of(peak: i32, calibration: Calibration) -> Level {
 }
 
 inline fn masked(envelopes: Levels) -> Levels {
+  claim every k in 0..band_count { result[k] == masked_by(envelopes, k, band_count) }
+
   var row = envelopes
   for from in 0..band_count {
+    invariant every k in 0..band_count { row[k] == masked_by(envelopes, k, from) }
+
     for k in 0..band_count {
       row[k] = max(row[k], envelopes[from] - masking_depth(from, k))
     }

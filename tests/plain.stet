@@ -18,9 +18,11 @@ import ./design {
 
 // These are only for the claims that it matches the engine.
 import ../engine/bands as engine_bands { SampleRate, scaled }
-import ../engine/decibels as engine_decibels { Level, blended, gain_of, largest_gain, level_of }
+import ../engine/decibels as engine_decibels {
+  Level, Levels, blended, gain_of, largest_gain, level_of,
+}
 import ../engine/filters { FilterBank, band_is_exact, bank_goes_on_fitting }
-import ../engine/follower { Follower }
+import ../engine/follower { Follower, masked_by }
 import ../engine/glide { Glide, GlideTime }
 import ../engine/headroom { Cascade, Coefficients, Exact, at_rest, design_of, has_headroom }
 import ../engine/limiter { Limiter, decay_at }
@@ -245,17 +247,31 @@ fn Band.amplify(edit self, sample: i16, place: Int) -> Int {
 }
 
 fn Band.envelope(self, constants: Constants) -> Int {
+  claim every lane: Lane {
+    if @matches(lane) and constants.matches(lane.lanes.control) {
+      result == lane.lanes.control.follower.envelope(lane.k)
+    }
+  }
+
   max(decibels(max(@this_window, @last_window)) + constants.calibration, 0)
 }
 
 // A band's own envelope, or another band's if that is louder once 16 dB has come off for the next
 // band, and 6 dB for each one further.
-fn loudest_for(bands: [Band], k: Int, constants: Constants) -> Int {
-  var loudest = bands[k].envelope(constants)
-  for other, band in bands {
+fn loudest_for(envelopes: [Int], k: Int) -> Int {
+  claim every row: Levels {
+    if has_envelopes(envelopes, row) and 0 <= k < 16 { result == masked_by(row, k, 16) }
+  }
+
+  var loudest = envelopes[k]
+  for other, envelope in envelopes {
+    invariant every row: Levels {
+      if has_envelopes(envelopes, row) and 0 <= k < 16 { loudest == masked_by(row, k, other) }
+    }
+
     if other == k { continue }
     further = (other - k).abs() - 1
-    loudest = max(loudest, band.envelope(constants) - (16 + 6 * further) * one_db)
+    loudest = max(loudest, envelope - (16 + 6 * further) * one_db)
   }
 
   loudest
@@ -432,8 +448,22 @@ fn step_bands(edit bands: [Band], steps: Int, share: Int, volume: Int, constants
     }
   }
 
-  loudest = List.filled_by(16, k => loudest_for(bands, k, constants))
-  for k, edit band in bands { band.step(loudest[k], steps, share, volume, constants) }
+  envelopes = bands.map(band => band.envelope(constants))
+  prove every lanes: Lanes {
+    if can_step(bands, lanes, steps, share, volume, constants) {
+      has_envelopes(envelopes, lanes.control.follower.envelopes())
+    }
+  }
+
+  for k, edit band in bands {
+    invariant every lanes: Lanes {
+      if can_step(old bands, lanes, steps, share, volume, constants) {
+        bands_match(bands, k, stepped(lanes), steps, 0)
+      }
+    }
+
+    band.step(loudest_for(envelopes, k), steps, share, volume, constants)
+  }
 }
 
 fn Plain.limit(edit self, mix: Int) -> i16 {

@@ -117,7 +117,7 @@ spec fn Band.is_due(
 ) -> Bool {
   @matches(lane)
     and lane.place == 8
-    and loudest == lane.lanes.control.follower.goal(lane.k, 16)
+    and loudest == masked_by(lane.lanes.control.follower.envelopes(), lane.k, 16)
     and steps == lane.steps + 1
     and share == lane.lanes.control.glide.stepped().share
     and volume == lane.lanes.control.volume.stepped().offset
@@ -154,4 +154,8 @@ proof fn finds_the_same_bits(magnitude: u32) {
 
   claim zeros == 31 - octaves
   claim ((magnitude <<% zeros) >> 16) & 0x7fff == (Int(magnitude) << 15 >> octaves) - 32768
+}
+
+spec fn has_envelopes(envelopes: [Int], row: Levels) -> Bool {
+  envelopes.size == 16 and every k in 0..16 { envelopes[k] == row[k] }
 }
