@@ -22,12 +22,12 @@
 - There is one ceiling. It is set when a compressor is made, and no program can move it.
 - A hearing profile caps the caller's curves at the listener's discomfort, and can suggest curves to start from. It caps the volume there too, and does nothing else.
 - Levels, gains, glides and the volume move once every 8 samples, counted from the first sample. A gain reaches its new value in a straight line over the next 8. Steady times and glide times are rounded up to such steps.
-- A band's level follows its peaks, calibrated for a sine. Below 0 dB SPL it counts as 0.
+- A band's level follows its peaks over the last half cycle or cycle of its lowest frequency, calibrated for a sine. It sinks between pulses that are further apart, so for a buzz it can be far under both the peak and the RMS level. Below 0 dB SPL it counts as 0.
 - Masking goes by the other bands' own peaks, and not by their levels. So a masked band still moves at its own attack and release, whatever the others' are.
 - A level doesn't count the peaks between samples. So that of a steady tone near a quarter of the sample rate wavers by up to 3 dB, as for 4 kHz at 16 kHz, or band 14's center at 22.05 kHz. That band's reaction times there can be far from those at other rates, or be refused.
 - A band hears a tone that is off its center as quieter. So with 2:1 compression a tone can come out up to about 3 dB louder than the curve says.
 - A capped curve is kept for each whole decibel of level, with straight lines between. So within the one decibel where the cap begins, the gain can be under both the curve and the cap: by up to 0.25 dB, plus a quarter of what the curve rises in that decibel.
-- Discomfort caps each band's gain by itself, for its measured level. A sudden sound can pass discomfort until the attack catches up, and so can the sum of several bands. A steady 100 dB tone can come out 5 dB past a discomfort level of 90 dB with suggested curves, and 7 dB past it with a flat 40 dB of gain. Only the ceiling is absolute.
+- Discomfort caps each band's gain by itself, for its measured level. A sudden sound can pass discomfort until the attack catches up. A steady buzz can stay past it in one band, and so can the sum of several bands. A steady 100 dB tone can come out 5 dB past a discomfort level of 90 dB with suggested curves, and 7 dB past it with a flat 40 dB of gain. Only the ceiling is absolute.
 - After a sound has stopped, rounding can keep the filters humming at about a hundredth of the input's last bit. At 16 kHz, where it is worst, a gain of 60 dB brings that out as samples of about 10.
 - The limiter reacts at once, adds no delay, and recovers with a time constant of 20 ms.
 - A band is steady while its averaged level stays near its noise estimate. So a held note and silence get turned down, and so do a tone that pulses by 20 dB sixteen times a second, and one that swells by 4 dB a second.

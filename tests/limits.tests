@@ -1,9 +1,9 @@
 // The limits that README.md warns of, which are rules all the same.
 
-import hearing { Compressor, Hearing, Profile, band_center_hz }
+import hearing { Compressor, Hearing, Profile, Trial, band_center_hz }
 import math { tau }
 import ./helpers {
-  each_rate, flat, level_db, samples_in, to_sample, tolerant, tone, two_to_one, wide_open,
+  each_rate, flat, level_db, samples_in, to_sample, tolerant, tone, two_to_one, wide_open, with_cut,
 }
 
 test "a held note and a quickly pulsing tone count as noise" {
@@ -47,4 +47,32 @@ test "discomfort caps each band alone, so only the ceiling holds the whole sound
   settings.ceiling = settings.peak_of(90.0).floor().to_int() else panic("the peak is finite")
   var protected = Compressor(settings, listener, flat(40.0))
   expect level_db(protected.process(sound)[settled..]).is_near(90.0, 0.3)
+}
+
+// These are README.md's figures.
+test "a steady buzz is measured too low, and more so at slower speeds" {
+  (attack, release, measured_db, gain_db, capped_db) = each(
+    (1ms, 50ms, 71.1, 14.2, 76.7),
+    (5ms, 50ms, 64.0, 17.7, 84.3),
+    (500ms, 500ms, 44.0, 28.0, 91.4),
+  )
+
+  // This is 3 s of a 100 Hz sawtooth with an RMS level of 95 dB.
+  crest = wide_open(16_000).peak_of(95.0) * 1.5.sqrt()
+  buzz = List.filled_by(48_000, at => to_sample(crest * (F64(at % 160) / 80.0 - 1.0)))
+  silence = List.filled(buzz.size, i16(0))
+
+  program = with_cut(two_to_one(attack, release), 0.0)
+  var compressor = Compressor(wide_open(16_000), tolerant, program)
+  _ = compressor.process(buzz + buzz)
+  reading = compressor.band_reading(12)
+  expect reading.level_db.is_near(measured_db, 0.06) and reading.gain_db.is_near(gain_db, 0.06)
+
+  listener = Profile.uniform(Hearing { threshold_db: 0, discomfort_db: 80 })
+  var trial = Trial(wide_open(16_000), listener, program)
+  _ = trial.process(buzz, silence)
+  trial.restart_report()
+  _ = trial.process(buzz, silence)
+  band = trial.report().bands[12]
+  expect band.input.speech_db.is_near(69.4, 0.06) and band.output.speech_db.is_near(capped_db, 0.06)
 }
