@@ -12,10 +12,10 @@ fn made(program: Program, rate: SampleRate = 16_000, profile: Profile = tolerant
   Compressor(wide_open(rate), profile, program)
 }
 
-// Carries on an unbroken 60 dB tone in band 7, and returns the sound.
-fn play(edit compressor: Compressor, length: Duration) -> List<i16> {
+// Carries on an unbroken tone in band 7, and returns the sound.
+fn play(edit compressor: Compressor, length: Duration, tone_db: F64 = 60.0) -> List<i16> {
   (rate, start) = (compressor.settings.sample_rate, compressor.position)
-  sound = tone(1544.0, 60.0, 1ms * (start * 1000 / rate + 1) + length, rate)
+  sound = tone(1544.0, tone_db, 1ms * (start * 1000 / rate + 1) + length, rate)
   compressor.process(sound[start..start + samples_in(length, rate)])
 }
 
@@ -122,6 +122,42 @@ test "it can't take a band past discomfort, but turns down one that is held ther
   compressor.set_volume(volume_db)
   _ = play(edit compressor, 2s)
   expect volume_of(compressor) == volume_db and has_gain(compressor, expected_db)
+}
+
+// Has heard 3 s of the tone at a volume of +20.
+fn turned_up(program: Program, discomfort_db: Int, tone_db: F64) -> Compressor {
+  listener = Profile.uniform(Hearing { threshold_db: 0, discomfort_db })
+  var compressor = made(program, 16_000, listener)
+  compressor.set_volume(20.0)
+  _ = play(edit compressor, 3s, tone_db)
+  compressor
+}
+
+test "noise doesn't swell in a glide from a program that a limit holds back" {
+  (discomfort_db, tone_db, from_db, gain_db) = each((90, 70.0, 20.0, 0.0), (140, 20.0, 80.0, 60.0))
+  var compressor = turned_up(linear(from_db, 20.0), discomfort_db, tone_db)
+  expect has_gain(compressor, gain_db)
+
+  compressor.change_program(linear(from_db - 40.0), 400ms)
+  for _ in 0..25 {
+    _ = play(edit compressor, 20ms, tone_db)
+    expect has_gain(compressor, gain_db)
+  }
+}
+
+test "a glide from such a program is even, and a second one sets out from the gain reached" {
+  var compressor = turned_up(linear(20.0), 90, 70.0)
+  compressor.change_program(linear(-20.0), 400ms)
+  for (length, gain_db) in [(0ms, 20.0), (100ms, 15.0), (100ms, 10.0)] {
+    _ = play(edit compressor, length, 70.0)
+    expect has_gain(compressor, gain_db)
+  }
+
+  compressor.change_program(linear(-20.0), 400ms)
+  for (length, gain_db) in [(1ms, 10.0), (199ms, 5.0), (201ms, 0.0)] {
+    _ = play(edit compressor, length, 70.0)
+    expect has_gain(compressor, gain_db)
+  }
 }
 
 test "it starts within 8 samples, and no sample's gain jumps" {
