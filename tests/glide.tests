@@ -1,9 +1,9 @@
 // Changing programs, judged by the sound.
 
-import hearing { Compressor, Curve, Program, SampleRate, Settings }
+import hearing { BandProgram, Compressor, Curve, Point, Program, SampleRate, Settings }
 import random { Rng }
 import ./helpers {
-  each_rate, flat, level_db, peak, tolerant, tone, two_to_one, white_noise, wide_open,
+  each_rate, flat, level_db, peak, to_sample, tolerant, tone, two_to_one, white_noise, wide_open,
 }
 
 // Plays a 60 dB tone, and returns the output's level in each of its cycles, which last a
@@ -121,5 +121,76 @@ test "in any glide, noise goes evenly from one program's gain to the other's" (s
       expect band.is_noise and band.gain_db < even_db + 0.02
       if has_faded_in or step >= steps { expect band.gain_db > even_db - 0.02 }
     }
+  }
+}
+
+// These gains never rise with the level. They leave room for a cut before the last bit matters.
+fn any_high_gains(edit rng: Rng) -> Program {
+  var program = flat(0.0)
+  for edit band in program.bands {
+    loud_db = 20.0 + 60.0 * rng.float()
+    quiet_db = min(loud_db + 60.0 * rng.float(), 80.0)
+    curve =
+      Curve([Point { level_db: 20, gain_db: quiet_db }, Point { level_db: 80, gain_db: loud_db }])
+    band = BandProgram { curve, attack: 0s, release: 0s, noise_cut_db: F64(rng.below(16)) }
+  }
+
+  program
+}
+
+// One step of a sound that keeps every band's level still, if it is repeated.
+fn any_cycle(edit rng: Rng) -> List<i16> {
+  size = 10.0.pow(1.5 + 2.0 * rng.float())
+  List.filled_by(8, _ => to_sample(size * (2.0 * rng.float() - 1.0)))
+}
+
+fn repeated(cycle: [i16], steps: Int) -> List<i16> {
+  List.filled_by(8 * steps, at => cycle[at % 8])
+}
+
+// Each program also has a compressor of its own, which shows the gain that it would give.
+test "at any volume, each glide goes evenly from the gain reached to its program's" (seed: u32) {
+  set_time_limit(120s)
+  var rng = random.new(seed), listener = tolerant
+  for edit band in listener.bands { band.discomfort_db = 105 + rng.below(36) }
+  settings = Settings { ..wide_open(16_000), steady_time: 1ms, steady_tolerance_db: 140.0 }
+  programs = List.filled_by(4, _ => any_high_gains(edit rng))
+  volume_db = [20.0, 20.0 * rng.float(), 30.0 * rng.float() - 10.0][rng.below(3)]
+
+  // The volume has arrived after 200 ms, and the deepest cut after 750.
+  has_faded_in = rng.chance(0.7)
+  var cycle = any_cycle(edit rng)
+  lead_in = repeated(cycle, if has_faded_in { 1520 } else { 400 + rng.below(800) })
+  var alone = programs.map(program => Compressor(settings, listener, program))
+  for edit compressor in alone {
+    compressor.set_volume(volume_db)
+    _ = compressor.process(lead_in)
+  }
+
+  // How much of the gain reached is each program's.
+  var gliding = copy alone[0], weights = [1.0, 0.0, 0.0, 0.0], slack_db = 0.02
+  for next in 1..4 {
+    steps = 1 + rng.below(1 << rng.below(8))
+    gliding.change_program(programs[next], 500us * steps)
+
+    // At another level, a glide that began during another can be out by a table's corners.
+    if next == 3 and rng.chance(0.5) { (cycle, slack_db) = (any_cycle(edit rng), 0.5) }
+
+    sound = repeated(cycle, rng.below(steps + 3))
+    var traces = List<List<hearing.Reading>>()
+    for edit compressor in alone { traces.push(compressor.process_traced(sound, 8).trace) }
+    for step, reading in gliding.process_traced(sound, 8).trace {
+      share = F64(min(step, steps)) / F64(steps)
+      for k, band in reading.bands {
+        var reached_db = 0.0
+        for at, weight in weights { reached_db += weight * traces[at][step].bands[k].gain_db }
+        even_db = (1.0 - share) * reached_db + share * traces[next][step].bands[k].gain_db
+        expect band.gain_db < even_db + slack_db
+        if has_faded_in { expect band.gain_db > even_db - slack_db }
+      }
+    }
+
+    weights[next] = F64(min(sound.size / 8, steps)) / F64(steps)
+    for at in 0..next { weights[at] *= 1.0 - weights[next] }
   }
 }
