@@ -2,8 +2,6 @@
 
 ## Open questions
 - Should very low gains be made finer? Rule 11 can fail where discomfort asks for a gain under -72 dB, which takes a tone above 132 dB and a discomfort level under 68. A gain's last bit is worth up to 6 dB there, and a tone can come out 9 dB short. Rounding up would break rule 4, and finer gains would change the mixer and every program's sound, so they are left as they were.
-- Should the volume be able to take a band past discomfort? The ticket names only the limit of 80 dB, but rule 4 forbids it. So a band gets less than the volume asks for wherever that would pass discomfort, and any noise cut comes off after that.
-- Where discomfort is already holding a curve back, should turning the volume down be heard at once? Here it is: a curve of 40 dB that is capped at 20 gives 14 at a volume of -6. Lowering the curve itself by 6 dB would still give 20.
 
 ## Rules that must always hold
 1. No sample that I hear is beyond the ceiling, whatever the sound, even while the program changes.
@@ -17,6 +15,7 @@
 9. If I never touch the volume, the sound and the gains are exactly those of a compressor that has no volume control.
 10. The volume only moves toward the value that I last set, at 100 dB a second, and stops exactly there.
 11. If all bands share a curve and a discomfort level, and as the level rises the gain never rises and the output never falls, then no steady tone from 150 to 6600 Hz comes out more than 4 dB under the capped curve. That is with no noise cut, the limiter idle, a gain of at least -72 dB, and a sound that the samples can hold.
+12. At any steady level and volume, a glide never takes a band's gain above the higher of its two ends.
 
 ## Other rules
 - There is one ceiling. It is set when a compressor is made, and no program can move it.
@@ -35,13 +34,15 @@
 - Once a band is noise, its estimate follows its level with a time constant of 1 s. So noise that changes slowly stays turned down.
 - Noise in the narrow, low bands now and then flutters past the tolerance, and that band then waits again. Speech that is barely above the noise can count as steady. A smaller tolerance trades one for the other.
 - A noise cut is the program's, but at most 20 dB for each second that the band has been noise. So a program change moves it with the glide, once the band has been noise for long enough. When a band stops being noise, its cut lifts at 1000 dB a second.
-- A program change keeps each band's level, noise estimate and wait. It blends gains and cuts evenly in dB. A glide time of 0 takes one step.
+- A program change keeps each band's level, noise estimate and wait. It blends gains and cuts evenly in dB, from what one program would give to what the other would, each with the volume and its limits. While a cut is still fading in, the gain may be lower. A glide time of 0 takes one step.
+- A change during a glide sets out from the gain reached. That is exact for each band's level and the volume at that moment, and so it is for any level if the volume is 0 or less. Otherwise, within a decibel of the band's level or of one where a limit begins, it can be out by about as much as a capped curve's corner. If the volume then moves, the gain that it set out from moves with it, up to the limits. While the volume is above 0, that gain stays at least what it would be at 0.
 - A glide blends attack and release evenly as rates, so the faster program soon takes over. In a 500 ms glide from a 5 s release to one of 0, a gain that was being held down can rise by 18 dB in the first 20 ms.
 - A reaction time is measured on the band's gain, before the limiter, at a volume of 0 and with its noise reduction off. It ends when the gain stays within 3 dB (attack) or 4 dB (release) of where it settles. If another half second of the tone would take the gain outside that margin, the measurement fails.
 
 The volume:
 - It is from -20 to +20 dB, and starts at 0. It never jumps, even if it is set before the first block. If it is set again on the way, it sets out from where it has got to.
-- It is added to the program's gain, which in a glide is the blend. The sum is held to 80 dB and to discomfort, and a noise cut comes off after that. While a band is held, the volume itself goes on moving.
+- It is added to the program's gain, or in a glide to each end's. The sum is held to 80 dB and to discomfort, and a noise cut comes off after that. While a band is held, the volume itself goes on moving.
+- A lowered volume comes off the capped gain. So a curve of 40 dB that is capped at 20 gives 14 at a volume of -6.
 - Nothing stops the sum going under a curve's lowest gain of -60 dB, but gains are coarse there. One of -80 dB comes out as -84 dB, and below that a band is muted.
 - It belongs to no program. A program change keeps it, neither disturbs the other's timing, and a moving volume isn't a glide.
 - It changes no band's level, noise estimate or wait.

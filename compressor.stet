@@ -114,7 +114,8 @@ pub fn Compressor.change_program(edit self, program: Program, glide_time: GlideT
   claim identical(@state(), before.with_glide(@glide()))
 
   rate = @settings.sample_rate
-  @amplifier.glide.start(Tuning(program, @profile, rate), steps_in(glide_time, rate))
+  (tuning, steps) = (Tuning(program, @profile, rate), steps_in(glide_time, rate))
+  @amplifier.glide.start(tuning, steps, @amplifier.volume, @amplifier.follower.levels)
 }
 
 pub fn Compressor.is_gliding(self) -> Bool { @amplifier.glide.is_moving() }

@@ -1,7 +1,7 @@
 // Times the package against the plain version, and checks that they give the same sound.
 // Its argument is how many seconds of 48 kHz audio to process.
 
-import hearing { Compressor, Hearing, Profile, Settings }
+import hearing { BandProgram, Compressor, Hearing, Profile, Program, Settings }
 import random
 import ../tests/plain { Plain }
 
@@ -28,7 +28,8 @@ fn in_blocks(input: [i16], block_size: Int) -> List<i16> {
   output
 }
 
-// Sets another volume about every tenth of a second, so that it is often still moving.
+// Sets another volume and program about every tenth of a second, so that both are often still on
+// their way.
 fn matches_plain_at_any_volume(input: [i16]) -> Bool {
   var compressor = Compressor(settings, profile, profile.suggested_program())
   var plain = Plain(settings, profile, profile.suggested_program())
@@ -37,6 +38,11 @@ fn matches_plain_at_any_volume(input: [i16]) -> Bool {
     volume_db = 40.0 * rng.float() - 20.0
     compressor.set_volume(volume_db)
     plain.set_volume(volume_db)
+    next = Hearing { threshold_db: rng.below(100), discomfort_db: 100 }.suggested_curve()
+    program = Program.uniform(BandProgram { curve: next })
+    glide_time = 1ms * rng.below(200)
+    compressor.change_program(program, glide_time)
+    plain.change_program(program, glide_time)
     if compressor.process(block) != plain.process(block) { return false }
     if compressor.reading() != plain.reading() { return false }
   }
@@ -78,7 +84,7 @@ fn main() -> u8 {
   }
 
   if not matches_plain_at_any_volume(input) {
-    Log.line("with a moving volume, it differs from the plain version")
+    Log.line("with a moving volume and glides, it differs from the plain version")
     return 1
   }
 

@@ -20,7 +20,7 @@ import ./volume { Offset, Volume }
 
 pub type Amplifier {
   bank: FilterBank,
-  follower: Follower,
+  pub readonly follower: Follower,
   noise: NoiseReducer,
   pub glide: Glide,
   pub volume: Volume,
@@ -210,6 +210,7 @@ simd fn choose_gains(
     run.has_shares(control, count),
     run.has_levels(control, count)
   proved require glide.from == control.glide.from, glide.to == control.glide.to
+  proved require glide.shortfalls == control.glide.shortfalls
   proved require volume.discomforts == control.volume.discomforts, run.has_offsets(control, count)
   claim noise == control.after(run.peaks, count).noise
   claim every step in 0..count {
@@ -226,11 +227,8 @@ simd fn choose_gains(
 
     noise.step(run.averages[step], glide.noise_cuts(run.shares[step]))
     prove noise == control.after(run.peaks, step + 1).noise
-    gains_db = glide.gains_at(run.levels[step], run.shares[step])
-    for k in 0..band_count {
-      gain_db = volume.applied(k, run.levels[step][k], gains_db[k], run.offsets[step])
-      run.gains[step][k] = gain_db - noise.cuts[k]
-    }
+    gains_db = glide.turned_gains(volume, run.levels[step], run.shares[step], run.offsets[step])
+    for k in 0..band_count { run.gains[step][k] = gains_db[k] - noise.cuts[k] }
   }
 
   for step in 0..count {

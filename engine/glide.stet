@@ -1,11 +1,15 @@
 // Moves from one program to another. Meanwhile everything that a program sets is a blend of the
-// two, so a band's gain is always between what the two would give it at its level.
+// two, so a band's gain is always between what the two would give it at its level. Each end gets
+// the volume, and stops at its limits, before they are blended.
 
-import ./bands { Band, band_count }
+import cpu/simd
+import ./bands { Band, Row, band_count }
 import ./decibels {
-  Cuts, Gain, Gains, Level, Levels, Share, Shares, blend, blended, share_bits, whole_share,
+  Cuts, Gain, Gains, Level, Levels, Share, Shares, blend, blended, level_limit_db, one_db,
+  share_bits, whole_share,
 }
-import ./tuning { Tuning, table_size }
+import ./tuning { Table, Tuning, blank_table, look_up, table_size }
+import ./volume { Offset, Volume }
 
 pub type GlideTime = Duration where 0s <= it <= 24h
 
@@ -15,6 +19,11 @@ pub type StepCount = Int where 0 <= it < 1 << 31
 pub type Glide {
   pub readonly from: Tuning,
   pub readonly to: Tuning,
+
+  // If this glide began during another, `from` is a blend of programs. A limit may have kept some
+  // of the volume from one of them, so the gain reached was this much under what `from` would give.
+  pub readonly shortfalls: Table = blank_table,
+
   pub readonly steps_done: Int = 0,
   pub readonly step_count: StepCount = 0,
 
@@ -29,10 +38,19 @@ pub type Glide {
 pub fn Glide.new(tuning: Tuning) -> Glide { Glide { from: tuning, to: tuning } }
 
 // Sets out from the present blend, so that it makes no jump if an earlier glide is unfinished.
-pub fn Glide.start(edit self, take to: Tuning, step_count: StepCount) {
+pub fn Glide.start(
+  edit self,
+  take to: Tuning,
+  step_count: StepCount,
+  volume: Volume,
+  levels: Levels,
+) {
   claim (old self).sets_out(self, step_count) and @to == to
 
-  for level, edit gains in @from.gains { gains = blend_gains(gains, @to.gains[level], @share) }
+  var gains = @from.gains
+  for level, edit row in gains { row = blend_gains(row, @to.gains[level], @share) }
+  @shortfalls = if @is_moving() { @shortfalls_under(gains, volume, levels) } else { blank_table }
+  @from.gains = gains
   @from.attack = @attack(@share)
   @from.release = @release(@share)
   @from.noise_cuts = @noise_cuts(@share)
@@ -40,6 +58,31 @@ pub fn Glide.start(edit self, take to: Tuning, step_count: StepCount) {
 
   // Even an instant change takes one step, since gains only change from step to step.
   (@steps_done, @step_count, @share) = (0, max(step_count, 1), 0)
+}
+
+// How far the present gains are under those that a table would give with the volume.
+fn Glide.shortfalls_under(self, gains: Table, volume: Volume, levels: Levels) -> Table {
+  var table = blank_table
+  for whole in 0..level_limit_db {
+    for k in 0..band_count {
+      table[whole][k] = @shortfall(gains, volume, k, i32(whole) * one_db)
+    }
+  }
+
+  // A limit can begin between two whole levels, where a straight line would cut the corner. So the
+  // line at each band's present level is moved to fit, or its gain would jump.
+  for k, level in levels {
+    miss = @shortfall(gains, volume, k, level) - look_up(table, k, level)
+    table[level / one_db][k] += miss
+    table[level / one_db + 1][k] += miss
+  }
+
+  table
+}
+
+fn Glide.shortfall(self, gains: Table, volume: Volume, band: Band, level: Level) -> i32 {
+  volume.applied(band, level, look_up(gains, band, level), volume.offset)
+    - @turned_gain(volume, band, level, @share, volume.offset)
 }
 
 // Whether `next` is at the start of a glide of this many steps, from the present blend.
@@ -71,6 +114,7 @@ pub spec fn Glide.stepped(self) -> Glide {
   opaque
 
   claim result.from == @from and result.to == @to and result.step_count == @step_count
+  claim result.shortfalls == @shortfalls
   claim result.steps_done == min(@steps_done + 1, @step_count)
 
   var glide = self
@@ -78,7 +122,7 @@ pub spec fn Glide.stepped(self) -> Glide {
   glide
 }
 
-// The gain in dB that a band would get now, if it had this level.
+// The programs' gain in dB for a band that had this level, without the volume.
 pub spec fn Glide.gain_at(self, band: Band, level: Level) -> Gain {
   i32(blended(@from.gain_at(band, level), @to.gain_at(band, level), @share))
 }
@@ -114,11 +158,53 @@ pub inline fn Glide.noise_cuts(self, share: Share) -> Cuts {
   cuts
 }
 
-pub inline fn Glide.gains_at(self, levels: Levels, share: Share) -> Gains {
-  claim every k in 0..band_count { result[k] == Glide { ..self, share }.gain_at(k, levels[k]) }
+// The gain that the glide sets out from. A shortfall only ever takes back what the volume adds.
+pub inline fn Glide.first_gain(
+  self,
+  volume: Volume,
+  band: Band,
+  level: Level,
+  offset: Offset,
+) -> i32 {
+  own = @from.gain_at(band, level)
+  full = volume.applied(band, level, own, offset)
+  max(full - max(look_up(@shortfalls, band, level), 0), min(own, full))
+}
 
-  gains = @to.gains_at(levels)
-  if share == whole_share { gains } else { blend_gains(@from.gains_at(levels), gains, share) }
+// A band's gain in dB with the volume, before any noise cut.
+pub inline fn Glide.turned_gain(
+  self,
+  volume: Volume,
+  band: Band,
+  level: Level,
+  share: Share,
+  offset: Offset,
+) -> i32 {
+  last = volume.applied(band, level, @to.gain_at(band, level), offset)
+  blend(@first_gain(volume, band, level, offset), last, share)
+}
+
+pub inline fn Glide.turned_gains(
+  self,
+  volume: Volume,
+  levels: Levels,
+  share: Share,
+  offset: Offset,
+) -> Row {
+  claim every k in 0..band_count {
+    result[k] == @turned_gain(volume, k, levels[k], share, offset)
+  }
+
+  simd.enable_gathers()
+  var row = [i32(0); band_count]
+  if share == whole_share {
+    gains = @to.gains_at(levels)
+    for k in 0..band_count { row[k] = volume.applied(k, levels[k], gains[k], offset) }
+  } else {
+    for k in 0..band_count { row[k] = @turned_gain(volume, k, levels[k], share, offset) }
+  }
+
+  row
 }
 
 inline fn blend_shares(from: Shares, to: Shares, share: Share) -> Shares {

@@ -38,7 +38,7 @@ pub spec fn Control.stepped(self) -> Control {
 // The program's gain for the band's level, with the volume, less its noise cut.
 pub spec fn Control.gain_db(self, band: Band) -> i32 {
   level = @follower.levels[band]
-  @volume.applied(band, level, @glide.gain_at(band, level), @volume.offset) - @noise.cuts[band]
+  @glide.turned_gain(@volume, band, level, @glide.share, @volume.offset) - @noise.cuts[band]
 }
 
 // The linear gains that the next step ramps to.
@@ -54,6 +54,7 @@ pub spec fn Control.goals(self) -> Row {
 
 pub spec fn Control.after(self, peaks: [Row], steps: Int) -> Control {
   claim result.glide.from == @glide.from and result.glide.to == @glide.to
+  claim result.glide.shortfalls == @glide.shortfalls
   claim result.volume.discomforts == @volume.discomforts
 
   if not (0 < steps <= peaks.size) { return self }

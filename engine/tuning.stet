@@ -13,19 +13,18 @@ pub const table_size = level_limit_db + 1
 
 pub type WholeLevel = Int where 0 <= it < table_size
 
-pub data Tuning {
-  // The gains for each whole level in dB SPL. A curve's points are at whole levels too.
-  gains: [Gains; table_size],
-  attack: Shares,
-  release: Shares,
-  noise_cuts: Cuts,
-}
+// A row for each whole level in dB SPL. A curve's points are at whole levels too.
+pub type Table = [Gains; table_size]
+
+pub const blank_table: Table = [[0; band_count]; table_size]
+
+pub data Tuning { gains: Table, attack: Shares, release: Shares, noise_cuts: Cuts }
 
 pub fn Tuning.new(program: Program, profile: Profile, rate: SampleRate) -> Tuning {
   claim result.is_for(program, profile, rate) and result.is_capped(profile)
 
   var tuning = Tuning {
-    gains: [[0; band_count]; table_size],
+    gains: blank_table,
     attack: [0; band_count],
     release: [0; band_count],
     noise_cuts: [0; band_count],
@@ -94,17 +93,24 @@ pub spec fn Tuning.has_cap(self, band: Band, profile: Profile) -> Bool {
   }
 }
 
-// Returns a band's gain in dB, for its level.
-pub inline fn Tuning.gain_at(self, band: Band, level: Level) -> Gain {
+// Reads a table on the straight line between the whole levels on either side.
+pub inline fn look_up(table: Table, band: Band, level: Level) -> Gain {
   claim never panics
-
-  // It is on the straight line between the gains for the whole levels on either side.
   claim result
-    == blended(@gains[level / one_db][band], @gains[level / one_db + 1][band], level % one_db * 256)
+    == blended(table[level / one_db][band], table[level / one_db + 1][band], level % one_db * 256)
 
   whole = level >> db_bits
   share = (level & (one_db - 1)) << (share_bits - db_bits)
-  blend(@gains[whole][band], @gains[whole + 1][band], share)
+  blend(table[whole][band], table[whole + 1][band], share)
+}
+
+// Returns a band's gain in dB, for its level.
+pub inline fn Tuning.gain_at(self, band: Band, level: Level) -> Gain {
+  claim never panics
+  claim result
+    == blended(@gains[level / one_db][band], @gains[level / one_db + 1][band], level % one_db * 256)
+
+  look_up(@gains, band, level)
 }
 
 pub inline fn Tuning.gains_at(self, levels: Levels) -> Gains {

@@ -72,11 +72,11 @@ fn table_gain(curve: Curve, hearing: Hearing, level: Int) -> Int {
   min(fixed(curve_gain_db(curve, level), 22), (hearing.discomfort_db - level) * one_db)
 }
 
-fn Rules.gain_db(self, level: Int) -> Int {
-  claim result == @on_line(level)
+fn look_up(table: [Int], level: Int) -> Int {
+  claim result == on_line(table, level)
 
-  below = @gains[level / one_db]
-  above = @gains[level / one_db + 1]
+  below = table[level / one_db]
+  above = table[level / one_db + 1]
   below + ((above - below) * (level % one_db)).floor_div(one_db)
 }
 
@@ -189,6 +189,10 @@ data Band {
   sections: [Section; 4],
   from: Rules,
   to: Rules,
+
+  // At each whole level, how far under `from` and the volume the gain was when the glide began.
+  shortfalls: List<Int> = List.filled(187, 0),
+
   discomfort: Int,
   window_steps: Int,
   this_window: Int = 0,
@@ -209,7 +213,7 @@ fn Band.new(band: Int, rules: Rules, hearing: Hearing, rate: Int) -> Band {
   claim result.discomfort == hearing.discomfort_db * one_db
 
   [a, b, c, d] = band_sections(band, rate)
-  gain = linear_gain(rules.gain_db(0))
+  gain = linear_gain(look_up(rules.gains, 0))
   Band {
     sections: [Section(a), Section(b), Section(c), Section(d)],
     from: rules,
@@ -244,6 +248,35 @@ fn Band.amplify(edit self, sample: i16, place: Int) -> Int {
   @this_window = max(@this_window, signal.abs())
   @gain = @start_gain * (8 - place) + @end_gain * place
   signal * @gain
+}
+
+// What a program alone would give at this level and volume.
+fn Band.given_by(self, rules: Rules, level: Int, volume: Int) -> Int {
+  min(min(look_up(rules.gains, level) + volume, 80 * one_db), @discomfort - level)
+}
+
+fn Band.gain_db(self, level: Int, share: Int, volume: Int) -> Int {
+  given = @given_by(@from, level, volume)
+  added = max(given - look_up(@from.gains, level), 0)
+  first = given - look_up(@shortfalls, level).clamp(0, added)
+  between(first, @given_by(@to, level, volume), share)
+}
+
+// What a glide from `from` needs to set out from the gain reached: at each whole level that a band
+// can have, and exactly at the level that it has now.
+fn Band.shortfalls_under(self, from: Rules, share: Int, volume: Int) -> List<Int> {
+  var table = List.filled_by(187, whole_db => {
+    if whole_db == 186 { 0 } else { @shortfall(from, whole_db * one_db, share, volume) }
+  })
+
+  miss = @shortfall(from, @level, share, volume) - look_up(table, @level)
+  table[@level / one_db] += miss
+  table[@level / one_db + 1] += miss
+  table
+}
+
+fn Band.shortfall(self, from: Rules, level: Int, share: Int, volume: Int) -> Int {
+  @given_by(from, level, volume) - @gain_db(level, share, volume)
 }
 
 fn Band.envelope(self, constants: Constants) -> Int {
@@ -290,8 +323,7 @@ fn Band.step(edit self, loudest: Int, steps: Int, share: Int, volume: Int, const
   @level = between(@level, loudest, if loudest > @level { attack } else { release })
   @noise.step(steps, envelope, between(@from.noise_cut, @to.noise_cut, share), constants)
 
-  asked = between(@from.gain_db(@level), @to.gain_db(@level), share) + volume
-  gain_db = min(min(asked, 80 * one_db), @discomfort - @level)
+  gain_db = @gain_db(@level, share, volume)
   (@start_gain, @end_gain) = (@end_gain, linear_gain(gain_db - @noise.cut))
 
   prove every lane: Lane {
@@ -351,9 +383,16 @@ fn Plain.glide_share(self) -> Int {
 pub fn Plain.change_program(edit self, program: Program, glide_time: Duration) {
   claim @has_changed(old self, program, glide_time)
 
-  share = @glide_share()
+  (share, volume) = (@glide_share(), fixed(@volume_db, 22))
   for k, edit band in @bands {
-    band.from = band.from.toward(band.to, share)
+    from = band.from.toward(band.to, share)
+    band.shortfalls = if share < whole {
+      band.shortfalls_under(from, share, volume)
+    } else {
+      List.filled(187, 0)
+    }
+
+    band.from = from
     band.to = Rules(program.bands[k], @profile.bands[k], @settings.sample_rate)
   }
 

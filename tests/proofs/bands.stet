@@ -27,9 +27,9 @@ spec fn Rules.matches(self, tuning: Tuning, k: engine_bands.Band) -> Bool {
     and every level in 0..187 { @gains[level] == tuning.gains[level][k] }
 }
 
-spec fn Rules.on_line(self, level: Int) -> Int {
+spec fn on_line(table: [Int], level: Int) -> Int {
   opaque
-  (below, above) = (@gains.get(level / one_db) else 0, @gains.get(level / one_db + 1) else 0)
+  (below, above) = (table.get(level / one_db) else 0, table.get(level / one_db + 1) else 0)
   blended(below, above, level % one_db * 256)
 }
 
@@ -100,7 +100,7 @@ spec fn stepped(lanes: Lanes) -> Lanes {
 
 proof fn reads_the_table(rules: Rules, tuning: Tuning, k: engine_bands.Band, level: Level) {
   require rules.matches(tuning, k)
-  claim rules.on_line(level) == tuning.gain_at(k, level)
+  claim on_line(rules.gains, level) == tuning.gain_at(k, level)
   claim rules.attack == tuning.attack[k] and rules.release == tuning.release[k]
   claim rules.noise_cut == tuning.noise_cuts[k]
 }

@@ -54,8 +54,8 @@ spec fn Band.is_new(self, band: Int, rate: Int) -> Bool {
     and @window_steps == rate.ceil_div(16 * edges_hz[band])
     and (@from, @this_window, @last_window, @level, @noise) == (@to, 0, 0, 0, Noise {})
     and (@start_gain, @gain) == (@end_gain, 8 * @end_gain)
-    and (not (-186 * one_db <= @to.on_line(0) <= 80 * one_db)
-      or @end_gain == gain_of(i32(@to.on_line(0))))
+    and (not (-186 * one_db <= on_line(@to.gains, 0) <= 80 * one_db)
+      or @end_gain == gain_of(i32(on_line(@to.gains, 0))))
 }
 
 pub spec fn Plain.is_new(self, program: Program) -> Bool {
