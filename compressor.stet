@@ -107,9 +107,11 @@ pub fn Compressor.new(settings: Settings, profile: Profile, program: Program) ->
 // Glides to another program, starting within eight samples. It may be called during a glide.
 pub fn Compressor.change_program(edit self, program: Program, glide_time: GlideTime = 200ms) {
   spec before = (old self).state()
+  spec control = before.lanes.control
 
   // It starts a glide from where the last one had got to, and touches nothing else.
-  claim before.lanes.control.glide.sets_out(@glide(), steps_in(glide_time, @settings.sample_rate))
+  claim control.glide.sets_out(@glide(), steps_in(glide_time, @settings.sample_rate))
+  claim control.glide.hands_over(@glide(), control.volume, control.follower.levels)
   claim @glide().to.is_for(program, @profile, @settings.sample_rate)
   claim identical(@state(), before.with_glide(@glide()))
 

@@ -3,14 +3,17 @@
 
 import ./compressor { Compressor }
 import ./engine/bands { Band, band_count, scaled }
-import ./engine/decibels { Gain, Level, one_db, to_db }
+import ./engine/decibels { Gain, Level, blended, one_db, to_db }
 import ./engine/filters { band_is_exact, bank_goes_on_fitting }
 import ./engine/glide { GlideTime }
 import ./engine/noise { Snapshot, keeps_the_wait, was_steady }
-import ./engine/proofs/glide as gliding { gain_is_capped, start_makes_no_jump, step_makes_no_jump }
+import ./engine/proofs/glide as gliding {
+  blends_add, blends_keep_order, gain_is_capped, start_keeps_the_gain, start_makes_no_jump,
+  starts_from_the_program, step_makes_no_jump,
+}
 import ./engine/proofs/sums { mix_is_exact }
 import ./engine/proofs/volume as turning { is_between, is_on_time, volume_travels }
-import ./engine/state { Lanes, sample_ramps }
+import ./engine/state { Control, Lanes, sample_ramps }
 import ./engine/volume { Volume }
 import ./fitting { Program }
 import ./trial { Trial }
@@ -45,8 +48,8 @@ proof fn finds_the_wait(history: [Snapshot], band: Band, step: Int, needed: Int,
   }
 }
 
-// A program change moves no band's gain, at any level, by more than its last bit, which is under a
-// millionth of a decibel. That holds in the middle of another glide too.
+// A program change moves no band's gain by more than its last bit, which is under a millionth of a
+// decibel, and nor the programs' gain for any level. That holds in the middle of another glide too.
 pub fn change_makes_no_jump(
   edit compressor: Compressor,
   program: Program,
@@ -54,9 +57,20 @@ pub fn change_makes_no_jump(
   band: Band,
   level: Level,
 ) {
+  spec control = (old compressor).state().lanes.control
   spec before = (old compressor).glide()
 
+  claim (compressor.state().lanes.control.gain_db(band) - control.gain_db(band)).abs() <= 1
   claim (compressor.glide().gain_at(band, level) - before.gain_at(band, level)).abs() <= 1
+
+  // Unless it was gliding, it sets out from just what the old program gives, at any level and
+  // volume.
+  claim every volume: Volume {
+    if not before.is_moving() {
+      compressor.glide().first_gain(volume, band, level, volume.offset)
+        == volume.applied(band, level, before.to.gain_at(band, level), volume.offset)
+    }
+  }
 
   // The glide lasts for the time that was asked, rounded up to a step of 8 samples.
   spec asked = glide_time.micros() * (old compressor).settings.sample_rate
@@ -65,6 +79,29 @@ pub fn change_makes_no_jump(
 
   compressor.change_program(program, glide_time)
   proof start_makes_no_jump(before, compressor.glide(), compressor.glide().step_count, band, level)
+  spec levels = control.follower.levels
+  proof if not before.is_moving() {
+    starts_from_the_program(
+      before,
+      compressor.glide(),
+      compressor.glide().step_count,
+      control.volume,
+      levels,
+      band,
+      level,
+    )
+  }
+
+  proof gain_is_capped(before.from, compressor.profile, band, levels[band])
+  proof gain_is_capped(before.to, compressor.profile, band, levels[band])
+  proof start_keeps_the_gain(
+    before,
+    compressor.glide(),
+    compressor.glide().step_count,
+    control.volume,
+    levels,
+    band,
+  )
 }
 
 // Sound moves a glide on by one step in every 8 samples, until it arrives.
@@ -76,6 +113,7 @@ pub proof fn glide_keeps_time(lanes: Lanes, input: [i16], count: Int) {
   spec steps = (lanes.position + count).floor_div(8) - lanes.position.floor_div(8)
 
   claim now.from == before.from and now.to == before.to and now.step_count == before.step_count
+  claim now.shortfalls == before.shortfalls
   claim now.steps_done == min(before.steps_done + steps, before.step_count)
 
   if count > 0 { glide_keeps_time(lanes, input, count - 1) }
@@ -97,12 +135,47 @@ pub proof fn sample_makes_no_jump(lanes: Lanes, sample: i16, band: Band, level: 
   step_makes_no_jump(before, band, level)
 }
 
-// With the volume added, the gain for a level still moves no further than the program's does.
+// With the volume added, two programs' gains for a level are no further apart than without it.
 pub proof fn volume_adds_no_jump(volume: Volume, band: Band, level: Level, from: Gain, to: Gain) {
   spec before = Int(volume.applied(band, level, from, volume.offset))
   spec after = Int(volume.applied(band, level, to, volume.offset))
 
   claim (after - before).abs() <= (Int(to) - from).abs()
+}
+
+// How far a program with this noise cut would have turned the band down by now.
+spec fn cut_by(control: Control, band: Band, depth: Int) -> Int {
+  noise = control.noise
+  if noise.is_noise(band) { min(noise.allowances[band], depth) } else { noise.cuts[band] }
+}
+
+// After any step, a band's gain is on the straight line between the glide's two ends, each with the
+// volume, its limits and its own noise cut. It is only under that line while a cut is fading in,
+// and so it is never above the higher end.
+pub proof fn glide_never_swells(before: Control, band: Band) {
+  spec control = before.stepped()
+  spec (glide, volume, level) = (control.glide, control.volume, control.follower.levels[band])
+  spec (from_depth, to_depth) = (glide.from.noise_cuts[band], glide.to.noise_cuts[band])
+  spec room = min(80 * one_db, volume.discomforts[band] - level)
+  spec first =
+    glide.first_gain(volume, band, level, volume.offset) - cut_by(control, band, from_depth)
+  spec last =
+    min(glide.to.gain_at(band, level) + volume.offset, room) - cut_by(control, band, to_depth)
+  spec even = blended(first, last, glide.share)
+
+  claim control.gain_db(band) <= even + 1 <= max(first, last) + 1
+  claim if not control.noise.is_noise(band)
+      or control.noise.allowances[band] >= max(from_depth, to_depth) {
+    control.gain_db(band) >= even
+  }
+
+  (from_cut, to_cut) = (cut_by(control, band, from_depth), cut_by(control, band, to_depth))
+  prove control.noise.cuts[band]
+    == cut_by(control, band, blended(from_depth, to_depth, glide.share))
+  blends_add(first, last, from_cut, to_cut, glide.share)
+  if control.noise.is_noise(band) {
+    blends_keep_order(from_cut, to_cut, from_depth, to_depth, 0, glide.share)
+  }
 }
 
 // Sound moves the volume toward the value that was last set, at 100 dB a second in steps of 8
@@ -136,7 +209,8 @@ proof fn volume_steps(lanes: Lanes, input: [i16], count: Int) {
 
 // A band's level plus its gain is never above discomfort, even in a glide and at any volume. Once a
 // glide is over, the gain is the program's own for that level plus the volume, up to 80 dB and to
-// discomfort, less any noise cut. At a volume of 0, those two limits take nothing more off.
+// discomfort, less any noise cut. At a volume of 0 or less, those two limits take nothing more off,
+// and that goes for the programs' blend in a glide too.
 pub proof fn band_gets_its_gain(compressor: Compressor, band: Band) {
   spec control = compressor.state().lanes.control
   spec level = control.follower.levels[band]
@@ -149,8 +223,10 @@ pub proof fn band_gets_its_gain(compressor: Compressor, band: Band) {
   }
 
   claim level + control.gain_db(band) <= discomfort
-  claim control.gain_db(band)
-    == min(own + volume.offset, min(80 * one_db, discomfort - level)) - cut
+  claim if not compressor.is_gliding() or volume.offset <= 0 {
+    control.gain_db(band) == min(own + volume.offset, min(80 * one_db, discomfort - level)) - cut
+  }
+
   claim (to_db(volume.offset) - volume.now_db).abs() <= 1e-6
   claim if volume.now_db == 0.0 { control.gain_db(band) == own - cut }
 

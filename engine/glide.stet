@@ -35,7 +35,13 @@ pub type Glide {
     == if @step_count == 0 { whole_share } else { (@steps_done << share_bits) / @step_count }
 
 // It starts at rest.
-pub fn Glide.new(tuning: Tuning) -> Glide { Glide { from: tuning, to: tuning } }
+pub fn Glide.new(tuning: Tuning) -> Glide {
+  claim every row in result.shortfalls {
+    every shortfall in row { shortfall == 0 }
+  }
+
+  Glide { from: tuning, to: tuning }
+}
 
 // Sets out from the present blend, so that it makes no jump if an earlier glide is unfinished.
 pub fn Glide.start(
@@ -46,6 +52,7 @@ pub fn Glide.start(
   levels: Levels,
 ) {
   claim (old self).sets_out(self, step_count) and @to == to
+  claim (old self).hands_over(self, volume, levels)
 
   var gains = @from.gains
   for level, edit row in gains { row = blend_gains(row, @to.gains[level], @share) }
@@ -62,8 +69,20 @@ pub fn Glide.start(
 
 // How far the present gains are under those that a table would give with the volume.
 fn Glide.shortfalls_under(self, gains: Table, volume: Volume, levels: Levels) -> Table {
+  claim every k in 0..band_count {
+    every whole in 0..table_size {
+      result[whole][k] == @fitted(gains, volume, k, levels[k], whole)
+    }
+  }
+
   var table = blank_table
   for whole in 0..level_limit_db {
+    invariant every k in 0..band_count {
+      every at in 0..table_size {
+        table[at][k] == if at < whole { @unfitted(gains, volume, k, at) } else { 0 }
+      }
+    }
+
     for k in 0..band_count {
       table[whole][k] = @shortfall(gains, volume, k, i32(whole) * one_db)
     }
@@ -72,6 +91,17 @@ fn Glide.shortfalls_under(self, gains: Table, volume: Volume, levels: Levels) ->
   // A limit can begin between two whole levels, where a straight line would cut the corner. So the
   // line at each band's present level is moved to fit, or its gain would jump.
   for k, level in levels {
+    invariant every band in 0..band_count {
+      every at in 0..table_size {
+        table[at][band]
+          == if band < k {
+            @fitted(gains, volume, band, levels[band], at)
+          } else {
+            @unfitted(gains, volume, band, at)
+          }
+      }
+    }
+
     miss = @shortfall(gains, volume, k, level) - look_up(table, k, level)
     table[level / one_db][k] += miss
     table[level / one_db + 1][k] += miss
@@ -80,9 +110,46 @@ fn Glide.shortfalls_under(self, gains: Table, volume: Volume, levels: Levels) ->
   table
 }
 
-fn Glide.shortfall(self, gains: Table, volume: Volume, band: Band, level: Level) -> i32 {
+pub fn Glide.shortfall(self, gains: Table, volume: Volume, band: Band, level: Level) -> i32 {
+  claim never panics
+
   volume.applied(band, level, look_up(gains, band, level), volume.offset)
     - @turned_gain(volume, band, level, @share, volume.offset)
+}
+
+// These two are an item of `shortfalls_under`, before and after it is fitted to the band's level.
+pub spec fn Glide.unfitted(self, gains: Table, volume: Volume, band: Band, whole: Int) -> Int {
+  opaque
+  if 0 <= whole < level_limit_db { @shortfall(gains, volume, band, i32(whole * one_db)) } else { 0 }
+}
+
+pub spec fn Glide.fitted(
+  self,
+  gains: Table,
+  volume: Volume,
+  band: Band,
+  level: Level,
+  whole: Int,
+) -> Int {
+  opaque
+  below = level / one_db
+  line = blended(
+    @unfitted(gains, volume, band, below),
+    @unfitted(gains, volume, band, below + 1),
+    level % one_db * 256,
+  )
+  miss = if below <= whole <= below + 1 { @shortfall(gains, volume, band, level) - line } else { 0 }
+  @unfitted(gains, volume, band, whole) + miss
+}
+
+// Whether `next` has the shortfalls that it needs to carry on from the present gains.
+pub spec fn Glide.hands_over(self, next: Glide, volume: Volume, levels: Levels) -> Bool {
+  every k in 0..band_count {
+    every whole in 0..table_size {
+      next.shortfalls[whole][k]
+        == if @is_moving() { @fitted(next.from.gains, volume, k, levels[k], whole) } else { 0 }
+    }
+  }
 }
 
 // Whether `next` is at the start of a glide of this many steps, from the present blend.
@@ -166,6 +233,8 @@ pub inline fn Glide.first_gain(
   level: Level,
   offset: Offset,
 ) -> i32 {
+  claim never panics
+
   own = @from.gain_at(band, level)
   full = volume.applied(band, level, own, offset)
   max(full - max(look_up(@shortfalls, band, level), 0), min(own, full))
@@ -180,6 +249,8 @@ pub inline fn Glide.turned_gain(
   share: Share,
   offset: Offset,
 ) -> i32 {
+  claim never panics
+
   last = volume.applied(band, level, @to.gain_at(band, level), offset)
   blend(@first_gain(volume, band, level, offset), last, share)
 }

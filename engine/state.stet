@@ -154,6 +154,7 @@ pub spec fn Lanes.after(self, input: [i16], count: Int) -> Lanes {
   claim if @is_on_course() { result.is_on_course() }
   claim result.control.glide.from == @control.glide.from
   claim result.control.glide.to == @control.glide.to
+  claim result.control.glide.shortfalls == @control.glide.shortfalls
   claim result.control.volume.discomforts == @control.volume.discomforts
   claim identical(result.control.volume.db_per_step, @control.volume.db_per_step)
   claim result.control.noise.follows(@control.noise)

@@ -30,7 +30,7 @@ import ../engine/mixer { Mixer }
 import ../engine/proofs/sums { mix_is_exact }
 import ../engine/state { Control, Lanes, State, sample_ramps, silence }
 import ../engine/steps as engine_steps { share_for, steps_in }
-import ../engine/tuning { Tuning, capped }
+import ../engine/tuning as engine_tuning { Table, Tuning, capped }
 import ../engine/volume { Volume, VolumeDb, is_toward }
 
 const one_db = 1 << 22
@@ -256,6 +256,8 @@ fn Band.given_by(self, rules: Rules, level: Int, volume: Int) -> Int {
 }
 
 fn Band.gain_db(self, level: Int, share: Int, volume: Int) -> Int {
+  claim result == @turned(level, share, volume)
+
   given = @given_by(@from, level, volume)
   added = max(given - look_up(@from.gains, level), 0)
   first = given - look_up(@shortfalls, level).clamp(0, added)
@@ -265,6 +267,8 @@ fn Band.gain_db(self, level: Int, share: Int, volume: Int) -> Int {
 // What a glide from `from` needs to set out from the gain reached: at each whole level that a band
 // can have, and exactly at the level that it has now.
 fn Band.shortfalls_under(self, from: Rules, share: Int, volume: Int) -> List<Int> {
+  claim @hands_over(result, from, share, volume)
+
   var table = List.filled_by(187, whole_db => {
     if whole_db == 186 { 0 } else { @shortfall(from, whole_db * one_db, share, volume) }
   })
@@ -276,6 +280,8 @@ fn Band.shortfalls_under(self, from: Rules, share: Int, volume: Int) -> List<Int
 }
 
 fn Band.shortfall(self, from: Rules, level: Int, share: Int, volume: Int) -> Int {
+  claim result == @gap(from, level, share, volume)
+
   @given_by(from, level, volume) - @gain_db(level, share, volume)
 }
 
@@ -335,6 +341,7 @@ fn Band.step(edit self, loudest: Int, steps: Int, share: Int, volume: Int, const
     lane_steps(control, k)
     reads_the_table(@from, control.glide.from, k, next.follower.levels[k])
     reads_the_table(@to, control.glide.to, k, next.follower.levels[k])
+    gains_match(old self, next.glide, next.volume, k, next.follower.levels[k])
     prove envelope == control.follower.envelope(k)
     prove @has_level(next.follower, k, steps)
     prove gain_db - @noise.cut == next.gain_db(k)

@@ -2,9 +2,10 @@
 
 import ../../fitting { Profile }
 import ../bands { Band }
-import ../decibels { Level, Share, blended, one_db, whole_share }
+import ../decibels { Level, Levels, Share, blended, one_db, whole_share }
 import ../glide { Glide }
-import ../tuning { Tuning }
+import ../tuning { Tuning, look_up }
+import ../volume { Volume }
 import ./arithmetic { product_is_within }
 
 // Starting a glide leaves the gain for every level where it was, but for rounding.
@@ -18,6 +19,73 @@ pub proof fn start_makes_no_jump(glide: Glide, next: Glide, steps: Int, band: Ba
   prove next.from.gains[whole][band] == blended(a, c, glide.share)
   prove next.from.gains[whole + 1][band] == blended(b, d, glide.share)
   blends_commute(a, b, c, d, across, glide.share)
+}
+
+// With the volume, a band's own gain stays where it was too, but for rounding.
+pub proof fn start_keeps_the_gain(
+  glide: Glide,
+  next: Glide,
+  steps: Int,
+  volume: Volume,
+  levels: Levels,
+  band: Band,
+) {
+  spec (level, offset) = (levels[band], volume.offset)
+  spec room = volume.discomforts[band] - level
+  spec (from, to) = (glide.from.gain_at(band, level), glide.to.gain_at(band, level))
+  spec reached = glide.turned_gain(volume, band, level, glide.share, offset)
+
+  require glide.sets_out(next, steps), glide.hands_over(next, volume, levels)
+  require from <= room, to <= room
+
+  claim (next.turned_gain(volume, band, level, next.share, offset) - reached).abs() <= 1
+
+  start_makes_no_jump(glide, next, steps, band, level)
+  prove next.share == 0
+  prove next.gain_at(band, level) == next.from.gain_at(band, level)
+  (first, last) =
+    (glide.first_gain(volume, band, level, offset), volume.applied(band, level, to, offset))
+  blends_keep_order(first, last, from, to, offset, glide.share)
+  blends_keep_order(from, to, first, last, max(-offset, 0), glide.share)
+  if glide.is_moving() {
+    (gains, below) = (next.from.gains, level / one_db)
+    (a, b) =
+      (glide.unfitted(gains, volume, band, below), glide.unfitted(gains, volume, band, below + 1))
+    miss = glide.shortfall(gains, volume, band, level) - blended(a, b, level % one_db * 256)
+    prove next.shortfalls[below][band] == a + miss and next.shortfalls[below + 1][band] == b + miss
+    prove look_up(next.shortfalls, band, level) == glide.shortfall(gains, volume, band, level)
+  } else {
+    prove look_up(next.shortfalls, band, level) == 0
+  }
+}
+
+pub proof fn starts_from_the_program(
+  glide: Glide,
+  next: Glide,
+  steps: Int,
+  volume: Volume,
+  levels: Levels,
+  band: Band,
+  level: Level,
+) {
+  require not glide.is_moving(), glide.sets_out(next, steps), glide.hands_over(next, volume, levels)
+  claim next.from.gain_at(band, level) == glide.to.gain_at(band, level)
+  claim look_up(next.shortfalls, band, level) == 0
+
+  prove glide.share == whole_share
+}
+
+// If neither end of one blend is more than `most` above another's, then nor is the blend.
+pub proof fn blends_keep_order(a: Int, b: Int, c: Int, d: Int, most: Int, share: Share) {
+  require a <= c + most, b <= d + most
+  claim blended(a, b, share) <= blended(c, d, share) + most
+
+  mul_monotonic(a, c + most, whole_share - share)
+  mul_monotonic(b, d + most, share)
+}
+
+pub proof fn blends_add(a: Int, b: Int, c: Int, d: Int, share: Share) {
+  claim 0 <= blended(a + c, b + d, share) - blended(a, b, share) - blended(c, d, share) <= 1
 }
 
 proof fn blends_commute(a: Int, b: Int, c: Int, d: Int, across: Share, down: Share) {

@@ -68,11 +68,21 @@ spec fn Band.has_gain(self, mixer: Mixer, k: engine_bands.Band, place: Int) -> B
     and @gain == @start_gain * (8 - place) + @end_gain * place
 }
 
+spec fn is_column(column: [Int], table: Table, k: engine_bands.Band) -> Bool {
+  opaque
+  column.size == 187 and every level in 0..187 { column[level] == table[level][k] }
+}
+
+spec fn Band.has_gains(self, glide: Glide, volume: Volume, k: engine_bands.Band) -> Bool {
+  @from.matches(glide.from, k)
+    and @to.matches(glide.to, k)
+    and is_column(@shortfalls, glide.shortfalls, k)
+    and @discomfort == volume.discomforts[k]
+}
+
 spec fn Band.has_control(self, control: Control, k: engine_bands.Band, steps: Int) -> Bool {
   steps >= 0
-    and @from.matches(control.glide.from, k)
-    and @to.matches(control.glide.to, k)
-    and @discomfort == control.volume.discomforts[k]
+    and @has_gains(control.glide, control.volume, k)
     and @has_level(control.follower, k, steps)
     and @noise.matches(control, k, steps)
 }
@@ -103,6 +113,33 @@ proof fn reads_the_table(rules: Rules, tuning: Tuning, k: engine_bands.Band, lev
   claim on_line(rules.gains, level) == tuning.gain_at(k, level)
   claim rules.attack == tuning.attack[k] and rules.release == tuning.release[k]
   claim rules.noise_cut == tuning.noise_cuts[k]
+}
+
+proof fn reads_the_column(column: [Int], table: Table, k: engine_bands.Band, level: Level) {
+  require is_column(column, table, k)
+  claim on_line(column, level) == engine_tuning.look_up(table, k, level)
+}
+
+// What `Band.given_by` and `Band.gain_db` work out.
+spec fn Band.given(self, rules: Rules, level: Int, volume: Int) -> Int {
+  min(min(on_line(rules.gains, level) + volume, 80 * one_db), @discomfort - level)
+}
+
+spec fn Band.turned(self, level: Int, share: Int, volume: Int) -> Int {
+  opaque
+  given = @given(@from, level, volume)
+  taken = on_line(@shortfalls, level).clamp(0, max(given - on_line(@from.gains, level), 0))
+  blended(given - taken, @given(@to, level, volume), share)
+}
+
+proof fn gains_match(band: Band, glide: Glide, volume: Volume, k: engine_bands.Band, level: Level) {
+  require band.has_gains(glide, volume, k)
+  claim band.turned(level, glide.share, volume.offset)
+    == glide.turned_gain(volume, k, level, glide.share, volume.offset)
+
+  reads_the_table(band.from, glide.from, k, level)
+  reads_the_table(band.to, glide.to, k, level)
+  reads_the_column(band.shortfalls, glide.shortfalls, k, level)
 }
 
 // Whether the band matches a lane whose step is full, and these are that step's numbers.

@@ -47,12 +47,17 @@ spec fn planned(band: Int, rate: Int) -> Cascade {
   }
 }
 
+spec fn is_blank(table: [Int]) -> Bool {
+  table.size == 187 and every at in 0..187 { table[at] == 0 }
+}
+
 spec fn Band.is_new(self, band: Int, rate: Int) -> Bool {
   opaque
   0 <= band < 16
     and @cascade() == planned(band, rate)
     and @window_steps == rate.ceil_div(16 * edges_hz[band])
     and (@from, @this_window, @last_window, @level, @noise) == (@to, 0, 0, 0, Noise {})
+    and is_blank(@shortfalls)
     and (@start_gain, @gain) == (@end_gain, 8 * @end_gain)
     and (not (-186 * one_db <= on_line(@to.gains, 0) <= 80 * one_db)
       or @end_gain == gain_of(i32(on_line(@to.gains, 0))))
@@ -132,6 +137,78 @@ proof fn rules_match(
   claim rules.matches(tuning, k)
 }
 
+spec fn Band.gap(self, from: Rules, level: Int, share: Int, volume: Int) -> Int {
+  @given(from, level, volume) - @turned(level, share, volume)
+}
+
+spec fn Band.whole_gap(self, from: Rules, at: Int, share: Int, volume: Int) -> Int {
+  if 0 <= at < 186 { @gap(from, at * one_db, share, volume) } else { 0 }
+}
+
+// Whether the table is what `shortfalls_under` works out.
+spec fn Band.hands_over(self, table: [Int], from: Rules, share: Int, volume: Int) -> Bool {
+  opaque
+  below = @level / one_db
+  line = blended(
+    @whole_gap(from, below, share, volume),
+    @whole_gap(from, below + 1, share, volume),
+    @level % one_db * 256,
+  )
+  miss = @gap(from, @level, share, volume) - line
+  table.size == 187 and every at in 0..187 {
+    table[at]
+      == @whole_gap(from, at, share, volume) + if below <= at <= below + 1 { miss } else { 0 }
+  }
+}
+
+proof fn gaps_match(
+  band: Band,
+  from: Rules,
+  was: Glide,
+  next: Tuning,
+  volume: Volume,
+  k: engine_bands.Band,
+  level: Level,
+) {
+  require band.has_gains(was, volume, k), from.matches(next, k)
+  claim band.gap(from, level, was.share, volume.offset)
+    == was.shortfall(next.gains, volume, k, level)
+
+  gains_match(band, was, volume, k, level)
+  reads_the_table(from, next, k, level)
+}
+
+proof fn shortfalls_match(
+  band: Band,
+  now: Band,
+  control: Control,
+  glide: Glide,
+  k: engine_bands.Band,
+) {
+  spec (was, volume) = (control.glide, control.volume)
+
+  require band.has_gains(was, volume, k), now.from.matches(glide.from, k)
+  require band.level == control.follower.levels[k],
+    was.hands_over(glide, volume, control.follower.levels)
+  require if was.is_moving() {
+    band.hands_over(now.shortfalls, now.from, was.share, volume.offset)
+  } else {
+    is_blank(now.shortfalls)
+  }
+
+  claim is_column(now.shortfalls, glide.shortfalls, k)
+
+  gaps_match(band, now.from, was, glide.from, volume, k, control.follower.levels[k])
+  prove every at in 0..187 {
+    band.whole_gap(now.from, at, was.share, volume.offset)
+      == was.unfitted(glide.from.gains, volume, k, at)
+  } by {
+    if at < 186 {
+      gaps_match(band, now.from, was, glide.from, volume, k, i32(at * one_db))
+    }
+  }
+}
+
 pub spec fn Plain.has_changed(self, before: Plain, program: Program, time: Duration) -> Bool {
   rate = @settings.sample_rate
   (@samples, @peak, @decay, @constants)
@@ -141,9 +218,14 @@ pub spec fn Plain.has_changed(self, before: Plain, program: Program, time: Durat
     and @bands.size == before.bands.size
     and every k in 0..min(@bands.size, 16) {
       (was, now) = (before.bands[k], @bands[k])
-      now == Band { ..was, from: now.from, to: now.to }
+      now == Band { ..was, from: now.from, to: now.to, shortfalls: now.shortfalls }
         and now.from.is_between(was.from, was.to, before.glide_share())
         and now.to.is_for(program.bands[k], @profile.bands[k], rate)
+        and if before.glide_share() < whole {
+          was.hands_over(now.shortfalls, now.from, before.glide_share(), scaled(@volume_db, 22))
+        } else {
+          is_blank(now.shortfalls)
+        }
     }
 }
 
@@ -156,17 +238,26 @@ pub proof fn change_alike(
   time: GlideTime,
 ) {
   spec rate = plain.settings.sample_rate
-  spec was = state.lanes.control.glide
+  spec control = state.lanes.control
+  spec was = control.glide
 
   require before.matches(state), identical(before.settings, plain.settings)
   require plain.has_changed(before, program, time)
   require was.sets_out(glide, steps_in(time, rate)), glide.to.is_for(program, plain.profile, rate)
+  require was.hands_over(glide, control.volume, control.follower.levels)
 
   claim plain.matches(state.with_glide(glide))
 
   shares_match(before, was)
+  prove was.is_moving() == (was.share < whole)
+  prove scaled(0.0, 22) == scaled(-0.0, 22)
+  prove scaled(plain.volume_db, 22) == control.volume.offset
   (lanes, steps, place) = (state.with_glide(glide).lanes, plain.samples / 8, plain.samples % 8)
-  prove every k in 0..16 { plain.bands[k].matches(Lane { lanes, k, steps, place }) }
+  prove every k in 0..16 { plain.bands[k].matches(Lane { lanes, k, steps, place }) } by {
+    prove before.bands[k].matches(Lane { lanes: state.lanes, k, steps, place })
+    prove plain.bands[k].from.matches(glide.from, k)
+    shortfalls_match(before.bands[k], plain.bands[k], control, glide, k)
+  }
 }
 
 pub spec fn Plain.has_turned(self, before: Plain, volume_db: VolumeDb) -> Bool {
