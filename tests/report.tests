@@ -15,6 +15,13 @@ fn talk() -> List<i16> {
   List.filled_by(quiet.size, at => if at / 16_000 % 2 == 0 { quiet[at] } else { loud[at] })
 }
 
+// Two seconds of a tone, and two more that are 10 dB louder.
+fn stepping_up(hz: F64, level_db: F64, full_scale_db: Int) -> List<i16> {
+  // The helper's levels are for a full scale of 110 dB.
+  quiet_db = level_db + F64(110 - full_scale_db)
+  steady(hz, quiet_db)[..32_000] + steady(hz, quiet_db + 10.0)[32_000..64_000]
+}
+
 // Plays the first 2 s, restarts the report, and then plays the rest, whose output it returns.
 fn played(
   program: Program,
@@ -80,9 +87,7 @@ test "a slow release hardly compresses, and a pause changes no range" {
 }
 
 test "silence is a pause in a band that never gets above 40 dB too" {
-  // The helper's levels are for a full scale that is 30 dB higher, so these are at 25 and 35 dB.
-  speech = steady(1544.0, 55.0)[..32_000] + steady(1544.0, 65.0)[32_000..64_000]
-  zeros = silence()[..64_000]
+  (speech, zeros) = (stepping_up(1544.0, 25.0, 80), silence()[..64_000])
   var trial = Trial(Settings { ..wide_open(16_000), full_scale_db: 80 }, tolerant, linear(10.0))
   _ = trial.process(speech, zeros)
   spoken = trial.report().bands[7]
@@ -91,6 +96,37 @@ test "silence is a pause in a band that never gets above 40 dB too" {
   _ = trial.process(zeros, zeros)
   paused = trial.report().bands[7]
   expect has_ranges(paused, 10.0, 10.0) and is_ratio(paused.ratio, 1.0)
+}
+
+test "a flat gain has a ratio of 1, even if it takes the speech below 0 dB" {
+  (gain_db, k, range_db) = each((-10.0, 8, 10.3), (-30.0, 7, 10.0))
+  var trial = Trial(Settings { ..wide_open(16_000), full_scale_db: 80 }, tolerant, linear(gain_db))
+  _ = trial.process(stepping_up(1544.0, 25.0, 80), silence()[..64_000])
+  band = trial.report().bands[k]
+  expect has_ranges(band, range_db, range_db) and is_ratio(band.ratio, 1.0)
+  if k == 8 { expect band.output.speech_db == 0.0 }
+}
+
+test "a frame in which a band is muted throughout is a pause in that band" {
+  // Once the tone is noise, its cut soon takes band 7 from -80 dB to nothing.
+  var program = linear(0.0)
+  program.bands[7] = linear(-60.0, 10.0).bands[7]
+  (speech, zeros) = (stepping_up(1544.0, 60.0, 110), silence()[..64_000])
+  var trial = Trial(Settings { ..wide_open(16_000), steady_tolerance_db: 140.0 }, tolerant, program)
+  trial.set_volume(-20.0)
+  _ = trial.process(speech[..32_000], zeros[..32_000])
+  before = trial.report().bands[7]
+  expect trial.band_reading(7).gain_db == -F64.infinity()
+
+  _ = trial.process(speech[32_000..], zeros[32_000..])
+  after = trial.report().bands
+  expect after[7].input_range_db == before.input_range_db
+  expect after[7].output_range_db == before.output_range_db
+  expect after[8].input_range_db > 9.8
+
+  trial.restart_report()
+  _ = trial.process(speech, zeros)
+  expect has_ranges(trial.report().bands[7], 0.0, 0.0) and trial.report().bands[7].ratio is none
 }
 
 test "frames count from the restart, and only once they are finished" {
