@@ -1,9 +1,11 @@
 // A trial's report.
 
 import hearing {
-  Balance, BandReport, Compressor, Program, Report, Settings, Trial, TrialOutput, band_center_hz,
+  Balance, BandReport, Compressor, Curve, Program, Report, Settings, Trial, TrialOutput,
+  band_center_hz,
 }
-import ./helpers { added, compressing, each_rate, linear, tolerant, tone, wide_open }
+import random { Rng }
+import ./helpers { added, compressing, each_rate, linear, tolerant, tone, white_noise, wide_open }
 
 fn steady(hz: F64, level_db: F64) -> List<i16> { tone(hz, level_db, 6s, 16_000) }
 
@@ -105,6 +107,37 @@ test "a flat gain has a ratio of 1, even if it takes the speech below 0 dB" {
   band = trial.report().bands[k]
   expect has_ranges(band, range_db, range_db) and is_ratio(band.ratio, 1.0)
   if k == 8 { expect band.output.speech_db == 0.0 }
+}
+
+// Bursts of tones and noise at any level that the samples can hold, in whole frames at 16 kHz.
+fn any_speech(edit rng: Rng) -> List<i16> {
+  var speech = List<i16>()
+  for _ in 0..2 + rng.below(4) {
+    (level_db, length) = (30.0 + 65.0 * rng.float(), 125ms * (1 + rng.below(2)))
+    speech.append(
+      if rng.chance(0.7) {
+        tone(100.0 * 70.0.pow(rng.float()), level_db, length, 16_000)
+      } else {
+        white_noise(level_db, length, 16_000, rng.below(1000))
+      }
+    )
+  }
+
+  speech
+}
+
+test "whatever the speech, a flat gain leaves every band's range as it was" (seed: u32) {
+  set_time_limit(120s)
+  var rng = random.new(seed), program = linear(0.0)
+  for edit band in program.bands { band.curve = Curve.flat(-60.0 * rng.float()) }
+  settings = Settings { ..wide_open(16_000), full_scale_db: 30 + rng.below(111) }
+  speech = any_speech(edit rng)
+  var trial = Trial(settings, tolerant, program)
+  _ = trial.process(speech, silence()[..speech.size])
+  for band in trial.report().bands {
+    expect band.output_range_db.is_near(band.input_range_db, 1e-6)
+    expect band.output.speech_db >= 0.0
+  }
 }
 
 test "a frame in which a band is muted throughout is a pause in that band" {
