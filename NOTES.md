@@ -55,5 +55,5 @@ A trial:
 - The report covers everything since the trial was made or the report was restarted, however long. Neither restarting nor reading it affects the sound.
 - Its levels are RMS levels in dB SPL, calibrated for a sine. Below 0, or with no samples, a level is 0. An SNR is absent if either of its levels is 0.
 - The whole sound's levels are those of the inputs and the parts. A band's are taken after its filter (in), and after its gain and the limiter (out), before any rounding to whole numbers.
-- For a band's ranges, the report's span is cut from its first sample into frames of an eighth of the sample rate, rounded down. An unfinished frame is ignored. A frame whose speech level in is 0, or is more than 40 dB under the band's loudest, is a pause, and is left out of both ranges.
+- For a band's ranges, the report's span is cut from its first sample into frames of an eighth of the sample rate, rounded down. An unfinished frame is ignored. A frame whose speech level in is 0, or is more than 40 dB under the band's loudest, is a pause, and is left out of both ranges. So is one in which the band was muted throughout, or wherever it had any speech, though that can still be the loudest. For the ranges, a frame's level out keeps its true value below 0 dB.
 - A range is the 99th percentile less the 30th, with in and out ranked separately, or 0 with no frames. The pth percentile of n frames is the kth quietest, where k is p × n / 100, rounded up. The ratio is range in over range out, and is absent if either is under 1 dB.

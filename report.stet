@@ -8,7 +8,8 @@ import ./engine/shadow { BandSignals, FloatRow }
 
 const frames_per_second = 8
 
-// A frame is a pause if its input's level is 0, or is further than this under its band's loudest.
+// A frame is a pause if its input's level is 0, or is further than this under its band's loudest,
+// or if none of it came out.
 const pause_depth_db = 40.0
 
 const smallest_range_db = 1.0
@@ -87,9 +88,13 @@ internal fn Meter.add(edit self, speech: Passage, noise: Passage) {
   if @samples % @frame_size == 0 { @frames.push(replace(edit @unfinished_frame, BandEnergy {})) }
 }
 
+// This may be below 0, and is minus infinity if there is no energy.
+fn Meter.true_level_db(self, energy: F64, samples: Int) -> F64 {
+  10.0 * (energy / F64(samples) / @reference).log10()
+}
+
 fn Meter.level_db(self, energy: F64, samples: Int) -> F64 {
-  if samples == 0 { return 0.0 }
-  max(10.0 * (energy / F64(samples) / @reference).log10(), 0.0)
+  if samples == 0 { 0.0 } else { max(@true_level_db(energy, samples), 0.0) }
 }
 
 fn Meter.balance(self, speech_energy: F64, noise_energy: F64) -> Balance {
@@ -98,13 +103,16 @@ fn Meter.balance(self, speech_energy: F64, noise_energy: F64) -> Balance {
   Balance { speech_db, noise_db, snr_db }
 }
 
-// One band's speech levels in one frame.
+// One band's speech levels in one frame. The level out may be below 0, since stopping it there
+// would squeeze the range.
 data Frame { input_db: F64, output_db: F64 }
 
 fn without_pauses(frames: [Frame]) -> List<Frame> {
   loudest = frames.max_by(frame => frame.input_db) else return []
   frames.filter(frame => {
-    frame.input_db > 0.0 and loudest.input_db - frame.input_db <= pause_depth_db
+    frame.input_db > 0.0
+      and frame.output_db.is_finite()
+      and loudest.input_db - frame.input_db <= pause_depth_db
   })
 }
 
@@ -126,7 +134,7 @@ fn compression_ratio(input_range_db: F64, output_range_db: F64) -> F64? {
 fn Meter.band_report(self, band: Band) -> BandReport {
   frames = without_pauses(@frames.map(energy => Frame {
     input_db: @level_db(energy.input[band], @frame_size),
-    output_db: @level_db(energy.output[band], @frame_size),
+    output_db: @true_level_db(energy.output[band], @frame_size),
   }))
 
   input_range_db = range_db(frames.map(frame => frame.input_db))

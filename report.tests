@@ -36,6 +36,16 @@ test "a frame whose input is at 0 is a pause, however quiet the loudest is" {
   expect without_pauses(frames[..1]).is_empty()
 }
 
+test "a muted frame is a pause, but can still be the loudest" {
+  frames = [
+    Frame { input_db: 90.0, output_db: -F64.infinity() },
+    Frame { input_db: 49.0, output_db: 49.0 },
+    Frame { input_db: 51.0, output_db: -30.0 },
+  ]
+
+  expect without_pauses(frames) == frames[2..]
+}
+
 test "a ratio needs both ranges to be at least 1 dB" {
   expect compression_ratio(1.0, 1.0) == 1.0 and compression_ratio(2.0, 8.0) == 0.25
   expect compression_ratio(0.99, 5.0) is none and compression_ratio(5.0, 0.99) is none

@@ -63,10 +63,13 @@ pub fn PlainTrial.process(edit self, speech: [i16], noise: [i16]) -> PlainOutput
 
 pub fn PlainTrial.restart_report(edit self) { (@speech.passages, @noise.passages) = ([], []) }
 
-fn PlainTrial.level_db(self, values: [F64]) -> F64 {
-  if values.is_empty() { return 0.0 }
+fn PlainTrial.true_level_db(self, values: [F64]) -> F64 {
   peak = (2.0 * values.sum(value => value * value) / F64(values.size)).sqrt()
-  max(F64(@plain.settings.full_scale_db) + 20.0 * (peak / 32768.0).log10(), 0.0)
+  F64(@plain.settings.full_scale_db) + 20.0 * (peak / 32768.0).log10()
+}
+
+fn PlainTrial.level_db(self, values: [F64]) -> F64 {
+  if values.is_empty() { 0.0 } else { max(@true_level_db(values), 0.0) }
 }
 
 pub fn PlainTrial.balance(self, speech: [F64], noise: [F64]) -> Balance {
@@ -91,10 +94,11 @@ pub fn PlainTrial.band_report(self, band: Int) -> BandReport {
   size = @plain.settings.sample_rate / 8
   frames = List.filled_by(speech_in.size / size, frame => {
     (start, end) = (frame * size, (frame + 1) * size)
-    (@level_db(speech_in[start..end]), @level_db(speech_out[start..end]))
+    is_muted = speech_out[start..end].all(value => value == 0.0)
+    (@level_db(speech_in[start..end]), @true_level_db(speech_out[start..end]), is_muted)
   })
 
-  heard = frames.filter(frame => frame.0 != 0.0)
+  heard = frames.filter(frame => frame.0 != 0.0 and not frame.2)
   spoken = heard.filter(frame => not frames.any(other => other.0 > frame.0 + 40.0))
   (ins, outs) = (spoken.map(frame => frame.0), spoken.map(frame => frame.1))
   range_in = percentile(ins, 99) - percentile(ins, 30)
