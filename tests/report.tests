@@ -162,6 +162,23 @@ test "a frame in which a band is muted throughout is a pause in that band" {
   expect has_ranges(trial.report().bands[7], 0.0, 0.0) and trial.report().bands[7].ratio is none
 }
 
+fn ranges(trial: Trial) -> List<(F64, F64, F64?)> {
+  trial.report().bands.map(band => (band.input_range_db, band.output_range_db, band.ratio))
+}
+
+test "silence changes no range, even at a full scale where the filters' hum is above 0 dB" {
+  var trial = Trial(Settings { ..wide_open(16_000), full_scale_db: 140 }, tolerant, compressing())
+  _ = trial.process(stepping_up(1220.0, 60.0, 140), silence()[..64_000])
+  expect has_ranges(trial.report().bands[10], 1.8, 1.8)
+
+  spoken = ranges(trial)
+  for seconds in [1, 4] {
+    zeros = silence()[..16_000 * seconds]
+    _ = trial.process(zeros, zeros)
+    expect ranges(trial) == spoken
+  }
+}
+
 test "frames count from the restart, and only once they are finished" {
   rate = each_rate()
   frame = rate / 8
