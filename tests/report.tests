@@ -179,6 +179,23 @@ test "silence changes no range, even at a full scale where the filters' hum is a
   }
 }
 
+test "after any speech, and over any noise, frames of silence change no range" (seed: u32) {
+  set_time_limit(120s)
+  var rng = random.new(seed), speech = any_speech(edit rng)
+
+  // A click at the very end rings on into the silence, which can make that the loudest frame.
+  if rng.chance(0.5) { speech[speech.size - 1] = 32767 }
+
+  settings = Settings { ..wide_open(16_000), full_scale_db: [140, rng.below(141)][rng.below(2)] }
+  var trial = Trial(settings, tolerant, compressing())
+  _ = trial.process(speech, silence()[..speech.size])
+  spoken = ranges(trial)
+
+  noise = white_noise(100.0 * rng.float(), 125ms * (1 + rng.below(4)), 16_000)
+  _ = trial.process(silence()[..noise.size], noise)
+  expect ranges(trial) == spoken
+}
+
 test "frames count from the restart, and only once they are finished" {
   rate = each_rate()
   frame = rate / 8
