@@ -16,6 +16,7 @@
 10. The volume only moves toward the value that I last set, at 100 dB a second, and stops exactly there.
 11. If all bands share a curve and a discomfort level, and as the level rises the gain never rises and the output never falls, then no steady tone from 150 to 6600 Hz comes out more than 4 dB under the capped curve. That is with no noise cut, the limiter idle, a gain of at least -72 dB, and a sound that the samples can hold.
 12. At any steady level and volume, a glide never takes a band's gain above the higher of its two ends.
+13. A frame of silent speech never counts in a range.
 
 ## Other rules
 - There is one ceiling. It is set when a compressor is made, and no program can move it.
@@ -55,5 +56,5 @@ A trial:
 - The report covers everything since the trial was made or the report was restarted, however long. Neither restarting nor reading it affects the sound.
 - Its levels are RMS levels in dB SPL, calibrated for a sine. Below 0, or with no samples, a level is 0. An SNR is absent if either of its levels is 0.
 - The whole sound's levels are those of the inputs and the parts. A band's are taken after its filter (in), and after its gain and the limiter (out), before any rounding to whole numbers.
-- For a band's ranges, the report's span is cut from its first sample into frames of an eighth of the sample rate, rounded down. An unfinished frame is ignored. A frame whose speech level in is 0, or is more than 40 dB under the band's loudest, is a pause, and is left out of both ranges. So is one in which the band was muted throughout, or wherever it had any speech, though that can still be the loudest. For the ranges, a frame's level out keeps its true value below 0 dB.
+- For a band's ranges, the report's span is cut from its first sample into frames of an eighth of the sample rate, rounded down. An unfinished frame is ignored. So is one in which every sample of the speech is 0, in every band, and also when finding the loudest. A frame whose speech level in is 0, or is more than 40 dB under the band's loudest, is a pause, and is left out of both ranges. So is one in which the band was muted throughout, or wherever it had any speech, though that can still be the loudest. For the ranges, a frame's level out keeps its true value below 0 dB.
 - A range is the 99th percentile less the 30th, with in and out ranked separately, or 0 with no frames. The pth percentile of n frames is the kth quietest, where k is p × n / 100, rounded up. The ratio is range in over range out, and is absent if either is under 1 dB.

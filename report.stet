@@ -68,9 +68,11 @@ internal type Meter {
   speech: Energy = Energy {},
   noise: Energy = Energy {},
 
-  // The speech in each frame. All are kept, since a later one can show that any was a pause.
+  // The speech in each frame that had any. All are kept, since a later one can show that any was a
+  // pause. Silence is told by the samples, since the filters ring and hum after a sound.
   frames: List<BandEnergy> = [],
   unfinished_frame: BandEnergy = BandEnergy {},
+  is_frame_silent: Bool = true,
 }
 
 internal fn Meter.new(settings: Settings) -> Meter {
@@ -84,8 +86,12 @@ internal fn Meter.add(edit self, speech: Passage, noise: Passage) {
   @speech.add(speech)
   @noise.add(noise)
   @unfinished_frame.add(speech.bands)
+  if speech.input != 0 { @is_frame_silent = false }
   @samples += 1
-  if @samples % @frame_size == 0 { @frames.push(replace(edit @unfinished_frame, BandEnergy {})) }
+  if @samples % @frame_size == 0 {
+    if not @is_frame_silent { @frames.push(@unfinished_frame) }
+    (@unfinished_frame, @is_frame_silent) = (BandEnergy {}, true)
+  }
 }
 
 // This may be below 0, and is minus infinity if there is no energy.

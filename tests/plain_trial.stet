@@ -92,8 +92,11 @@ pub fn PlainTrial.band_report(self, band: Int) -> BandReport {
   speech_in = @speech.passages.map(at => at.filtered[band])
   speech_out = @speech.passages.map(at => at.amplified[band])
   size = @plain.settings.sample_rate / 8
-  frames = List.filled_by(speech_in.size / size, frame => {
-    (start, end) = (frame * size, (frame + 1) * size)
+  starts = List
+    .filled_by(speech_in.size / size, frame => frame * size)
+    .filter(start => @speech.passages[start..start + size].any(at => at.input != 0.0))
+  frames = starts.map(start => {
+    end = start + size
     is_muted = speech_out[start..end].all(value => value == 0.0)
     (@level_db(speech_in[start..end]), @true_level_db(speech_out[start..end]), is_muted)
   })

@@ -179,6 +179,15 @@ test "silence changes no range, even at a full scale where the filters' hum is a
   }
 }
 
+test "one sample of speech is enough for its frame to count" {
+  var trial = Trial(Settings { ..wide_open(16_000), full_scale_db: 140 }, tolerant, linear(0.0))
+  var speech = List.filled(6000, i16(0))
+  at = each(0, 1000)
+  (speech[at], speech[4000 + at]) = (1000, 100)
+  _ = trial.process(speech, silence()[..6000])
+  expect has_ranges(trial.report().bands[7], 20.0, 20.0)
+}
+
 test "after any speech, and over any noise, frames of silence change no range" (seed: u32) {
   set_time_limit(120s)
   var rng = random.new(seed), speech = any_speech(edit rng)
