@@ -53,7 +53,6 @@ pub proof fn start_keeps_the_gain(
       (glide.unfitted(gains, volume, band, below), glide.unfitted(gains, volume, band, below + 1))
     miss = glide.shortfall(gains, volume, band, level) - blended(a, b, level % one_db * 256)
     prove next.shortfalls[below][band] == a + miss and next.shortfalls[below + 1][band] == b + miss
-    prove look_up(next.shortfalls, band, level) == glide.shortfall(gains, volume, band, level)
   } else {
     prove look_up(next.shortfalls, band, level) == 0
   }
@@ -71,17 +70,12 @@ pub proof fn starts_from_the_program(
   require not glide.is_moving(), glide.sets_out(next, steps), glide.hands_over(next, volume, levels)
   claim next.from.gain_at(band, level) == glide.to.gain_at(band, level)
   claim look_up(next.shortfalls, band, level) == 0
-
-  prove glide.share == whole_share
 }
 
 // If neither end of one blend is more than `most` above another's, then nor is the blend.
 pub proof fn blends_keep_order(a: Int, b: Int, c: Int, d: Int, most: Int, share: Share) {
   require a <= c + most, b <= d + most
   claim blended(a, b, share) <= blended(c, d, share) + most
-
-  mul_monotonic(a, c + most, whole_share - share)
-  mul_monotonic(b, d + most, share)
 }
 
 pub proof fn blends_add(a: Int, b: Int, c: Int, d: Int, share: Share) {

@@ -175,7 +175,6 @@ proof fn gaps_match(
     == was.shortfall(next.gains, volume, k, level)
 
   gains_match(band, was, volume, k, level)
-  reads_the_table(from, next, k, level)
 }
 
 proof fn shortfalls_match(
@@ -202,10 +201,6 @@ proof fn shortfalls_match(
   prove every at in 0..187 {
     band.whole_gap(now.from, at, was.share, volume.offset)
       == was.unfitted(glide.from.gains, volume, k, at)
-  } by {
-    if at < 186 {
-      gaps_match(band, now.from, was, glide.from, volume, k, i32(at * one_db))
-    }
   }
 }
 
@@ -251,7 +246,6 @@ pub proof fn change_alike(
   shares_match(before, was)
   prove was.is_moving() == (was.share < whole)
   prove scaled(0.0, 22) == scaled(-0.0, 22)
-  prove scaled(plain.volume_db, 22) == control.volume.offset
   (lanes, steps, place) = (state.with_glide(glide).lanes, plain.samples / 8, plain.samples % 8)
   prove every k in 0..16 { plain.bands[k].matches(Lane { lanes, k, steps, place }) } by {
     prove before.bands[k].matches(Lane { lanes: state.lanes, k, steps, place })
