@@ -36,7 +36,8 @@
 - Noise in the narrow, low bands now and then flutters past the tolerance, and that band then waits again. Speech that is barely above the noise can count as steady. A smaller tolerance trades one for the other.
 - A noise cut is the program's, but at most 20 dB for each second that the band has been noise. So a program change moves it with the glide, once the band has been noise for long enough. When a band stops being noise, its cut lifts at 1000 dB a second.
 - A program change keeps each band's level, noise estimate and wait. It blends gains and cuts evenly in dB, from what one program would give to what the other would, each with the volume and its limits. While a cut is still fading in, the gain may be lower. A glide time of 0 takes one step.
-- A change during a glide sets out from the gain reached. That is exact for each band's level and the volume at that moment, and so it is for any level if the volume is 0 or less. Otherwise, within a decibel of the band's level or of one where a limit begins, it can be out by about as much as a capped curve's corner. If the volume then moves, the gain that it set out from moves with it, up to the limits. While the volume is above 0, that gain stays at least what it would be at 0.
+- A change during a glide sets out from the gain reached. That is exact for each band's level and the volume at that moment, and so it is for any level if the volume is 0 or less. Otherwise, within a decibel of the band's level or of one where a limit begins, it can be out by about as much as a capped curve's corner.
+- If the volume moves after such a change, the gain that the glide set out from moves with it, up to the limits. While the volume is above 0, that gain stays at least what it would be at 0. The earlier programs are no longer kept apart, so until the glide ends, a raised volume can give noise more than either of them would.
 - A glide blends attack and release evenly as rates, so the faster program soon takes over. In a 500 ms glide from a 5 s release to one of 0, a gain that was being held down can rise by 18 dB in the first 20 ms.
 - A reaction time is measured on the band's gain, before the limiter, at a volume of 0 and with its noise reduction off. It ends when the gain stays within 3 dB (attack) or 4 dB (release) of where it settles. If another half second of the tone would take the gain outside that margin, the measurement fails.
 
