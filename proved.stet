@@ -7,7 +7,7 @@ import ./engine/decibels { Gain, Level, blended, one_db, to_db }
 import ./engine/filters { band_is_exact, bank_goes_on_fitting }
 import ./engine/glide { GlideTime }
 import ./engine/noise { Snapshot, keeps_the_wait, was_steady }
-import ./engine/proofs/glide as gliding {
+import ./engine/proofs/gliding {
   blends_add, blends_keep_order, gain_is_capped, start_keeps_the_gain, start_makes_no_jump,
   starts_from_the_program, step_makes_no_jump,
 }

@@ -2,13 +2,15 @@
 // two, so a band's gain is always between what the two would give it at its level. Each end gets
 // the volume, and stops at its limits, before they are blended.
 
+part shortfalls, proofs/handover
+
 import cpu/simd
 import ./bands { Band, Row, band_count }
 import ./decibels {
-  Cuts, Gain, Gains, Level, Levels, Share, Shares, blend, blended, level_limit_db, one_db,
+  Cuts, Gain, Gains, Level, Levels, Share, Shares, blend, blended, db_bits, level_limit_db, one_db,
   share_bits, whole_share,
 }
-import ./tuning { Table, Tuning, blank_table, look_up, table_size }
+import ./tuning { Table, Tuning, look_up, place_in_table, table_size }
 import ./volume { Offset, Volume }
 
 pub type GlideTime = Duration where 0s <= it <= 24h
@@ -20,9 +22,8 @@ pub type Glide {
   pub readonly from: Tuning,
   pub readonly to: Tuning,
 
-  // If this glide began during another, `from` is a blend of programs. A limit may have kept some
-  // of the volume from one of them, so the gain reached was this much under what `from` would give.
-  pub readonly shortfalls: Table = blank_table,
+  // These are all 0, unless this glide began during another. shortfalls.stet explains them.
+  pub readonly shortfalls: Shortfalls = no_shortfalls,
 
   pub readonly steps_done: Int = 0,
   pub readonly step_count: StepCount = 0,
@@ -56,7 +57,7 @@ pub fn Glide.start(
 
   var gains = @from.gains
   for level, edit row in gains { row = blend_gains(row, @to.gains[level], @share) }
-  @shortfalls = if @is_moving() { @shortfalls_under(gains, volume, levels) } else { blank_table }
+  @shortfalls = if @is_moving() { @shortfalls_under(gains, volume, levels) } else { no_shortfalls }
   @from.gains = gains
   @from.attack = @attack(@share)
   @from.release = @release(@share)
@@ -65,103 +66,6 @@ pub fn Glide.start(
 
   // Even an instant change takes one step, since gains only change from step to step.
   (@steps_done, @step_count, @share) = (0, max(step_count, 1), 0)
-}
-
-// How far the present gains are under those that a table would give with the volume.
-fn Glide.shortfalls_under(self, gains: Table, volume: Volume, levels: Levels) -> Table {
-  claim every k in 0..band_count {
-    every whole in 0..table_size {
-      result[whole][k] == @fitted(gains, volume, k, levels[k], whole)
-    }
-  }
-
-  var table = blank_table
-  for whole in 0..level_limit_db {
-    invariant every k in 0..band_count {
-      every at in 0..table_size {
-        table[at][k] == if at < whole { @unfitted(gains, volume, k, at) } else { 0 }
-      }
-    }
-
-    for k in 0..band_count {
-      table[whole][k] = @shortfall(gains, volume, k, i32(whole) * one_db)
-    }
-  }
-
-  // A limit can begin between two whole levels, where a straight line would cut the corner. So the
-  // line at each band's present level is moved to fit, or its gain would jump.
-  for k, level in levels {
-    invariant every band in 0..band_count {
-      every at in 0..table_size {
-        table[at][band]
-          == if band < k {
-            @fitted(gains, volume, band, levels[band], at)
-          } else {
-            @unfitted(gains, volume, band, at)
-          }
-      }
-    }
-
-    miss = @shortfall(gains, volume, k, level) - look_up(table, k, level)
-    table[level / one_db][k] += miss
-    table[level / one_db + 1][k] += miss
-  }
-
-  table
-}
-
-pub fn Glide.shortfall(self, gains: Table, volume: Volume, band: Band, level: Level) -> i32 {
-  claim never panics
-
-  volume.applied(band, level, look_up(gains, band, level), volume.offset)
-    - @turned_gain(volume, band, level, @share, volume.offset)
-}
-
-// These two are an item of `shortfalls_under`, before and after it is fitted to the band's level.
-pub spec fn Glide.unfitted(self, gains: Table, volume: Volume, band: Band, whole: Int) -> Int {
-  opaque
-  if 0 <= whole < level_limit_db { @shortfall(gains, volume, band, i32(whole * one_db)) } else { 0 }
-}
-
-pub spec fn Glide.fitted(
-  self,
-  gains: Table,
-  volume: Volume,
-  band: Band,
-  level: Level,
-  whole: Int,
-) -> Int {
-  opaque
-  below = level / one_db
-  line = blended(
-    @unfitted(gains, volume, band, below),
-    @unfitted(gains, volume, band, below + 1),
-    level % one_db * 256,
-  )
-  miss = if below <= whole <= below + 1 { @shortfall(gains, volume, band, level) - line } else { 0 }
-  @unfitted(gains, volume, band, whole) + miss
-}
-
-// Whether `next` has the shortfalls that it needs to carry on from the present gains.
-pub spec fn Glide.hands_over(self, next: Glide, volume: Volume, levels: Levels) -> Bool {
-  every k in 0..band_count {
-    every whole in 0..table_size {
-      next.shortfalls[whole][k]
-        == if @is_moving() { @fitted(next.from.gains, volume, k, levels[k], whole) } else { 0 }
-    }
-  }
-}
-
-// Whether `next` is at the start of a glide of this many steps, from the present blend.
-pub spec fn Glide.sets_out(self, next: Glide, step_count: Int) -> Bool {
-  next.steps_done == 0 and next.step_count == max(step_count, 1) and every k in 0..band_count {
-    next.from.attack[k] == blended(@from.attack[k], @to.attack[k], @share)
-      and next.from.release[k] == blended(@from.release[k], @to.release[k], @share)
-      and next.from.noise_cuts[k] == blended(@from.noise_cuts[k], @to.noise_cuts[k], @share)
-      and every level in 0..table_size {
-        next.from.gains[level][k] == blended(@from.gains[level][k], @to.gains[level][k], @share)
-      }
-  }
 }
 
 pub inline fn Glide.is_moving(self) -> Bool { @steps_done < @step_count }
@@ -237,7 +141,7 @@ pub inline fn Glide.first_gain(
 
   own = @from.gain_at(band, level)
   full = volume.applied(band, level, own, offset)
-  max(full - max(look_up(@shortfalls, band, level), 0), min(own, full))
+  max(full - max(shortfall_in(@shortfalls, band, level), 0), min(own, full))
 }
 
 // A band's gain in dB with the volume, before any noise cut.

@@ -4,7 +4,7 @@ import cpu/simd
 import ../fitting { Curve, DiscomfortDb, Profile, Program }
 import ./bands { Band, SampleRate, band_count, scaled }
 import ./decibels {
-  Cuts, Gain, Gains, Level, Levels, Shares, blend, blended, db_bits, from_db, level_limit_db,
+  Cuts, Gain, Gains, Level, Levels, Share, Shares, blend, blended, db_bits, from_db, level_limit_db,
   one_db, share_bits, to_db,
 }
 import ./steps { share_for, share_per_step }
@@ -16,15 +16,13 @@ pub type WholeLevel = Int where 0 <= it < table_size
 // A row for each whole level in dB SPL. A curve's points are at whole levels too.
 pub type Table = [Gains; table_size]
 
-pub const blank_table: Table = [[0; band_count]; table_size]
-
 pub data Tuning { gains: Table, attack: Shares, release: Shares, noise_cuts: Cuts }
 
 pub fn Tuning.new(program: Program, profile: Profile, rate: SampleRate) -> Tuning {
   claim result.is_for(program, profile, rate) and result.is_capped(profile)
 
   var tuning = Tuning {
-    gains: blank_table,
+    gains: [[0; band_count]; table_size],
     attack: [0; band_count],
     release: [0; band_count],
     noise_cuts: [0; band_count],
@@ -93,14 +91,21 @@ pub spec fn Tuning.has_cap(self, band: Band, profile: Profile) -> Bool {
   }
 }
 
+// The whole level that is at or under this one, and how far this is on the way to the next.
+pub inline fn place_in_table(level: Level) -> (i32, Share) {
+  claim never panics
+  claim result.0 == level / one_db and result.1 == level % one_db * 256
+
+  (level >> db_bits, (level & (one_db - 1)) << (share_bits - db_bits))
+}
+
 // Reads a table on the straight line between the whole levels on either side.
 pub inline fn look_up(table: Table, band: Band, level: Level) -> Gain {
   claim never panics
   claim result
     == blended(table[level / one_db][band], table[level / one_db + 1][band], level % one_db * 256)
 
-  whole = level >> db_bits
-  share = (level & (one_db - 1)) << (share_bits - db_bits)
+  (whole, share) = place_in_table(level)
   blend(table[whole][band], table[whole + 1][band], share)
 }
 

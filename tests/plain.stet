@@ -23,14 +23,14 @@ import ../engine/decibels as engine_decibels {
 }
 import ../engine/filters { FilterBank, band_is_exact, bank_goes_on_fitting }
 import ../engine/follower { Follower, masked_by }
-import ../engine/glide { Glide, GlideTime }
+import ../engine/glide { Glide, GlideTime, Shortfalls, shortfall_in }
 import ../engine/headroom { Cascade, Coefficients, Exact, at_rest, design_of, has_headroom }
 import ../engine/limiter { Limiter, decay_at }
 import ../engine/mixer { Mixer }
 import ../engine/proofs/sums { mix_is_exact }
 import ../engine/state { Control, Lanes, State, sample_ramps, silence }
 import ../engine/steps as engine_steps { share_for, steps_in }
-import ../engine/tuning as engine_tuning { Table, Tuning, capped }
+import ../engine/tuning { Tuning, capped }
 import ../engine/volume { Volume, VolumeDb, is_toward }
 
 const one_db = 1 << 22
@@ -280,7 +280,7 @@ fn Band.shortfalls_under(self, from: Rules, share: Int, volume: Int) -> List<Int
 }
 
 fn Band.shortfall(self, from: Rules, level: Int, share: Int, volume: Int) -> Int {
-  claim result == @gap(from, level, share, volume)
+  claim result == @shortfall_at(from, level, share, volume)
 
   @given_by(from, level, volume) - @gain_db(level, share, volume)
 }

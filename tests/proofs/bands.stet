@@ -68,7 +68,7 @@ spec fn Band.has_gain(self, mixer: Mixer, k: engine_bands.Band, place: Int) -> B
     and @gain == @start_gain * (8 - place) + @end_gain * place
 }
 
-spec fn is_column(column: [Int], table: Table, k: engine_bands.Band) -> Bool {
+spec fn is_column(column: [Int], table: Shortfalls, k: engine_bands.Band) -> Bool {
   opaque
   column.size == 187 and every level in 0..187 { column[level] == table[level][k] }
 }
@@ -115,9 +115,9 @@ proof fn reads_the_table(rules: Rules, tuning: Tuning, k: engine_bands.Band, lev
   claim rules.noise_cut == tuning.noise_cuts[k]
 }
 
-proof fn reads_the_column(column: [Int], table: Table, k: engine_bands.Band, level: Level) {
+proof fn reads_the_column(column: [Int], table: Shortfalls, k: engine_bands.Band, level: Level) {
   require is_column(column, table, k)
-  claim on_line(column, level) == engine_tuning.look_up(table, k, level)
+  claim on_line(column, level) == shortfall_in(table, k, level)
 }
 
 // What `Band.given_by` and `Band.gain_db` work out.

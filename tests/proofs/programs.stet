@@ -137,12 +137,13 @@ proof fn rules_match(
   claim rules.matches(tuning, k)
 }
 
-spec fn Band.gap(self, from: Rules, level: Int, share: Int, volume: Int) -> Int {
+// What `Band.shortfall` works out.
+spec fn Band.shortfall_at(self, from: Rules, level: Int, share: Int, volume: Int) -> Int {
   @given(from, level, volume) - @turned(level, share, volume)
 }
 
-spec fn Band.whole_gap(self, from: Rules, at: Int, share: Int, volume: Int) -> Int {
-  if 0 <= at < 186 { @gap(from, at * one_db, share, volume) } else { 0 }
+spec fn Band.whole_shortfall(self, from: Rules, at: Int, share: Int, volume: Int) -> Int {
+  if 0 <= at < 186 { @shortfall_at(from, at * one_db, share, volume) } else { 0 }
 }
 
 // Whether the table is what `shortfalls_under` works out.
@@ -150,18 +151,18 @@ spec fn Band.hands_over(self, table: [Int], from: Rules, share: Int, volume: Int
   opaque
   below = @level / one_db
   line = blended(
-    @whole_gap(from, below, share, volume),
-    @whole_gap(from, below + 1, share, volume),
+    @whole_shortfall(from, below, share, volume),
+    @whole_shortfall(from, below + 1, share, volume),
     @level % one_db * 256,
   )
-  miss = @gap(from, @level, share, volume) - line
+  miss = @shortfall_at(from, @level, share, volume) - line
   table.size == 187 and every at in 0..187 {
     table[at]
-      == @whole_gap(from, at, share, volume) + if below <= at <= below + 1 { miss } else { 0 }
+      == @whole_shortfall(from, at, share, volume) + if below <= at <= below + 1 { miss } else { 0 }
   }
 }
 
-proof fn gaps_match(
+proof fn shortfall_matches(
   band: Band,
   from: Rules,
   was: Glide,
@@ -171,7 +172,7 @@ proof fn gaps_match(
   level: Level,
 ) {
   require band.has_gains(was, volume, k), from.matches(next, k)
-  claim band.gap(from, level, was.share, volume.offset)
+  claim band.shortfall_at(from, level, was.share, volume.offset)
     == was.shortfall(next.gains, volume, k, level)
 
   gains_match(band, was, volume, k, level)
@@ -197,9 +198,9 @@ proof fn shortfalls_match(
 
   claim is_column(now.shortfalls, glide.shortfalls, k)
 
-  gaps_match(band, now.from, was, glide.from, volume, k, control.follower.levels[k])
+  shortfall_matches(band, now.from, was, glide.from, volume, k, control.follower.levels[k])
   prove every at in 0..187 {
-    band.whole_gap(now.from, at, was.share, volume.offset)
+    band.whole_shortfall(now.from, at, was.share, volume.offset)
       == was.unfitted(glide.from.gains, volume, k, at)
   }
 }

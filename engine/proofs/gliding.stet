@@ -3,8 +3,8 @@
 import ../../fitting { Profile }
 import ../bands { Band }
 import ../decibels { Level, Levels, Share, blended, one_db, whole_share }
-import ../glide { Glide }
-import ../tuning { Tuning, look_up }
+import ../glide { Glide, shortfall_in }
+import ../tuning { Tuning }
 import ../volume { Volume }
 import ./arithmetic { product_is_within }
 
@@ -54,7 +54,7 @@ pub proof fn start_keeps_the_gain(
     miss = glide.shortfall(gains, volume, band, level) - blended(a, b, level % one_db * 256)
     prove next.shortfalls[below][band] == a + miss and next.shortfalls[below + 1][band] == b + miss
   } else {
-    prove look_up(next.shortfalls, band, level) == 0
+    prove shortfall_in(next.shortfalls, band, level) == 0
   }
 }
 
@@ -69,7 +69,7 @@ pub proof fn starts_from_the_program(
 ) {
   require not glide.is_moving(), glide.sets_out(next, steps), glide.hands_over(next, volume, levels)
   claim next.from.gain_at(band, level) == glide.to.gain_at(band, level)
-  claim look_up(next.shortfalls, band, level) == 0
+  claim shortfall_in(next.shortfalls, band, level) == 0
 }
 
 // If neither end of one blend is more than `most` above another's, then nor is the blend.
