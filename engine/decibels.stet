@@ -14,11 +14,15 @@ pub const gain_bits = 14
 // No linear gain is above this, which is a little over 80 dB.
 pub const largest_gain = 10_900 << gain_bits
 
+// A number from `-under` to `over`. Shares, gains and cuts all are, so one function blends them.
+// Without the conversions, its guards are slower.
+pub type Within<under, over> = i32 where i32(-under) <= it <= i32(over)
+
 // A share is a number from 0 to 1, such as how far a glide has got.
 pub const share_bits = 30
 pub const whole_share: i32 = 1 << share_bits
 
-pub type Share = i32 where 0 <= it <= whole_share
+pub type Share = Within<0, whole_share>
 pub type Shares = [Share; band_count]
 
 // These ranges show that the lanes' sums fit, so that vector code needs no guards for them.
@@ -30,13 +34,13 @@ pub type Level = i32 where 0 <= it < level_limit_db << db_bits
 pub type Levels = [Level; band_count]
 
 // A curve gives at most 80 dB. The lowest gain is what brings the highest level down to 60 dB.
-pub type Gain = i32 where (60 - level_limit_db) * (1 << db_bits) <= it <= 80 << db_bits
+pub type Gain = Within<(level_limit_db - 60) * one_db, 80 * one_db>
 pub type Gains = [Gain; band_count]
 
 pub const deepest_cut: i32 = 60 << db_bits
 
 // How far noise is turned down.
-pub type Cut = i32 where 0 <= it <= deepest_cut
+pub type Cut = Within<0, deepest_cut>
 pub type Cuts = [Cut; band_count]
 
 // A doubling is 6.0206 dB.
@@ -85,6 +89,18 @@ pub inline fn blend(from: i32, to: i32, share: Share) -> i32 {
   claim min(from, to) <= result <= max(from, to)
 
   from + i32((Int(to - from) * share) >> share_bits)
+}
+
+pub inline fn blend_rows<under, over>(
+  from: [Within<under, over>; band_count],
+  to: [Within<under, over>; band_count],
+  share: Share,
+) -> [Within<under, over>; band_count] {
+  claim every k in 0..band_count { result[k] == blended(from[k], to[k], share) }
+
+  var row: [Within<under, over>; band_count] = [0; band_count]
+  for k in 0..band_count { row[k] = blend(from[k], to[k], share) }
+  row
 }
 
 pub spec fn blended(from: Int, to: Int, share: Int) -> Int {

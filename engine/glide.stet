@@ -7,8 +7,8 @@ part shortfalls, proofs/handover
 import cpu/simd
 import ./bands { Band, Row, band_count }
 import ./decibels {
-  Cuts, Gain, Gains, Level, Levels, Share, Shares, blend, blended, db_bits, level_limit_db, one_db,
-  share_bits, whole_share,
+  Cuts, Gain, Gains, Level, Levels, Share, Shares, blend, blend_rows, blended, db_bits,
+  level_limit_db, one_db, share_bits, whole_share,
 }
 import ./tuning { Table, Tuning, look_up, place_in_table, table_size }
 import ./volume { Offset, Volume }
@@ -56,7 +56,7 @@ pub fn Glide.start(
   claim (old self).hands_over(self, volume, levels)
 
   var gains = @from.gains
-  for level, edit row in gains { row = blend_gains(row, @to.gains[level], @share) }
+  for level, edit row in gains { row = blend_rows(row, @to.gains[level], @share) }
   @shortfalls = if @is_moving() { @shortfalls_under(gains, volume, levels) } else { no_shortfalls }
   @from.gains = gains
   @from.attack = @attack(@share)
@@ -102,7 +102,7 @@ pub inline fn Glide.attack(self, share: Share) -> Shares {
   claim never panics
   claim every k in 0..band_count { result[k] == blended(@from.attack[k], @to.attack[k], share) }
 
-  if share == whole_share { @to.attack } else { blend_shares(@from.attack, @to.attack, share) }
+  if share == whole_share { @to.attack } else { blend_rows(@from.attack, @to.attack, share) }
 }
 
 pub inline fn Glide.release(self, share: Share) -> Shares {
@@ -111,7 +111,7 @@ pub inline fn Glide.release(self, share: Share) -> Shares {
     result[k] == blended(@from.release[k], @to.release[k], share)
   }
 
-  if share == whole_share { @to.release } else { blend_shares(@from.release, @to.release, share) }
+  if share == whole_share { @to.release } else { blend_rows(@from.release, @to.release, share) }
 }
 
 pub inline fn Glide.noise_cuts(self, share: Share) -> Cuts {
@@ -120,13 +120,11 @@ pub inline fn Glide.noise_cuts(self, share: Share) -> Cuts {
     result[k] == blended(@from.noise_cuts[k], @to.noise_cuts[k], share)
   }
 
-  if share == whole_share { return @to.noise_cuts }
-  var cuts: Cuts = [0; band_count]
-  for k in 0..band_count {
-    cuts[k] = blend(@from.noise_cuts[k], @to.noise_cuts[k], share)
+  if share == whole_share {
+    @to.noise_cuts
+  } else {
+    blend_rows(@from.noise_cuts, @to.noise_cuts, share)
   }
-
-  cuts
 }
 
 // The gain that the glide sets out from. A shortfall only ever takes back what the volume adds.
@@ -179,19 +177,5 @@ pub inline fn Glide.turned_gains(
     for k in 0..band_count { row[k] = @turned_gain(volume, k, levels[k], share, offset) }
   }
 
-  row
-}
-
-inline fn blend_shares(from: Shares, to: Shares, share: Share) -> Shares {
-  var row: Shares = [0; band_count]
-  for k in 0..band_count { row[k] = blend(from[k], to[k], share) }
-  row
-}
-
-inline fn blend_gains(from: Gains, to: Gains, share: Share) -> Gains {
-  claim every k in 0..band_count { result[k] == blended(from[k], to[k], share) }
-
-  var row: Gains = [0; band_count]
-  for k in 0..band_count { row[k] = blend(from[k], to[k], share) }
   row
 }
