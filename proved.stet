@@ -61,14 +61,16 @@ pub fn change_makes_no_jump(
   spec before = (old compressor).glide()
 
   claim (compressor.state().lanes.control.gain_db(band) - control.gain_db(band)).abs() <= 1
-  claim (compressor.glide().gain_at(band, level) - before.gain_at(band, level)).abs() <= 1
+  claim (
+    compressor.glide().gain_without_volume(band, level) - before.gain_without_volume(band, level)
+  ).abs() <= 1
 
   // Unless it was gliding, it sets out from just what the old program gives, at any level and
   // volume.
   claim every volume: Volume {
     if not before.is_moving() {
-      compressor.glide().first_gain(volume, band, level, volume.offset)
-        == volume.applied(band, level, before.to.gain_at(band, level), volume.offset)
+      compressor.glide().starting_gain(volume, band, level)
+        == volume.applied(band, level, before.to.gain_at(band, level))
     }
   }
 
@@ -123,7 +125,7 @@ pub proof fn glide_keeps_time(lanes: Lanes, input: [i16], count: Int) {
 pub proof fn sample_makes_no_jump(lanes: Lanes, sample: i16, band: Band, level: Level) {
   spec (before, now) = (lanes.control.glide, lanes.next(sample).control.glide)
   spec way = Int(before.to.gain_at(band, level)) - before.from.gain_at(band, level)
-  spec moved = Int(now.gain_at(band, level)) - before.gain_at(band, level)
+  spec moved = Int(now.gain_without_volume(band, level)) - before.gain_without_volume(band, level)
 
   claim if before.is_moving() {
     (moved.abs() - 2) * before.step_count <= way.abs()
@@ -137,8 +139,8 @@ pub proof fn sample_makes_no_jump(lanes: Lanes, sample: i16, band: Band, level: 
 
 // With the volume added, two programs' gains for a level are no further apart than without it.
 pub proof fn volume_adds_no_jump(volume: Volume, band: Band, level: Level, from: Gain, to: Gain) {
-  spec before = Int(volume.applied(band, level, from, volume.offset))
-  spec after = Int(volume.applied(band, level, to, volume.offset))
+  spec before = Int(volume.applied(band, level, from))
+  spec after = Int(volume.applied(band, level, to))
 
   claim (after - before).abs() <= (Int(to) - from).abs()
 }
@@ -157,8 +159,7 @@ pub proof fn glide_never_swells(before: Control, band: Band) {
   spec (glide, volume, level) = (control.glide, control.volume, control.follower.levels[band])
   spec (from_depth, to_depth) = (glide.from.noise_cuts[band], glide.to.noise_cuts[band])
   spec room = min(80 * one_db, volume.discomforts[band] - level)
-  spec first =
-    glide.first_gain(volume, band, level, volume.offset) - cut_by(control, band, from_depth)
+  spec first = glide.starting_gain(volume, band, level) - cut_by(control, band, from_depth)
   spec last =
     min(glide.to.gain_at(band, level) + volume.offset, room) - cut_by(control, band, to_depth)
   spec even = blended(first, last, glide.share)
@@ -217,7 +218,7 @@ pub proof fn band_gets_its_gain(compressor: Compressor, band: Band) {
   spec (volume, cut) = (control.volume, control.noise.cuts[band])
   spec discomfort = compressor.profile.bands[band].discomfort_db * one_db
   spec own = if compressor.is_gliding() {
-    control.glide.gain_at(band, level)
+    control.glide.gain_without_volume(band, level)
   } else {
     control.glide.to.gain_at(band, level)
   }

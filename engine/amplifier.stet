@@ -16,7 +16,7 @@ import ./noise { NoiseReducer }
 import ./state { Control, Lanes, stages_in_turn }
 import ./steps { run_samples, run_steps, step_samples }
 import ./tuning { Tuning }
-import ./volume { Offset, Volume }
+import ./volume { Volume }
 
 pub type Amplifier {
   bank: FilterBank,
@@ -35,7 +35,6 @@ type Run {
   // These have an item for each step.
   peaks: [Row; run_steps] = [[0; band_count]; run_steps],
   shares: [Share; run_steps] = [0; run_steps],
-  offsets: [Offset; run_steps] = [0; run_steps],
   levels: [Levels; run_steps] = [[0; band_count]; run_steps],
   averages: [Levels; run_steps] = [[0; band_count]; run_steps],
   gains: [Row; run_steps] = [[0; band_count]; run_steps],
@@ -145,27 +144,19 @@ inline fn Amplifier.plan_gains(edit self, count: StepCount) {
 
   for step in 0..count {
     invariant @glide == control.after(@run.peaks, step).glide
-    invariant identical(@volume, control.after(@run.peaks, step).volume)
-    invariant @run.has_shares(control, step) and @run.has_offsets(control, step)
+    invariant @run.has_shares(control, step)
 
     @run.shares[step] = @glide.step()
-    @run.offsets[step] = @volume.step()
   }
 
   follow_levels(edit @follower, @glide, edit @run, count, proof_only(control))
-  choose_gains(edit @noise, @glide, @volume, edit @run, count, proof_only(control))
+  choose_gains(edit @noise, @glide, edit @volume, edit @run, count, proof_only(control))
 }
 
 // These say that the run has what its first steps should, if it started from `control`.
 spec fn Run.has_shares(self, control: Control, count: Int) -> Bool {
   every step in 0..min(count, run_steps) {
     @shares[step] == control.after(@peaks, step + 1).glide.share
-  }
-}
-
-spec fn Run.has_offsets(self, control: Control, count: Int) -> Bool {
-  every step in 0..min(count, run_steps) {
-    @offsets[step] == control.after(@peaks, step + 1).volume.offset
   }
 }
 
@@ -201,7 +192,7 @@ simd fn follow_levels(
 simd fn choose_gains(
   edit noise: NoiseReducer,
   glide: Glide,
-  volume: Volume,
+  edit volume: Volume,
   edit run: Run,
   count: StepCount,
   control: ProofOnly<Control>,
@@ -211,14 +202,16 @@ simd fn choose_gains(
     run.has_levels(control, count)
   proved require glide.from == control.glide.from, glide.to == control.glide.to
   proved require glide.shortfalls == control.glide.shortfalls
-  proved require volume.discomforts == control.volume.discomforts, run.has_offsets(control, count)
+  proved require identical(volume, control.volume)
   claim noise == control.after(run.peaks, count).noise
+  claim identical(volume, control.after(run.peaks, count).volume)
   claim every step in 0..count {
     run.gains[step] == control.after(run.peaks, step + 1).goals()
   }
 
   for step in 0..count {
     invariant noise == control.after(run.peaks, step).noise
+    invariant identical(volume, control.after(run.peaks, step).volume)
     invariant every done in 0..step {
       every k in 0..band_count {
         run.gains[done][k] == control.after(run.peaks, done + 1).gain_db(k)
@@ -227,8 +220,13 @@ simd fn choose_gains(
 
     noise.step(run.averages[step], glide.noise_cuts(run.shares[step]))
     prove noise == control.after(run.peaks, step + 1).noise
-    gains_db = glide.turned_gains(volume, run.levels[step], run.shares[step], run.offsets[step])
+    volume.step()
+    prove identical(volume, control.after(run.peaks, step + 1).volume)
+    gains_db = glide.band_gains(volume, run.levels[step], run.shares[step])
     for k in 0..band_count { run.gains[step][k] = gains_db[k] - noise.cuts[k] }
+    prove every k in 0..band_count {
+      run.gains[step][k] == control.after(run.peaks, step + 1).gain_db(k)
+    }
   }
 
   for step in 0..count {

@@ -11,7 +11,7 @@ import ./decibels {
   level_limit_db, one_db, share_bits, whole_share,
 }
 import ./tuning { Table, Tuning, look_up, place_in_table, table_size }
-import ./volume { Offset, Volume }
+import ./volume { Volume }
 
 pub type GlideTime = Duration where 0s <= it <= 24h
 
@@ -93,11 +93,6 @@ pub spec fn Glide.stepped(self) -> Glide {
   glide
 }
 
-// The programs' gain in dB for a band that had this level, without the volume.
-pub spec fn Glide.gain_at(self, band: Band, level: Level) -> Gain {
-  i32(blended(@from.gain_at(band, level), @to.gain_at(band, level), @share))
-}
-
 pub inline fn Glide.attack(self, share: Share) -> Shares {
   claim never panics
   claim every k in 0..band_count { result[k] == blended(@from.attack[k], @to.attack[k], share) }
@@ -128,54 +123,38 @@ pub inline fn Glide.noise_cuts(self, share: Share) -> Cuts {
 }
 
 // The gain that the glide sets out from. A shortfall only ever takes back what the volume adds.
-pub inline fn Glide.first_gain(
-  self,
-  volume: Volume,
-  band: Band,
-  level: Level,
-  offset: Offset,
-) -> i32 {
+pub inline fn Glide.starting_gain(self, volume: Volume, band: Band, level: Level) -> i32 {
   claim never panics
 
   own = @from.gain_at(band, level)
-  full = volume.applied(band, level, own, offset)
+  full = volume.applied(band, level, own)
   max(full - max(shortfall_in(@shortfalls, band, level), 0), min(own, full))
 }
 
-// A band's gain in dB with the volume, before any noise cut.
-pub inline fn Glide.turned_gain(
-  self,
-  volume: Volume,
-  band: Band,
-  level: Level,
-  share: Share,
-  offset: Offset,
-) -> i32 {
+// The gain in dB that a band really gets, before any noise cut.
+pub inline fn Glide.band_gain(self, volume: Volume, band: Band, level: Level, share: Share) -> i32 {
   claim never panics
 
-  last = volume.applied(band, level, @to.gain_at(band, level), offset)
-  blend(@first_gain(volume, band, level, offset), last, share)
+  last = volume.applied(band, level, @to.gain_at(band, level))
+  blend(@starting_gain(volume, band, level), last, share)
 }
 
-pub inline fn Glide.turned_gains(
-  self,
-  volume: Volume,
-  levels: Levels,
-  share: Share,
-  offset: Offset,
-) -> Row {
-  claim every k in 0..band_count {
-    result[k] == @turned_gain(volume, k, levels[k], share, offset)
-  }
+pub inline fn Glide.band_gains(self, volume: Volume, levels: Levels, share: Share) -> Row {
+  claim every k in 0..band_count { result[k] == @band_gain(volume, k, levels[k], share) }
 
   simd.enable_gathers()
   var row = [i32(0); band_count]
   if share == whole_share {
     gains = @to.gains_at(levels)
-    for k in 0..band_count { row[k] = volume.applied(k, levels[k], gains[k], offset) }
+    for k in 0..band_count { row[k] = volume.applied(k, levels[k], gains[k]) }
   } else {
-    for k in 0..band_count { row[k] = @turned_gain(volume, k, levels[k], share, offset) }
+    for k in 0..band_count { row[k] = @band_gain(volume, k, levels[k], share) }
   }
 
   row
+}
+
+// The blend of the two programs' own gains. A band only gets this at a volume of 0.
+pub spec fn Glide.gain_without_volume(self, band: Band, level: Level) -> Gain {
+  i32(blended(@from.gain_at(band, level), @to.gain_at(band, level), @share))
 }

@@ -10,7 +10,7 @@ fn flat(gain_db: F64) -> Tuning {
 test "a change during a glide has a shortfall where a limit held the volume back" {
   var volume = Volume(listener, 16_000), glide = Glide(flat(20.0))
   volume.set(20.0)
-  while volume.now_db < 20.0 { _ = volume.step() }
+  while volume.now_db < 20.0 { volume.step() }
 
   levels: Levels = [70 * one_db; band_count]
   glide.start(flat(-20.0), 2, volume, levels)

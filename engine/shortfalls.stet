@@ -78,6 +78,5 @@ fn Glide.shortfalls_under(self, gains: Table, volume: Volume, levels: Levels) ->
 pub fn Glide.shortfall(self, gains: Table, volume: Volume, band: Band, level: Level) -> i32 {
   claim never panics
 
-  volume.applied(band, level, look_up(gains, band, level), volume.offset)
-    - @turned_gain(volume, band, level, @share, volume.offset)
+  volume.applied(band, level, look_up(gains, band, level)) - @band_gain(volume, band, level, @share)
 }

@@ -38,7 +38,7 @@ pub spec fn Control.stepped(self) -> Control {
 // The program's gain for the band's level, with the volume, less its noise cut.
 pub spec fn Control.gain_db(self, band: Band) -> i32 {
   level = @follower.levels[band]
-  @glide.turned_gain(@volume, band, level, @glide.share, @volume.offset) - @noise.cuts[band]
+  @glide.band_gain(@volume, band, level, @glide.share) - @noise.cuts[band]
 }
 
 // The linear gains that the next step ramps to.

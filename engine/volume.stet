@@ -8,7 +8,7 @@ import ./steps { step_samples }
 pub type VolumeDb = F64 where -20.0 <= it <= 20.0
 
 // A volume in fixed point, as the lanes add it.
-pub type Offset = i32 where -20 * (1 << db_bits) <= it <= 20 << db_bits
+type Offset = i32 where -20 * (1 << db_bits) <= it <= 20 << db_bits
 
 const db_per_second = 100.0
 
@@ -49,17 +49,13 @@ pub fn Volume.new(profile: Profile, rate: SampleRate) -> Volume {
 
 pub fn Volume.set(edit self, goal_db: VolumeDb) { @goal_db = goal_db }
 
-// Returns the new offset. `applied` takes one, since a run moves through all of its steps before it
-// uses them.
-pub inline fn Volume.step(edit self) -> Offset {
-  claim (old self).steps_to(self) and result == @offset
+pub inline fn Volume.step(edit self) {
+  claim (old self).steps_to(self)
 
   if @now_db != @goal_db {
     @now_db = toward(@now_db, @goal_db, @db_per_step)
     @offset = offset_of(@now_db)
   }
-
-  @offset
 }
 
 // Whether `next` has covered a step's decibels toward the goal, or else is exactly there.
@@ -79,7 +75,7 @@ pub spec fn Volume.stepped(self) -> Volume {
   claim @steps_to(result)
 
   var volume = self
-  _ = volume.step()
+  volume.step()
   volume
 }
 
@@ -102,8 +98,8 @@ fn offset_of(volume_db: VolumeDb) -> Offset {
   from_db(volume_db)
 }
 
-// Adds a volume to a program's gain, up to 80 dB in all. A program's gain already stops at
+// Adds the volume to a program's gain, up to 80 dB in all. A program's gain already stops at
 // discomfort, so the sum has to be stopped there again.
-pub inline fn Volume.applied(self, band: Band, level: Level, gain: Gain, offset: Offset) -> i32 {
-  min(gain + offset, min(highest_gain, @discomforts[band] - level))
+pub inline fn Volume.applied(self, band: Band, level: Level, gain: Gain) -> i32 {
+  min(gain + @offset, min(highest_gain, @discomforts[band] - level))
 }

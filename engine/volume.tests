@@ -14,7 +14,8 @@ fn travel(edit volume: Volume, goal_db: VolumeDb, rate: SampleRate) {
   while covered <= way + 1e-9 {
     samples += step_samples
     covered = 100.0 * F64(samples) / F64(rate)
-    expect to_db(volume.step()).is_near(volume.now_db, 1e-6)
+    volume.step()
+    expect to_db(volume.offset).is_near(volume.now_db, 1e-6)
     expect (volume.now_db - start_db).abs().is_near(min(covered, way), 1e-9)
     expect min(start_db, goal_db) <= volume.now_db <= max(start_db, goal_db)
   }
@@ -51,7 +52,8 @@ test "it adds to a gain, up to 80 dB and up to the band's own discomfort" {
 
   var profile = listener
   profile.bands[3].discomfort_db = 90
-  volume = Volume(profile, 16_000)
-  gain = volume.applied(band, from_db(level_db), from_db(gain_db), from_db(volume_db))
+  var volume = Volume(profile, 16_000)
+  travel(edit volume, volume_db, 16_000)
+  gain = volume.applied(band, from_db(level_db), from_db(gain_db))
   expect to_db(gain) == expected
 }

@@ -256,7 +256,7 @@ fn Band.given_by(self, rules: Rules, level: Int, volume: Int) -> Int {
 }
 
 fn Band.gain_db(self, level: Int, share: Int, volume: Int) -> Int {
-  claim result == @turned(level, share, volume)
+  claim result == @band_gain(level, share, volume)
 
   given = @given_by(@from, level, volume)
   added = max(given - look_up(@from.gains, level), 0)

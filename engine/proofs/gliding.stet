@@ -11,7 +11,7 @@ import ./arithmetic { product_is_within }
 // Starting a glide leaves the gain for every level where it was, but for rounding.
 pub proof fn start_makes_no_jump(glide: Glide, next: Glide, steps: Int, band: Band, level: Level) {
   require glide.sets_out(next, steps)
-  claim (next.gain_at(band, level) - glide.gain_at(band, level)).abs() <= 1
+  claim (next.gain_without_volume(band, level) - glide.gain_without_volume(band, level)).abs() <= 1
 
   (whole, across) = (level / one_db, level % one_db * 256)
   (a, b) = (glide.from.gains[whole][band], glide.from.gains[whole + 1][band])
@@ -33,18 +33,17 @@ pub proof fn start_keeps_the_gain(
   spec (level, offset) = (levels[band], volume.offset)
   spec room = volume.discomforts[band] - level
   spec (from, to) = (glide.from.gain_at(band, level), glide.to.gain_at(band, level))
-  spec reached = glide.turned_gain(volume, band, level, glide.share, offset)
+  spec reached = glide.band_gain(volume, band, level, glide.share)
 
   require glide.sets_out(next, steps), glide.hands_over(next, volume, levels)
   require from <= room, to <= room
 
-  claim (next.turned_gain(volume, band, level, next.share, offset) - reached).abs() <= 1
+  claim (next.band_gain(volume, band, level, next.share) - reached).abs() <= 1
 
   start_makes_no_jump(glide, next, steps, band, level)
   prove next.share == 0
-  prove next.gain_at(band, level) == next.from.gain_at(band, level)
-  (first, last) =
-    (glide.first_gain(volume, band, level, offset), volume.applied(band, level, to, offset))
+  prove next.gain_without_volume(band, level) == next.from.gain_at(band, level)
+  (first, last) = (glide.starting_gain(volume, band, level), volume.applied(band, level, to))
   blends_keep_order(first, last, from, to, offset, glide.share)
   blends_keep_order(from, to, first, last, max(-offset, 0), glide.share)
   if glide.is_moving() {
@@ -53,9 +52,12 @@ pub proof fn start_keeps_the_gain(
       (glide.unfitted(gains, volume, band, below), glide.unfitted(gains, volume, band, below + 1))
     miss = glide.shortfall(gains, volume, band, level) - blended(a, b, level % one_db * 256)
     prove next.shortfalls[below][band] == a + miss and next.shortfalls[below + 1][band] == b + miss
+    prove shortfall_in(next.shortfalls, band, level) == glide.shortfall(gains, volume, band, level)
   } else {
     prove shortfall_in(next.shortfalls, band, level) == 0
   }
+
+  prove next.band_gain(volume, band, level, next.share) == next.starting_gain(volume, band, level)
 }
 
 pub proof fn starts_from_the_program(
@@ -110,12 +112,13 @@ proof fn rounds_twice(a: Int, b: Int, c: Int, d: Int, across: Share, down: Share
 // A step moves the gain for any level by its even share of the way, but for rounding.
 pub proof fn step_makes_no_jump(glide: Glide, band: Band, level: Level) {
   spec way = Int(glide.to.gain_at(band, level)) - glide.from.gain_at(band, level)
-  spec moved = Int(glide.stepped().gain_at(band, level)) - glide.gain_at(band, level)
+  spec moved =
+    Int(glide.stepped().gain_without_volume(band, level)) - glide.gain_without_volume(band, level)
 
   claim if glide.is_moving() {
     (moved * glide.step_count - way).abs() <= 2 * glide.step_count
   } else {
-    moved == 0 and glide.gain_at(band, level) == glide.to.gain_at(band, level)
+    moved == 0 and glide.gain_without_volume(band, level) == glide.to.gain_at(band, level)
   }
 
   if glide.is_moving() {

@@ -125,7 +125,7 @@ spec fn Band.given(self, rules: Rules, level: Int, volume: Int) -> Int {
   min(min(on_line(rules.gains, level) + volume, 80 * one_db), @discomfort - level)
 }
 
-spec fn Band.turned(self, level: Int, share: Int, volume: Int) -> Int {
+spec fn Band.band_gain(self, level: Int, share: Int, volume: Int) -> Int {
   opaque
   given = @given(@from, level, volume)
   taken = on_line(@shortfalls, level).clamp(0, max(given - on_line(@from.gains, level), 0))
@@ -134,8 +134,8 @@ spec fn Band.turned(self, level: Int, share: Int, volume: Int) -> Int {
 
 proof fn gains_match(band: Band, glide: Glide, volume: Volume, k: engine_bands.Band, level: Level) {
   require band.has_gains(glide, volume, k)
-  claim band.turned(level, glide.share, volume.offset)
-    == glide.turned_gain(volume, k, level, glide.share, volume.offset)
+  claim band.band_gain(level, glide.share, volume.offset)
+    == glide.band_gain(volume, k, level, glide.share)
 
   reads_the_table(band.from, glide.from, k, level)
   reads_the_table(band.to, glide.to, k, level)

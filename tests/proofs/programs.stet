@@ -139,7 +139,7 @@ proof fn rules_match(
 
 // What `Band.shortfall` works out.
 spec fn Band.shortfall_at(self, from: Rules, level: Int, share: Int, volume: Int) -> Int {
-  @given(from, level, volume) - @turned(level, share, volume)
+  @given(from, level, volume) - @band_gain(level, share, volume)
 }
 
 spec fn Band.whole_shortfall(self, from: Rules, at: Int, share: Int, volume: Int) -> Int {
