@@ -72,9 +72,7 @@ test "a change from the least gain to the most stays under the ceiling" {
 }
 
 test "a hum doesn't swell on the way to a program with more gain and a deeper cut" {
-  var plain = flat(0.0), strong = flat(30.0)
-  for edit band in plain.bands { band.noise_cut_db = 0.0 }
-  for edit band in strong.bands { band.noise_cut_db = 30.0 }
+  (plain, strong) = (flat(0.0, cut_db: 0.0), flat(30.0, cut_db: 30.0))
 
   // Once the hum is noise, both programs leave it at the same level.
   var compressor = Compressor(wide_open(each_round_rate()), tolerant, plain)

@@ -12,25 +12,23 @@ pub fn each_rate() -> SampleRate { each(16_000, 44_100, 192_000) }
 pub fn wide_open(rate: SampleRate) -> Settings { Settings { sample_rate: rate, ceiling: 32767 } }
 pub const tolerant = Profile.uniform(Hearing { threshold_db: 0, discomfort_db: 140 })
 
-pub fn flat(gain_db: F64) -> Program { Program.uniform(BandProgram { curve: Curve.flat(gain_db) }) }
+// A program has the package's own noise cut unless a test gives another. One that needs a steady
+// tone to keep its gain says `cut_db: 0.0`.
+const usual_cut_db = BandProgram { curve: Curve.flat(0.0) }.noise_cut_db
+
+pub fn flat(gain_db: F64, cut_db: F64 = usual_cut_db) -> Program {
+  Program.uniform(BandProgram { curve: Curve.flat(gain_db), noise_cut_db: cut_db })
+}
 
 // Compresses 2:1, from 30 dB of gain at 40 dB to none at 100 dB.
-pub fn two_to_one(attack: Duration = 5ms, release: Duration = 50ms) -> Program {
+pub fn two_to_one(
+  attack: Duration = 5ms,
+  release: Duration = 50ms,
+  cut_db: F64 = usual_cut_db,
+) -> Program {
   curve = Curve([Point { level_db: 40, gain_db: 30.0 }, Point { level_db: 100, gain_db: 0.0 }])
-  Program.uniform(BandProgram { curve, attack, release })
+  Program.uniform(BandProgram { curve, attack, release, noise_cut_db: cut_db })
 }
-
-pub fn with_cut(take program: Program, noise_cut_db: F64) -> Program {
-  for edit band in program.bands { band.noise_cut_db = noise_cut_db }
-  program
-}
-
-// These two cut no noise unless they're asked to, so a steady tone keeps its gain.
-pub fn linear(gain_db: F64, noise_cut_db: F64 = 0.0) -> Program {
-  Program.uniform(BandProgram { curve: Curve.flat(gain_db), noise_cut_db })
-}
-
-pub fn compressing(release: Duration = 50ms) -> Program { with_cut(two_to_one(5ms, release), 0.0) }
 
 pub fn to_sample(value: F64) -> i16 { i16(value.round().to_int_clamped(-32768, 32767)) }
 

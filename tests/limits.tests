@@ -3,7 +3,7 @@
 import hearing { Compressor, Hearing, Profile, Trial, band_center_hz }
 import math { tau }
 import ./helpers {
-  each_rate, flat, level_db, samples_in, to_sample, tolerant, tone, two_to_one, wide_open, with_cut,
+  each_rate, flat, level_db, samples_in, to_sample, tolerant, tone, two_to_one, wide_open,
 }
 
 test "a held note and a quickly pulsing tone count as noise" {
@@ -62,7 +62,7 @@ test "a steady buzz is measured too low, and more so at slower speeds" {
   buzz = List.filled_by(48_000, at => to_sample(crest * (F64(at % 160) / 80.0 - 1.0)))
   silence = List.filled(buzz.size, i16(0))
 
-  program = with_cut(two_to_one(attack, release), 0.0)
+  program = two_to_one(attack, release, cut_db: 0.0)
   var compressor = Compressor(wide_open(16_000), tolerant, program)
   _ = compressor.process(buzz + buzz)
   reading = compressor.band_reading(12)

@@ -7,8 +7,7 @@ import hearing {
 import math { tau }
 import random { Rng }
 import ./helpers {
-  added, compressing, each_rate, in_syllables, level_db, linear, tolerant, tone, two_to_one,
-  wide_open, with_cut,
+  added, each_rate, flat, in_syllables, level_db, tolerant, tone, two_to_one, wide_open,
 }
 
 fn bearing(discomfort_db: Int) -> Profile {
@@ -29,15 +28,16 @@ fn settled_db(
 
 test "a tone at a band's edge follows a severe loss's curve, however loud it is" {
   listener = Profile.uniform(Hearing { threshold_db: 70, discomfort_db: 90 })
-  program = with_cut(listener.suggested_program(), 0.0)
+  var program = listener.suggested_program()
+  for edit band in program.bands { band.noise_cut_db = 0.0 }
   (input_db, asked_db) = each((40.0, 78.0), (60.0, 82.0), (80.0, 86.0), (90.0, 88.0), (100.0, 90.0))
   output_db = settled_db(listener, program, 912.0, input_db, each(16_000, 48_000))
   expect asked_db - 4.0 <= output_db <= asked_db + 7.0
 }
 
 test "nor does it drop out where discomfort caps the curve" {
-  expect 86.0 <= settled_db(bearing(90), linear(40.0), 914.0, 90.0) <= 97.0
-  expect 76.0 <= settled_db(bearing(80), compressing(), 548.0, 100.0) <= 87.0
+  expect 86.0 <= settled_db(bearing(90), flat(40.0, cut_db: 0.0), 914.0, 90.0) <= 97.0
+  expect 76.0 <= settled_db(bearing(80), two_to_one(cut_db: 0.0), 548.0, 100.0) <= 87.0
 }
 
 // A curve through this point, on which the gain never rises and the output never falls. Most of its
@@ -98,7 +98,7 @@ test "that holds down to a gain of -72 dB" {
   settings = Settings { ..wide_open(16_000), full_scale_db: 140 }
   input_db = 120.0 + F64(each(0..=48)) / 4.0
   sound = tone(each(334.0, 5400.0, 5430.0), input_db - 30.0, 300ms, 16_000)
-  var compressor = Compressor(settings, bearing(60), linear(-60.0))
+  var compressor = Compressor(settings, bearing(60), flat(-60.0, cut_db: 0.0))
   expect level_db(compressor.process(sound)[3200..]) + 30.0 >= 56.0
 }
 
@@ -115,7 +115,7 @@ fn level_at(sound: [i16], hz: F64) -> F64 {
 
 test "a quiet tone beside a loud one is still lifted" {
   (loud_hz, loud_db, quiet_hz, band) = each((320.0, 90.0, 3864.0, 12), (1544.0, 70.0, 2694.0, 10))
-  var compressor = Compressor(wide_open(16_000), tolerant, compressing())
+  var compressor = Compressor(wide_open(16_000), tolerant, two_to_one(cut_db: 0.0))
   sound = added(tone(loud_hz, loud_db, 1s, 16_000), tone(quiet_hz, 50.0, 1s, 16_000))
   expect level_at(compressor.process(sound)[8000..], quiet_hz).is_near(75.0, 1.0)
 
@@ -128,7 +128,7 @@ test "a quiet tone beside a loud one is still lifted" {
 // Band 7's filter passes far less than this to any band but the next.
 test "a loud band holds up the others' levels, but not their noise estimates" {
   rate = each_rate()
-  var compressor = Compressor(wide_open(rate), tolerant, compressing())
+  var compressor = Compressor(wide_open(rate), tolerant, two_to_one(cut_db: 0.0))
   _ = compressor.process(tone(band_center_hz(7), 100.0, 600ms, rate))
   for k, band in compressor.reading().bands {
     distance = (k - 7).abs()

@@ -10,11 +10,8 @@ data Outputs { rate: SampleRate, reduced: List<i16>, untouched: List<i16> }
 
 fn outputs(sound: [i16], rate: SampleRate, steady_time: Duration = 1s) -> Outputs {
   settings = Settings { ..wide_open(rate), steady_time }
-  var without_cut = flat(0.0)
-  for edit band in without_cut.bands { band.noise_cut_db = 0.0 }
-
   var reducing = Compressor(settings, tolerant, flat(0.0))
-  var other = Compressor(settings, tolerant, without_cut)
+  var other = Compressor(settings, tolerant, flat(0.0, cut_db: 0.0))
   Outputs { rate, reduced: reducing.process(sound), untouched: other.process(sound) }
 }
 

@@ -5,7 +5,7 @@ import hearing {
   band_center_hz,
 }
 import random { Rng }
-import ./helpers { added, compressing, each_rate, linear, tolerant, tone, white_noise, wide_open }
+import ./helpers { added, each_rate, flat, tolerant, tone, two_to_one, white_noise, wide_open }
 
 fn steady(hz: F64, level_db: F64) -> List<i16> { tone(hz, level_db, 6s, 16_000) }
 
@@ -61,7 +61,7 @@ fn balances(report: Report) -> List<Balance> {
 }
 
 test "a flat gain lifts speech and noise alike" {
-  report = report_of(linear(10.0), steady(1544.0, 65.0), steady(3864.0, 55.0))
+  report = report_of(flat(10.0, cut_db: 0.0), steady(1544.0, 65.0), steady(3864.0, 55.0))
   expect is_db(report.input.speech_db, 65.0) and is_db(report.output.speech_db, 75.3)
   expect is_db(report.input.noise_db, 55.0) and is_db(report.output.noise_db, 65.2)
   band = report.bands[7]
@@ -70,13 +70,13 @@ test "a flat gain lifts speech and noise alike" {
 }
 
 test "with silent noise, the speech part is the sound, and there is no SNR" {
-  (trial, output) = played(compressing(), talk(), silence())
+  (trial, output) = played(two_to_one(cut_db: 0.0), talk(), silence())
   expect output.noise.all(part => part == 0) and output.speech == output.sound.map(Int)
   expect balances(trial.report()).all(balance => balance.snr_db is none)
 }
 
 test "a slow release hardly compresses, and a pause changes no range" {
-  var trial = played(compressing(), talk(), silence()).0
+  var trial = played(two_to_one(cut_db: 0.0), talk(), silence()).0
   fast = trial.report().bands[7]
   expect has_ranges(fast, 30.0, 16.0) and is_ratio(fast.ratio, 1.87)
 
@@ -84,13 +84,14 @@ test "a slow release hardly compresses, and a pause changes no range" {
   paused = trial.report().bands[7]
   expect has_ranges(paused, 30.0, 16.0) and is_ratio(paused.ratio, 1.87)
 
-  slow = report_of(compressing(2s), talk(), silence()).bands[7]
+  slow = report_of(two_to_one(release: 2s, cut_db: 0.0), talk(), silence()).bands[7]
   expect has_ranges(slow, 30.0, 25.9) and is_ratio(slow.ratio, 1.16)
 }
 
 test "silence is a pause in a band that never gets above 40 dB too" {
   (speech, zeros) = (stepping_up(1544.0, 25.0, 80), silence()[..64_000])
-  var trial = Trial(Settings { ..wide_open(16_000), full_scale_db: 80 }, tolerant, linear(10.0))
+  var trial =
+    Trial(Settings { ..wide_open(16_000), full_scale_db: 80 }, tolerant, flat(10.0, cut_db: 0.0))
   _ = trial.process(speech, zeros)
   spoken = trial.report().bands[7]
   expect has_ranges(spoken, 10.0, 10.0) and is_ratio(spoken.ratio, 1.0)
@@ -102,7 +103,8 @@ test "silence is a pause in a band that never gets above 40 dB too" {
 
 test "a flat gain has a ratio of 1, even if it takes the speech below 0 dB" {
   (gain_db, k, range_db) = each((-10.0, 8, 10.3), (-30.0, 7, 10.0))
-  var trial = Trial(Settings { ..wide_open(16_000), full_scale_db: 80 }, tolerant, linear(gain_db))
+  var trial =
+    Trial(Settings { ..wide_open(16_000), full_scale_db: 80 }, tolerant, flat(gain_db, cut_db: 0.0))
   _ = trial.process(stepping_up(1544.0, 25.0, 80), silence()[..64_000])
   band = trial.report().bands[k]
   expect has_ranges(band, range_db, range_db) and is_ratio(band.ratio, 1.0)
@@ -128,7 +130,7 @@ fn any_speech(edit rng: Rng) -> List<i16> {
 
 test "whatever the speech, a flat gain leaves every band's range as it was" (seed: u32) {
   set_time_limit(120s)
-  var rng = random.new(seed), program = linear(0.0)
+  var rng = random.new(seed), program = flat(0.0, cut_db: 0.0)
   for edit band in program.bands { band.curve = Curve.flat(-60.0 * rng.float()) }
   settings = Settings { ..wide_open(16_000), full_scale_db: 30 + rng.below(111) }
   speech = any_speech(edit rng)
@@ -142,8 +144,8 @@ test "whatever the speech, a flat gain leaves every band's range as it was" (see
 
 test "a frame in which a band is muted throughout is a pause in that band" {
   // Once the tone is noise, its cut soon takes band 7 from -80 dB to nothing.
-  var program = linear(0.0)
-  program.bands[7] = linear(-60.0, 10.0).bands[7]
+  var program = flat(0.0, cut_db: 0.0)
+  program.bands[7] = flat(-60.0, cut_db: 10.0).bands[7]
   (speech, zeros) = (stepping_up(1544.0, 60.0, 110), silence()[..64_000])
   var trial = Trial(Settings { ..wide_open(16_000), steady_tolerance_db: 140.0 }, tolerant, program)
   trial.set_volume(-20.0)
@@ -167,7 +169,8 @@ fn ranges(trial: Trial) -> List<(F64, F64, F64?)> {
 }
 
 test "silence changes no range, even at a full scale where the filters' hum is above 0 dB" {
-  var trial = Trial(Settings { ..wide_open(16_000), full_scale_db: 140 }, tolerant, compressing())
+  var trial =
+    Trial(Settings { ..wide_open(16_000), full_scale_db: 140 }, tolerant, two_to_one(cut_db: 0.0))
   _ = trial.process(stepping_up(1220.0, 60.0, 140), silence()[..64_000])
   expect has_ranges(trial.report().bands[10], 1.8, 1.8)
 
@@ -180,7 +183,8 @@ test "silence changes no range, even at a full scale where the filters' hum is a
 }
 
 test "one sample of speech is enough for its frame to count" {
-  var trial = Trial(Settings { ..wide_open(16_000), full_scale_db: 140 }, tolerant, linear(0.0))
+  var trial =
+    Trial(Settings { ..wide_open(16_000), full_scale_db: 140 }, tolerant, flat(0.0, cut_db: 0.0))
   var speech = List.filled(6000, i16(0))
   at = each(0, 1000)
   (speech[at], speech[4000 + at]) = (1000, 100)
@@ -196,7 +200,7 @@ test "after any speech, and over any noise, frames of silence change no range" (
   if rng.chance(0.5) { speech[speech.size - 1] = 32767 }
 
   settings = Settings { ..wide_open(16_000), full_scale_db: [140, rng.below(141)][rng.below(2)] }
-  var trial = Trial(settings, tolerant, compressing())
+  var trial = Trial(settings, tolerant, two_to_one(cut_db: 0.0))
   _ = trial.process(speech, silence()[..speech.size])
   spoken = ranges(trial)
 
@@ -210,7 +214,7 @@ test "frames count from the restart, and only once they are finished" {
   frame = rate / 8
   (quiet, loud) = (tone(1544.0, 60.0, 250ms, rate), tone(1544.0, 80.0, 250ms, rate))
   zeros = List.filled(frame, i16(0))
-  var trial = Trial(wide_open(rate), tolerant, linear(0.0))
+  var trial = Trial(wide_open(rate), tolerant, flat(0.0, cut_db: 0.0))
   _ = trial.process(quiet[..frame - 101], zeros[101..])
   trial.restart_report()
   _ = trial.process(quiet[frame - 101..2 * frame - 101], zeros)
@@ -223,32 +227,33 @@ test "frames count from the restart, and only once they are finished" {
 }
 
 test "a fast release lifts the noise between syllables" {
-  fast = report_of(compressing(), talk(), steady(1600.0, 60.0))
+  fast = report_of(two_to_one(cut_db: 0.0), talk(), steady(1600.0, 60.0))
   expect is_db(fast.input.snr_db, 22.0) and is_db(fast.output.snr_db, 12.9)
   expect is_db(fast.bands[7].input.snr_db, 22.4) and is_db(fast.bands[7].output.snr_db, 14.1)
   expect is_ratio(fast.bands[7].ratio, 1.56)
 
-  slow = report_of(compressing(2s), talk(), steady(1600.0, 60.0))
+  slow = report_of(two_to_one(release: 2s, cut_db: 0.0), talk(), steady(1600.0, 60.0))
   expect is_db(slow.output.snr_db, 19.5) and is_db(slow.bands[7].output.snr_db, 20.8)
   expect is_ratio(slow.bands[7].ratio, 1.13)
 }
 
 test "the volume shows in the levels out, and leaves the ratio alone" {
-  report = played(compressing(), talk(), steady(1600.0, 60.0), volume_db: -6.0).0.report()
+  report = played(two_to_one(cut_db: 0.0), talk(), steady(1600.0, 60.0), volume_db: -6.0).0.report()
   expect is_db(report.input.speech_db, 82.0) and is_db(report.output.speech_db, 84.4)
   expect is_db(report.input.noise_db, 60.0) and is_db(report.output.noise_db, 71.7)
   expect is_ratio(report.bands[7].ratio, 1.56)
 }
 
 test "a noise cut shows in the noise's level" {
-  report = report_of(linear(0.0, 10.0), talk(), steady(320.0, 70.0))
+  report = report_of(flat(0.0, cut_db: 10.0), talk(), steady(320.0, 70.0))
   expect is_db(report.bands[1].input.noise_db, 70.0)
     and is_db(report.bands[1].output.noise_db, 60.0)
   expect is_db(report.input.snr_db, 12.0) and is_db(report.output.snr_db, 22.7)
 }
 
 test "the limiter turns speech and noise down alike" {
-  report = report_of(linear(0.0), steady(1544.0, 90.0), steady(3864.0, 80.0), ceiling: 1000)
+  report =
+    report_of(flat(0.0, cut_db: 0.0), steady(1544.0, 90.0), steady(3864.0, 80.0), ceiling: 1000)
   expect is_db(report.output.speech_db, 77.9) and is_db(report.output.noise_db, 67.9)
   band = report.bands[7]
   expect is_db(band.input.speech_db, 90.0) and is_db(band.output.speech_db, 77.6)
@@ -256,7 +261,8 @@ test "the limiter turns speech and noise down alike" {
 
 test "speech and noise that cancel are each measured past the ceiling" {
   speech = steady(1544.0, 105.0)
-  (trial, output) = played(linear(10.0), speech, speech.map(sample => -sample), ceiling: 1000)
+  (trial, output) =
+    played(flat(10.0, cut_db: 0.0), speech, speech.map(sample => -sample), ceiling: 1000)
   expect output.sound.all(sample => sample == 0)
   expect output.noise == output.speech.map(part => -part)
   expect F64(output.speech.map(part => part.abs()).max() else 0).is_near(60_200.0, 602.0)
@@ -267,7 +273,7 @@ test "speech and noise that cancel are each measured past the ceiling" {
 }
 
 test "a new report is blank, and so is one that has just been restarted" {
-  var trial = Trial(wide_open(16_000), tolerant, compressing())
+  var trial = Trial(wide_open(16_000), tolerant, two_to_one(cut_db: 0.0))
   blank = trial.report()
   expect balances(blank)
     .all(balance => balance == Balance { speech_db: 0.0, noise_db: 0.0, snr_db: none })
@@ -286,7 +292,7 @@ test "a sine reads its own level at any rate and full scale, and 0 if that is be
     each((140, 130.0, 100.0), (90, 80.0, 50.0), (20, 10.0, 0.0))
   hz = band_center_hz(band)
   (speech, noise) = (tone(hz, 100.0, 500ms, rate), tone(hz, 70.0, 500ms, rate))
-  var trial = Trial(Settings { ..wide_open(rate), full_scale_db }, tolerant, linear(0.0))
+  var trial = Trial(Settings { ..wide_open(rate), full_scale_db }, tolerant, flat(0.0, cut_db: 0.0))
   _ = trial.process(speech, noise)
   report = trial.report()
   for balance in [report.input, report.bands[band].input, report.bands[band].output] {
@@ -298,16 +304,17 @@ test "a sine reads its own level at any rate and full scale, and 0 if that is be
 test "blocks and reading change nothing, across a restart and a glide" {
   (block_size, is_read) = (each(1, 7, 4096), each(false, true))
   (speech, noise) = (talk(), steady(1600.0, 60.0))
-  var whole = Trial(wide_open(16_000), tolerant, compressing())
-  var split = copy whole, compressor = Compressor(wide_open(16_000), tolerant, compressing())
+  var whole = Trial(wide_open(16_000), tolerant, two_to_one(cut_db: 0.0))
+  var split = copy whole
+  var compressor = Compressor(wide_open(16_000), tolerant, two_to_one(cut_db: 0.0))
   for (start, end) in [(0, 32_003), (32_003, 56_005), (56_005, 96_000)] {
     if start == 32_003 {
       whole.restart_report()
       split.restart_report()
     } else if start == 56_005 {
-      whole.change_program(linear(10.0, 10.0), 200ms)
-      split.change_program(linear(10.0, 10.0), 200ms)
-      compressor.change_program(linear(10.0, 10.0), 200ms)
+      whole.change_program(flat(10.0, cut_db: 10.0), 200ms)
+      split.change_program(flat(10.0, cut_db: 10.0), 200ms)
+      compressor.change_program(flat(10.0, cut_db: 10.0), 200ms)
     }
 
     var joined = TrialOutput { sound: [], speech: [], noise: [] }
@@ -331,8 +338,9 @@ test "blocks and reading change nothing, across a restart and a glide" {
 test "blocks change nothing while the volume moves" {
   block_size = each(1, 7, 4096)
   (speech, noise) = (talk(), steady(1600.0, 60.0))
-  var whole = Trial(wide_open(16_000), tolerant, compressing())
-  var split = copy whole, compressor = Compressor(wide_open(16_000), tolerant, compressing())
+  var whole = Trial(wide_open(16_000), tolerant, two_to_one(cut_db: 0.0))
+  var split = copy whole
+  var compressor = Compressor(wide_open(16_000), tolerant, two_to_one(cut_db: 0.0))
   for (start, end) in [(0, 32_000), (32_000, 40_003), (40_003, 40_500), (40_500, 96_000)] {
     if start == 32_000 {
       whole.restart_report()

@@ -103,10 +103,8 @@ test "white noise is recognized on time in the wide bands, where it flutters lea
 
 test "a program change doesn't shorten the wait" {
   rate = each_rate()
-  var without_cut = flat(0.0)
-  for edit band in without_cut.bands { band.noise_cut_db = 0.0 }
   hum = tone(band_center_hz(2), 70.0, 1s, rate)
-  var compressor = Compressor(wide_open(rate), tolerant, without_cut)
+  var compressor = Compressor(wide_open(rate), tolerant, flat(0.0, cut_db: 0.0))
   _ = compressor.process(hum[..rate / 2])
   compressor.change_program(flat(0.0), 0s)
   expect compressor.process_traced(hum[rate / 2..], 8).trace

@@ -4,8 +4,8 @@ import hearing {
   BandReading, Compressor, Hearing, Profile, Program, SampleRate, Settings, VolumeDb,
 }
 import ./helpers {
-  compressing, each_rate, in_syllables, level_db, linear, peak, samples_in, tolerant, tone,
-  two_to_one, white_noise, wide_open,
+  each_rate, flat, in_syllables, level_db, peak, samples_in, tolerant, tone, two_to_one,
+  white_noise, wide_open,
 }
 
 fn made(program: Program, rate: SampleRate = 16_000, profile: Profile = tolerant) -> Compressor {
@@ -26,7 +26,7 @@ fn has_gain(compressor: Compressor, gain_db: F64) -> Bool {
 }
 
 test "the volume moves the gain and the sound, but no level, and isn't a glide" {
-  var compressor = made(compressing())
+  var compressor = made(two_to_one(cut_db: 0.0))
   expect level_db(play(edit compressor, 1s)[8000..]).is_near(80.9, 0.2)
   expect volume_of(compressor) == 0.0 and has_gain(compressor, 20.0)
 
@@ -45,7 +45,7 @@ test "the volume moves the gain and the sound, but no level, and isn't a glide" 
 }
 
 test "set again on the way, it sets out from where it has got to" {
-  var compressor = made(linear(10.0), each(16_000, 44_100, 48_000, 192_000))
+  var compressor = made(flat(10.0, cut_db: 0.0), each(16_000, 44_100, 48_000, 192_000))
   _ = play(edit compressor, 100ms)
   compressor.set_volume(-20.0)
   _ = play(edit compressor, 100ms)
@@ -59,23 +59,23 @@ test "set again on the way, it sets out from where it has got to" {
 }
 
 test "the volume and a glide each keep their own time, and a program change keeps the volume" {
-  var compressor = made(linear(0.0), each_rate())
+  var compressor = made(flat(0.0, cut_db: 0.0), each_rate())
   _ = play(edit compressor, 100ms)
-  compressor.change_program(linear(20.0), 400ms)
+  compressor.change_program(flat(20.0, cut_db: 0.0), 400ms)
   for index, gain_db in [5.0, 0.0, 5.0, 10.0] {
     if index == 1 { compressor.set_volume(-10.0) }
     _ = play(edit compressor, 100ms)
     expect has_gain(compressor, gain_db) and compressor.is_gliding() == (index < 3)
   }
 
-  compressor.change_program(linear(5.0))
+  compressor.change_program(flat(5.0, cut_db: 0.0))
   _ = play(edit compressor, 200ms)
   expect volume_of(compressor) == -10.0 and has_gain(compressor, -5.0)
 }
 
 test "a band stays noise, and its cut comes off after the volume and the limit of 80 dB" {
   (program_db, expected_db) = each((10.0, 12.0), (75.0, 70.0))
-  var compressor = made(linear(program_db, 10.0))
+  var compressor = made(flat(program_db, cut_db: 10.0))
   _ = play(edit compressor, 3s)
   expect has_gain(compressor, program_db - 10.0)
 
@@ -89,7 +89,7 @@ test "a band stays noise, and its cut comes off after the volume and the limit o
 }
 
 test "the gain stops at 80 dB, while the volume goes on" {
-  var compressor = made(linear(75.0))
+  var compressor = made(flat(75.0, cut_db: 0.0))
   silence = List.filled(1600, i16(0))
   compressor.set_volume(20.0)
   for _ in 0..3 { _ = compressor.process(silence) }
@@ -118,7 +118,7 @@ test "it can't take a band past discomfort, but turns down one that is held ther
     (40.0, 0.0, -6.0, 14.0),
   )
 
-  var compressor = made(linear(program_db, cut_db), 16_000, listener)
+  var compressor = made(flat(program_db, cut_db: cut_db), 16_000, listener)
   compressor.set_volume(volume_db)
   _ = play(edit compressor, 2s)
   expect volume_of(compressor) == volume_db and has_gain(compressor, expected_db)
@@ -135,10 +135,10 @@ fn turned_up(program: Program, discomfort_db: Int, tone_db: F64) -> Compressor {
 
 test "noise doesn't swell in a glide from a program that a limit holds back" {
   (discomfort_db, tone_db, from_db, gain_db) = each((90, 70.0, 20.0, 0.0), (140, 20.0, 80.0, 60.0))
-  var compressor = turned_up(linear(from_db, 20.0), discomfort_db, tone_db)
+  var compressor = turned_up(flat(from_db, cut_db: 20.0), discomfort_db, tone_db)
   expect has_gain(compressor, gain_db)
 
-  compressor.change_program(linear(from_db - 40.0), 400ms)
+  compressor.change_program(flat(from_db - 40.0, cut_db: 0.0), 400ms)
   for _ in 0..25 {
     _ = play(edit compressor, 20ms, tone_db)
     expect has_gain(compressor, gain_db)
@@ -146,14 +146,14 @@ test "noise doesn't swell in a glide from a program that a limit holds back" {
 }
 
 test "a glide from such a program is even, and a second one sets out from the gain reached" {
-  var compressor = turned_up(linear(20.0), 90, 70.0)
-  compressor.change_program(linear(-20.0), 400ms)
+  var compressor = turned_up(flat(20.0, cut_db: 0.0), 90, 70.0)
+  compressor.change_program(flat(-20.0, cut_db: 0.0), 400ms)
   for (length, gain_db) in [(0ms, 20.0), (100ms, 15.0), (100ms, 10.0)] {
     _ = play(edit compressor, length, 70.0)
     expect has_gain(compressor, gain_db)
   }
 
-  compressor.change_program(linear(-20.0), 400ms)
+  compressor.change_program(flat(-20.0, cut_db: 0.0), 400ms)
   for (length, gain_db) in [(1ms, 10.0), (199ms, 5.0), (201ms, 0.0)] {
     _ = play(edit compressor, length, 70.0)
     expect has_gain(compressor, gain_db)
@@ -162,7 +162,7 @@ test "a glide from such a program is even, and a second one sets out from the ga
 
 test "it starts within 8 samples, and no sample's gain jumps" {
   rate = each_rate()
-  var compressor = made(linear(30.0), rate)
+  var compressor = made(flat(30.0, cut_db: 0.0), rate)
   _ = compressor.process(List.filled(each(0, 1, 7), i16(0)))
   compressor.set_volume(1.0 / 3.0)
   trace = compressor.process_traced(List.filled(rate / 100, i16(0)), 1).trace
