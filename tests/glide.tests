@@ -3,18 +3,19 @@
 import hearing { BandProgram, Compressor, Curve, Point, Program, SampleRate, Settings }
 import random { Rng }
 import ./helpers {
-  each_rate, flat, level_db, peak, to_sample, tolerant, tone, two_to_one, white_noise, wide_open,
+  each_rate, flat, level_db, made, peak, play, to_sample, tolerant, two_to_one, white_noise,
+  wide_open,
 }
 
 // Plays a 60 dB tone, and returns the output's level in each of its cycles, which last a
 // millisecond.
-fn play(edit compressor: Compressor, length: Duration) -> List<F64> {
-  rate = compressor.settings.sample_rate
-  output = compressor.process(tone(1000.0, 60.0, length, rate))
-  output.chunks(rate / 1000).map(level_db)
+fn cycle_levels(edit compressor: Compressor, length: Duration) -> List<F64> {
+  output = play(edit compressor, 1000.0, 60.0, length)
+  output.chunks(compressor.settings.sample_rate / 1000).map(cycle => level_db(cycle))
 }
 
-// `play` needs a whole number of samples in a cycle. At 45 kHz that isn't a whole number of steps.
+// `cycle_levels` needs a whole number of samples in a cycle. At 45 kHz that isn't a whole number of
+// steps.
 fn each_round_rate() -> SampleRate { each(16_000, 45_000, 192_000) }
 
 fn largest_jump(levels: [F64]) -> F64 {
@@ -25,29 +26,29 @@ fn largest_jump(levels: [F64]) -> F64 {
 
 test "the gain moves evenly in decibels, and arrives on time" {
   rate = each_round_rate()
-  var compressor = Compressor(wide_open(rate), tolerant, flat(10.0))
-  before = play(edit compressor, 100ms)[99]
+  var compressor = made(flat(10.0), rate)
+  before = cycle_levels(edit compressor, 100ms)[99]
   compressor.change_program(flat(40.0), 200ms)
-  for at, level in play(edit compressor, 199ms) {
+  for at, level in cycle_levels(edit compressor, 199ms) {
     expect level.is_near(before + 30.0 * F64(at) / 200.0, 0.1)
   }
 
   expect compressor.is_gliding()
-  _ = play(edit compressor, 1ms)
+  _ = cycle_levels(edit compressor, 1ms)
   expect not compressor.is_gliding()
-  expect play(edit compressor, 10ms)[1..].all(level => level.is_near(before + 30.0, 0.05))
+  expect cycle_levels(edit compressor, 10ms)[1..].all(level => level.is_near(before + 30.0, 0.05))
 }
 
 test "changing again during a glide makes no jump" {
   rate = each_round_rate()
-  var compressor = Compressor(wide_open(rate), tolerant, flat(10.0))
-  var levels = copy play(edit compressor, 100ms)[90..]
+  var compressor = made(flat(10.0), rate)
+  var levels = copy cycle_levels(edit compressor, 100ms)[90..]
   for gain_db in [40.0, 10.0, 25.0, 40.0] {
     compressor.change_program(flat(gain_db), 100ms)
-    levels.append(play(edit compressor, 60ms))
+    levels.append(cycle_levels(edit compressor, 60ms))
   }
 
-  levels.append(play(edit compressor, 60ms))
+  levels.append(cycle_levels(edit compressor, 60ms))
   expect largest_jump(levels) < 0.35
   expect levels[levels.size - 1].is_near(levels[0] + 30.0, 0.05)
 }
@@ -55,8 +56,8 @@ test "changing again during a glide makes no jump" {
 test "changing to the same program changes nothing" {
   rate = each_rate()
   sound = white_noise(70.0, 100ms, rate)
-  var changed = Compressor(wide_open(rate), tolerant, two_to_one())
-  var left = Compressor(wide_open(rate), tolerant, two_to_one())
+  var changed = made(two_to_one(), rate)
+  var left = made(two_to_one(), rate)
   expect changed.process(sound[..803]) == left.process(sound[..803])
   changed.change_program(two_to_one(), 20ms)
   expect changed.process(sound[803..]) == left.process(sound[803..])
@@ -75,10 +76,10 @@ test "a hum doesn't swell on the way to a program with more gain and a deeper cu
   (plain, strong) = (flat(0.0, cut_db: 0.0), flat(30.0, cut_db: 30.0))
 
   // Once the hum is noise, both programs leave it at the same level.
-  var compressor = Compressor(wide_open(each_round_rate()), tolerant, plain)
-  before = play(edit compressor, 3s)[2999]
+  var compressor = made(plain, each_round_rate())
+  before = cycle_levels(edit compressor, 3s)[2999]
   compressor.change_program(strong, 200ms)
-  for level in play(edit compressor, 300ms) { expect level.is_near(before, 0.05) }
+  for level in cycle_levels(edit compressor, 300ms) { expect level.is_near(before, 0.05) }
 }
 
 // The gains are high, so that even the deepest cut leaves one whose last bit is under 0.01 dB.

@@ -1,6 +1,9 @@
 // Sounds and fittings that several tests use.
 
-import hearing { BandProgram, Curve, Hearing, Point, Profile, Program, SampleRate, Settings }
+import hearing {
+  BandProgram, Compressor, Curve, FullScaleDb, Hearing, Point, Profile, Program, SampleRate,
+  Settings,
+}
 import math { tau }
 import random
 
@@ -10,7 +13,19 @@ pub fn each_rate() -> SampleRate { each(16_000, 44_100, 192_000) }
 
 // Neither of these holds anything back, so a test sees just the curves.
 pub fn wide_open(rate: SampleRate) -> Settings { Settings { sample_rate: rate, ceiling: 32767 } }
-pub const tolerant = Profile.uniform(Hearing { threshold_db: 0, discomfort_db: 140 })
+pub const tolerant = bearing(140)
+
+pub fn bearing(discomfort_db: Int) -> Profile {
+  Profile.uniform(Hearing { threshold_db: 0, discomfort_db })
+}
+
+pub fn made(
+  program: Program,
+  rate: SampleRate = 16_000,
+  profile: Profile = tolerant,
+) -> Compressor {
+  Compressor(wide_open(rate), profile, program)
+}
 
 // A program has the package's own noise cut unless a test gives another. One that needs a steady
 // tone to keep its gain says `cut_db: 0.0`.
@@ -34,10 +49,41 @@ pub fn to_sample(value: F64) -> i16 { i16(value.round().to_int_clamped(-32768, 3
 
 pub fn samples_in(length: Duration, rate: SampleRate) -> Int { length.micros() * rate / 1_000_000 }
 
-pub fn tone(hz: F64, level_db: F64, length: Duration, rate: SampleRate) -> List<i16> {
-  peak = wide_open(rate).peak_of(level_db)
-  turn = tau * hz / F64(rate)
-  List.filled_by(samples_in(length, rate), at => to_sample(peak * (turn * F64(at)).sin()))
+// Samples `start..end` of a sine that began at phase 0.
+fn sine(settings: Settings, hz: F64, level_db: F64, start: Int, end: Int) -> List<i16> {
+  peak = settings.peak_of(level_db)
+  turn = tau * hz / F64(settings.sample_rate)
+  List.filled_by(end - start, at => to_sample(peak * (turn * F64(start + at)).sin()))
+}
+
+pub fn tone(
+  hz: F64,
+  level_db: F64,
+  length: Duration,
+  rate: SampleRate,
+  full_scale_db: FullScaleDb = 110,
+) -> List<i16> {
+  sine(Settings { ..wide_open(rate), full_scale_db }, hz, level_db, 0, samples_in(length, rate))
+}
+
+// Plays a tone that carries on from the phase where the last one ended, and returns the output.
+pub fn play(edit compressor: Compressor, hz: F64, level_db: F64, length: Duration) -> List<i16> {
+  (settings, start) = (compressor.settings, compressor.position)
+  end = start + samples_in(length, settings.sample_rate)
+  compressor.process(sine(settings, hz, level_db, start, end))
+}
+
+// The level of a tone's output, from when its gain has settled until the tone ends.
+pub fn settled_db(
+  take compressor: Compressor,
+  hz: F64,
+  input_db: F64,
+  from: Duration = 200ms,
+  until: Duration = 300ms,
+) -> F64 {
+  settings = compressor.settings
+  output = play(edit compressor, hz, input_db, until)
+  level_db(output[samples_in(from, settings.sample_rate)..], settings.full_scale_db)
 }
 
 pub fn white_noise(level_db: F64, length: Duration, rate: SampleRate, seed: Int = 1) -> List<i16> {
@@ -58,10 +104,10 @@ pub fn added(first: [i16], second: [i16]) -> List<i16> {
   List.filled_by(first.size, at => first[at] + second[at])
 }
 
-// The level of the sine that has the same power, at the default full scale.
-pub fn level_db(sound: [i16]) -> F64 {
+// The level of the sine that has the same power.
+pub fn level_db(sound: [i16], full_scale_db: FullScaleDb = 110) -> F64 {
   power = sound.sum(sample => F64(sample) * F64(sample)) / F64(sound.size)
-  110.0 + 20.0 * ((2.0 * power).sqrt() / 32768.0).log10()
+  F64(full_scale_db) + 20.0 * ((2.0 * power).sqrt() / 32768.0).log10()
 }
 
 pub fn peak(sound: [i16]) -> Int { sound.map(sample => Int(sample).abs()).max() else 0 }

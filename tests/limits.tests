@@ -3,7 +3,7 @@
 import hearing { Compressor, Hearing, Profile, Trial, band_center_hz }
 import math { tau }
 import ./helpers {
-  each_rate, flat, level_db, samples_in, to_sample, tolerant, tone, two_to_one, wide_open,
+  bearing, each_rate, flat, level_db, made, samples_in, to_sample, tone, two_to_one, wide_open,
 }
 
 test "a held note and a quickly pulsing tone count as noise" {
@@ -15,7 +15,7 @@ test "a held note and a quickly pulsing tone count as noise" {
     to_sample(F64(note[at]) * 10.0.pow(dip_db / 20.0))
   })
 
-  var compressor = Compressor(wide_open(rate), tolerant, flat(0.0))
+  var compressor = made(flat(0.0), rate)
   _ = compressor.process(sound)
   expect compressor.band_reading(7).is_noise and compressor.band_reading(7).noise_cut_db == 10.0
 }
@@ -27,7 +27,7 @@ test "in a glide, the faster attack or release soon takes over" {
     (two_to_one(5s, 0s), two_to_one(0s, 0s), 0.0, 90.0),
   )
 
-  var compressor = Compressor(wide_open(rate), tolerant, from)
+  var compressor = made(from, rate)
   _ = compressor.process(tone(band_center_hz(7), before_db, 100ms, rate))
   compressor.change_program(to, 500ms)
   _ = compressor.process(tone(band_center_hz(7), after_db, 100ms, rate))
@@ -63,13 +63,12 @@ test "a steady buzz is measured too low, and more so at slower speeds" {
   silence = List.filled(buzz.size, i16(0))
 
   program = two_to_one(attack, release, cut_db: 0.0)
-  var compressor = Compressor(wide_open(16_000), tolerant, program)
+  var compressor = made(program)
   _ = compressor.process(buzz + buzz)
   reading = compressor.band_reading(12)
   expect reading.level_db.is_near(measured_db, 0.06) and reading.gain_db.is_near(gain_db, 0.06)
 
-  listener = Profile.uniform(Hearing { threshold_db: 0, discomfort_db: 80 })
-  var trial = Trial(wide_open(16_000), listener, program)
+  var trial = Trial(wide_open(16_000), bearing(80), program)
   _ = trial.process(buzz, silence)
   trial.restart_report()
   _ = trial.process(buzz, silence)

@@ -7,23 +7,8 @@ import hearing {
 import math { tau }
 import random { Rng }
 import ./helpers {
-  added, each_rate, flat, in_syllables, level_db, tolerant, tone, two_to_one, wide_open,
-}
-
-fn bearing(discomfort_db: Int) -> Profile {
-  Profile.uniform(Hearing { threshold_db: 0, discomfort_db })
-}
-
-// Plays a tone for a second, and returns the level of the last half.
-fn settled_db(
-  profile: Profile,
-  program: Program,
-  hz: F64,
-  input_db: F64,
-  rate: SampleRate = 16_000,
-) -> F64 {
-  var compressor = Compressor(wide_open(rate), profile, program)
-  level_db(compressor.process(tone(hz, input_db, 1s, rate))[rate / 2..])
+  added, bearing, each_rate, flat, in_syllables, level_db, made, settled_db, tone, two_to_one,
+  wide_open,
 }
 
 test "a tone at a band's edge follows a severe loss's curve, however loud it is" {
@@ -31,13 +16,17 @@ test "a tone at a band's edge follows a severe loss's curve, however loud it is"
   var program = listener.suggested_program()
   for edit band in program.bands { band.noise_cut_db = 0.0 }
   (input_db, asked_db) = each((40.0, 78.0), (60.0, 82.0), (80.0, 86.0), (90.0, 88.0), (100.0, 90.0))
-  output_db = settled_db(listener, program, 912.0, input_db, each(16_000, 48_000))
+  compressor = made(program, each(16_000, 48_000), listener)
+  output_db = settled_db(compressor, 912.0, input_db, 500ms, 1s)
   expect asked_db - 4.0 <= output_db <= asked_db + 7.0
 }
 
 test "nor does it drop out where discomfort caps the curve" {
-  expect 86.0 <= settled_db(bearing(90), flat(40.0, cut_db: 0.0), 914.0, 90.0) <= 97.0
-  expect 76.0 <= settled_db(bearing(80), two_to_one(cut_db: 0.0), 548.0, 100.0) <= 87.0
+  high_gain = made(flat(40.0, cut_db: 0.0), 16_000, bearing(90))
+  expect 86.0 <= settled_db(high_gain, 914.0, 90.0, 500ms, 1s) <= 97.0
+
+  compressing = made(two_to_one(cut_db: 0.0), 16_000, bearing(80))
+  expect 76.0 <= settled_db(compressing, 548.0, 100.0, 500ms, 1s) <= 87.0
 }
 
 // A curve through this point, on which the gain never rises and the output never falls. Most of its
@@ -83,13 +72,11 @@ test "no steady tone comes out more than 4 dB under a curve that all bands share
     band.noise_cut_db = 0.0
   }
 
-  // The helpers' levels are for a full scale of 110 dB.
-  offset_db = F64(settings.full_scale_db - 110)
-  sound = tone(any_frequency(edit rng, rate), F64(input_db) - offset_db, 400ms, rate)
+  sound = tone(any_frequency(edit rng, rate), F64(input_db), 400ms, rate, settings.full_scale_db)
   var compressor = Compressor(settings, bearing(discomfort_db), program)
   _ = compressor.process(sound[..rate * 3 / 10])
   expect compressor.reading().limiter_cut_db == 0.0
-  output_db = level_db(compressor.process(sound[rate * 3 / 10..])) + offset_db
+  output_db = level_db(compressor.process(sound[rate * 3 / 10..]), settings.full_scale_db)
   expect output_db >= F64(min(curve_db, discomfort_db)) - 4.0
 }
 
@@ -97,9 +84,8 @@ test "no steady tone comes out more than 4 dB under a curve that all bands share
 test "that holds down to a gain of -72 dB" {
   settings = Settings { ..wide_open(16_000), full_scale_db: 140 }
   input_db = 120.0 + F64(each(0..=48)) / 4.0
-  sound = tone(each(334.0, 5400.0, 5430.0), input_db - 30.0, 300ms, 16_000)
-  var compressor = Compressor(settings, bearing(60), flat(-60.0, cut_db: 0.0))
-  expect level_db(compressor.process(sound)[3200..]) + 30.0 >= 56.0
+  compressor = Compressor(settings, bearing(60), flat(-60.0, cut_db: 0.0))
+  expect settled_db(compressor, each(334.0, 5400.0, 5430.0), input_db) >= 56.0
 }
 
 // The level of one frequency in half a second of sound at 16 kHz.
@@ -115,7 +101,7 @@ fn level_at(sound: [i16], hz: F64) -> F64 {
 
 test "a quiet tone beside a loud one is still lifted" {
   (loud_hz, loud_db, quiet_hz, band) = each((320.0, 90.0, 3864.0, 12), (1544.0, 70.0, 2694.0, 10))
-  var compressor = Compressor(wide_open(16_000), tolerant, two_to_one(cut_db: 0.0))
+  var compressor = made(two_to_one(cut_db: 0.0))
   sound = added(tone(loud_hz, loud_db, 1s, 16_000), tone(quiet_hz, 50.0, 1s, 16_000))
   expect level_at(compressor.process(sound)[8000..], quiet_hz).is_near(75.0, 1.0)
 
@@ -128,7 +114,7 @@ test "a quiet tone beside a loud one is still lifted" {
 // Band 7's filter passes far less than this to any band but the next.
 test "a loud band holds up the others' levels, but not their noise estimates" {
   rate = each_rate()
-  var compressor = Compressor(wide_open(rate), tolerant, two_to_one(cut_db: 0.0))
+  var compressor = made(two_to_one(cut_db: 0.0), rate)
   _ = compressor.process(tone(band_center_hz(7), 100.0, 600ms, rate))
   for k, band in compressor.reading().bands {
     distance = (k - 7).abs()
@@ -143,7 +129,7 @@ test "a loud band holds up the others' levels, but not their noise estimates" {
 }
 
 test "a band that is held up by syllables elsewhere still counts its own hum as noise" {
-  var compressor = Compressor(wide_open(16_000), tolerant, two_to_one())
+  var compressor = made(two_to_one())
   speech = in_syllables(tone(band_center_hz(7), 100.0, 2s, 16_000), 16_000)
   sound = added(speech, tone(band_center_hz(12), 45.0, 2s, 16_000))
   trace = compressor.process_traced(sound, 160).trace

@@ -5,7 +5,9 @@ import hearing {
   band_center_hz, band_count, measure_reaction,
 }
 import random
-import ./helpers { each_rate, flat, level_db, samples_in, tolerant, tone, two_to_one, wide_open }
+import ./helpers {
+  each_rate, flat, level_db, made, samples_in, tolerant, tone, two_to_one, wide_open,
+}
 
 fn ms(time: Duration) -> F64 { time.float_seconds() * 1000.0 }
 
@@ -37,7 +39,7 @@ test "the measured release can be heard in the sound" {
   release = measure_reaction(wide_open(rate), tolerant, program, 12).release
 
   hz = band_center_hz(12)
-  var compressor = Compressor(wide_open(rate), tolerant, program)
+  var compressor = made(program, rate)
   _ = compressor.process(tone(hz, 90.0, 200ms, rate))
   sound = compressor.process(tone(hz, 55.0, 600ms, rate))
   around = sound[samples_in(release - 2ms, rate)..samples_in(release + 2ms, rate)]
@@ -88,7 +90,7 @@ test "a gain that keeps wavering has no reaction time" {
 
 // The lowest and highest gain that a tone gets in half a second, once it has lasted for 200 ms.
 fn late_gains(rate: SampleRate, program: Program, band: Band, tone_db: F64) -> (F64, F64) {
-  var compressor = Compressor(wide_open(rate), tolerant, program)
+  var compressor = made(program, rate)
   sound = tone(band_center_hz(band), tone_db, 700ms, rate)
   _ = compressor.process(sound[..samples_in(200ms, rate)])
   trace = compressor.process_traced(sound[compressor.position..], 8).trace

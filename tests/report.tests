@@ -5,7 +5,9 @@ import hearing {
   band_center_hz,
 }
 import random { Rng }
-import ./helpers { added, each_rate, flat, tolerant, tone, two_to_one, white_noise, wide_open }
+import ./helpers {
+  added, each_rate, flat, made, tolerant, tone, two_to_one, white_noise, wide_open,
+}
 
 fn steady(hz: F64, level_db: F64) -> List<i16> { tone(hz, level_db, 6s, 16_000) }
 
@@ -19,9 +21,8 @@ fn talk() -> List<i16> {
 
 // Two seconds of a tone, and two more that are 10 dB louder.
 fn stepping_up(hz: F64, level_db: F64, full_scale_db: Int) -> List<i16> {
-  // The helper's levels are for a full scale of 110 dB.
-  quiet_db = level_db + F64(110 - full_scale_db)
-  steady(hz, quiet_db)[..32_000] + steady(hz, quiet_db + 10.0)[32_000..64_000]
+  quiet = tone(hz, level_db, 2s, 16_000, full_scale_db)
+  quiet + tone(hz, level_db + 10.0, 4s, 16_000, full_scale_db)[quiet.size..]
 }
 
 // Plays the first 2 s, restarts the report, and then plays the rest, whose output it returns.
@@ -306,7 +307,7 @@ test "blocks and reading change nothing, across a restart and a glide" {
   (speech, noise) = (talk(), steady(1600.0, 60.0))
   var whole = Trial(wide_open(16_000), tolerant, two_to_one(cut_db: 0.0))
   var split = copy whole
-  var compressor = Compressor(wide_open(16_000), tolerant, two_to_one(cut_db: 0.0))
+  var compressor = made(two_to_one(cut_db: 0.0))
   for (start, end) in [(0, 32_003), (32_003, 56_005), (56_005, 96_000)] {
     if start == 32_003 {
       whole.restart_report()
@@ -340,7 +341,7 @@ test "blocks change nothing while the volume moves" {
   (speech, noise) = (talk(), steady(1600.0, 60.0))
   var whole = Trial(wide_open(16_000), tolerant, two_to_one(cut_db: 0.0))
   var split = copy whole
-  var compressor = Compressor(wide_open(16_000), tolerant, two_to_one(cut_db: 0.0))
+  var compressor = made(two_to_one(cut_db: 0.0))
   for (start, end) in [(0, 32_000), (32_000, 40_003), (40_003, 40_500), (40_500, 96_000)] {
     if start == 32_000 {
       whole.restart_report()

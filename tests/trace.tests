@@ -1,12 +1,14 @@
 // Gain traces.
 
 import hearing { Compressor, Settings, band_center_hz, band_count }
-import ./helpers { each_rate, flat, samples_in, tolerant, tone, two_to_one, white_noise, wide_open }
+import ./helpers {
+  each_rate, flat, made, samples_in, tolerant, tone, two_to_one, white_noise, wide_open,
+}
 
 test "a trace shows a tone's level, and its curve's gain for that level" {
   rate = each_rate()
   band = each(0..band_count)
-  var compressor = Compressor(wide_open(rate), tolerant, two_to_one())
+  var compressor = made(two_to_one(), rate)
   trace = compressor.process_traced(tone(band_center_hz(band), 70.0, 200ms, rate), rate / 10).trace
   expect trace.map(reading => reading.position) == [rate / 10, rate / 5]
   expect trace[1].bands[band].level_db.is_near(70.0, 0.3)
@@ -16,7 +18,7 @@ test "a trace shows a tone's level, and its curve's gain for that level" {
 
 test "a tone whose samples miss its peaks is measured as up to 3 dB quieter" {
   rate = each_rate()
-  var compressor = Compressor(wide_open(rate), tolerant, two_to_one(0s, 0s))
+  var compressor = made(two_to_one(0s, 0s), rate)
 
   // It is worst when a cycle has close to a small, even number of samples.
   (cycle, band, waver_db) = match rate {
@@ -39,7 +41,7 @@ test "the traced gain is the one that each sample got" {
   sound = tone(hz, 70.0, 20ms, rate) + tone(hz, 95.0, 20ms, rate) + tone(hz, 70.0, 40ms, rate)
 
   var compressor = Compressor(Settings { ..wide_open(rate), ceiling: 9000 }, tolerant, program)
-  var unity = Compressor(wide_open(rate), tolerant, fixed)
+  var unity = made(fixed, rate)
   traced = compressor.process_traced(sound, 1)
   expect traced.trace.any(reading => reading.limiter_cut_db > 0.5)
   for at, sample in unity.process(sound) {
@@ -57,7 +59,7 @@ type Cut = Int where 0 <= it <= 640
 test "tracing changes no sound, and blocks change no trace" (interval: Interval, cut: Cut) {
   rate = each_rate()
   sound = white_noise(80.0, 40ms, rate)
-  var whole = Compressor(wide_open(rate), tolerant, two_to_one())
+  var whole = made(two_to_one(), rate)
   var split = copy whole, untraced = copy whole
   expected = whole.process_traced(sound, interval)
   first = split.process_traced(sound[..cut], interval)
@@ -77,7 +79,7 @@ test "each band is judged by itself, and only after the steady time" {
   sound =
     List.filled_by(hum.size, at => hum[at] + if at % (rate / 2) < rate / 4 { beep[at] } else { 0 })
 
-  var compressor = Compressor(wide_open(rate), tolerant, flat(0.0))
+  var compressor = made(flat(0.0), rate)
   trace = compressor.process_traced(sound, samples_in(1ms, rate)).trace
 
   // A band that is silent from the start is noise at exactly 1 s, and the next sample gets its cut.
@@ -104,7 +106,7 @@ test "white noise is recognized on time in the wide bands, where it flutters lea
 test "a program change doesn't shorten the wait" {
   rate = each_rate()
   hum = tone(band_center_hz(2), 70.0, 1s, rate)
-  var compressor = Compressor(wide_open(rate), tolerant, flat(0.0, cut_db: 0.0))
+  var compressor = made(flat(0.0, cut_db: 0.0), rate)
   _ = compressor.process(hum[..rate / 2])
   compressor.change_program(flat(0.0), 0s)
   expect compressor.process_traced(hum[rate / 2..], 8).trace
