@@ -1,10 +1,10 @@
-// Changing programs, judged by the sound.
+// Changing programs, with and without the volume.
 
 import hearing { BandProgram, Compressor, Curve, Point, Program, SampleRate, Settings }
 import random { Rng }
 import ./helpers {
-  each_rate, flat, level_db, made, peak, play, to_sample, tolerant, two_to_one, white_noise,
-  wide_open,
+  band_7_hz, bearing, each_rate, flat, has_gain, level_db, made, peak, play, to_sample, tolerant,
+  two_to_one, white_noise, wide_open,
 }
 
 // Plays a 60 dB tone, and returns the output's level in each of its cycles, which last a
@@ -80,6 +80,56 @@ test "a hum doesn't swell on the way to a program with more gain and a deeper cu
   before = cycle_levels(edit compressor, 3s)[2999]
   compressor.change_program(strong, 200ms)
   for level in cycle_levels(edit compressor, 300ms) { expect level.is_near(before, 0.05) }
+}
+
+test "the volume and a glide each keep their own time, and a program change keeps the volume" {
+  var compressor = made(flat(0.0, cut_db: 0.0), each_rate())
+  _ = play(edit compressor, band_7_hz, 60.0, 100ms)
+  compressor.change_program(flat(20.0, cut_db: 0.0), 400ms)
+  for index, gain_db in [5.0, 0.0, 5.0, 10.0] {
+    if index == 1 { compressor.set_volume(-10.0) }
+    _ = play(edit compressor, band_7_hz, 60.0, 100ms)
+    expect has_gain(compressor, gain_db) and compressor.is_gliding() == (index < 3)
+  }
+
+  compressor.change_program(flat(5.0, cut_db: 0.0))
+  _ = play(edit compressor, band_7_hz, 60.0, 200ms)
+  expect compressor.reading().volume_db == -10.0 and has_gain(compressor, -5.0)
+}
+
+// Has heard 3 s of band 7's tone at a volume of +20.
+fn turned_up(program: Program, discomfort_db: Int, tone_db: F64) -> Compressor {
+  var compressor = made(program, 16_000, bearing(discomfort_db))
+  compressor.set_volume(20.0)
+  _ = play(edit compressor, band_7_hz, tone_db, 3s)
+  compressor
+}
+
+test "noise doesn't swell in a glide from a program that a limit holds back" {
+  (discomfort_db, tone_db, from_db, gain_db) = each((90, 70.0, 20.0, 0.0), (140, 20.0, 80.0, 60.0))
+  var compressor = turned_up(flat(from_db, cut_db: 20.0), discomfort_db, tone_db)
+  expect has_gain(compressor, gain_db)
+
+  compressor.change_program(flat(from_db - 40.0, cut_db: 0.0), 400ms)
+  for _ in 0..25 {
+    _ = play(edit compressor, band_7_hz, tone_db, 20ms)
+    expect has_gain(compressor, gain_db)
+  }
+}
+
+test "a glide from such a program is even, and a second one sets out from the gain reached" {
+  var compressor = turned_up(flat(20.0, cut_db: 0.0), 90, 70.0)
+  compressor.change_program(flat(-20.0, cut_db: 0.0), 400ms)
+  for (length, gain_db) in [(0ms, 20.0), (100ms, 15.0), (100ms, 10.0)] {
+    _ = play(edit compressor, band_7_hz, 70.0, length)
+    expect has_gain(compressor, gain_db)
+  }
+
+  compressor.change_program(flat(-20.0, cut_db: 0.0), 400ms)
+  for (length, gain_db) in [(1ms, 10.0), (199ms, 5.0), (201ms, 0.0)] {
+    _ = play(edit compressor, band_7_hz, 70.0, length)
+    expect has_gain(compressor, gain_db)
+  }
 }
 
 // The gains are high, so that even the deepest cut leaves one whose last bit is under 0.01 dB.

@@ -73,6 +73,13 @@ pub fn play(edit compressor: Compressor, hz: F64, level_db: F64, length: Duratio
   compressor.process(sine(settings, hz, level_db, start, end))
 }
 
+// Many tests play this tone, at the center of band 7, and then check that band's gain.
+pub const band_7_hz = 1544.0
+
+pub fn has_gain(compressor: Compressor, gain_db: F64) -> Bool {
+  compressor.band_reading(7).gain_db.is_near(gain_db, 0.2)
+}
+
 // The level of a tone's output, from when its gain has settled until the tone ends.
 pub fn settled_db(
   take compressor: Compressor,
@@ -84,6 +91,15 @@ pub fn settled_db(
   settings = compressor.settings
   output = play(edit compressor, hz, input_db, until)
   level_db(output[samples_in(from, settings.sample_rate)..], settings.full_scale_db)
+}
+
+// These two are a trial's inputs, and last 6 s at 16 kHz.
+pub fn steady(hz: F64, level_db: F64) -> List<i16> { tone(hz, level_db, 6s, 16_000) }
+
+// It is at 55 dB for a second and at 85 dB for the next, in turn.
+pub fn talk() -> List<i16> {
+  (quiet, loud) = (steady(band_7_hz, 55.0), steady(band_7_hz, 85.0))
+  List.filled_by(quiet.size, at => if at / 16_000 % 2 == 0 { quiet[at] } else { loud[at] })
 }
 
 pub fn white_noise(level_db: F64, length: Duration, rate: SampleRate, seed: Int = 1) -> List<i16> {

@@ -1,23 +1,14 @@
 // A trial's report.
 
 import hearing {
-  Balance, BandReport, Compressor, Curve, Program, Report, Settings, Trial, TrialOutput,
-  band_center_hz,
+  Balance, BandReport, Curve, Program, Report, Settings, Trial, TrialOutput, band_center_hz,
 }
 import random { Rng }
 import ./helpers {
-  added, each_rate, flat, made, tolerant, tone, two_to_one, white_noise, wide_open,
+  each_rate, flat, steady, talk, tolerant, tone, two_to_one, white_noise, wide_open,
 }
-
-fn steady(hz: F64, level_db: F64) -> List<i16> { tone(hz, level_db, 6s, 16_000) }
 
 fn silence() -> List<i16> { List.filled(96_000, i16(0)) }
-
-// A tone that is at 55 dB for a second and at 85 dB for the next, in turn.
-fn talk() -> List<i16> {
-  (quiet, loud) = (steady(1544.0, 55.0), steady(1544.0, 85.0))
-  List.filled_by(quiet.size, at => if at / 16_000 % 2 == 0 { quiet[at] } else { loud[at] })
-}
 
 // Two seconds of a tone, and two more that are 10 dB louder.
 fn stepping_up(hz: F64, level_db: F64, full_scale_db: Int) -> List<i16> {
@@ -300,75 +291,4 @@ test "a sine reads its own level at any rate and full scale, and 0 if that is be
     expect is_db(balance.speech_db, speech_db) and is_db(balance.noise_db, noise_db)
     expect if noise_db == 0.0 { balance.snr_db is none } else { is_db(balance.snr_db, 30.0) }
   }
-}
-
-test "blocks and reading change nothing, across a restart and a glide" {
-  (block_size, is_read) = (each(1, 7, 4096), each(false, true))
-  (speech, noise) = (talk(), steady(1600.0, 60.0))
-  var whole = Trial(wide_open(16_000), tolerant, two_to_one(cut_db: 0.0))
-  var split = copy whole
-  var compressor = made(two_to_one(cut_db: 0.0))
-  for (start, end) in [(0, 32_003), (32_003, 56_005), (56_005, 96_000)] {
-    if start == 32_003 {
-      whole.restart_report()
-      split.restart_report()
-    } else if start == 56_005 {
-      whole.change_program(flat(10.0, cut_db: 10.0), 200ms)
-      split.change_program(flat(10.0, cut_db: 10.0), 200ms)
-      compressor.change_program(flat(10.0, cut_db: 10.0), 200ms)
-    }
-
-    var joined = TrialOutput { sound: [], speech: [], noise: [] }
-    for from in start..end by block_size {
-      to = min(from + block_size, end)
-      output = split.process(speech[from..to], noise[from..to])
-      joined.sound.append(output.sound)
-      joined.speech.append(output.speech)
-      joined.noise.append(output.noise)
-      if is_read { expect split.report().input.speech_db >= 0.0 }
-    }
-
-    expect joined == whole.process(speech[start..end], noise[start..end])
-    expect joined.sound == compressor.process(added(speech[start..end], noise[start..end]))
-    expect split.report() == whole.report()
-  }
-
-  expect split.reading() == compressor.reading()
-}
-
-test "blocks change nothing while the volume moves" {
-  block_size = each(1, 7, 4096)
-  (speech, noise) = (talk(), steady(1600.0, 60.0))
-  var whole = Trial(wide_open(16_000), tolerant, two_to_one(cut_db: 0.0))
-  var split = copy whole
-  var compressor = made(two_to_one(cut_db: 0.0))
-  for (start, end) in [(0, 32_000), (32_000, 40_003), (40_003, 40_500), (40_500, 96_000)] {
-    if start == 32_000 {
-      whole.restart_report()
-      split.restart_report()
-    } else {
-      volume_db = match start {
-        0 => -6.0
-        40_003 => 3.0
-        else => -1.0
-      }
-
-      whole.set_volume(volume_db)
-      split.set_volume(volume_db)
-      compressor.set_volume(volume_db)
-    }
-
-    output = whole.process(speech[start..end], noise[start..end])
-    expect output.sound == compressor.process(added(speech[start..end], noise[start..end]))
-    for from in start..end by block_size {
-      to = min(from + block_size, end)
-      piece = split.process(speech[from..to], noise[from..to])
-      expect piece.sound == output.sound[from - start..to - start]
-      expect piece.speech == output.speech[from - start..to - start]
-      expect piece.noise == output.noise[from - start..to - start]
-    }
-  }
-
-  expect split.report() == whole.report()
-  expect split.reading() == compressor.reading() and split.reading().volume_db == -1.0
 }

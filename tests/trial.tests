@@ -2,7 +2,8 @@
 
 import hearing { Compressor, Settings, SumOutOfRange, Trial, TrialOutput, UnequalLengths }
 import ./helpers {
-  added, each_rate, flat, in_syllables, tolerant, tone, two_to_one, white_noise, wide_open,
+  added, each_rate, flat, in_syllables, made, steady, talk, tolerant, tone, two_to_one, white_noise,
+  wide_open,
 }
 
 test "a trial sounds, glides and reads like a compressor that hears the sum" {
@@ -78,4 +79,78 @@ test "parts that cancel aren't clipped, even at full scale and the highest gain"
   expect output.sound.all(sample => sample == 0)
   expect output.noise == output.speech.map(part => -part)
   expect (output.speech.max() else 0) > 300_000_000
+}
+
+type Call = restart | glide | turn(F64)
+
+// Plays speech in noise, and makes each call at its position. One trial gets all the sound between
+// two calls at once, and another gets it in blocks, after each of which its report may be read.
+fn expect_blocks_change_nothing(calls: [(Int, Call)], block_size: Int, is_read: Bool = false) {
+  (speech, noise) = (talk(), steady(1600.0, 60.0))
+  var whole = Trial(wide_open(16_000), tolerant, two_to_one(cut_db: 0.0))
+  var split = copy whole, compressor = made(two_to_one(cut_db: 0.0))
+  for next in 0..=calls.size {
+    start = compressor.position
+    end = if next < calls.size { calls[next].0 } else { speech.size }
+    output = whole.process(speech[start..end], noise[start..end])
+    expect output.sound == compressor.process(added(speech[start..end], noise[start..end]))
+    expect in_blocks(edit split, speech[start..end], noise[start..end], block_size, is_read)
+      == output
+    expect split.report() == whole.report() and split.reading() == compressor.reading()
+
+    (_, call) = calls.get(next) else break
+    match call {
+      :restart => {
+        whole.restart_report()
+        split.restart_report()
+      }
+      :glide => {
+        whole.change_program(flat(10.0, cut_db: 10.0), 200ms)
+        split.change_program(flat(10.0, cut_db: 10.0), 200ms)
+        compressor.change_program(flat(10.0, cut_db: 10.0), 200ms)
+      }
+      :turn(volume_db) => {
+        whole.set_volume(volume_db)
+        split.set_volume(volume_db)
+        compressor.set_volume(volume_db)
+      }
+    }
+  }
+
+  if calls.last() is some((_, :turn(volume_db))) { expect split.reading().volume_db == volume_db }
+}
+
+fn in_blocks(
+  edit trial: Trial,
+  speech: [i16],
+  noise: [i16],
+  size: Int,
+  is_read: Bool,
+) -> TrialOutput {
+  var joined = TrialOutput { sound: [], speech: [], noise: [] }
+  for from in 0..speech.size by size {
+    to = min(from + size, speech.size)
+    output = trial.process(speech[from..to], noise[from..to])
+    joined.sound.append(output.sound)
+    joined.speech.append(output.speech)
+    joined.noise.append(output.noise)
+    if is_read { expect trial.report().input.speech_db >= 0.0 }
+  }
+
+  joined
+}
+
+test "blocks and reading change nothing, across a restart and a glide" {
+  calls: List<(Int, Call)> = [(32_003, :restart), (56_005, :glide)]
+  expect_blocks_change_nothing(calls, each(1, 7, 4096), is_read: each(false, true))
+}
+
+test "blocks change nothing while the volume moves" {
+  calls: List<(Int, Call)> = [
+    (0, :turn(-6.0)),
+    (32_000, :restart),
+    (40_003, :turn(3.0)),
+    (40_500, :turn(-1.0)),
+  ]
+  expect_blocks_change_nothing(calls, each(1, 7, 4096))
 }

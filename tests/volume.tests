@@ -1,29 +1,22 @@
-// The volume control.
+// The volume control. Its tests with a glide are in glide.tests.
 
-import hearing { BandReading, Compressor, Hearing, Profile, Program, Settings, VolumeDb }
+import hearing { BandReading, Compressor, Hearing, Profile, Settings, VolumeDb }
 import ./helpers {
-  bearing, each_rate, flat, in_syllables, level_db, made, peak, play, tolerant, two_to_one,
-  white_noise,
+  band_7_hz, each_rate, flat, has_gain, in_syllables, level_db, made, peak, play, tolerant,
+  two_to_one, white_noise,
 }
-
-// The tests play this tone, which is at the center of band 7.
-const hz = 1544.0
 
 fn volume_of(compressor: Compressor) -> F64 { compressor.reading().volume_db }
 
-fn has_gain(compressor: Compressor, gain_db: F64) -> Bool {
-  compressor.band_reading(7).gain_db.is_near(gain_db, 0.2)
-}
-
 test "the volume moves the gain and the sound, but no level, and isn't a glide" {
   var compressor = made(two_to_one(cut_db: 0.0))
-  expect level_db(play(edit compressor, hz, 60.0, 1s)[8000..]).is_near(80.9, 0.2)
+  expect level_db(play(edit compressor, band_7_hz, 60.0, 1s)[8000..]).is_near(80.9, 0.2)
   expect volume_of(compressor) == 0.0 and has_gain(compressor, 20.0)
 
   compressor.set_volume(6.0)
   for passed in 1..=100 {
     expect not compressor.is_gliding()
-    _ = play(edit compressor, hz, 60.0, 1ms)
+    _ = play(edit compressor, band_7_hz, 60.0, 1ms)
     expect compressor.band_reading(7).level_db.is_near(60.0, 0.2)
     if passed == 30 {
       expect volume_of(compressor).is_near(3.0, 0.2) and has_gain(compressor, 23.0)
@@ -31,48 +24,33 @@ test "the volume moves the gain and the sound, but no level, and isn't a glide" 
   }
 
   expect volume_of(compressor) == 6.0 and has_gain(compressor, 26.0)
-  expect level_db(play(edit compressor, hz, 60.0, 500ms)).is_near(86.9, 0.2)
+  expect level_db(play(edit compressor, band_7_hz, 60.0, 500ms)).is_near(86.9, 0.2)
 }
 
 test "set again on the way, it sets out from where it has got to" {
   var compressor = made(flat(10.0, cut_db: 0.0), each(16_000, 44_100, 48_000, 192_000))
-  _ = play(edit compressor, hz, 60.0, 100ms)
+  _ = play(edit compressor, band_7_hz, 60.0, 100ms)
   compressor.set_volume(-20.0)
-  _ = play(edit compressor, hz, 60.0, 100ms)
+  _ = play(edit compressor, band_7_hz, 60.0, 100ms)
   expect volume_of(compressor).is_near(-10.0, 0.2) and has_gain(compressor, 0.0)
 
   compressor.set_volume(5.5)
-  _ = play(edit compressor, hz, 60.0, 50ms)
+  _ = play(edit compressor, band_7_hz, 60.0, 50ms)
   expect volume_of(compressor).is_near(-5.0, 0.2)
-  _ = play(edit compressor, hz, 60.0, 110ms)
+  _ = play(edit compressor, band_7_hz, 60.0, 110ms)
   expect volume_of(compressor) == 5.5 and has_gain(compressor, 15.5)
-}
-
-test "the volume and a glide each keep their own time, and a program change keeps the volume" {
-  var compressor = made(flat(0.0, cut_db: 0.0), each_rate())
-  _ = play(edit compressor, hz, 60.0, 100ms)
-  compressor.change_program(flat(20.0, cut_db: 0.0), 400ms)
-  for index, gain_db in [5.0, 0.0, 5.0, 10.0] {
-    if index == 1 { compressor.set_volume(-10.0) }
-    _ = play(edit compressor, hz, 60.0, 100ms)
-    expect has_gain(compressor, gain_db) and compressor.is_gliding() == (index < 3)
-  }
-
-  compressor.change_program(flat(5.0, cut_db: 0.0))
-  _ = play(edit compressor, hz, 60.0, 200ms)
-  expect volume_of(compressor) == -10.0 and has_gain(compressor, -5.0)
 }
 
 test "a band stays noise, and its cut comes off after the volume and the limit of 80 dB" {
   (program_db, expected_db) = each((10.0, 12.0), (75.0, 70.0))
   var compressor = made(flat(program_db, cut_db: 10.0))
-  _ = play(edit compressor, hz, 60.0, 3s)
+  _ = play(edit compressor, band_7_hz, 60.0, 3s)
   expect has_gain(compressor, program_db - 10.0)
 
   compressor.set_volume(12.0)
   for _ in 0..20 {
     expect compressor.band_reading(7).is_noise and compressor.band_reading(7).noise_cut_db == 10.0
-    _ = play(edit compressor, hz, 60.0, 10ms)
+    _ = play(edit compressor, band_7_hz, 60.0, 10ms)
   }
 
   expect compressor.band_reading(7).is_noise and has_gain(compressor, expected_db)
@@ -110,43 +88,8 @@ test "it can't take a band past discomfort, but turns down one that is held ther
 
   var compressor = made(flat(program_db, cut_db: cut_db), 16_000, listener)
   compressor.set_volume(volume_db)
-  _ = play(edit compressor, hz, 60.0, 2s)
+  _ = play(edit compressor, band_7_hz, 60.0, 2s)
   expect volume_of(compressor) == volume_db and has_gain(compressor, expected_db)
-}
-
-// Has heard 3 s of the tone at a volume of +20.
-fn turned_up(program: Program, discomfort_db: Int, tone_db: F64) -> Compressor {
-  var compressor = made(program, 16_000, bearing(discomfort_db))
-  compressor.set_volume(20.0)
-  _ = play(edit compressor, hz, tone_db, 3s)
-  compressor
-}
-
-test "noise doesn't swell in a glide from a program that a limit holds back" {
-  (discomfort_db, tone_db, from_db, gain_db) = each((90, 70.0, 20.0, 0.0), (140, 20.0, 80.0, 60.0))
-  var compressor = turned_up(flat(from_db, cut_db: 20.0), discomfort_db, tone_db)
-  expect has_gain(compressor, gain_db)
-
-  compressor.change_program(flat(from_db - 40.0, cut_db: 0.0), 400ms)
-  for _ in 0..25 {
-    _ = play(edit compressor, hz, tone_db, 20ms)
-    expect has_gain(compressor, gain_db)
-  }
-}
-
-test "a glide from such a program is even, and a second one sets out from the gain reached" {
-  var compressor = turned_up(flat(20.0, cut_db: 0.0), 90, 70.0)
-  compressor.change_program(flat(-20.0, cut_db: 0.0), 400ms)
-  for (length, gain_db) in [(0ms, 20.0), (100ms, 15.0), (100ms, 10.0)] {
-    _ = play(edit compressor, hz, 70.0, length)
-    expect has_gain(compressor, gain_db)
-  }
-
-  compressor.change_program(flat(-20.0, cut_db: 0.0), 400ms)
-  for (length, gain_db) in [(1ms, 10.0), (199ms, 5.0), (201ms, 0.0)] {
-    _ = play(edit compressor, hz, 70.0, length)
-    expect has_gain(compressor, gain_db)
-  }
 }
 
 test "it starts within 8 samples, and no sample's gain jumps" {
