@@ -82,9 +82,39 @@ fn any_sound(edit rng: Rng) -> List<i16> {
   sound
 }
 
-// Some are near enough to be reached within a test.
-fn any_volume(edit rng: Rng) -> F64 {
-  pick(edit rng, [-20.0, 0.0, 20.0, 40.0 * rng.float() - 20.0, rng.float() - 0.5])
+// What a caller does between two sounds.
+data Changes { volume_db: F64?, glides: List<(Program, Duration)> }
+
+// Some of the volumes are near enough to be reached within a test.
+fn any_changes(edit rng: Rng, volume_chance: F64, glide_count: Int) -> Changes {
+  volume_db = pick(edit rng, [-20.0, 0.0, 20.0, 40.0 * rng.float() - 20.0, rng.float() - 0.5])
+  Changes {
+    volume_db: if rng.chance(volume_chance) { some(volume_db) } else { none },
+    glides: List.filled_by(glide_count, _ => {
+      (any_program(edit rng), pick(edit rng, [0s, 1ms, 20ms, 200ms, 24h]))
+    }),
+  }
+}
+
+// The four types have the same two calls, but share no trait.
+fn Compressor.apply(edit self, changes: Changes) {
+  if changes.volume_db is some(volume_db) { @set_volume(volume_db) }
+  for (program, glide_time) in changes.glides { @change_program(program, glide_time) }
+}
+
+fn Plain.apply(edit self, changes: Changes) {
+  if changes.volume_db is some(volume_db) { @set_volume(volume_db) }
+  for (program, glide_time) in changes.glides { @change_program(program, glide_time) }
+}
+
+fn Trial.apply(edit self, changes: Changes) {
+  if changes.volume_db is some(volume_db) { @set_volume(volume_db) }
+  for (program, glide_time) in changes.glides { @change_program(program, glide_time) }
+}
+
+fn PlainTrial.apply(edit self, changes: Changes) {
+  if changes.volume_db is some(volume_db) { @set_volume(volume_db) }
+  for (program, glide_time) in changes.glides { @change_program(program, glide_time) }
 }
 
 fn in_any_blocks(edit compressor: Compressor, sound: [i16], edit rng: Rng) -> List<i16> {
@@ -109,18 +139,9 @@ test "any sound, in any blocks, through any changes, matches the plain version" 
     expect output == plain.process(sound)
     expect peak(output) <= settings.ceiling
 
-    if rng.chance(0.5) {
-      volume_db = any_volume(edit rng)
-      compressor.set_volume(volume_db)
-      plain.set_volume(volume_db)
-    }
-
-    for _ in 0..rng.below(3) {
-      next = any_program(edit rng)
-      glide_time = pick(edit rng, [0s, 1ms, 20ms, 200ms, 24h])
-      compressor.change_program(next, glide_time)
-      plain.change_program(next, glide_time)
-    }
+    changes = any_changes(edit rng, volume_chance: 0.5, glide_count: rng.below(3))
+    compressor.apply(changes)
+    plain.apply(changes)
   }
 }
 
@@ -159,16 +180,9 @@ test "traces match the plain version's, to the last bit" (seed: u32) {
     band = rng.below(16)
     expect compressor.band_reading(band) == plain.band_reading(band)
 
-    if rng.chance(0.5) {
-      volume_db = any_volume(edit rng)
-      compressor.set_volume(volume_db)
-      plain.set_volume(volume_db)
-    }
-
-    next = any_program(edit rng)
-    glide_time = pick(edit rng, [0s, 1ms, 20ms, 24h])
-    compressor.change_program(next, glide_time)
-    plain.change_program(next, glide_time)
+    changes = any_changes(edit rng, volume_chance: 0.5, glide_count: 1)
+    compressor.apply(changes)
+    plain.apply(changes)
   }
 }
 
@@ -264,16 +278,9 @@ test "a trial's parts match the plain version's, to within rounding" (seed: u32)
       expect (errors[0] + errors[1]).abs() <= 1.0 + 0.05 * expected.highest_gains[at]
     }
 
-    if rng.chance(0.5) {
-      volume_db = any_volume(edit rng)
-      trial.set_volume(volume_db)
-      plain.set_volume(volume_db)
-    }
-
-    next = any_program(edit rng)
-    glide_time = pick(edit rng, [0s, 1ms, 20ms, 24h])
-    trial.change_program(next, glide_time)
-    plain.change_program(next, glide_time)
+    changes = any_changes(edit rng, volume_chance: 0.5, glide_count: 1)
+    trial.apply(changes)
+    plain.apply(changes)
   }
 }
 
@@ -302,23 +309,16 @@ test "a trial's report matches the plain version's, and blocks change nothing" (
       start = end
     }
 
-    if rng.chance(0.2) {
-      volume_db = any_volume(edit rng)
-      trial.set_volume(volume_db)
-      split.set_volume(volume_db)
-      plain.set_volume(volume_db)
-    }
+    changes = any_changes(edit rng, volume_chance: 0.2, glide_count: Int(rng.chance(0.3)))
+    trial.apply(changes)
+    split.apply(changes)
+    plain.apply(changes)
 
     if rng.chance(0.1) {
       trial.restart_report()
       split.restart_report()
       plain.restart_report()
       (speech_parts, noise_parts) = ([], [])
-    } else if rng.chance(0.3) {
-      (next, glide_time) = (any_program(edit rng), pick(edit rng, [0s, 1ms, 200ms]))
-      trial.change_program(next, glide_time)
-      split.change_program(next, glide_time)
-      plain.change_program(next, glide_time)
     }
   }
 
