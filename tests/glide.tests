@@ -132,6 +132,20 @@ test "a glide from such a program is even, and a second one sets out from the ga
   }
 }
 
+test "if the volume moves after a second change, the gain that it set out from moves too" {
+  var compressor = turned_up(flat(20.0, cut_db: 0.0), 90, 70.0)
+  compressor.change_program(flat(-20.0, cut_db: 0.0), 400ms)
+  _ = play(edit compressor, band_7_hz, 70.0, 200ms)
+  expect has_gain(compressor, 10.0)
+
+  compressor.change_program(flat(-20.0, cut_db: 0.0), 2s)
+  compressor.set_volume(0.0)
+  for (length, gain_db) in [(50ms, 4.8), (50ms, -0.4), (100ms, -2.0), (800ms, -10.0)] {
+    _ = play(edit compressor, band_7_hz, 70.0, length)
+    expect has_gain(compressor, gain_db)
+  }
+}
+
 // The gains are high, so that even the deepest cut leaves one whose last bit is under 0.01 dB.
 fn any_gains_and_cuts(edit rng: Rng) -> Program {
   var program = flat(0.0)

@@ -1,9 +1,10 @@
 // The limits that README.md warns of, which are rules all the same.
 
-import hearing { Compressor, Hearing, Profile, Trial, band_center_hz }
+import hearing { Compressor, Curve, Hearing, Profile, Trial, band_center_hz }
 import math { tau }
 import ./helpers {
-  bearing, each_rate, flat, level_db, made, samples_in, to_sample, tone, two_to_one, wide_open,
+  band_7_hz, bearing, each_rate, flat, has_gain, level_db, made, play, samples_in, to_sample, tone,
+  two_to_one, wide_open,
 }
 
 test "a held note and a quickly pulsing tone count as noise" {
@@ -74,4 +75,13 @@ test "a steady buzz is measured too low, and more so at slower speeds" {
   _ = trial.process(buzz, silence)
   band = trial.report().bands[12]
   expect band.input.speech_db.is_near(69.4, 0.06) and band.output.speech_db.is_near(capped_db, 0.06)
+}
+
+test "beside a band with far more gain, a tone at a band's center gets more than its curve's" {
+  (upper_db, output_db) = each((20.0, 62.6), (30.0, 68.4), (40.0, 77.4))
+  var program = flat(0.0, cut_db: 0.0)
+  for k in 8..16 { program.bands[k].curve = Curve.flat(upper_db) }
+  var compressor = made(program)
+  expect level_db(play(edit compressor, band_7_hz, 60.0, 1s)[8000..]).is_near(output_db, 0.2)
+  expect has_gain(compressor, 0.0)
 }

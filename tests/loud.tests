@@ -7,8 +7,8 @@ import hearing {
 import math { tau }
 import random { Rng }
 import ./helpers {
-  added, bearing, each_rate, flat, in_syllables, level_db, made, settled_db, tone, two_to_one,
-  wide_open,
+  added, band_7_hz, bearing, each_rate, flat, in_syllables, level_db, made, play, settled_db, tone,
+  two_to_one, wide_open,
 }
 
 test "a tone at a band's edge follows a severe loss's curve, however loud it is" {
@@ -125,6 +125,17 @@ test "a loud band holds up the others' levels, but not their noise estimates" {
     if distance > 1 {
       expect band.level_db < held_db + 0.2 and band.noise_estimate_db < held_db - 10.0
     }
+  }
+}
+
+test "a band that was held up falls at its own release" {
+  var program = two_to_one(cut_db: 0.0)
+  program.bands[9].release = 500ms
+  var compressor = made(program)
+  for (tone_db, length, fast_db, slow_db) in [(90.0, 1s, 68.0, 68.0), (50.0, 500ms, 28.0, 42.9)] {
+    _ = play(edit compressor, band_7_hz, tone_db, length)
+    bands = compressor.reading().bands
+    expect bands[5].level_db.is_near(fast_db, 0.2) and bands[9].level_db.is_near(slow_db, 0.2)
   }
 }
 

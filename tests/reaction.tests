@@ -21,6 +21,13 @@ test "reaction times are what the time constants predict, plus a little delay" {
   expect reaction.quiet_gain_db.is_near(22.5, 0.3) and reaction.loud_gain_db.is_near(5.0, 0.3)
 }
 
+// As the tone steps down, the level dips under it, and climbs back at the attack's speed.
+test "with a slow attack, a release of 0 takes longer than one of 1 ms" {
+  (release, release_ms) = each((1ms, 7.0), (0s, 49.5))
+  reaction = measure_reaction(wide_open(16_000), tolerant, two_to_one(100ms, release), 7)
+  expect ms(reaction.attack).is_near(177.0, 1.0) and ms(reaction.release).is_near(release_ms, 1.0)
+}
+
 test "with no smoothing, the filters set the pace, and low bands are slower" {
   rate = each_rate()
   reactions = List.filled_by(band_count, band => {

@@ -1,11 +1,12 @@
 // A trial's report.
 
 import hearing {
-  Balance, BandReport, Curve, Program, Report, Settings, Trial, TrialOutput, band_center_hz,
+  Balance, BandReport, Curve, Profile, Program, Report, Settings, Trial, TrialOutput,
+  band_center_hz,
 }
 import random { Rng }
 import ./helpers {
-  each_rate, flat, steady, talk, tolerant, tone, two_to_one, white_noise, wide_open,
+  bearing, each_rate, flat, steady, talk, tolerant, tone, two_to_one, white_noise, wide_open,
 }
 
 fn silence() -> List<i16> { List.filled(96_000, i16(0)) }
@@ -23,8 +24,9 @@ fn played(
   noise: [i16],
   ceiling: Int = 32767,
   volume_db: F64 = 0.0,
+  listener: Profile = tolerant,
 ) -> (Trial, TrialOutput) {
-  var trial = Trial(Settings { sample_rate: 16_000, ceiling }, tolerant, program)
+  var trial = Trial(Settings { sample_rate: 16_000, ceiling }, listener, program)
   trial.set_volume(volume_db)
   _ = trial.process(speech[..32_000], noise[..32_000])
   trial.restart_report()
@@ -234,6 +236,42 @@ test "the volume shows in the levels out, and leaves the ratio alone" {
   expect is_db(report.input.speech_db, 82.0) and is_db(report.output.speech_db, 84.4)
   expect is_db(report.input.noise_db, 60.0) and is_db(report.output.noise_db, 71.7)
   expect is_ratio(report.bands[7].ratio, 1.56)
+}
+
+test "near discomfort, the volume changes the SNR as well as the level" {
+  (discomfort_db, volume_db, speech_db, snr_db) = each(
+    (90, 0.0, 88.3, 10.8),
+    (90, 6.0, 89.8, 6.5),
+    (140, 0.0, 90.4, 12.9),
+    (140, 6.0, 96.4, 12.9),
+  )
+
+  (program, noise) = (two_to_one(cut_db: 0.0), steady(1600.0, 60.0))
+  trial = played(program, talk(), noise, volume_db: volume_db, listener: bearing(discomfort_db)).0
+  output = trial.report().output
+  expect is_db(output.speech_db, speech_db) and is_db(output.snr_db, snr_db)
+}
+
+test "a volume that is still on its way skews the ranges, until the report is restarted" {
+  (is_restarted, output_range_db, ratio) = each((false, 14.8, 0.68), (true, 10.0, 1.0))
+  (speech, zeros) = (stepping_up(1544.0, 55.0, 110), silence()[..64_000])
+  var trial = Trial(wide_open(16_000), tolerant, flat(10.0, cut_db: 0.0))
+  trial.set_volume(-20.0)
+  _ = trial.process(speech[..8000], zeros[..8000])
+  if is_restarted { trial.restart_report() }
+  _ = trial.process(speech[8000..], zeros[8000..])
+  band = trial.report().bands[7]
+  expect has_ranges(band, 10.0, output_range_db) and is_ratio(band.ratio, ratio)
+}
+
+test "noise outside the bands counts in but hardly comes out, which flatters the SNR" {
+  (speech, noise) = (steady(1544.0, 85.0), steady(60.0, 80.0))
+  var trial = Trial(wide_open(16_000), tolerant, flat(0.0, cut_db: 0.0))
+  _ = trial.process(speech[..16_000], noise[..16_000])
+  trial.restart_report()
+  _ = trial.process(speech[16_000..48_000], noise[16_000..48_000])
+  report = trial.report()
+  expect is_db(report.input.snr_db, 5.0) and is_db(report.output.snr_db, 34.6)
 }
 
 test "a noise cut shows in the noise's level" {
