@@ -8,7 +8,7 @@ import ./engine/follower { Follower, FullScaleDb }
 import ./engine/glide { Glide, GlideTime }
 import ./engine/limiter { Ceiling, Limiter, quiet_peak_is_ignored }
 import ./engine/noise { NoiseReducer, SteadyTime, ToleranceDb }
-import ./engine/state { State, carries_on, limiter_in_turn }
+import ./engine/state { Control, State, carries_on, limiter_in_turn }
 import ./engine/steps { run_samples, step_samples, steps_in }
 import ./engine/tuning { Tuning }
 import ./engine/volume { Volume, VolumeDb }
@@ -63,6 +63,8 @@ pub type Compressor {
 internal spec fn Compressor.glide(self) -> Glide { @amplifier.glide }
 
 internal spec fn Compressor.volume(self) -> Volume { @amplifier.volume }
+
+internal spec fn Compressor.control(self) -> Control { @state().lanes.control }
 
 internal spec fn Compressor.noise(self) -> NoiseReducer { @state().lanes.control.noise }
 

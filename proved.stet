@@ -1,9 +1,12 @@
 // The rules as a listener would put them, for a compressor that any series of calls has led to.
 // This file is only here for its proofs, and callers can't import it.
+//
+// They come in this order: the wait for noise, a band's gain, a change of program, the glide that
+// follows it, the volume, overflow, and a trial's blocks.
 
 import ./compressor { Compressor }
 import ./engine/bands { Band, band_count, scaled }
-import ./engine/decibels { Gain, Level, blended, one_db, to_db }
+import ./engine/decibels { Level, blended, one_db, to_db }
 import ./engine/filters { band_is_exact, bank_goes_on_fitting }
 import ./engine/glide { GlideTime }
 import ./engine/noise { Snapshot, keeps_the_wait, was_steady }
@@ -48,62 +51,117 @@ proof fn finds_the_wait(history: [Snapshot], band: Band, step: Int, needed: Int,
   }
 }
 
+// A band's level plus its gain is never above discomfort, even in a glide and at any volume.
+pub proof fn gain_stays_bearable(compressor: Compressor, band: Band) {
+  spec control = compressor.control()
+  spec level = control.follower.levels[band]
+
+  claim level + control.gain_db(band) <= compressor.profile.bands[band].discomfort_db * one_db
+}
+
+// Between glides, a band's gain is the program's own for its level plus the volume, up to 80 dB and
+// to discomfort, less any noise cut. `glide_never_swells` says what it is in a glide.
+pub proof fn band_gets_its_gain(compressor: Compressor, band: Band) {
+  require not compressor.is_gliding()
+
+  spec control = compressor.control()
+  spec (level, volume) = (control.follower.levels[band], control.volume)
+  spec room = min(80 * one_db, compressor.profile.bands[band].discomfort_db * one_db - level)
+  spec own = control.glide.to.gain_at(band, level)
+
+  claim control.gain_db(band) == min(own + volume.offset, room) - control.noise.cuts[band]
+  claim (to_db(volume.offset) - volume.now_db).abs() <= 1e-6
+}
+
+// At a volume of 0 or less, those two limits take nothing more off the program's own gain, or off
+// the programs' blend in a glide. A volume of 0 adds nothing at all.
+pub proof fn low_volume_meets_no_limit(compressor: Compressor, band: Band) {
+  spec control = compressor.control()
+  spec (level, volume) = (control.follower.levels[band], control.volume)
+  spec own = control.glide.gain_without_volume(band, level)
+
+  claim if volume.offset <= 0 {
+    control.gain_db(band) == own + volume.offset - control.noise.cuts[band]
+  }
+
+  claim if not compressor.is_gliding() { own == control.glide.to.gain_at(band, level) }
+  claim if volume.now_db == 0.0 { volume.offset == 0 }
+
+  prove scaled(0.0, 22) == 0 and scaled(-0.0, 22) == 0
+  gain_is_capped(control.glide.from, compressor.profile, band, level)
+  gain_is_capped(control.glide.to, compressor.profile, band, level)
+}
+
 // A program change moves no band's gain by more than its last bit, which is under a millionth of a
-// decibel, and nor the programs' gain for any level. That holds in the middle of another glide too.
+// decibel. That holds at any volume, and in the middle of another glide too.
 pub fn change_makes_no_jump(
   edit compressor: Compressor,
   program: Program,
-  glide_time: GlideTime,
+  time: GlideTime,
+  band: Band,
+) {
+  spec before = (old compressor).control()
+  spec levels = before.follower.levels
+
+  claim (compressor.control().gain_db(band) - before.gain_db(band)).abs() <= 1
+
+  compressor.change_program(program, time)
+  spec glide = compressor.glide()
+  proof gain_is_capped(before.glide.from, compressor.profile, band, levels[band])
+  proof gain_is_capped(before.glide.to, compressor.profile, band, levels[band])
+  proof start_keeps_the_gain(before.glide, glide, glide.step_count, before.volume, levels, band)
+}
+
+// Nor does it move the programs' own gain for any other level that the band might come to.
+pub fn change_keeps_the_curve(
+  edit compressor: Compressor,
+  program: Program,
+  time: GlideTime,
   band: Band,
   level: Level,
 ) {
-  spec control = (old compressor).state().lanes.control
   spec before = (old compressor).glide()
+  spec reached = before.gain_without_volume(band, level)
 
-  claim (compressor.state().lanes.control.gain_db(band) - control.gain_db(band)).abs() <= 1
-  claim (
-    compressor.glide().gain_without_volume(band, level) - before.gain_without_volume(band, level)
-  ).abs() <= 1
+  claim (compressor.glide().gain_without_volume(band, level) - reached).abs() <= 1
 
-  // Unless it was gliding, it sets out from just what the old program gives, at any level and
-  // volume.
+  compressor.change_program(program, time)
+  proof start_makes_no_jump(before, compressor.glide(), compressor.glide().step_count, band, level)
+}
+
+// Unless it interrupts another, a glide sets out from just what the old program gives, at any level
+// and volume.
+pub fn glide_starts_from_the_program(
+  edit compressor: Compressor,
+  program: Program,
+  time: GlideTime,
+  band: Band,
+  level: Level,
+) {
+  require not compressor.is_gliding()
+
+  spec before = (old compressor).control()
+  spec own = before.glide.to.gain_at(band, level)
+
   claim every volume: Volume {
-    if not before.is_moving() {
-      compressor.glide().starting_gain(volume, band, level)
-        == volume.applied(band, level, before.to.gain_at(band, level))
-    }
+    compressor.glide().starting_gain(volume, band, level) == volume.applied(band, level, own)
   }
 
-  // The glide lasts for the time that was asked, rounded up to a step of 8 samples.
-  spec asked = glide_time.micros() * (old compressor).settings.sample_rate
+  compressor.change_program(program, time)
+  spec (glide, levels) = (compressor.glide(), before.follower.levels)
+  proof starts_from_the_program(
+    before.glide, glide, glide.step_count, before.volume, levels, band, level,
+  )
+}
+
+// A glide lasts for the time that was asked, rounded up to a step of 8 samples.
+pub fn glide_lasts_as_asked(edit compressor: Compressor, program: Program, time: GlideTime) {
+  spec asked = time.micros() * (old compressor).settings.sample_rate
+
   claim compressor.glide().steps_done == 0
   claim asked <= compressor.glide().step_count * 8_000_000 <= asked + 8_000_000
 
-  compressor.change_program(program, glide_time)
-  proof start_makes_no_jump(before, compressor.glide(), compressor.glide().step_count, band, level)
-  spec levels = control.follower.levels
-  proof if not before.is_moving() {
-    starts_from_the_program(
-      before,
-      compressor.glide(),
-      compressor.glide().step_count,
-      control.volume,
-      levels,
-      band,
-      level,
-    )
-  }
-
-  proof gain_is_capped(before.from, compressor.profile, band, levels[band])
-  proof gain_is_capped(before.to, compressor.profile, band, levels[band])
-  proof start_keeps_the_gain(
-    before,
-    compressor.glide(),
-    compressor.glide().step_count,
-    control.volume,
-    levels,
-    band,
-  )
+  compressor.change_program(program, time)
 }
 
 // Sound moves a glide on by one step in every 8 samples, until it arrives.
@@ -121,28 +179,29 @@ pub proof fn glide_keeps_time(lanes: Lanes, input: [i16], count: Int) {
   if count > 0 { glide_keeps_time(lanes, input, count - 1) }
 }
 
-// No sample moves the gain for a level by more than one step's share of the whole change.
-pub proof fn sample_makes_no_jump(lanes: Lanes, sample: i16, band: Band, level: Level) {
+// At any steady level and volume, no sample moves a band's gain by more than one step's share of
+// the way between the glide's two ends.
+pub proof fn sample_makes_no_jump(
+  lanes: Lanes,
+  sample: i16,
+  volume: Volume,
+  band: Band,
+  level: Level,
+) {
   spec (before, now) = (lanes.control.glide, lanes.next(sample).control.glide)
-  spec way = Int(before.to.gain_at(band, level)) - before.from.gain_at(band, level)
-  spec moved = Int(now.gain_without_volume(band, level)) - before.gain_without_volume(band, level)
+  spec first = Int(before.starting_gain(volume, band, level))
+  spec last = Int(volume.applied(band, level, before.to.gain_at(band, level)))
+  spec reached = Int(before.band_gain(volume, band, level, before.share))
+  spec moved = now.band_gain(volume, band, level, now.share) - reached
 
   claim if before.is_moving() {
-    (moved.abs() - 2) * before.step_count <= way.abs()
+    (moved.abs() - 2) * before.step_count <= (last - first).abs()
   } else {
     moved == 0
   }
 
   prove now == before or now == before.stepped()
-  step_makes_no_jump(before, band, level)
-}
-
-// With the volume added, two programs' gains for a level are no further apart than without it.
-pub proof fn volume_adds_no_jump(volume: Volume, band: Band, level: Level, from: Gain, to: Gain) {
-  spec before = Int(volume.applied(band, level, from))
-  spec after = Int(volume.applied(band, level, to))
-
-  claim (after - before).abs() <= (Int(to) - from).abs()
+  step_makes_no_jump(before, first, last)
 }
 
 // How far a program with this noise cut would have turned the band down by now.
@@ -206,34 +265,6 @@ proof fn volume_steps(lanes: Lanes, input: [i16], count: Int) {
   claim identical(lanes.after(input, count).control.volume, lanes.control.volume.after(steps))
 
   if count > 0 { volume_steps(lanes, input, count - 1) }
-}
-
-// A band's level plus its gain is never above discomfort, even in a glide and at any volume. Once a
-// glide is over, the gain is the program's own for that level plus the volume, up to 80 dB and to
-// discomfort, less any noise cut. At a volume of 0 or less, those two limits take nothing more off,
-// and that goes for the programs' blend in a glide too.
-pub proof fn band_gets_its_gain(compressor: Compressor, band: Band) {
-  spec control = compressor.state().lanes.control
-  spec level = control.follower.levels[band]
-  spec (volume, cut) = (control.volume, control.noise.cuts[band])
-  spec discomfort = compressor.profile.bands[band].discomfort_db * one_db
-  spec own = if compressor.is_gliding() {
-    control.glide.gain_without_volume(band, level)
-  } else {
-    control.glide.to.gain_at(band, level)
-  }
-
-  claim level + control.gain_db(band) <= discomfort
-  claim if not compressor.is_gliding() or volume.offset <= 0 {
-    control.gain_db(band) == min(own + volume.offset, min(80 * one_db, discomfort - level)) - cut
-  }
-
-  claim (to_db(volume.offset) - volume.now_db).abs() <= 1e-6
-  claim if volume.now_db == 0.0 { control.gain_db(band) == own - cut }
-
-  prove scaled(0.0, 22) == 0 and scaled(-0.0, 22) == 0
-  gain_is_capped(control.glide.from, compressor.profile, band, level)
-  gain_is_capped(control.glide.to, compressor.profile, band, level)
 }
 
 // If the filters have passed `has_headroom`, then after any sound, the next sample's filtering,

@@ -109,16 +109,17 @@ proof fn rounds_twice(a: Int, b: Int, c: Int, d: Int, across: Share, down: Share
   product_grows(bottom - blended(c, d, across) * whole_share, down, whole_share, down)
 }
 
-// A step moves the gain for any level by its even share of the way, but for rounding.
-pub proof fn step_makes_no_jump(glide: Glide, band: Band, level: Level) {
-  spec way = Int(glide.to.gain_at(band, level)) - glide.from.gain_at(band, level)
-  spec moved =
-    Int(glide.stepped().gain_without_volume(band, level)) - glide.gain_without_volume(band, level)
+// A step moves the blend of any two gains by its even share of the way, but for rounding.
+pub proof fn step_makes_no_jump(glide: Glide, first: Int, last: Int) {
+  spec way = last - first
+  spec moved = blended(first, last, glide.stepped().share) - blended(first, last, glide.share)
+
+  require way.abs() <= 256 * one_db
 
   claim if glide.is_moving() {
     (moved * glide.step_count - way).abs() <= 2 * glide.step_count
   } else {
-    moved == 0 and glide.gain_without_volume(band, level) == glide.to.gain_at(band, level)
+    moved == 0 and blended(first, last, glide.share) == last
   }
 
   if glide.is_moving() {
