@@ -4,13 +4,9 @@
 
 import ./compressor { Settings }
 import ./engine/bands { Band, band_count }
-import ./engine/shadow { BandSignals, FloatRow }
-
-const frames_per_second = 8
-
-// A frame is a pause if its input's level is 0, or is further than this under its band's loudest,
-// or if none of it came out.
-const pause_depth_db = 40.0
+import ./engine/energy { BandEnergy, true_level_db }
+import ./engine/shadow { BandSignals }
+import ./frames { Frames }
 
 const smallest_range_db = 1.0
 
@@ -44,14 +40,7 @@ pub data Report { input: Balance, output: Balance, bands: [BandReport; band_coun
 // One sample of the speech or the noise, at each place where it is measured.
 internal data Passage { input: i16, bands: BandSignals, part: Int }
 
-// An energy is a sum of squares. A part's square alone can pass 2^64, so these are floats.
-data BandEnergy { input: FloatRow = [0.0; band_count], output: FloatRow = [0.0; band_count] }
 data Energy { input: F64 = 0.0, output: F64 = 0.0, bands: BandEnergy = BandEnergy {} }
-
-simd fn BandEnergy.add(edit self, signals: BandSignals) {
-  for k in 0..band_count { @input[k] += signals.filtered[k] * signals.filtered[k] }
-  for k in 0..band_count { @output[k] += signals.amplified[k] * signals.amplified[k] }
-}
 
 fn Energy.add(edit self, passage: Passage) {
   @input += F64(passage.input) * F64(passage.input)
@@ -62,64 +51,33 @@ fn Energy.add(edit self, passage: Passage) {
 internal type Meter {
   // The mean square of a sine at 0 dB SPL.
   reference: F64,
-  frame_size: Int,
 
   samples: Int = 0,
   speech: Energy = Energy {},
   noise: Energy = Energy {},
-
-  // The speech in each frame that had any. All are kept, since a later one can show that any was a
-  // pause. Silence is told by the samples, since the filters ring and hum after a sound.
-  frames: List<BandEnergy> = [],
-  unfinished_frame: BandEnergy = BandEnergy {},
-  is_frame_silent: Bool = true,
+  frames: Frames,
 }
 
 internal fn Meter.new(settings: Settings) -> Meter {
-  Meter {
-    reference: settings.peak_of(0.0).powi(2) / 2.0,
-    frame_size: settings.sample_rate / frames_per_second,
-  }
+  reference = settings.peak_of(0.0).powi(2) / 2.0
+  Meter { reference, frames: Frames(settings.sample_rate, reference) }
 }
 
 internal fn Meter.add(edit self, speech: Passage, noise: Passage) {
   @speech.add(speech)
   @noise.add(noise)
-  @unfinished_frame.add(speech.bands)
-  if speech.input != 0 { @is_frame_silent = false }
+  @frames.add(speech.input, speech.bands)
   @samples += 1
-  if @samples % @frame_size == 0 {
-    if not @is_frame_silent { @frames.push(@unfinished_frame) }
-    (@unfinished_frame, @is_frame_silent) = (BandEnergy {}, true)
-  }
 }
 
-// This may be below 0, and is minus infinity if there is no energy.
-fn Meter.true_level_db(self, energy: F64, samples: Int) -> F64 {
-  10.0 * (energy / F64(samples) / @reference).log10()
-}
-
-fn Meter.level_db(self, energy: F64, samples: Int) -> F64 {
-  if samples == 0 { 0.0 } else { max(@true_level_db(energy, samples), 0.0) }
+fn Meter.level_db(self, energy: F64) -> F64 {
+  if @samples == 0 { 0.0 } else { max(true_level_db(energy, @samples, @reference), 0.0) }
 }
 
 fn Meter.balance(self, speech_energy: F64, noise_energy: F64) -> Balance {
-  (speech_db, noise_db) = (@level_db(speech_energy, @samples), @level_db(noise_energy, @samples))
+  (speech_db, noise_db) = (@level_db(speech_energy), @level_db(noise_energy))
   snr_db = if speech_db == 0.0 or noise_db == 0.0 { none } else { some(speech_db - noise_db) }
   Balance { speech_db, noise_db, snr_db }
-}
-
-// One band's speech levels in one frame. The level out may be below 0, since stopping it there
-// would squeeze the range.
-data Frame { input_db: F64, output_db: F64 }
-
-fn without_pauses(frames: [Frame]) -> List<Frame> {
-  loudest = frames.max_by(frame => frame.input_db) else return []
-  frames.filter(frame => {
-    frame.input_db > 0.0
-      and frame.output_db.is_finite()
-      and loudest.input_db - frame.input_db <= pause_depth_db
-  })
 }
 
 fn range_db(take levels: List<F64>) -> F64 {
@@ -138,11 +96,7 @@ fn compression_ratio(input_range_db: F64, output_range_db: F64) -> F64? {
 }
 
 fn Meter.band_report(self, band: Band) -> BandReport {
-  frames = without_pauses(@frames.map(energy => Frame {
-    input_db: @level_db(energy.input[band], @frame_size),
-    output_db: @true_level_db(energy.output[band], @frame_size),
-  }))
-
+  frames = @frames.counted(band)
   input_range_db = range_db(frames.map(frame => frame.input_db))
   output_range_db = range_db(frames.map(frame => frame.output_db))
   BandReport {
