@@ -4,11 +4,10 @@
 // fixed-point numbers from overflowing.
 
 import ./engine/bands { band_count }
-
-pub const max_gain_db = 80.0
+import ./engine/decibels { max_gain_db }
 
 pub type LevelDb = Int where 0 <= it <= 140
-pub type GainDb = F64 where -60.0 <= it <= max_gain_db
+pub type GainDb = F64 where -60.0 <= it <= F64(max_gain_db)
 
 pub type NoiseCutDb = F64 where 0.0 <= it <= 60.0
 
@@ -55,7 +54,7 @@ pub fn Curve.gain_db(self, level_db: F64) -> F64 {
   spec first = @points[0]
   spec last = @points[@points.size - 1]
 
-  claim result.abs() <= max_gain_db + 1.0
+  claim result.abs() <= F64(max_gain_db) + 1.0
   claim if level_db <= F64(first.level_db) { identical(result, first.gain_db) }
   claim if level_db >= F64(last.level_db) { identical(result, last.gain_db) }
   claim every at in 1..@points.size {
@@ -118,7 +117,7 @@ pub fn Hearing.suggested_curve(self) -> Curve {
 
 fn Hearing.suggested_point(self, level_db: LevelDb) -> Point {
   output_db = F64(@threshold_db) + F64(level_db * (@discomfort_db - @threshold_db)) / 100.0
-  Point { level_db, gain_db: min(output_db - F64(level_db), max_gain_db) }
+  Point { level_db, gain_db: min(output_db - F64(level_db), F64(max_gain_db)) }
 }
 
 // A program that gives every band its suggested curve, and the same times.

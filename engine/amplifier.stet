@@ -40,7 +40,7 @@ type Run {
   gains: [Row; run_steps] = [[0; band_count]; run_steps],
 }
 
-type StepCount = Int where 1 <= it <= run_steps
+type RunSteps = Int where 1 <= it <= run_steps
 
 // What one band is doing at one moment. Levels are in dB SPL.
 pub data BandReading {
@@ -132,7 +132,7 @@ pub inline fn Amplifier.amplify_run(
 }
 
 // From each step's peaks, works out the linear gains that the step after it ramps to.
-inline fn Amplifier.plan_gains(edit self, count: StepCount) {
+inline fn Amplifier.plan_gains(edit self, count: RunSteps) {
   spec control = (old self).control()
 
   claim identical(@control(), control.after(@run.peaks, count))
@@ -172,7 +172,7 @@ simd fn follow_levels(
   edit follower: Follower,
   glide: Glide,
   edit run: Run,
-  count: StepCount,
+  count: RunSteps,
   control: ProofOnly<Control>,
 ) {
   proved require follower == control.follower, run.has_shares(control, count)
@@ -194,7 +194,7 @@ simd fn choose_gains(
   glide: Glide,
   edit volume: Volume,
   edit run: Run,
-  count: StepCount,
+  count: RunSteps,
   control: ProofOnly<Control>,
 ) {
   proved require noise == control.noise,

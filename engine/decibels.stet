@@ -11,7 +11,11 @@ pub const one_db: i32 = 1 << db_bits
 // A linear gain of 1 is 1 << gain_bits.
 pub const gain_bits = 14
 
-// No linear gain is above this, which is a little over 80 dB.
+// No band gets more gain than this, from its curve and the volume together.
+pub const max_gain_db = 80
+pub const max_gain: i32 = max_gain_db * one_db
+
+// No linear gain is above this, which is a little over `max_gain`.
 pub const largest_gain = 10_900 << gain_bits
 
 // A number from `-under` to `over`. Shares, gains and cuts all are, so one function blends them.
@@ -33,8 +37,8 @@ pub const level_limit_db = 186
 pub type Level = i32 where 0 <= it < level_limit_db << db_bits
 pub type Levels = [Level; band_count]
 
-// A curve gives at most 80 dB. The lowest gain is what brings the highest level down to 60 dB.
-pub type Gain = Within<(level_limit_db - 60) * one_db, 80 * one_db>
+// The lowest gain is what brings the highest level down to 60 dB.
+pub type Gain = Within<(level_limit_db - 60) * one_db, max_gain>
 pub type Gains = [Gain; band_count]
 
 pub const deepest_cut: i32 = 60 << db_bits
@@ -71,7 +75,7 @@ pub inline fn level_of(magnitude: i32) -> i32 {
 
 // Returns the linear gain for up to 84 dB, rounded down. Below -84 dB that is 0.
 pub inline fn gain_of(db: i32) -> i32 {
-  claim if db <= 80 * one_db { 0 <= result <= largest_gain }
+  claim if db <= max_gain { 0 <= result <= largest_gain }
 
   octaves = i32.wrap((Int(db) * 5_573_270) >> 32)  // This has 15 bits of fraction.
   fraction = octaves & 0x7fff

@@ -27,10 +27,14 @@ type Calibration = i32 where -151 * (1 << db_bits) <= it <= -10 * (1 << db_bits)
 // syllables.
 const average_time = 40ms
 
-// How far under a band's envelope it holds another band: 16 dB for the next, and 6 dB more for each
-// band beyond. With these, the worst curve that bands can share leaves a tone about 2.6 dB short.
+// With these, the worst curve that bands can share leaves a tone about 2.6 dB short.
+const next_band_db = 16
+const further_band_db = 6
+
+// How far under a band's envelope it holds another band.
 pub inline fn masking_depth(from: Band, to: Band) -> i32 {
-  i32(10 + 6 * (from - to).abs()) * one_db
+  bands_between = (from - to).abs() - 1
+  i32(next_band_db + further_band_db * bands_between) * one_db
 }
 
 pub type Follower {
@@ -183,6 +187,6 @@ inline fn masked(envelopes: Levels) -> Levels {
 }
 
 // The level covers the share `attack` of its way up, or `release` of its way down.
-inline fn follow(level: Level, envelope: Level, attack: Share, release: Share) -> Level {
-  blend(level, envelope, if envelope > level { attack } else { release })
+inline fn follow(level: Level, goal: Level, attack: Share, release: Share) -> Level {
+  blend(level, goal, if goal > level { attack } else { release })
 }

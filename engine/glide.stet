@@ -16,7 +16,7 @@ import ./volume { Volume }
 pub type GlideTime = Duration where 0s <= it <= 24h
 
 // This is enough for the longest glide at the highest rate.
-pub type StepCount = Int where 0 <= it < 1 << 31
+pub type GlideSteps = Int where 0 <= it < 1 << 31
 
 pub type Glide {
   pub readonly from: Tuning,
@@ -26,7 +26,7 @@ pub type Glide {
   pub readonly shortfalls: Shortfalls = no_shortfalls,
 
   pub readonly steps_done: Int = 0,
-  pub readonly step_count: StepCount = 0,
+  pub readonly step_count: GlideSteps = 0,
 
   // How much of the blend is `to`.
   pub readonly share: Share = whole_share,
@@ -48,7 +48,7 @@ pub fn Glide.new(tuning: Tuning) -> Glide {
 pub fn Glide.start(
   edit self,
   take to: Tuning,
-  step_count: StepCount,
+  step_count: GlideSteps,
   volume: Volume,
   levels: Levels,
 ) {

@@ -26,7 +26,7 @@ const deepen_db_per_second = 20.0
 const lift_db_per_second = 1000.0
 
 type Positive = i32 where it > 0
-type Pace = Cut where it > 0
+type CutPerStep = Cut where it > 0
 
 pub type NoiseReducer {
   pub readonly settling_steps: Positive,
@@ -35,8 +35,8 @@ pub type NoiseReducer {
 
   // How far an estimate and a cut move in one step.
   pub readonly drift_share: Share,
-  pub readonly deepen_by: Pace,
-  pub readonly lift_by: Pace,
+  pub readonly deepen_by: CutPerStep,
+  pub readonly lift_by: CutPerStep,
 
   pub readonly estimates: Levels = [0; band_count],
 

@@ -2,7 +2,7 @@
 
 import ../fitting { Profile }
 import ./bands { Band, SampleRate, band_count, scaled }
-import ./decibels { Gain, Level, Levels, db_bits, from_db, one_db, to_db }
+import ./decibels { Gain, Level, Levels, db_bits, from_db, max_gain, one_db, to_db }
 import ./steps { step_samples }
 
 pub type VolumeDb = F64 where -20.0 <= it <= 20.0
@@ -13,15 +13,13 @@ type Offset = i32 where -20 * (1 << db_bits) <= it <= 20 << db_bits
 const db_per_second = 100.0
 
 // How far it moves in a step, which depends on the sample rate.
-pub type Pace = F64 where 0.004 <= it <= 0.06
-
-const highest_gain: i32 = 80 << db_bits
+pub type VolumePerStep = F64 where 0.004 <= it <= 0.06
 
 pub type Volume {
   pub readonly discomforts: Levels,
 
   // These are floats, so that it stops at the very number that the caller gave.
-  pub readonly db_per_step: Pace,
+  pub readonly db_per_step: VolumePerStep,
   pub readonly goal_db: VolumeDb = 0.0,
   pub readonly now_db: VolumeDb = 0.0,
 
@@ -85,7 +83,7 @@ pub spec fn Volume.after(self, steps: Int) -> Volume {
   if steps <= 0 { self } else { @after(steps - 1).stepped() }
 }
 
-fn toward(now: VolumeDb, goal: VolumeDb, most: Pace) -> VolumeDb {
+fn toward(now: VolumeDb, goal: VolumeDb, most: VolumePerStep) -> VolumeDb {
   claim is_toward(result, now, goal, most)
 
   if now < goal { min(now + most, goal) } else { max(now - most, goal) }
@@ -101,5 +99,5 @@ fn offset_of(volume_db: VolumeDb) -> Offset {
 // Adds the volume to a program's gain, up to 80 dB in all. A program's gain already stops at
 // discomfort, so the sum has to be stopped there again.
 pub inline fn Volume.applied(self, band: Band, level: Level, gain: Gain) -> i32 {
-  min(gain + @offset, min(highest_gain, @discomforts[band] - level))
+  min(gain + @offset, min(max_gain, @discomforts[band] - level))
 }

@@ -1,6 +1,6 @@
 // Why a volume's steps add up to a steady speed, although each is rounded.
 
-import ../volume { Pace, Volume, VolumeDb, is_toward }
+import ../volume { Volume, VolumeDb, VolumePerStep, is_toward }
 
 pub spec fn is_between(now: F64, from: F64, goal: F64) -> Bool {
   from <= now <= goal or goal <= now <= from
@@ -36,7 +36,7 @@ spec fn has_moved(next: F64, now: F64, goal: F64, pace: F64) -> Bool {
   (next - now).abs() <= pace + 1e-12 and (next == goal or (next - now).abs() >= pace - 1e-12)
 }
 
-proof fn step_nears(next: VolumeDb, now: VolumeDb, goal: VolumeDb, pace: Pace) {
+proof fn step_nears(next: VolumeDb, now: VolumeDb, goal: VolumeDb, pace: VolumePerStep) {
   require is_toward(next, now, goal, pace)
   claim is_between(next, now, goal) and has_moved(next, now, goal, pace)
 }
@@ -46,7 +46,7 @@ proof fn stays_on_time(
   now: VolumeDb,
   from: VolumeDb,
   goal: VolumeDb,
-  pace: Pace,
+  pace: VolumePerStep,
   steps: Int,
 ) {
   require 0 < steps <= 10_000
