@@ -29,7 +29,7 @@ Gains:
 - A steady 100 dB tone can come out 5 dB past a discomfort level of 90 dB with suggested curves, and 7 dB past it with a flat 40 dB of gain, since its bands add up.
 - Very low gains are coarse, and are rounded down. A gain's last bit is 0.05 dB at -40 dB, and 0.5 dB at -60 dB. Under -72 dB a tone can come out 9 dB short. A gain of -80 dB comes out as -84 dB, and below that a band is muted.
 - After a sound has stopped, rounding can keep the filters humming at about a hundredth of the input's last bit. At 16 kHz, where it is worst, a gain of 60 dB brings that out as samples of about 10.
-- The limiter reacts at once, adds no delay, and recovers with a time constant of 20 ms.
+- The limiter turns a sample down only if that sample or a recent peak is above the ceiling. It reacts at once, adds no delay, and recovers with a time constant of 20 ms.
 
 Noise:
 - A band is steady while its own level, unmasked and averaged over 40 ms, stays near its noise estimate. So a very short click doesn't restart the wait. Silence counts as steady, and so do a tone that pulses by 20 dB sixteen times a second, and one that swells by 4 dB a second.
@@ -57,6 +57,7 @@ Reaction times:
 A trial:
 - Each part is its input, to within rounding, through the band filters and the gains that the sum got at that sample, with the volume, noise cuts, glides and the limiter. An input that has always been silent has a part of zeros.
 - At each sample the smaller part is rounded to the nearest whole number, and the larger is the rest of the sound. So the larger also carries the filters' rounding, which a high gain brings out. If they are equal in size, the speech is the one that is rounded.
+- A block is refused for its lengths first, or else at the first sum that doesn't fit, and the failure gives those lengths or that index.
 - The report covers everything since the trial was made or the report was restarted, however long. Neither restarting nor reading it affects the sound.
 - Its levels are RMS levels in dB SPL, calibrated for a sine. Below 0, or with no samples, a level is 0. An SNR is absent if either of its levels is 0.
 - The whole sound's levels are those of the inputs and the parts. A band's are taken after its filter (in), and after its gain and the limiter (out), before any rounding to whole numbers.

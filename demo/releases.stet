@@ -1,4 +1,4 @@
-// Compares what two release times do to speech in noise. README.md shows the loop.
+// Compares what two release times do to speech in noise. README.md shows what it prints.
 
 import hearing { BandProgram, Curve, Hearing, Point, Profile, Program, Settings, Trial }
 import math { tau }
