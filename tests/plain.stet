@@ -341,6 +341,9 @@ fn Band.step(edit self, loudest: Int, steps: Int, share: Int, volume: Int, const
     lane_steps(control, k)
     reads_the_table(@from, control.glide.from, k, next.follower.levels[k])
     reads_the_table(@to, control.glide.to, k, next.follower.levels[k])
+    prove next.volume.discomforts == control.volume.discomforts
+    prove (next.glide.from, next.glide.to) == (control.glide.from, control.glide.to)
+    prove next.glide.shortfalls == control.glide.shortfalls
     gains_match(old self, next.glide, next.volume, k, next.follower.levels[k])
     prove envelope == control.follower.envelope(k)
     prove @has_level(next.follower, k, steps)
